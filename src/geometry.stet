@@ -1,0 +1,50 @@
+// Turns an instrument's readings into site coordinates. Lengths are in metres. Angles are in
+// radians, and run clockwise from north.
+import math { pi, tau }
+
+// A position as seen from above.
+pub data Spot { east: F64, north: F64 }
+
+pub data Point { spot: Spot, elevation: F64 }
+
+// `zenith` is 0 straight up, `distance` is along the line of sight, and `pole` is the height of
+// the prism above the point, as it was typed.
+pub data Reading { horizontal: F64, zenith: F64, distance: F64, pole: F64 }
+
+// Where the instrument stands, and the bearing at which its horizontal circle reads zero.
+pub data Pose { spot: Spot, zero: F64 }
+
+pub fn millimetres(metres: F64) -> Int {
+  (metres * 1000.0).round().to_int() else panic("the log's lengths are checked as they're read")
+}
+
+pub fn Spot.distance_to(self, other: Spot) -> F64 {
+  (other.east - @east).hypot(other.north - @north)
+}
+
+pub fn Spot.bearing_to(self, other: Spot) -> F64 {
+  (other.east - @east).atan2(other.north - @north)
+}
+
+fn Spot.step(self, bearing: F64, length: F64) -> Spot {
+  Spot { east: @east + length * bearing.sin(), north: @north + length * bearing.cos() }
+}
+
+// This is negative if the telescope was flipped over, which cancels the half turn in `horizontal`.
+fn Reading.reach(self) -> F64 { @distance * @zenith.sin() }
+
+// How far the foot of the pole is above the instrument.
+pub fn Reading.rise(self) -> F64 { @distance * @zenith.cos() - @pole }
+
+pub fn Pose.locate(self, reading: Reading) -> Spot {
+  @spot.step(@zero + reading.horizontal, reading.reach())
+}
+
+// How far the instrument turned clockwise to get to `later`, by the shorter way round.
+pub fn Pose.turn_to(self, later: Pose) -> F64 { (later.zero - @zero + pi).floor_mod(tau) - pi }
+
+// The pose of an instrument at `spot` for which `reading` points at `marker`.
+pub fn aim(spot: Spot, reading: Reading, marker: Spot) -> Pose {
+  unturned = Pose { spot, zero: 0.0 }
+  Pose { spot, zero: spot.bearing_to(marker) - spot.bearing_to(unturned.locate(reading)) }
+}

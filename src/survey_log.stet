@@ -1,0 +1,155 @@
+// Reads a survey log, which is a CSV file whose format README.md gives.
+import csv
+import math { tau }
+import ./geometry { Point, Reading, Spot }
+
+pub table AngleUnit | full_circle: F64 {
+  degrees           | 360.0
+  gon               | 400.0
+}
+
+// A measurement's cells, character for character. These are what the output shows as its readings.
+pub data Typed { height: Text, horizontal: Text, zenith: Text, distance: Text }
+
+// One measurement. `time` is empty if the log doesn't give it.
+pub data Shot { line: Int, id: Text, time: Text, typed: Typed, reading: Reading }
+
+// A measurement of a marker, with the place where that marker really is.
+pub data Sighting { shot: Shot, marker: Point }
+
+pub data Station { id: Text, point: Point, instrument_height: F64 }
+
+pub type Entry = station(Station) | backsight(Sighting) | check(Sighting) | find(Shot)
+
+pub data BadLog { line: Int, message: Text }
+
+type Kind = marker | setup | backsight | check | find
+
+const columns: List<Text> = [
+  "kind", "id", "height", "horizontal", "zenith", "distance", "east", "north", "elevation",
+]
+
+// No map grid reaches this far, and a float still holds such a length to well under a millimetre.
+const longest_length = 1e9
+
+pub fn read(bytes: [u8], unit: AngleUnit) -> List<Entry> {
+  read_rows(decode(bytes), unit) catch csv.ParseError(e) {
+    fail BadLog { line: e.line, message: "{e.kind.message()}" }
+  }
+}
+
+fn decode(bytes: [u8]) -> Str {
+  bytes.utf8() else {
+    index = bytes.split('\n').list().find_where(line => line.utf8() is none)
+      else panic("text is UTF-8 if all of its lines are")
+    fail BadLog { line: index + 1, message: "the text isn't UTF-8" }
+  }
+}
+
+fn read_rows(text: Str, unit: AngleUnit) -> List<Entry> {
+  var row = csv.named_reader(text, ',')
+  row.rename_columns(name => name.trim().lower_ascii())
+  if columns.first_where(name => not row.names.has(name)) is some(missing) {
+    fail BadLog { line: 1, message: "the header has no column named {missing}" }
+  }
+
+  var entries = List<Entry>(), markers = Map<Text, Point>()
+  while row.next() {
+    if row.row.all(each_cell => each_cell.is_blank()) { continue }
+    match read_kind(row) {
+      :marker => add_marker(edit markers, row)
+      :setup => entries.push(:station(read_station(row, markers)))
+      :backsight => entries.push(:backsight(read_sighting(row, markers, unit)))
+      :check => entries.push(:check(read_sighting(row, markers, unit)))
+      :find => entries.push(:find(read_shot(row, unit)))
+    }
+  }
+
+  entries
+}
+
+fn read_kind(row: csv.Reader) -> Kind {
+  Kind.from_name(cell(row, "kind").trim().lower_ascii())
+    else fail bad_cell(row, "kind", "marker, setup, backsight, check or find")
+}
+
+fn add_marker(edit markers: Map<Text, Point>, row: csv.Reader) {
+  id = read_id(row).trim()
+  spot = Spot { east: read_length(row, "east"), north: read_length(row, "north") }
+  point = Point { spot, elevation: read_length(row, "elevation") }
+  if markers.get(id) is some(earlier) and earlier != point {
+    fail BadLog { line: row.line, message: "marker {id} already has other coordinates" }
+  }
+
+  markers[id] = point
+}
+
+fn named_marker(row: csv.Reader, markers: Map<Text, Point>) -> Point {
+  id = read_id(row).trim()
+  markers.get(id) else fail BadLog { line: row.line, message: "no marker row above defines {id}" }
+}
+
+fn read_station(row: csv.Reader, markers: Map<Text, Point>) -> Station {
+  Station {
+    id: read_id(row),
+    point: named_marker(row, markers),
+    instrument_height: read_length(row, "height"),
+  }
+}
+
+fn read_sighting(row: csv.Reader, markers: Map<Text, Point>, unit: AngleUnit) -> Sighting {
+  Sighting { shot: read_shot(row, unit), marker: named_marker(row, markers) }
+}
+
+fn read_shot(row: csv.Reader, unit: AngleUnit) -> Shot {
+  typed = Typed {
+    height: cell(row, "height"),
+    horizontal: cell(row, "horizontal"),
+    zenith: cell(row, "zenith"),
+    distance: cell(row, "distance"),
+  }
+
+  reading = Reading {
+    pole: read_length(row, "height"),
+    horizontal: read_angle(row, "horizontal", unit),
+    zenith: read_angle(row, "zenith", unit),
+    distance: read_length(row, "distance"),
+  }
+
+  // Instruments log a distance of 0 when they got no reflection.
+  if reading.distance <= 0.0 { fail bad_cell(row, "distance", "above 0") }
+  Shot { line: row.line, id: read_id(row), time: row.get("time") else "", typed, reading }
+}
+
+fn read_id(row: csv.Reader) -> Str {
+  id = cell(row, "id")
+  if id.is_blank() { fail bad_cell(row, "id", "a name") }
+  id
+}
+
+fn read_length(row: csv.Reader, column: Str) -> F64 {
+  metres = read_number(row, column)
+  if metres.abs() > longest_length { fail bad_cell(row, column, "within a billion metres of 0") }
+  metres
+}
+
+fn read_angle(row: csv.Reader, column: Str, unit: AngleUnit) -> F64 {
+  angle = read_number(row, column)
+  if not (0.0 <= angle <= unit.full_circle) {
+    fail bad_cell(row, column, "from 0 to {unit.full_circle} {unit.name}")
+  }
+
+  angle / unit.full_circle * tau
+}
+
+fn read_number(row: csv.Reader, column: Str) -> F64 {
+  cell(row, column).trim().to_float() else fail bad_cell(row, column, "a number")
+}
+
+fn cell(row: csv.Reader, column: Str) -> Str {
+  row.get(column) else panic("the header was checked for every column")
+}
+
+fn bad_cell(row: csv.Reader, column: Str, wanted: Str) -> BadLog {
+  BadLog { line: row.line, message: "{column} should be {wanted}, not \"{cell(row, column)}\"" }
+}

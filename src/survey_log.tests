@@ -1,0 +1,61 @@
+const start = """
+  kind,id,height,horizontal,zenith,distance,east,north,elevation
+  marker,M1,,,,,100,200,50
+
+  """
+
+fn refusal(text: [u8], unit: AngleUnit = :degrees) -> Text {
+  _ = read(text, unit) catch e { return "{e.line}: {e.message}" }
+  "accepted"
+}
+
+test "reads each kind of row, and keeps the cells as they were typed" {
+  rows = "setup,M1,1.55,,,,,,\nbacksight,M1,1.5,0,90,5,,,\nCheck, M1,1.5,0,90,5,,,\n"
+    + ",,,,,,,,\nfind,Çanak 7,1.500, 045.10,90,1e1,,,\n"
+  [:station(station), :backsight(_), :check(sighting), :find(shot)] =
+    read(start + rows, :degrees) else panic("the entries are of other kinds")
+  expect station.instrument_height == 1.55
+  expect sighting.marker == Point { spot: Spot { east: 100.0, north: 200.0 }, elevation: 50.0 }
+  expect (shot.line, shot.id, shot.reading.distance) == (7, "Çanak 7", 10.0)
+  expect shot.typed
+    == Typed { height: "1.500", horizontal: " 045.10", zenith: "90", distance: "1e1" }
+}
+
+test "columns may come in any order, with a time and others among them" {
+  text = "\u{feff}Time,note,ID,kind,distance,zenith,horizontal,height,east,north,elevation\r\n"
+    + "09:15,\"bone, burnt\",F1,find,4,100,200,0,,,\r\n"
+  [:find(shot)] = read(text, :gon) else panic("there should be one find")
+  expect shot.time == "09:15"
+  expect shot.reading.horizontal.to_degrees().is_near(180.0, 1e-9)
+  expect shot.reading.zenith.to_degrees().is_near(90.0, 1e-9)
+}
+
+test "a marker may be repeated, but not moved" {
+  expect refusal(start + "marker,M1,,,,,100.0,200,50") == "accepted"
+  expect refusal(start + "marker,M1,,,,,100,200,51") == "3: marker M1 already has other coordinates"
+}
+
+test "a bad row is refused with its line" {
+  expect refusal(start + "fnd,F1,1.5,0,90,5,,,")
+    == `3: kind should be marker, setup, backsight, check or find, not "fnd"`
+  expect refusal(start + "find,,1.5,0,90,5,,,") == `3: id should be a name, not ""`
+  expect refusal(start + "find,F1,,0,90,5,,,") == `3: height should be a number, not ""`
+  expect refusal(start + "find,F1,1.5,nan,90,5,,,") == `3: horizontal should be a number, not "nan"`
+  expect refusal(start + "find,F1,1.5,0,90,0,,,") == `3: distance should be above 0, not "0"`
+  expect refusal(start + "find,F1,1.5,0,90,1e300,,,")
+    == `3: distance should be within a billion metres of 0, not "1e300"`
+  expect refusal(start + "check,M2,1.5,0,90,5,,,") == "3: no marker row above defines M2"
+  expect refusal(start + "find,F1,1,5,0,90,5,,,").starts_with("3: ")
+  expect refusal(concat([start, "find,", [0xC7], "anak"])) == "3: the text isn't UTF-8"
+}
+
+test "an angle has to fit the unit" {
+  text = start + "find,F1,1.5,380,90,5,,,"
+  expect refusal(text) == `3: horizontal should be from 0 to 360 degrees, not "380"`
+  expect refusal(text, :gon) == "accepted"
+}
+
+test "the header needs every column" {
+  expect refusal("") == "1: the header has no column named kind"
+  expect refusal("kind,id,height\n") == "1: the header has no column named horizontal"
+}

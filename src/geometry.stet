@@ -48,3 +48,29 @@ pub fn aim(spot: Spot, reading: Reading, marker: Spot) -> Pose {
   unturned = Pose { spot, zero: 0.0 }
   Pose { spot, zero: spot.bearing_to(marker) - spot.bearing_to(unturned.locate(reading)) }
 }
+
+// The pose at `spot` that has `reading` point at `marker`, moved along that line of sight until the
+// distance fits too.
+pub fn aim_and_slide(spot: Spot, reading: Reading, marker: Spot) -> Pose {
+  aimed = aim(spot, reading, marker)
+  aimed.slid(aimed.locate(reading), marker)
+}
+
+// The pose that best puts two readings on their markers. It shares any misfit between them.
+pub fn resect(first: Reading, first_marker: Spot, second: Reading, second_marker: Spot) -> Pose {
+  unturned = Pose { spot: first_marker, zero: 0.0 }
+  seen = unturned.locate(first).bearing_to(unturned.locate(second))
+  turned = Pose { ..unturned, zero: first_marker.bearing_to(second_marker) - seen }
+  turned.slid(
+    turned.locate(first).halfway_to(turned.locate(second)),
+    first_marker.halfway_to(second_marker),
+  )
+}
+
+fn Pose.slid(self, from: Spot, to: Spot) -> Pose {
+  Pose { spot: @spot.step(from.bearing_to(to), from.distance_to(to)), zero: @zero }
+}
+
+fn Spot.halfway_to(self, other: Spot) -> Spot {
+  Spot { east: (@east + other.east) / 2.0, north: (@north + other.north) / 2.0 }
+}

@@ -39,6 +39,7 @@ pub fn split(entries: [Entry]) -> List<Setup> {
       setups.flat_map(setup => shots_in_setup(setup)),
       entries[..at].flat_map(done => shots_in_entry(done)),
     )
+
     match entry {
       :station(station) => {
         latest = station

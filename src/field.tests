@@ -1,0 +1,87 @@
+// A crew in the field, for tests. It knows where everything really is, and writes the log that its
+// instrument would. Its arithmetic shares nothing with the program's.
+import ./setups { Setup }
+import ./survey_log
+
+pub data Place { east: F64, north: F64, elevation: F64 }
+
+pub table Marker | east: F64 | north: F64 | elevation: F64 {
+  station        | 1000.0    | 2000.0     | 100.0
+  wall           | 1000.0    | 2020.0     | 100.5
+  rock           | 1015.0    | 1995.0     | 99.2
+  near           | 1000.8    | 2000.6     | 100.1
+}
+
+pub data Crew {
+  rows: List<Text>,
+  finds: List<Place> = [],
+  instrument: Place = Place { east: 0.0, north: 0.0, elevation: 0.0 },
+  zero: F64 = 0.0,
+  pole: F64 = 1.5,
+  typed_pole: F64 = 1.5,
+}
+
+// A crew that has set up and taken its backsight.
+pub fn Crew.new() -> Crew {
+  var crew = Crew.unpacked()
+  crew.set_up()
+  crew
+}
+
+pub fn Crew.unpacked() -> Crew {
+  header: List<Text> = ["kind,id,height,horizontal,zenith,distance,east,north,elevation"]
+  markers = Marker.all.map(m => "marker,{m.name},,,,,{m.east},{m.north},{m.elevation}")
+  Crew { rows: header + markers }
+}
+
+// The instrument's real height is always 1.55.
+pub fn Crew.set_up(edit self, typed_height: F64 = 1.55) {
+  @instrument = Place { east: 1000.0, north: 2000.0, elevation: 101.55 }
+  @zero = 37.0
+  @rows.push("setup,station,{typed_height},,,,,,")
+  @sight("backsight", :wall)
+}
+
+// `turn` is in degrees.
+pub fn Crew.bump(edit self, turn: F64 = 0.0, east: F64 = 0.0, north: F64 = 0.0, up: F64 = 0.0) {
+  @zero += turn
+  @instrument.east += east
+  @instrument.north += north
+  @instrument.elevation += up
+}
+
+pub fn Crew.set_pole(edit self, real: F64, typed: F64) {
+  @pole = real
+  @typed_pole = typed
+}
+
+// `slip` is how far east of the marker the pole stands.
+pub fn Crew.check(edit self, marker: Marker, slip: F64 = 0.0) { @sight("check", marker, slip) }
+
+// Each find is in a different place.
+pub fn Crew.find(edit self) {
+  n = F64(@finds.size % 20)
+  place = Place { east: 992.0 + 0.9 * n, north: 2009.0 - 0.2 * n, elevation: 98.0 - 0.05 * n }
+  @finds.push(place)
+  @measure("find", "F{@finds.size}", place)
+}
+
+pub fn Crew.log(self) -> Text { @rows.join("\n") + "\n" }
+
+pub fn Crew.setups(self) -> List<Setup> { setups.split(survey_log.read(@log(), :degrees)) }
+
+fn Crew.sight(edit self, kind: Str, marker: Marker, slip: F64 = 0.0) {
+  place = Place { east: marker.east + slip, north: marker.north, elevation: marker.elevation }
+  @measure(kind, marker.name, place)
+}
+
+fn Crew.measure(edit self, kind: Str, id: Str, place: Place) {
+  east = place.east - @instrument.east
+  north = place.north - @instrument.north
+  up = place.elevation + @pole - @instrument.elevation
+  distance = (east * east + north * north + up * up).sqrt()
+  horizontal = (90.0 - north.atan2(east).to_degrees() - @zero).floor_mod(360.0)
+  zenith = (up / distance).acos().to_degrees()
+  angles = "{horizontal.to_fixed(4)},{zenith.to_fixed(4)}"
+  @rows.push("{kind},{id},{@typed_pole.to_fixed(3)},{angles},{distance.to_fixed(4)},,,")
+}

@@ -1,0 +1,128 @@
+// Follows the tripod through one setup, as seen from above. No pole height has any effect here, so
+// a check that misses sideways is never blamed on the pole.
+import ./geometry { Pose, aim_and_slide, millimetres, resect }
+import ./setups { Setup }
+import ./survey_log { Sighting }
+
+// How many millimetres a good check may miss its marker by.
+pub type Tolerance = Int where it >= 1, "should be at least 1 mm"
+
+// A bump shifts a standing tripod by no more than this many millimetres. Beyond that, it was
+// carried, or the log names the wrong marker, and a correction would only hide the mistake.
+pub const largest_bump = 200
+
+pub type Finding =
+  | steady        // The check fits the tripod's position so far.
+  | inconclusive  // It fits that, but it also fits the position that a bad check suggests.
+  | bumped        // It's the first to show a new position.
+  | stray         // It misses, but a later check fits the earlier position again.
+  | unexplained   // It misses by more than a bump would.
+
+// The tripod's position before and after a bump. With no second marker, a sideways slide looks just
+// like a turn, and is taken for one.
+pub data Bump { from: Pose, to: Pose, has_second_marker: Bool }
+
+// `bump` is the latest one that this check shows, or may show if it's inconclusive.
+pub data Footing { finding: Finding, bump: Bump? }
+
+// The checks before `end` that agree on one new position.
+data Episode { bump: Bump, end: Int, is_undone: Bool }
+
+// Returns a footing for each of the setup's sightings, starting with the backsight.
+pub fn follow(setup: Setup, tolerance: Tolerance) -> List<Footing> {
+  sightings = setup.stretches.map(stretch => stretch.sighting)
+  var footings = List<Footing>(), pose = setup.logged_pose(), latest: Bump? = none
+  while footings.size < sightings.size {
+    start = footings.size
+    if miss(pose, sightings[start]) <= tolerance {
+      footings.push(Footing { finding: :steady, bump: latest })
+      continue
+    }
+
+    episode = gather(sightings, start, pose, tolerance)
+    bump = episode.bump
+    if episode.is_undone or bump.slide() > largest_bump {
+      failed: Finding = if episode.is_undone { :stray } else { :unexplained }
+      for sighting in sightings[start..episode.end] {
+        finding = if miss(pose, sighting) <= tolerance { Finding.inconclusive } else { failed }
+        footings.push(Footing { finding, bump: latest })
+      }
+    } else {
+      doubt_earlier_checks(edit footings, sightings, bump, tolerance)
+      footings.push(Footing { finding: :bumped, bump })
+      footings.grow_to(episode.end, Footing { finding: :steady, bump })
+      pose = bump.to
+      latest = bump
+    }
+  }
+
+  footings
+}
+
+// How far a sighting lands from its marker, in millimetres.
+pub fn miss(pose: Pose, sighting: Sighting) -> Int {
+  millimetres(pose.locate(sighting.shot.reading).distance_to(sighting.marker.spot))
+}
+
+pub fn Bump.slide(self) -> Int { millimetres(@from.spot.distance_to(@to.spot)) }
+
+// Fits a new position to the bad check at `start`, and tries it on the checks that follow.
+fn gather(sightings: [Sighting], start: Int, from: Pose, tolerance: Tolerance) -> Episode {
+  first = sightings[start]
+  to = aim_and_slide(from.spot, first.shot.reading, first.marker.spot)
+  var bump = Bump { from, to, has_second_marker: false }
+  for at in start + 1..sightings.size {
+    next = sightings[at]
+    if rules_out(next, bump, tolerance) { return Episode { bump, end: at, is_undone: true } }
+    is_second_marker = not bump.has_second_marker and are_well_apart(first, next, from)
+    if is_second_marker and fit_to_ends(sightings[start..at + 1], tolerance) is some(pose) {
+      bump.to = pose
+    }
+
+    if miss(bump.to, next) > tolerance { return Episode { bump, end: at, is_undone: false } }
+    if is_second_marker { bump.has_second_marker = true }
+  }
+
+  Episode { bump, end: sightings.size, is_undone: false }
+}
+
+// Whether a check shows that the tripod stood as it did before the bump. One that's about as near
+// to both positions shows nothing, as when a slight turn is checked on a marker close by.
+fn rules_out(sighting: Sighting, bump: Bump, tolerance: Tolerance) -> Bool {
+  before = miss(bump.from, sighting)
+  after = miss(bump.to, sighting)
+  before <= tolerance and (after > tolerance or after - before > tolerance / 2)
+}
+
+// Two markers that are close together would fix the direction poorly.
+fn are_well_apart(first: Sighting, second: Sighting, pose: Pose) -> Bool {
+  marker = first.marker.spot
+  marker.distance_to(second.marker.spot) > marker.distance_to(pose.spot) / 2.0
+}
+
+// The position that the first and last sightings give, if all of them could have come from it.
+fn fit_to_ends(sightings: [Sighting], tolerance: Tolerance) -> Pose? {
+  first = sightings[0]
+  last = sightings[sightings.size - 1]
+  pose = resect(first.shot.reading, first.marker.spot, last.shot.reading, last.marker.spot)
+  ends_fit = miss(pose, first) + miss(pose, last) <= tolerance
+  if ends_fit and sightings.all(sighting => miss(pose, sighting) <= tolerance) {
+    pose
+  } else {
+    none
+  }
+}
+
+// The bump may have come before checks that passed, if they couldn't have shown it. It can't have
+// come before the backsight.
+fn doubt_earlier_checks(
+  edit footings: List<Footing>,
+  sightings: [Sighting],
+  bump: Bump,
+  tolerance: Tolerance,
+) {
+  for at in reverse 1..footings.size {
+    if footings[at].finding != :steady or rules_out(sightings[at], bump, tolerance) { return }
+    footings[at] = Footing { finding: :inconclusive, bump }
+  }
+}

@@ -1,0 +1,92 @@
+import ./field { Crew }
+
+fn findings(crew: Crew) -> Text {
+  follow(crew.setups()[0], 10).map(footing => footing.finding.name).join(" ")
+}
+
+// The last bump's turn in hundredths of a degree, its slide, and whether two markers fixed it.
+fn last_bump(crew: Crew) -> (Int?, Int, Bool) {
+  bump = follow(crew.setups()[0], 10).last()?.bump else panic("there was no bump")
+  turn = (bump.from.turn_to(bump.to).to_degrees() * 100.0).round().to_int()
+  (turn, bump.slide(), bump.has_second_marker)
+}
+
+test "a miss of exactly the tolerance is good, and a millimetre more is not" {
+  (slip, expected) = each((0.010, "steady steady"), (0.011, "steady bumped"))
+  var crew = Crew()
+  crew.check(:wall, slip)
+  expect findings(crew) == expected
+}
+
+test "a wrong pole height is no movement" {
+  var crew = Crew()
+  crew.set_pole(1.8, 1.3)
+  crew.check(:rock)
+  expect findings(crew) == "steady steady"
+}
+
+test "one marker shows a turn, and a slide along the line of sight" {
+  var crew = Crew()
+  crew.check(:wall)
+  crew.bump(turn: 0.25, north: 0.03)
+  crew.check(:wall)
+  crew.check(:wall)
+  expect findings(crew) == "steady steady bumped steady"
+  expect last_bump(crew) == (25, 30, false)
+}
+
+test "a second marker tells a sideways slide from a turn" {
+  var crew = Crew()
+  crew.bump(east: 0.04)
+  crew.check(:wall)
+  expect last_bump(crew) == (11, 0, false)
+  crew.check(:rock)
+  expect findings(crew) == "steady bumped steady"
+  expect last_bump(crew) == (0, 40, true)
+}
+
+test "a second bump is measured from the first" {
+  var crew = Crew()
+  for turn in [0.3, -0.1] {
+    crew.bump(turn)
+    crew.check(:wall)
+    crew.check(:rock)
+  }
+
+  expect findings(crew) == "steady bumped steady bumped steady"
+  expect last_bump(crew) == (-10, 0, true)
+}
+
+test "two markers that disagree mean two bumps" {
+  var crew = Crew()
+  crew.bump(turn: 0.2)
+  crew.check(:wall)
+  crew.bump(turn: 0.5)
+  crew.check(:rock)
+  expect findings(crew) == "steady bumped bumped"
+}
+
+test "a miss that goes away again is stray, whatever its size" {
+  var crew = Crew()
+  crew.check(:rock, slip: each(0.03, 5.0))
+  crew.check(each(:wall, :rock))
+  expect findings(crew) == "steady stray steady"
+}
+
+test "a tripod that was carried off isn't called bumped" {
+  var crew = Crew()
+  crew.bump(east: 2.0, north: 1.0)
+  crew.check(:wall)
+  crew.check(:rock)
+  expect findings(crew) == "steady unexplained unexplained"
+}
+
+test "a marker too near to show a turn neither dates it nor undoes it" {
+  var crew = Crew()
+  crew.check(:rock)
+  crew.bump(turn: 0.15)
+  crew.check(:near)
+  crew.check(:wall)
+  crew.check(:near)
+  expect findings(crew) == "steady steady inconclusive bumped steady"
+}

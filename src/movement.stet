@@ -18,6 +18,9 @@ pub type Finding =
   | stray         // It misses, but a later check fits the earlier position again.
   | unexplained   // It misses by more than a bump would.
 
+// Whether the pole may have stood somewhere else than on the marker that the log names.
+pub fn Finding.is_off_marker(self) -> Bool { self is :stray | :unexplained }
+
 // The tripod's position before and after a bump. With no second marker, a sideways slide looks just
 // like a turn, and is taken for one.
 pub data Bump { from: Pose, to: Pose, has_second_marker: Bool }

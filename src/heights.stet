@@ -1,0 +1,129 @@
+// Explains the checks that land too high or too low. The instrument's height is in every
+// measurement, but a pole height is only in those that were taken before the next one was typed.
+import ./geometry { millimetres }
+import ./movement { Footing, Tolerance, largest_bump }
+import ./setups { Setup }
+
+pub type Cause =
+  | tripod   // The instrument isn't at the height that the log gives.
+  | pole     // The pole isn't at the height that was typed.
+  | unclear  // It's one of those, and no check says which.
+
+// `miss` is how many metres too high the check landed. `is_new` is false if it only repeats the
+// check before it.
+pub data Fault { cause: Cause, miss: F64, is_new: Bool }
+
+// `sunk` is how many metres the instrument is known to be below its logged height.
+pub data Level { sunk: F64, fault: Fault? = none }
+
+// How much too high the measurements that share this check's pole height are, besides `sunk`.
+pub fn Level.pole_miss(self) -> F64? {
+  fault = try @fault
+  if fault.cause == :tripod { none } else { fault.miss }
+}
+
+// What's known about a run of checks that have one typed pole height, and miss by the same amount.
+data Clues {
+  // How the next check differs from them, unless the tripod was bumped again before it.
+  next: NextCheck,
+  is_backsight: Bool,
+  is_too_large_for_a_bump: Bool,
+  was_bumped: Bool,
+  // The pole's height was typed anew since the check before, or was already wrong then.
+  is_pole_suspect: Bool,
+}
+
+type NextCheck = fits | same_miss_with_another_pole | says_nothing
+
+fn Clues.cause(self) -> Cause {
+  if @next == :fits { return :pole }
+  if @is_backsight {
+    return if @next == :says_nothing { :unclear } else { :tripod }
+  }
+
+  if @is_too_large_for_a_bump { return :pole }
+  if @next == :same_miss_with_another_pole { return :tripod }
+  if @was_bumped == @is_pole_suspect { :unclear } else if @was_bumped { :tripod } else { :pole }
+}
+
+// Returns a level for each of the setup's sightings, starting with the backsight.
+pub fn explain(setup: Setup, footings: [Footing], tolerance: Tolerance) -> List<Level> {
+  require footings.size == setup.stretches.size
+
+  checks = Checks { setup, footings, tolerance }
+  var levels = List<Level>(), sunk = 0.0
+  while levels.size < footings.size {
+    start = levels.size
+    if footings[start].finding.is_off_marker() or checks.fits(start, sunk) {
+      levels.push(Level { sunk })
+      continue
+    }
+
+    end = checks.end_of_run(start, sunk)
+    was_pole_wrong = levels.last()?.pole_miss() is not none
+    cause = checks.clues(start, end, sunk, was_pole_wrong).cause()
+    fault = Fault { cause, miss: checks.miss(start) - sunk, is_new: true }
+    if cause == :tripod { sunk = checks.miss(start) }
+    levels.push(Level { sunk, fault })
+    levels.grow_to(end, Level { sunk, fault: Fault { ..fault, is_new: false } })
+  }
+
+  levels
+}
+
+type Checks { setup: read Setup, footings: [Footing], tolerance: Tolerance }
+
+// How many metres above its marker a check lands, with no correction.
+fn Checks.miss(self, at: Int) -> F64 {
+  sighting = @setup.stretches[at].sighting
+  @setup.logged_point(sighting.shot).elevation - sighting.marker.elevation
+}
+
+fn Checks.pole(self, at: Int) -> F64 { @setup.stretches[at].sighting.shot.reading.pole }
+
+fn Checks.fits(self, at: Int, offset: F64) -> Bool {
+  millimetres(@miss(at) - offset).abs() <= @tolerance
+}
+
+// A check that fits both ways counts for the nearer one, so that noise doesn't split a fault that's
+// about as large as the tolerance.
+fn Checks.repeats(self, at: Int, first: Int, sunk: F64) -> Bool {
+  not @footings[at].finding.is_off_marker()
+    and @fits(at, @miss(first))
+    and (@miss(at) - @miss(first)).abs() < (@miss(at) - sunk).abs()
+}
+
+fn Checks.end_of_run(self, start: Int, sunk: F64) -> Int {
+  for at in start + 1..@footings.size {
+    if @pole(at) != @pole(start) or not @repeats(at, start, sunk) { return at }
+  }
+
+  @footings.size
+}
+
+fn Checks.clues(self, start: Int, end: Int, sunk: F64, was_pole_wrong: Bool) -> Clues {
+  Clues {
+    next: @next_check(start, end, sunk),
+    is_backsight: start == 0,
+    is_too_large_for_a_bump: millimetres(@miss(start) - sunk).abs() > largest_bump,
+    was_bumped: @footings[start].finding == :bumped,
+    is_pole_suspect: was_pole_wrong or (start > 0 and @was_retyped_before(start)),
+  }
+}
+
+fn Checks.next_check(self, start: Int, end: Int, sunk: F64) -> NextCheck {
+  skipped = @footings[end..].find_where(footing => not footing.finding.is_off_marker())
+    else return :says_nothing
+  next = end + skipped
+  if @footings[next].finding == :bumped { return :says_nothing }
+  if @repeats(next, start, sunk) {
+    return if @pole(next) != @pole(start) { :same_miss_with_another_pole } else { :says_nothing }
+  }
+
+  if @fits(next, sunk) { :fits } else { :says_nothing }
+}
+
+fn Checks.was_retyped_before(self, at: Int) -> Bool {
+  @pole(at - 1) != @pole(at)
+    or @setup.stretches[at - 1].finds.any(find => find.reading.pole != @pole(at))
+}

@@ -1,0 +1,95 @@
+import ./field { Crew }
+import ./movement
+
+// Gives each check's fault in millimetres, with "again" for a repeat, and "-" if it has none.
+fn faults(crew: Crew) -> Text {
+  setup = crew.setups()[0]
+  explain(setup, movement.follow(setup, 10), 10).map(level => describe(level.fault)).join(", ")
+}
+
+fn describe(found: Fault?) -> Text {
+  fault = found else return "-"
+  if fault.is_new { "{fault.cause.name} {millimetres(fault.miss)}" } else { "again" }
+}
+
+test "a miss of exactly the tolerance is good, and a millimetre more is not" {
+  (real, expected) = each((1.31, "-, -"), (1.311, "-, pole 11"), (1.289, "-, pole -11"))
+  var crew = Crew()
+  crew.set_pole(real, 1.3)
+  crew.check(:wall)
+  expect faults(crew) == expected
+}
+
+test "a miss that goes when the height is typed again is the pole's" {
+  var crew = Crew()
+  crew.set_pole(1.55, 1.5)
+  crew.check(:wall)
+  crew.check(:rock)
+  crew.set_pole(1.55, 1.55)
+  crew.check(:wall)
+  expect faults(crew) == "-, pole 50, again, -"
+}
+
+test "a miss that stays with another pole height is the tripod's" {
+  var crew = Crew()
+  crew.bump(up: -0.03)
+  crew.check(:wall)
+  crew.set_pole(2.0, 2.0)
+  crew.check(:wall)
+  expect faults(crew) == "-, tripod 30, -"
+}
+
+test "with no later check, what else happened decides" {
+  (turn, pole, cause) =
+    each((0.2, 1.5, "tripod"), (0.0, 2.0, "pole"), (0.0, 1.5, "unclear"), (0.2, 2.0, "unclear"))
+  var crew = Crew()
+  crew.bump(turn, up: -0.03)
+  crew.set_pole(pole, pole)
+  crew.check(:wall)
+  expect faults(crew) == "-, {cause} 30"
+}
+
+test "a miss that's too large for a bump is the pole's, even at a bump" {
+  var crew = Crew()
+  crew.bump(turn: each(0.0, 0.2))
+  crew.set_pole(1.8, 1.5)
+  crew.check(:wall)
+  expect faults(crew) == "-, pole 300"
+}
+
+test "a pole's fault is measured from where the tripod has sunk to" {
+  var crew = Crew()
+  crew.bump(turn: 0.2, up: -0.03)
+  crew.check(:wall)
+  crew.set_pole(1.8, 1.3)
+  crew.check(:wall)
+  expect faults(crew) == "-, tripod 30, pole 500"
+}
+
+test "a bump doesn't take the blame for a pole that was already wrong" {
+  var crew = Crew()
+  crew.set_pole(1.35, 1.3)
+  crew.check(:wall)
+  crew.bump(turn: 0.2, up: -0.02)
+  crew.check(:wall)
+  expect faults(crew) == "-, pole 50, unclear 70"
+}
+
+test "a mistyped instrument height is unclear until another pole height is checked" {
+  var crew = Crew.unpacked()
+  crew.set_up(typed_height: 1.15)
+  crew.check(:rock)
+  expect faults(crew) == "unclear -400, again"
+  crew.set_pole(2.0, 2.0)
+  crew.check(:rock)
+  expect faults(crew) == "tripod -400, again, -"
+}
+
+test "a stray check's height says nothing" {
+  var crew = Crew()
+  crew.set_pole(1.8, 1.3)
+  crew.check(:wall, slip: 0.5)
+  crew.set_pole(1.5, 1.5)
+  crew.check(:wall)
+  expect faults(crew) == "-, -, -"
+}

@@ -1,6 +1,6 @@
 // Follows the tripod through one setup, as seen from above. No pole height has any effect here, so
 // a check that misses sideways is never blamed on the pole.
-import ./geometry { Pose, aim_and_slide, millimetres, resect }
+import ./geometry { Pose, Spot, aim_and_slide, millimetres, resect }
 import ./setups { Setup }
 import ./survey_log { Sighting }
 
@@ -22,8 +22,9 @@ pub type Finding =
 pub fn Finding.is_off_marker(self) -> Bool { self is :stray | :unexplained }
 
 // The tripod's position before and after a bump. With no second marker, a sideways slide looks just
-// like a turn, and is taken for one.
-pub data Bump { from: Pose, to: Pose, has_second_marker: Bool }
+// like a turn, and is taken for one. `reach` is how many metres away the farthest marker that
+// confirms the new position is.
+pub data Bump { from: Pose, to: Pose, has_second_marker: Bool, reach: F64 }
 
 // `bump` is the latest one that this check shows, or may show if it's inconclusive.
 pub data Footing { finding: Finding, bump: Bump? }
@@ -69,11 +70,16 @@ pub fn miss(pose: Pose, sighting: Sighting) -> Int {
 
 pub fn Bump.slide(self) -> Int { millimetres(@from.spot.distance_to(@to.spot)) }
 
+// An error in the fitted direction grows with distance, so a fit isn't trusted far past its
+// markers.
+pub fn Bump.covers(self, spot: Spot) -> Bool { @to.spot.distance_to(spot) <= 2.0 * @reach }
+
 // Fits a new position to the bad check at `start`, and tries it on the checks that follow.
 fn gather(sightings: [Sighting], start: Int, from: Pose, tolerance: Tolerance) -> Episode {
   first = sightings[start]
   to = aim_and_slide(from.spot, first.shot.reading, first.marker.spot)
-  var bump = Bump { from, to, has_second_marker: false }
+  reach = to.spot.distance_to(first.marker.spot)
+  var bump = Bump { from, to, has_second_marker: false, reach }
   for at in start + 1..sightings.size {
     next = sightings[at]
     if rules_out(next, bump, tolerance) { return Episode { bump, end: at, is_undone: true } }
@@ -84,6 +90,7 @@ fn gather(sightings: [Sighting], start: Int, from: Pose, tolerance: Tolerance) -
 
     if miss(bump.to, next) > tolerance { return Episode { bump, end: at, is_undone: false } }
     if is_second_marker { bump.has_second_marker = true }
+    bump.reach = max(bump.reach, bump.to.spot.distance_to(next.marker.spot))
   }
 
   Episode { bump, end: sightings.size, is_undone: false }

@@ -1,0 +1,153 @@
+// Judges each find by the checks on either side of it, and proposes corrections.
+import ./geometry { Point, millimetres }
+import ./heights { Level }
+import ./movement { Bump, Footing, Tolerance }
+import ./setups { Setup, Stretch }
+import ./survey_log { Shot, Sighting }
+
+// `sideways` and `up` are the millimetres by which the check misses, with no correction.
+pub data Check {
+  sighting: Sighting,
+  sideways: Int,
+  up: Int,
+  is_good: Bool,
+  footing: Footing,
+  level: Level,
+}
+
+pub type Status = good | corrected | unchecked | doubtful
+
+// Why the checks don't vouch for a find.
+pub table Caveat   | is_doubt: Bool {
+  before_bad_check | true
+  after_bad_check  | true
+  inconclusive     | true
+  pole_changed     | true
+  height_unclear   | true
+  marker_too_near  | true
+  no_later_check   | false
+  pole_not_checked | false
+}
+
+// The corrected position, and what went into it. `sunk` and `pole_miss` are in metres.
+pub data Proposal { point: Point, bump: Bump?, sunk: F64, pole_miss: F64? }
+
+pub data Find { shot: Shot, logged: Point, proposal: Proposal?, caveat: Caveat? }
+
+pub fn Find.status(self) -> Status {
+  if @caveat is some(caveat) and caveat.is_doubt { return :doubtful }
+  if @proposal is not none { :corrected } else if @caveat is not none { :unchecked } else { :good }
+}
+
+// `finds[i]` are the finds that were measured after `checks[i]`, and before the next check.
+pub data Review { setup: Setup, checks: List<Check>, finds: List<List<Find>> }
+
+pub fn review_all(setups: [Setup], tolerance: Tolerance) -> List<Review> {
+  setups.map(setup => review(setup, tolerance))
+}
+
+fn review(setup: Setup, tolerance: Tolerance) -> Review {
+  footings = movement.follow(setup, tolerance)
+  levels = heights.explain(setup, footings, tolerance)
+  checks = List.filled_by(setup.stretches.size, at => {
+    measure(setup, setup.stretches[at].sighting, footings[at], levels[at], tolerance)
+  })
+
+  finds = List.filled_by(checks.size, at => {
+    judge_stretch(setup, setup.stretches[at], checks[at], checks.get(at + 1))
+  })
+
+  Review { setup, checks, finds }
+}
+
+fn measure(
+  setup: Setup,
+  sighting: Sighting,
+  footing: Footing,
+  level: Level,
+  tolerance: Tolerance,
+) -> Check {
+  sideways = movement.miss(setup.logged_pose(), sighting)
+  up = millimetres(setup.logged_point(sighting.shot).elevation - sighting.marker.elevation)
+  is_good = sideways <= tolerance and up.abs() <= tolerance
+  Check { sighting, sideways, up, is_good, footing, level }
+}
+
+// Whether this check is the first to show that something went wrong.
+pub fn Check.shows_new_fault(self) -> Bool {
+  @footing.finding is :bumped | :stray | :unexplained
+    or (@level.fault is some(fault) and fault.is_new)
+}
+
+// The checks on either side of a find. It shares a check's pole if no other height was typed
+// between the two.
+type Neighbors { before: Check, after: Check?, shares_before: Bool, shares_after: Bool }
+
+fn judge_stretch(setup: Setup, stretch: Stretch, before: Check, after: Check?) -> List<Find> {
+  finds = stretch.finds[..]
+  pole_before = before.sighting.shot.reading.pole
+  pole_after = after?.sighting.shot.reading.pole
+  first_unlike_before = finds.find_where(shot => shot.reading.pole != pole_before) else finds.size
+  last_unlike_after = finds.find_last_where(shot => pole_after != shot.reading.pole) else -1
+  List.filled_by(finds.size, at => {
+    shares_before = at < first_unlike_before
+    shares_after = at > last_unlike_after
+    judge(setup, finds[at], Neighbors { before, after, shares_before, shares_after })
+  })
+}
+
+fn judge(setup: Setup, shot: Shot, neighbors: Neighbors) -> Find {
+  logged = setup.logged_point(shot)
+  proposal = neighbors.propose(shot, logged)
+  Find { shot, logged, proposal, caveat: neighbors.caveat(proposal) }
+}
+
+// Where the find is if the tripod already stood as it did at the next check.
+fn Neighbors.propose(self, shot: Shot, logged: Point) -> Proposal? {
+  latest = @after else @before
+  bump = latest.footing.bump
+  sunk = latest.level.sunk
+  pole_miss = @pole_miss()
+  if bump is none and sunk == 0.0 and pole_miss is none { return none }
+
+  spot = if bump is some(moved) { moved.to.locate(shot.reading) } else { logged.spot }
+  elevation = logged.elevation - sunk - (pole_miss else 0.0)
+  Proposal { point: Point { spot, elevation }, bump, sunk, pole_miss }
+}
+
+fn Neighbors.pole_miss(self) -> F64? {
+  if @shares_after and @after is some(next) and next.level.fault is not none {
+    return next.level.pole_miss()
+  }
+
+  if @shares_before { @before.level.pole_miss() } else { none }
+}
+
+fn Neighbors.caveat(self, proposal: Proposal?) -> Caveat? {
+  if @after is some(next) {
+    // A bad check only vouches for a find if it repeats a fault that the find is corrected for.
+    if not next.is_good and (@before.is_good or proposal is none) { return :before_bad_check }
+    if next.shows_new_fault() { return :before_bad_check }
+    if next.footing.finding == :inconclusive { return :inconclusive }
+  }
+
+  if @before.footing.finding.is_off_marker() { return :after_bad_check }
+  if @before.footing.finding == :inconclusive { return :inconclusive }
+  if @height_doubt() is some(doubt) { return doubt }
+  if proposal is some(proposed)
+      and proposed.bump is some(bump)
+      and not bump.covers(proposed.point.spot) {
+    return :marker_too_near
+  }
+
+  if @after is none { return :no_later_check }
+  if @shares_before or @shares_after { none } else { :pole_not_checked }
+}
+
+fn Neighbors.height_doubt(self) -> Caveat? {
+  fault = try @before.level.fault
+  if fault.cause == :tripod { return none }
+  if @shares_before and @shares_after and @after?.level.fault is none { return :pole_changed }
+  if fault.cause == :unclear and not @shares_before and not @shares_after { return :height_unclear }
+  none
+}

@@ -46,13 +46,30 @@ fn Clues.cause(self) -> Cause {
   if @was_bumped == @is_pole_suspect { :unclear } else if @was_bumped { :tripod } else { :pole }
 }
 
+pub spec fn every_height_fits(setup: Setup, tolerance: Tolerance) -> Bool {
+  every stretch in setup.stretches {
+    sighting = stretch.sighting
+    up = millimetres(setup.logged_point(sighting.shot).elevation - sighting.marker.elevation)
+    -tolerance <= up <= tolerance
+  }
+}
+
+pub spec fn Level.is_undisturbed(self) -> Bool { @sunk == 0.0 and @fault is none }
+
 // Returns a level for each of the setup's sightings, starting with the backsight.
 pub fn explain(setup: Setup, footings: [Footing], tolerance: Tolerance) -> List<Level> {
   require footings.size == setup.stretches.size
+  claim if every_height_fits(setup, tolerance) {
+    every level in result { level.is_undisturbed() }
+  }
 
   checks = Checks { setup, footings, tolerance }
   var levels = List<Level>(), sunk = 0.0
   while levels.size < footings.size {
+    invariant if every_height_fits(setup, tolerance) {
+      identical(sunk, 0.0) and every level in levels { level.is_undisturbed() }
+    }
+
     start = levels.size
     if footings[start].finding.is_off_marker() or checks.fits(start, sunk) {
       levels.push(Level { sunk })

@@ -32,11 +32,31 @@ pub data Footing { finding: Finding, bump: Bump? }
 // The checks before `end` that agree on one new position.
 data Episode { bump: Bump, end: Int, is_undone: Bool }
 
+pub spec fn every_check_fits(setup: Setup, tolerance: Tolerance) -> Bool {
+  every stretch in setup.stretches {
+    sighting = stretch.sighting
+    landed = setup.logged_point(sighting.shot).spot
+    millimetres(landed.distance_to(sighting.marker.spot)) <= tolerance
+  }
+}
+
+pub spec fn Footing.is_undisturbed(self) -> Bool { @finding == :steady and @bump is none }
+
 // Returns a footing for each of the setup's sightings, starting with the backsight.
 pub fn follow(setup: Setup, tolerance: Tolerance) -> List<Footing> {
+  claim if every_check_fits(setup, tolerance) {
+    every footing in result { footing.is_undisturbed() }
+  }
+
   sightings = setup.stretches.map(stretch => stretch.sighting)
   var footings = List<Footing>(), pose = setup.logged_pose(), latest: Bump? = none
   while footings.size < sightings.size {
+    invariant if every_check_fits(setup, tolerance) {
+      identical(pose, setup.logged_pose())
+        and latest is none
+        and every footing in footings { footing.is_undisturbed() }
+    }
+
     start = footings.size
     if miss(pose, sightings[start]) <= tolerance {
       footings.push(Footing { finding: :steady, bump: latest })

@@ -42,11 +42,83 @@ pub fn Find.status(self) -> Status {
 // `finds[i]` are the finds that were measured after `checks[i]`, and before the next check.
 pub data Review { setup: Setup, checks: List<Check>, finds: List<List<Find>> }
 
+// A good check lands on its marker with no correction.
+spec fn lands_on_marker(setup: Setup, sighting: Sighting, tolerance: Tolerance) -> Bool {
+  landed = setup.logged_point(sighting.shot)
+  millimetres(landed.spot.distance_to(sighting.marker.spot)) <= tolerance
+    and -tolerance <= millimetres(landed.elevation - sighting.marker.elevation) <= tolerance
+}
+
+spec fn is_good_check(setup: Setup, at: Int, tolerance: Tolerance) -> Bool {
+  0 <= at < setup.stretches.size and lands_on_marker(setup, setup.stretches[at].sighting, tolerance)
+}
+
+spec fn Find.is_left_alone(self) -> Bool { @proposal is none and @status() != :doubtful }
+
+spec fn Find.keeps_its_spot(self) -> Bool {
+  if @proposal is some(proposal) { identical(proposal.point.spot, @logged.spot) }
+}
+
+spec fn Check.is_undisturbed(self) -> Bool {
+  @is_good and @footing.is_undisturbed() and @level.is_undisturbed()
+}
+
+// What a pair of checks says about each find between them.
+spec fn Find.follows_from(self, before: Check, after: Check?) -> Bool {
+  (if before.is_good and after is some(next) and not next.is_good { @status() == :doubtful })
+    and (if @status() == :good { after is some(next) and next.is_good })
+    and (if before.is_undisturbed() and (after else before).is_undisturbed() { @is_left_alone() })
+    and (if (after else before).footing.bump is none { @keeps_its_spot() })
+}
+
 pub fn review_all(setups: [Setup], tolerance: Tolerance) -> List<Review> {
+  // Each setup is reviewed just as if it were the only one.
+  claim result.size == setups.size
+  claim every at, setup in setups { identical(result[at], review(setup, tolerance)) }
+
   setups.map(setup => review(setup, tolerance))
 }
 
 fn review(setup: Setup, tolerance: Tolerance) -> Review {
+  // Every find is reported once, with its readings and its uncorrected position.
+  claim result.finds.size == setup.stretches.size
+  claim every at, stretch in setup.stretches {
+    result.finds[at].size == stretch.finds.size and every index, find in result.finds[at] {
+      identical(find.shot, stretch.finds[index])
+        and identical(find.logged, setup.logged_point(find.shot))
+    }
+  }
+
+  // The finds between a good check and a bad one are doubtful.
+  claim every at in 0..result.finds.size - 1 {
+    if is_good_check(setup, at, tolerance) and not is_good_check(setup, at + 1, tolerance) {
+      every find in result.finds[at] { find.status() == :doubtful }
+    }
+  }
+
+  // Nobody is told that a find is good unless the next check was.
+  claim every at, finds in result.finds {
+    every find in finds {
+      if find.status() == :good { is_good_check(setup, at + 1, tolerance) }
+    }
+  }
+
+  // Good work is left alone.
+  claim if every stretch in setup.stretches {
+    lands_on_marker(setup, stretch.sighting, tolerance)
+  } {
+    every finds in result.finds {
+      every find in finds { find.is_left_alone() }
+    }
+  }
+
+  // Checks that only miss in height never move a find sideways.
+  claim if movement.every_check_fits(setup, tolerance) {
+    every finds in result.finds {
+      every find in finds { find.keeps_its_spot() }
+    }
+  }
+
   footings = movement.follow(setup, tolerance)
   levels = heights.explain(setup, footings, tolerance)
   checks = List.filled_by(setup.stretches.size, at => {
@@ -67,6 +139,8 @@ fn measure(
   level: Level,
   tolerance: Tolerance,
 ) -> Check {
+  claim result.is_good == lands_on_marker(setup, sighting, tolerance)
+
   sideways = movement.miss(setup.logged_pose(), sighting)
   up = millimetres(setup.logged_point(sighting.shot).elevation - sighting.marker.elevation)
   is_good = sideways <= tolerance and up.abs() <= tolerance
@@ -84,6 +158,8 @@ pub fn Check.shows_new_fault(self) -> Bool {
 type Neighbors { before: Check, after: Check?, shares_before: Bool, shares_after: Bool }
 
 fn judge_stretch(setup: Setup, stretch: Stretch, before: Check, after: Check?) -> List<Find> {
+  claim every find in result { find.follows_from(before, after) }
+
   finds = stretch.finds[..]
   pole_before = before.sighting.shot.reading.pole
   pole_after = after?.sighting.shot.reading.pole
@@ -97,6 +173,8 @@ fn judge_stretch(setup: Setup, stretch: Stretch, before: Check, after: Check?) -
 }
 
 fn judge(setup: Setup, shot: Shot, neighbors: Neighbors) -> Find {
+  claim result.follows_from(neighbors.before, neighbors.after)
+
   logged = setup.logged_point(shot)
   proposal = neighbors.propose(shot, logged)
   Find { shot, logged, proposal, caveat: neighbors.caveat(proposal) }

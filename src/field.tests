@@ -19,6 +19,8 @@ pub data Crew {
   zero: F64 = 0.0,
   pole: F64 = 1.5,
   typed_pole: F64 = 1.5,
+  // The prism is off by up to this many metres along each axis, differently on each row.
+  wobble: F64 = 0.0,
 }
 
 // A crew that has set up and taken its backsight.
@@ -76,9 +78,10 @@ fn Crew.sight(edit self, kind: Str, marker: Marker, slip: F64 = 0.0) {
 }
 
 fn Crew.measure(edit self, kind: Str, id: Str, place: Place) {
-  east = place.east - @instrument.east
-  north = place.north - @instrument.north
-  up = place.elevation + @pole - @instrument.elevation
+  row = F64(@rows.size)
+  east = place.east - @instrument.east + @wobble * (row * 1.7).sin()
+  north = place.north - @instrument.north + @wobble * (row * 2.9).sin()
+  up = place.elevation + @pole - @instrument.elevation + @wobble * (row * 4.3).sin()
   distance = (east * east + north * north + up * up).sqrt()
   horizontal = (90.0 - north.atan2(east).to_degrees() - @zero).floor_mod(360.0)
   zenith = (up / distance).acos().to_degrees()

@@ -1,15 +1,15 @@
-import ./field { Crew, Place }
+import ./field { Crew, Marker, Place }
 
 fn all_finds(crew: Crew) -> List<Find> {
   review_all(crew.setups(), 10).flat_map(reviewed => reviewed.finds.flat_map(finds => copy finds))
 }
 
 // Whether the proposed position, or else the logged one, is where the find really lay.
-fn Find.is_at(self, place: Place) -> Bool {
+fn Find.is_at(self, place: Place, margin: F64 = 0.001) -> Bool {
   point = @proposal?.point else @logged
-  point.spot.east.is_near(place.east, 0.001)
-    and point.spot.north.is_near(place.north, 0.001)
-    and point.elevation.is_near(place.elevation, 0.001)
+  point.spot.east.is_near(place.east, margin)
+    and point.spot.north.is_near(place.north, margin)
+    and point.elevation.is_near(place.elevation, margin)
 }
 
 // Gives each find's status and caveat, and says if it ends up in the wrong place.
@@ -124,4 +124,96 @@ test "a fit to a near marker isn't trusted for a distant find" {
   crew.find()
   crew.check(:near)
   expect verdicts(crew) == ["doubtful marker_too_near (misplaced)"]
+}
+
+table Pole | height: F64 {
+  short    | 1.3
+  usual    | 1.5
+  long     | 2.0
+}
+
+// One thing that may happen between two rounds of checks.
+type Event =
+  | nothing
+  | new_pole(Pole)
+  | mistyped_pole(Pole)
+  | turn(Bool)
+  | slide(Bool)
+  | knock
+  | new_setup
+
+fn Crew.undergo(edit self, event: Event) {
+  match event {
+    :nothing => {}
+    :new_pole(pole) => @set_pole(pole.height, pole.height)
+    :mistyped_pole(pole) => @set_pole(pole.height + 0.3, pole.height)
+    :turn(is_clockwise) => @bump(turn: if is_clockwise { 0.4 } else { -0.3 })
+    :slide(is_east) => if is_east { @bump(east: 0.04) } else { @bump(north: -0.05) }
+    :knock => @bump(turn: 0.7, east: -0.02, north: 0.03, up: -0.025)
+    :new_setup => @set_up()
+  }
+}
+
+// Each round has a find on either side of its event, and then checks two markers with a find
+// between.
+fn dig(events: [Event], wobble: F64) -> Crew {
+  var crew = Crew { ..Crew(), wobble }
+  for event in events {
+    crew.find()
+    crew.undergo(event)
+    crew.find()
+    crew.check(:wall)
+    crew.find()
+    crew.check(:rock)
+  }
+
+  crew
+}
+
+test "a find that's called good or corrected is where it really lay" (events: List<Event>) {
+  (wobble, margin) = each((0.0, 0.001), (0.001, 0.005))
+  crew = dig(events, wobble)
+  finds = all_finds(crew)
+  expect finds.size == crew.finds.size
+  for at, find in finds {
+    if find.caveat is none { expect find.is_at(crew.finds[at], margin) }
+  }
+}
+
+test "one fault puts only its own round in doubt" (event: Event) {
+  statuses = all_finds(dig([:nothing, event, :nothing], 0.001)).map(find => find.status())
+  expected: List<Status> = match event {
+    :nothing | :new_pole(_) => List.filled(6, Status.good)
+    :new_setup => [Status.unchecked] + List.filled(5, Status.good)
+    else => List.filled(2, Status.doubtful) + List.filled(4, Status.corrected)
+  }
+
+  expect statuses == List.filled(3, Status.good) + expected
+}
+
+test "what happens in other setups changes nothing" (earlier: List<Event>, later: List<Event>) {
+  alone = dig([:nothing, :knock, :mistyped_pole(:long)], 0.0)
+  before = dig(earlier, 0.0)
+  joined = Crew { rows: before.rows + alone.rows[1..] + dig(later, 0.0).rows[1..] }
+  expected = all_finds(alone)
+  for at, find in all_finds(joined)[before.finds.size..][..expected.size] {
+    expect Find { ..find, shot: expected[at].shot } == expected[at]
+  }
+}
+
+type Step = find | check(Marker) | slip(Marker) | undergo(Event)
+
+test "any order of work gets a verdict for every find" (steps: List<Step>) {
+  var crew = Crew()
+  for step in steps {
+    match step {
+      :find => crew.find()
+      :check(marker) => crew.check(marker)
+      :slip(marker) => crew.check(marker, slip: 0.05)
+      :undergo(event) => crew.undergo(event)
+    }
+  }
+
+  expect all_finds(crew).map(find => find.shot.id)
+    == List.filled_by(crew.finds.size, at => "F{at + 1}")
 }

@@ -11,6 +11,8 @@ pub table AngleUnit | full_circle: F64 {
 // A measurement's cells, character for character. These are what the output shows as its readings.
 pub data Typed { height: Text, horizontal: Text, zenith: Text, distance: Text }
 
+pub fn Typed.cells(self) -> List<Text> { [@height, @horizontal, @zenith, @distance] }
+
 // One measurement. `time` is empty if the log doesn't give it.
 pub data Shot { line: Int, id: Text, time: Text, typed: Typed, reading: Reading }
 

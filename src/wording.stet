@@ -1,0 +1,60 @@
+// Puts positions and verdicts into words, for every kind of output.
+import ./geometry { Point, millimetres }
+import ./review { Caveat, Check, Find, Proposal }
+import ./survey_log { Shot }
+
+pub fn metres(length: F64) -> Text { length.round_to(3).to_fixed(3) }
+
+// Three cells, which are empty if there's no point.
+pub fn coordinates(found: Point?) -> List<Text> {
+  point = found else return ["", "", ""]
+  [metres(point.spot.east), metres(point.spot.north), metres(point.elevation)]
+}
+
+// Such as "line 12 (09:40)".
+pub fn when(shot: Shot) -> Text {
+  if shot.time.is_blank() { "line {shot.line}" } else { "line {shot.line} ({shot.time.trim()})" }
+}
+
+// Why a find that came after `checks[at]` has its status. It's empty for a good find.
+pub fn note(find: Find, checks: [Check], at: Int) -> Text {
+  var parts = List<Text>()
+  if find.caveat is some(caveat) { parts.push(explain(caveat, checks, at)) }
+  if find.proposal is some(proposal) { parts.append(changes(proposal)) }
+  parts.join("; ")
+}
+
+pub fn explain(caveat: Caveat, checks: [Check], at: Int) -> Text {
+  before = when(checks[at].sighting.shot)
+  match caveat {
+    :before_bad_check => "between the check on {before} and the bad one on {after(checks, at)}"
+    :after_bad_check => "follows the bad check on {before}, which no correction explains"
+    :inconclusive => "beside a check that passed, but couldn't have shown the fault"
+    :pole_changed => "the pole was put right at some time between {before} and {after(checks, at)}"
+    :height_unclear => "the height fault on {before} may or may not reach this pole height"
+    :marker_too_near => "over twice as far away as any marker that fixed the tripod's new position"
+    :no_later_check => "no check follows it in its setup"
+    :pole_not_checked => "no check was taken while this pole height was in use"
+  }
+}
+
+fn after(checks: [Check], at: Int) -> Text { when(checks[at + 1].sighting.shot) }
+
+fn changes(proposal: Proposal) -> List<Text> {
+  var parts = List<Text>()
+  if proposal.bump is some(bump) {
+    assumption = if bump.has_second_marker { "" } else { " (assuming no sideways slide)" }
+    parts.push("moved for the bump{assumption}")
+  }
+
+  if proposal.sunk != 0.0 {
+    parts.push("{lowered(proposal.sunk)} for the instrument's height")
+  }
+
+  if proposal.pole_miss is some(miss) { parts.push("{lowered(miss)} for this pole height") }
+  parts
+}
+
+fn lowered(length: F64) -> Text {
+  "{if length > 0.0 { "lowered" } else { "raised" }} {millimetres(length).abs()} mm"
+}

@@ -8,6 +8,8 @@ pub table AngleUnit | full_circle: F64 {
   gon               | 400.0
 }
 
+pub fn AngleUnit.of_radians(self, angle: F64) -> F64 { angle / tau * @full_circle }
+
 // A measurement's cells, character for character. These are what the output shows as its readings.
 pub data Typed { height: Text, horizontal: Text, zenith: Text, distance: Text }
 

@@ -1,0 +1,84 @@
+// Tells the crew what went wrong at each check, and when.
+import ./geometry { millimetres }
+import ./heights { Fault }
+import ./movement { Bump }
+import ./review { Check }
+import ./survey_log { AngleUnit }
+import ./wording { metres, when }
+
+// A headline for each fault that `checks[at]` is the first to show, with details indented below.
+pub fn describe(checks: [Check], at: Int, unit: AngleUnit) -> List<Text> {
+  check = checks[at]
+  var lines = List<Text>()
+  if off_marker(check) is some(reason) {
+    lines.append(["The check on {when(check.sighting.shot)} can't be trusted.", "  It {reason}."])
+  }
+
+  if check.footing.finding == :bumped {
+    bump = check.footing.bump else panic("a bumped footing has its bump")
+    lines.append(describe_bump(checks, at, bump, unit))
+  }
+
+  if check.level.fault is some(fault) and fault.is_new {
+    lines.append(describe_height(checks, at, fault))
+  }
+
+  lines
+}
+
+// Why the check itself is a doubtful measurement, if it is.
+pub fn off_marker(check: Check) -> Str? {
+  match check.footing.finding {
+    :stray => "misses, yet a later check fits again: was the pole on the marker, and is that sound?"
+    :unexplained => "misses by too much for a bump: is the marker misnamed, or a setup row missing?"
+    :steady | :inconclusive | :bumped => none
+  }
+}
+
+fn describe_bump(checks: [Check], at: Int, bump: Bump, unit: AngleUnit) -> List<Text> {
+  shot = checks[at].sighting.shot
+  turn = bump.from.turn_to(bump.to)
+  direction = if turn < 0.0 { "anticlockwise" } else { "clockwise" }
+  turned = "{unit.of_radians(turn.abs()).to_fixed(3)} {unit.name} {direction}"
+  var lines = List<Text>()
+  if checks[..at].last_where(
+    check => check.footing.finding == :steady or check.footing.finding == :bumped
+  ) is some(earlier) {
+    lines.push("The tripod was bumped between {when(earlier.sighting.shot)} and {when(shot)}.")
+    lines.push("  It turned {turned} and slid {bump.slide()} mm.")
+  } else {
+    lines.push("The tripod didn't stand as the log says, by the time of {when(shot)}.")
+    lines.push("  It was turned {turned}, and {bump.slide()} mm off its station.")
+  }
+
+  if not bump.has_second_marker {
+    lines.push("  One marker can't tell a turn from a sideways slide, so this assumes a turn.")
+  }
+
+  lines
+}
+
+fn describe_height(checks: [Check], at: Int, fault: Fault) -> List<Text> {
+  shot = checks[at].sighting.shot
+  amount = "{millimetres(fault.miss).abs()} mm"
+  typed = shot.typed.height.trim()
+  fitting = metres(shot.reading.pole + fault.miss)
+  tripod = if at == 0 {
+    "instrument stood {amount} {if fault.miss > 0.0 { "lower" } else { "higher" }} than logged"
+  } else {
+    "tripod {if fault.miss > 0.0 { "sank" } else { "rose" }} {amount}"
+  }
+
+  match fault.cause {
+    :pole => [
+      "The pole height on {when(shot)} looks mistyped.",
+      "  It's logged as {typed}, but {fitting} would fit.",
+    ]
+    :unclear => [
+      "The height on {when(shot)} is out by {amount}, and no check says why.",
+      "  Either the pole was {fitting} and not {typed}, or the {tripod}.",
+    ]
+    :tripod if at == 0 => ["The {tripod}."]
+    :tripod => ["The {tripod} between {when(checks[at - 1].sighting.shot)} and {when(shot)}."]
+  }
+}

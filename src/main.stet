@@ -2,6 +2,7 @@ import cli
 import io
 import system
 import ./movement { Tolerance }
+import ./report
 import ./review
 import ./setups
 import ./sheet
@@ -11,6 +12,7 @@ import ./survey_log { AngleUnit }
 // corrections. With no LOG, it reads standard input.
 data Options {
   log: cli.File?,
+  csv: Bool,                     // print the finds as CSV, in place of the report
   tolerance: Tolerance = 10,     // how many millimetres a good check may miss by
   angles: AngleUnit = :degrees,  // the unit of the log's angles
 }
@@ -21,7 +23,12 @@ Options is cli.Cli {
 
 fn process(log: [u8], options: Options) -> Text {
   entries = survey_log.read(log, options.angles)
-  sheet.write(review.review_all(setups.split(entries), options.tolerance))
+  reviews = review.review_all(setups.split(entries), options.tolerance)
+  if options.csv {
+    sheet.write(reviews)
+  } else {
+    report.write(reviews, options.tolerance, options.angles)
+  }
 }
 
 fn report_error(exit_code: u8, message: Str) -> u8 {

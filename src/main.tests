@@ -28,6 +28,16 @@ fn column(output: Str, name: Str) -> List<Text> {
   cells
 }
 
+const sample_log: [u8] = embed "../examples/mound.csv"
+const sample_report: [u8] = embed "../examples/mound.txt"
+
+test "the sample log gives the sample report" with scenarios {
+  with_tool(() => {
+    expect run_command("", input: sample_log.utf8_lossy())
+      == CommandResult { stdout: sample_report.utf8_lossy() }
+  })
+}
+
 test "each find has its readings, its logged position and its proposed one" with scenarios {
   expected = "setup,line,time,id,height,horizontal,zenith,distance,east,north,elevation,status,"
     + "proposed_east,proposed_north,proposed_elevation,note\n"
@@ -37,23 +47,24 @@ test "each find has its readings, its logged position and its proposed one" with
     + "1,8,,F2,1.5,181,90,5,-0.087,-4.999,50.000,corrected,0.000,-5.000,50.000,"
     + "no check follows it in its setup; moved for the bump (assuming no sideways slide)\n"
   with_tool(() => {
-    expect run_command("log.csv") == CommandResult { stdout: expected }
-    expect run_command("", input: bumped_log) == CommandResult { stdout: expected }
+    expect run_command("log.csv --csv") == CommandResult { stdout: expected }
+    expect run_command("--csv", input: bumped_log) == CommandResult { stdout: expected }
   })
 }
 
 test "the tolerance decides which checks are bad" with scenarios {
   with_tool(() => {
-    expect column(run_command("log.csv --tolerance 174").stdout, "status")
+    expect column(run_command("log.csv --csv --tolerance 174").stdout, "status")
       == ["doubtful", "corrected"]
-    expect column(run_command("log.csv --tolerance 175").stdout, "status") == ["good", "unchecked"]
+    expect column(run_command("log.csv --csv --tolerance 175").stdout, "status")
+      == ["good", "unchecked"]
   })
 }
 
 test "angles may be in gon" with scenarios {
   log = bumped_log.replace(",90,", ",100,").replace(",181,", ",300,")
   with_tool(() => {
-    expect column(run_command("--angles gon", input: log).stdout, "east")[1] == "-5.000"
+    expect column(run_command("--csv --angles gon", input: log).stdout, "east")[1] == "-5.000"
   })
 }
 
@@ -77,11 +88,15 @@ test "a reader that goes away ends the tool with 141" with scenarios {
 }
 
 // Changes one byte of a valid log, or cuts the log there.
-test "a damaged log is read or refused, with no panic" (position: u16, new_byte: u8?) {
+test "a damaged log is read or refused, with no panic" (
+  position: u16,
+  new_byte: u8?,
+  as_csv: Bool,
+) {
   var log = copy bumped_log.bytes
   index = Int(position) % log.size
   if new_byte is some(byte) { log[index] = byte } else { log.truncate(index) }
-  _ = process(log, Options { log: none }) catch e {
+  _ = process(log, Options { log: none, csv: as_csv }) catch e {
     expect e.line >= 1
     ""
   }

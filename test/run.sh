@@ -27,7 +27,7 @@ backsight,M,1.5,0,90,10,,,
 find,F1,1.5,91,90,4,,,
 check,M,1.5,1,90,10,,,
 LOG
-expect_exit 0 "$PROGRAM" log.csv
+expect_exit 0 "$PROGRAM" --csv log.csv
 expect_text out 'F1,1.5,91,90,4,3.999,-0.070,50.000,doubtful,4.000,0.000,50.000'
 
 echo 'find,F2,tall,91,90,4,,,' >> log.csv

@@ -1,0 +1,41 @@
+import ./field { Crew }
+import ./review
+
+fn report_on(crew: Crew) -> Text { write(review.review_all(crew.setups(), 10), 10, :degrees) }
+
+test "a log with no measurements has nothing in doubt" {
+  expect report_on(Crew.unpacked()) == """
+    0 setups and 0 finds: 0 good, 0 corrected, 0 unchecked, 0 doubtful.
+    A good check is within 10 mm of its marker.
+
+    == Doubtful measurements ==
+
+    None.
+
+    """
+}
+
+test "a stray check is listed among the doubtful finds, in the log's order" {
+  var crew = Crew()
+  crew.find()
+  crew.check(:rock, slip: 0.05)
+  crew.find()
+  crew.check(:wall)
+  crew.find()
+  (_, some(list)) = report_on(crew).cut_text("why\n") else panic("there should be a list")
+  expect list.lines()[..4].map(line => line.words().list().first_items(3).join(" "))
+    == ["8 1 F1", "9 1 rock", "10 1 F2", ""]
+}
+
+test "no control character in the log reaches the terminal" {
+  var crew = Crew()
+  crew.find()
+  crew.bump(turn: 0.3)
+  crew.check(:wall)
+  for edit row in crew.rows {
+    row = row.replace("station", "\u{1b}[2J").replace("F1", "\u{1b}[1A") + ",\u{1b}[0m"
+  }
+
+  crew.rows[0] = crew.rows[0].replace("\u{1b}[0m", "time")
+  expect not report_on(crew).contains("\u{1b}")
+}

@@ -26,8 +26,11 @@ pub fn Finding.is_off_marker(self) -> Bool { self is :stray | :unexplained }
 // confirms the new position is.
 pub data Bump { from: Pose, to: Pose, has_second_marker: Bool, reach: F64 }
 
-// `bump` is the latest one that this check shows, or may show if it's inconclusive.
-pub data Footing { finding: Finding, bump: Bump? }
+// `bump` is the latest one that's known to have happened by this check. `suspected` is the next
+// one, if this check couldn't have shown it.
+pub data Footing { finding: Finding, bump: Bump?, suspected: Bump? = none }
+
+pub fn Footing.latest_possible_bump(self) -> Bump? { @suspected else @bump }
 
 // The checks before `end` that agree on one new position.
 data Episode { bump: Bump, end: Int, is_undone: Bool }
@@ -40,7 +43,9 @@ pub spec fn every_check_fits(setup: Setup, tolerance: Tolerance) -> Bool {
   }
 }
 
-pub spec fn Footing.is_undisturbed(self) -> Bool { @finding == :steady and @bump is none }
+pub spec fn Footing.is_undisturbed(self) -> Bool {
+  @finding == :steady and @latest_possible_bump() is none
+}
 
 // Returns a footing for each of the setup's sightings, starting with the backsight.
 pub fn follow(setup: Setup, tolerance: Tolerance) -> List<Footing> {
@@ -153,6 +158,6 @@ fn doubt_earlier_checks(
 ) {
   for at in reverse 1..footings.size {
     if footings[at].finding != :steady or rules_out(sightings[at], bump, tolerance) { return }
-    footings[at] = Footing { finding: :inconclusive, bump }
+    footings[at] = Footing { ..footings[at], finding: :inconclusive, suspected: bump }
   }
 }

@@ -89,8 +89,8 @@ fn doubtful_list(reviews: [Review]) -> Text {
       }
 
       for find in reviewed.finds[at] {
-        if find.caveat is some(caveat) and caveat.is_doubt {
-          why = wording.explain(caveat, reviewed.checks, at)
+        if find.status() == :doubtful {
+          why = wording.reservation(find, reviewed.checks, at) else panic("a doubt is a caveat")
           rows.push(doubtful_row(find.shot, index + 1, why))
         }
       }

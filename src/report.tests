@@ -27,6 +27,17 @@ test "a stray check is listed among the doubtful finds, in the log's order" {
     == ["8 1 F1", "9 1 rock", "10 1 F2", ""]
 }
 
+test "a find between two bumps is listed with the position that the first one gives" {
+  var crew = Crew()
+  crew.bump(turn: 0.3)
+  crew.check(:wall)
+  if each(false, true) { crew.check(:near) }
+  crew.find()
+  crew.bump(turn: 0.15)
+  crew.check(:wall)
+  expect report_on(crew).contains("if it came before this fault, it lay at 992.000 2009.000 98.000")
+}
+
 test "no control character in the log reaches the terminal" {
   var crew = Crew()
   crew.find()

@@ -32,7 +32,9 @@ pub table Caveat   | is_doubt: Bool {
 // The corrected position, and what went into it. `sunk` and `pole_miss` are in metres.
 pub data Proposal { point: Point, bump: Bump?, sunk: F64, pole_miss: F64? }
 
-pub data Find { shot: Shot, logged: Point, proposal: Proposal?, caveat: Caveat? }
+// If the find may have come before or after a fault, `proposal` takes it to be after. `fallback` is
+// where it lay otherwise, if that also differs from `logged` because of an earlier fault.
+pub data Find { shot: Shot, logged: Point, proposal: Proposal?, fallback: Point?, caveat: Caveat? }
 
 pub fn Find.status(self) -> Status {
   if @caveat is some(caveat) and caveat.is_doubt { return :doubtful }
@@ -68,7 +70,7 @@ spec fn Find.follows_from(self, before: Check, after: Check?) -> Bool {
   (if before.is_good and after is some(next) and not next.is_good { @status() == :doubtful })
     and (if @status() == :good { after is some(next) and next.is_good })
     and (if before.is_undisturbed() and (after else before).is_undisturbed() { @is_left_alone() })
-    and (if (after else before).footing.bump is none { @keeps_its_spot() })
+    and (if (after else before).footing.latest_possible_bump() is none { @keeps_its_spot() })
 }
 
 pub fn review_all(setups: [Setup], tolerance: Tolerance) -> List<Review> {
@@ -177,15 +179,28 @@ fn judge(setup: Setup, shot: Shot, neighbors: Neighbors) -> Find {
 
   logged = setup.logged_point(shot)
   proposal = neighbors.propose(shot, logged)
-  Find { shot, logged, proposal, caveat: neighbors.caveat(proposal) }
+  caveat = neighbors.caveat(proposal)
+  earlier = if caveat is some(:before_bad_check | :inconclusive) {
+    neighbors.propose_by_earlier_check(shot, logged)?.point
+  } else {
+    none
+  }
+
+  fallback = if earlier == proposal?.point { none } else { earlier }
+  Find { shot, logged, proposal, fallback, caveat }
 }
 
 // Where the find is if the tripod already stood as it did at the next check.
 fn Neighbors.propose(self, shot: Shot, logged: Point) -> Proposal? {
   latest = @after else @before
-  bump = latest.footing.bump
-  sunk = latest.level.sunk
-  pole_miss = @pole_miss()
+  correct(shot, logged, latest.footing.latest_possible_bump(), latest.level.sunk, @pole_miss())
+}
+
+fn Neighbors.propose_by_earlier_check(self, shot: Shot, logged: Point) -> Proposal? {
+  correct(shot, logged, @before.footing.bump, @before.level.sunk, @earlier_pole_miss())
+}
+
+fn correct(shot: Shot, logged: Point, bump: Bump?, sunk: F64, pole_miss: F64?) -> Proposal? {
   if bump is none and sunk == 0.0 and pole_miss is none { return none }
 
   spot = if bump is some(moved) { moved.to.locate(shot.reading) } else { logged.spot }
@@ -198,6 +213,10 @@ fn Neighbors.pole_miss(self) -> F64? {
     return next.level.pole_miss()
   }
 
+  @earlier_pole_miss()
+}
+
+fn Neighbors.earlier_pole_miss(self) -> F64? {
   if @shares_before { @before.level.pole_miss() } else { none }
 }
 

@@ -6,7 +6,10 @@ fn all_finds(crew: Crew) -> List<Find> {
 
 // Whether the proposed position, or else the logged one, is where the find really lay.
 fn Find.is_at(self, place: Place, margin: F64 = 0.001) -> Bool {
-  point = @proposal?.point else @logged
+  is_same_place(@proposal?.point else @logged, place, margin)
+}
+
+fn is_same_place(point: Point, place: Place, margin: F64) -> Bool {
   point.spot.east.is_near(place.east, margin)
     and point.spot.north.is_near(place.north, margin)
     and point.elevation.is_near(place.elevation, margin)
@@ -189,6 +192,15 @@ test "one fault puts only its own round in doubt" (event: Event) {
   }
 
   expect statuses == List.filled(3, Status.good) + expected
+}
+
+test "a find between two bumps lay at one of the two positions that it's given" {
+  var crew = dig([each(Event.turn(true), :slide(true), :knock), :slide(false)], 0.0)
+  finds = all_finds(crew)
+  fallback = finds[3].fallback else panic("the first bump applies either way")
+  expect is_same_place(fallback, crew.finds[3], 0.001)
+  expect finds[4].is_at(crew.finds[4])
+  expect finds[0].fallback is none
 }
 
 test "what happens in other setups changes nothing" (earlier: List<Event>, later: List<Event>) {

@@ -19,12 +19,19 @@ pub fn when(shot: Shot) -> Text {
 // Why a find that came after `checks[at]` has its status. It's empty for a good find.
 pub fn note(find: Find, checks: [Check], at: Int) -> Text {
   var parts = List<Text>()
-  if find.caveat is some(caveat) { parts.push(explain(caveat, checks, at)) }
+  if reservation(find, checks, at) is some(words) { parts.push(words) }
   if find.proposal is some(proposal) { parts.append(changes(proposal)) }
   parts.join("; ")
 }
 
-pub fn explain(caveat: Caveat, checks: [Check], at: Int) -> Text {
+// What the checks leave open about a find, if anything.
+pub fn reservation(find: Find, checks: [Check], at: Int) -> Text? {
+  reason = explain(try find.caveat, checks, at)
+  fallback = find.fallback else return reason
+  "{reason} (if it came before this fault, it lay at {coordinates(fallback).join(" ")})"
+}
+
+fn explain(caveat: Caveat, checks: [Check], at: Int) -> Text {
   before = when(checks[at].sighting.shot)
   match caveat {
     :before_bad_check => "between the check on {before} and the bad one on {after(checks, at)}"

@@ -21,7 +21,10 @@ pub fn write(reviews: [Review], tolerance: Tolerance, unit: AngleUnit) -> Text {
 
 fn summary(reviews: [Review], tolerance: Tolerance) -> Text {
   statuses = reviews.flat_map(reviewed => reviewed.finds.flat_map(finds => statuses_of(finds)))
-  counts = Status.all.map(status => "{statuses.count(found => found == status)} {status.name}")
+  counts = Status.all.map(status => {
+    "{statuses.count(found => found == status).with_commas()} {status.name}"
+  })
+
   "{reviews.size.with_noun("setup", "setups")} and {statuses.size.with_noun("find", "finds")}: "
     + "{counts.join(", ")}.\nA good check is within {tolerance} mm of its marker.\n"
 }

@@ -1,0 +1,26 @@
+#!/bin/sh
+# Runs a log that's longer than a whole excavation's through both outputs. It's all one setup, with
+# a bump every 50 checks, so work that grows with the square of a setup's size would show.
+set -eu
+
+awk 'BEGIN {
+  print "kind,id,height,horizontal,zenith,distance,east,north,elevation"
+  print "marker,S,,,,,0,0,50"
+  print "marker,M,,,,,0,10,50"
+  print "setup,S,1.5,,,,,,"
+  print "backsight,M,1.5,0,90,10,,,"
+  for (check = 1; check <= 50000; check++) {
+    turn = int(check / 50) * 0.2
+    for (find = 1; find <= 4; find++) printf "find,F%d-%d,1.5,%.1f,90,4,,,\n", check, find, 90 + turn
+    printf "check,M,1.5,%.1f,90,10,,,\n", turn
+  }
+}' > log.csv
+
+"$PROGRAM" log.csv > report
+head -n 1 report > summary
+echo '1 setup and 200,000 finds: 196 good, 195,804 corrected, 0 unchecked, 4,000 doubtful.' | diff - summary
+test "$(grep -c 'The tripod was bumped' report)" = 1000
+
+# Every find really lay 4 m east of the station.
+"$PROGRAM" --csv log.csv > finds.csv
+test "$(grep -c ',4.000,0.000,50.000,' finds.csv)" = 200000

@@ -59,6 +59,7 @@ pub spec fn Level.is_undisturbed(self) -> Bool { @sunk == 0.0 and @fault is none
 // Returns a level for each of the setup's sightings, starting with the backsight.
 pub fn explain(setup: Setup, footings: [Footing], tolerance: Tolerance) -> List<Level> {
   require footings.size == setup.stretches.size
+  claim result.size == setup.stretches.size
   claim if every_height_fits(setup, tolerance) {
     every level in result { level.is_undisturbed() }
   }

@@ -49,6 +49,7 @@ pub spec fn Footing.is_undisturbed(self) -> Bool {
 
 // Returns a footing for each of the setup's sightings, starting with the backsight.
 pub fn follow(setup: Setup, tolerance: Tolerance) -> List<Footing> {
+  claim result.size == setup.stretches.size
   claim if every_check_fits(setup, tolerance) {
     every footing in result { footing.is_undisturbed() }
   }
@@ -56,6 +57,7 @@ pub fn follow(setup: Setup, tolerance: Tolerance) -> List<Footing> {
   sightings = setup.stretches.map(stretch => stretch.sighting)
   var footings = List<Footing>(), pose = setup.logged_pose(), latest: Bump? = none
   while footings.size < sightings.size {
+    invariant footings.size <= sightings.size
     invariant if every_check_fits(setup, tolerance) {
       identical(pose, setup.logged_pose())
         and latest is none
@@ -101,6 +103,8 @@ pub fn Bump.covers(self, spot: Spot) -> Bool { @to.spot.distance_to(spot) <= 2.0
 
 // Fits a new position to the bad check at `start`, and tries it on the checks that follow.
 fn gather(sightings: [Sighting], start: Int, from: Pose, tolerance: Tolerance) -> Episode {
+  claim start < result.end <= sightings.size
+
   first = sightings[start]
   to = aim_and_slide(from.spot, first.shot.reading, first.marker.spot)
   reach = to.spot.distance_to(first.marker.spot)
@@ -156,6 +160,8 @@ fn doubt_earlier_checks(
   bump: Bump,
   tolerance: Tolerance,
 ) {
+  claim footings.size == old footings.size
+
   for at in reverse 1..footings.size {
     if footings[at].finding != :steady or rules_out(sightings[at], bump, tolerance) { return }
     footings[at] = Footing { ..footings[at], finding: :inconclusive, suspected: bump }

@@ -14,3 +14,30 @@
 5. A find is never called good unless a later check of its setup was good.
 6. A setup whose checks are all good gets no correction and no doubt.
 7. A mistyped pole height never moves a find sideways.
+
+## Other rules
+- A check is good if it lands within the tolerance both sideways and in height, to the nearest
+  millimetre, with no correction. The backsight counts as a check of distance and height.
+- Markers' coordinates are trusted, and the instrument is taken to stay level, as a compensator
+  keeps it. The Earth's curvature and grid scale are ignored.
+- A log with a bad row is refused whole. That includes a find or a check with no backsight since the
+  last setup row, a distance of 0 or less, and a length beyond a billion metres.
+- A marker may be listed again only with the same coordinates. Finds may share an id.
+- A miss that needs the tripod to have slid over 200 mm isn't a bump, and nor is one after which a
+  check fits the earlier position again. Such a check is listed as doubtful, gives no correction,
+  and puts the finds on both sides in doubt. So log a new backsight after putting a tripod back.
+- A check that passed, but also fits the bumped position, is inconclusive. The doubt reaches back
+  past it.
+- A second marker helps to fit a bump only if it's more than half as far from the first as the
+  tripod is. Two bumps that one position fits are taken for one.
+- A find that's over twice as far from the tripod as every marker that fixed a bump is doubtful.
+- A check that repeats a known fault confirms its correction. A new fault starts a new doubt, and a
+  find between two faults is given both of its possible positions.
+- A miss in height is the pole's if the next check fits, or if it's over 200 mm and not at the
+  backsight. It's the instrument's if the next check repeats it with another pole height. Failing
+  those, it's the pole's if only a new height was typed or the pole was already wrong, the
+  instrument's if only a bump came with it, and otherwise unclear.
+- After an unclear height, finds with the same pole height are corrected, and others are doubtful.
+- If a wrong pole comes right with no new height typed, the finds since the last bad check are
+  doubtful.
+- The CSV has ids and readings exactly as typed, so a spreadsheet would run an id that starts with =.

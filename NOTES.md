@@ -27,7 +27,7 @@
   check fits the earlier position again. Such a check is listed as doubtful, gives no correction,
   and puts the finds on both sides in doubt. So log a new backsight after putting a tripod back.
 - A check that passed, but also fits the bumped position, is inconclusive. The doubt reaches back
-  past it.
+  past it, and past any check that's itself doubtful, to the last one that doesn't fit the bump.
 - A second marker helps to fit a bump only if it's more than half as far from the first as the
   tripod is. Two bumps that one position fits are taken for one.
 - A find that's over twice as far from the tripod as every marker that fixed a bump is doubtful.

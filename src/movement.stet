@@ -152,8 +152,8 @@ fn fit_to_ends(sightings: [Sighting], tolerance: Tolerance) -> Pose? {
   }
 }
 
-// The bump may have come before checks that passed, if they couldn't have shown it. It can't have
-// come before the backsight.
+// The bump may have come before any of the checks since the last one that doesn't fit it. A check
+// that's off its marker says nothing either way. The bump can't have come before the backsight.
 fn doubt_earlier_checks(
   edit footings: List<Footing>,
   sightings: [Sighting],
@@ -163,7 +163,16 @@ fn doubt_earlier_checks(
   claim footings.size == old footings.size
 
   for at in reverse 1..footings.size {
-    if footings[at].finding != :steady or rules_out(sightings[at], bump, tolerance) { return }
-    footings[at] = Footing { ..footings[at], finding: :inconclusive, suspected: bump }
+    if not footings[at].finding.is_off_marker() and miss(bump.to, sightings[at]) > tolerance {
+      return
+    }
+
+    footings[at] = footings[at].suspecting(bump)
   }
+}
+
+fn Footing.suspecting(self, bump: Bump) -> Footing {
+  if @finding == :bumped { return self }
+  finding = if @finding == :steady { Finding.inconclusive } else { @finding }
+  Footing { ..self, finding, suspected: @suspected else bump }
 }

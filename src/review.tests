@@ -120,6 +120,27 @@ test "a check that's too near to show a turn doesn't clear the finds before it" 
   expect verdicts(crew) == ["doubtful inconclusive", "doubtful before_bad_check"]
 }
 
+test "a check that's off its marker doesn't stop the doubt from reaching back" {
+  var crew = Crew()
+  crew.bump(turn: 0.4)
+  crew.find()
+  crew.check(:near)
+  crew.check(:rock, slip: 5.0)
+  if each(false, true) { crew.check(:near) }
+  crew.check(:wall)
+  expect verdicts(crew) == ["doubtful inconclusive"]
+}
+
+test "a check that fits the bumped position clears no find, even if it fits the old one better" {
+  var crew = Crew()
+  crew.bump(turn: 0.1, east: 0.008)
+  crew.find()
+  crew.check(:near, slip: 0.009)  // This is within the tolerance, and all but hides the bump.
+  crew.check(:wall)
+  crew.check(:rock)
+  expect verdicts(crew) == ["doubtful inconclusive"]
+}
+
 test "a fit to a near marker isn't trusted for a distant find" {
   var crew = Crew()
   crew.bump(east: 0.03)

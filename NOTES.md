@@ -5,6 +5,12 @@
   point and takes its direction from a backsight. Does the crew ever set up on an unknown point?
 - One marker can't tell a tripod that turned from one that slid sideways. We assume that it turned,
   and say so beside the correction. Should such finds be doubtful instead?
+- A check on a marker close to the tripod can't show a turn, yet it counts as good. With only a
+  marker 1 m away, a find 11 m away can be 80 mm out and called good. Should a find be unchecked if
+  it's over twice as far away as every marker that's checked after it?
+- If a bump is seen on one marker, and a second bump comes before another is sighted, one position
+  may happen to fit both checks. The finds between them are then corrected wrongly, by up to 220 mm
+  in our trials. Should a correction need a third check to confirm it?
 
 ## Rules that must always hold
 1. Every measurement belongs to exactly one setup. None is lost or counted twice.

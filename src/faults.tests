@@ -1,7 +1,7 @@
 import ./field { Crew }
 import ./review
 
-// The crew's backsight is on line 7.
+// The crew's backsight is on line 8.
 fn story(crew: Crew, unit: AngleUnit = :degrees) -> List<Text> {
   checks = review.review_all(crew.setups(), 10)[0].checks
   List.filled_by(checks.size, at => describe(checks, at, unit)).flat_map(lines => copy lines)
@@ -14,7 +14,7 @@ test "a bump is dated from the last check that could have shown it" {
   crew.check(:near)
   crew.check(:wall)
   expect story(crew) == [
-    "The tripod was bumped between line 8 and line 10.",
+    "The tripod was bumped between line 9 and line 11.",
     "  It turned 0.180 degrees anticlockwise and slid 0 mm.",
     "  One marker can't tell a turn from a sideways slide, so this assumes a turn.",
   ]
@@ -27,18 +27,18 @@ test "a bump may slide and sink the tripod too" {
   crew.check(:wall)
   crew.check(:rock)
   expect story(crew) == [
-    "The tripod was bumped between line 7 and line 8.",
+    "The tripod was bumped between line 8 and line 9.",
     "  It turned 0.500 degrees clockwise and slid 50 mm.",
-    "The tripod sank 20 mm between line 7 and line 8.",
+    "The tripod sank 20 mm between line 8 and line 9.",
   ]
 }
 
 test "a backsight at the wrong distance isn't called a bump" {
   var crew = Crew()
   crew.rows[3] = "marker,rock,,,,,1000,2020.05,100.5"
-  crew.rows[6] = crew.rows[6].replace("wall", "rock")
+  crew.rows[7] = crew.rows[7].replace("wall", "rock")
   expect story(crew)[..2] == [
-    "The tripod didn't stand as the log says, by the time of line 7.",
+    "The tripod didn't stand as the log says, by the time of line 8.",
     "  It was turned 0.000 degrees clockwise, and 50 mm off its station.",
   ]
 }
@@ -49,14 +49,14 @@ test "a mistyped pole height is told once, with the height that would fit" {
   crew.check(:wall)
   crew.check(:rock)
   expect story(crew)
-    == ["The pole height on line 8 looks mistyped.", "  It's logged as 1.300, but 1.800 would fit."]
+    == ["The pole height on line 9 looks mistyped.", "  It's logged as 1.300, but 1.800 would fit."]
 }
 
 test "an unclear height gives both explanations, until a check decides" {
   var crew = Crew.unpacked()
   crew.set_up(typed_height: 1.15)
   expect story(crew) == [
-    "The height on line 7 is out by 400 mm, and no check says why.",
+    "The height on line 8 is out by 400 mm, and no check says why.",
     "  Either the pole was 1.100 and not 1.500, or the instrument stood 400 mm higher than logged.",
   ]
   crew.set_pole(2.0, 2.0)
@@ -67,7 +67,7 @@ test "an unclear height gives both explanations, until a check decides" {
 test "a check that's far off its marker is itself in doubt" {
   var crew = Crew()
   crew.check(:rock, slip: 3.0)
-  expect story(crew)[0] == "The check on line 8 can't be trusted."
+  expect story(crew)[0] == "The check on line 9 can't be trusted."
   expect story(crew)[1].contains("too much for a bump")
   crew.check(:rock)
   expect story(crew)[1].contains("a later check fits again")

@@ -9,6 +9,7 @@ pub table Marker | east: F64 | north: F64 | elevation: F64 {
   station        | 1000.0    | 2000.0     | 100.0
   wall           | 1000.0    | 2020.0     | 100.5
   rock           | 1015.0    | 1995.0     | 99.2
+  post           | 988.0     | 1990.0     | 101.0
   near           | 1000.8    | 2000.6     | 100.1
 }
 
@@ -21,6 +22,11 @@ pub data Crew {
   typed_pole: F64 = 1.5,
   // The prism is off by up to this many metres along each axis, differently on each row.
   wobble: F64 = 0.0,
+  // How many metres the tripod has slid since it was set up, and had slid by each find.
+  slid: F64 = 0.0,
+  slid_by_find: List<F64> = [],
+  // The latest sight that was really on its marker.
+  last_view: View? = none,
 }
 
 // A crew that has set up and taken its backsight.
@@ -40,6 +46,7 @@ pub fn Crew.unpacked() -> Crew {
 pub fn Crew.set_up(edit self, typed_height: F64 = 1.55) {
   @instrument = Place { east: 1000.0, north: 2000.0, elevation: 101.55 }
   @zero = 37.0
+  @slid = 0.0
   @rows.push("setup,station,{typed_height},,,,,,")
   @sight("backsight", :wall)
 }
@@ -47,6 +54,7 @@ pub fn Crew.set_up(edit self, typed_height: F64 = 1.55) {
 // `turn` is in degrees.
 pub fn Crew.bump(edit self, turn: F64 = 0.0, east: F64 = 0.0, north: F64 = 0.0, up: F64 = 0.0) {
   @zero += turn
+  @slid += east.hypot(north)
   @instrument.east += east
   @instrument.north += north
   @instrument.elevation += up
@@ -65,16 +73,69 @@ pub fn Crew.find(edit self) {
   n = F64(@finds.size % 20)
   place = Place { east: 992.0 + 0.9 * n, north: 2009.0 - 0.2 * n, elevation: 98.0 - 0.05 * n }
   @finds.push(place)
+  @slid_by_find.push(@slid)
   @measure("find", "F{@finds.size}", place)
+}
+
+pub table Pole | height: F64 {
+  short        | 1.3
+  usual        | 1.5
+  long         | 2.0
+}
+
+// One thing that may happen between two rounds of checks.
+pub type Event =
+  | nothing
+  | new_pole(Pole)
+  | mistyped_pole(Pole)
+  | turn(Bool)
+  | slide(Bool)
+  | knock
+  | new_setup
+
+pub fn Event.is_bump(self) -> Bool { self is :turn(_) | :slide(_) | :knock }
+
+pub fn Crew.undergo(edit self, event: Event) {
+  match event {
+    :nothing => {}
+    :new_pole(pole) => @set_pole(pole.height, pole.height)
+    :mistyped_pole(pole) => @set_pole(pole.height + 0.3, pole.height)
+    :turn(is_clockwise) => @bump(turn: if is_clockwise { 0.4 } else { -0.3 })
+    :slide(is_east) => if is_east { @bump(east: 0.04) } else { @bump(north: -0.05) }
+    :knock => @bump(turn: 0.7, east: -0.02, north: 0.03, up: -0.025)
+    :new_setup => @set_up()
+  }
 }
 
 pub fn Crew.log(self) -> Text { @rows.join("\n") + "\n" }
 
 pub fn Crew.setups(self) -> List<Setup> { setups.split(survey_log.read(@log(), :degrees)) }
 
+// Where a marker is as the instrument sees it, to the right of its zero direction and along it.
+pub fn Crew.view(self, marker: Marker) -> View {
+  east = marker.east - @instrument.east
+  north = marker.north - @instrument.north
+  zero = @zero.to_radians()
+  View {
+    marker,
+    right: east * zero.cos() - north * zero.sin(),
+    ahead: east * zero.sin() + north * zero.cos(),
+  }
+}
+
+pub data View { marker: Marker, right: F64, ahead: F64 }
+
+// Whether a tripod that stood still could have given both views, each to within 10 mm.
+pub fn View.agrees_with(self, other: View) -> Bool {
+  real = (@marker.east - other.marker.east).hypot(@marker.north - other.marker.north)
+  seen = (@right - other.right).hypot(@ahead - other.ahead)
+  seen.is_near(real, 0.021)
+}
+
 fn Crew.sight(edit self, kind: Str, marker: Marker, slip: F64 = 0.0) {
   place = Place { east: marker.east + slip, north: marker.north, elevation: marker.elevation }
   @measure(kind, marker.name, place)
+  if slip == 0.0 { @last_view = @view(marker) }
 }
 
 fn Crew.measure(edit self, kind: Str, id: Str, place: Place) {

@@ -24,7 +24,7 @@ test "a stray check is listed among the doubtful finds, in the log's order" {
   crew.find()
   (_, some(list)) = report_on(crew).cut_text("why\n") else panic("there should be a list")
   expect list.lines()[..4].map(line => line.words().list().first_items(3).join(" "))
-    == ["8 1 F1", "9 1 rock", "10 1 F2", ""]
+    == ["9 1 F1", "10 1 rock", "11 1 F2", ""]
 }
 
 test "a find between two bumps is listed with the position that the first one gives" {

@@ -1,4 +1,4 @@
-import ./field { Crew, Marker, Place }
+import ./field { Crew, Event, Marker, Place }
 
 fn all_finds(crew: Crew) -> List<Find> {
   review_all(crew.setups(), 10).flat_map(reviewed => reviewed.finds.flat_map(finds => copy finds))
@@ -150,34 +150,6 @@ test "a fit to a near marker isn't trusted for a distant find" {
   expect verdicts(crew) == ["doubtful marker_too_near (misplaced)"]
 }
 
-table Pole | height: F64 {
-  short    | 1.3
-  usual    | 1.5
-  long     | 2.0
-}
-
-// One thing that may happen between two rounds of checks.
-type Event =
-  | nothing
-  | new_pole(Pole)
-  | mistyped_pole(Pole)
-  | turn(Bool)
-  | slide(Bool)
-  | knock
-  | new_setup
-
-fn Crew.undergo(edit self, event: Event) {
-  match event {
-    :nothing => {}
-    :new_pole(pole) => @set_pole(pole.height, pole.height)
-    :mistyped_pole(pole) => @set_pole(pole.height + 0.3, pole.height)
-    :turn(is_clockwise) => @bump(turn: if is_clockwise { 0.4 } else { -0.3 })
-    :slide(is_east) => if is_east { @bump(east: 0.04) } else { @bump(north: -0.05) }
-    :knock => @bump(turn: 0.7, east: -0.02, north: 0.03, up: -0.025)
-    :new_setup => @set_up()
-  }
-}
-
 // Each round has a find on either side of its event, and then checks two markers with a find
 // between.
 fn dig(events: [Event], wobble: F64) -> Crew {
@@ -232,6 +204,120 @@ test "what happens in other setups changes nothing" (earlier: List<Event>, later
   for at, find in all_finds(joined)[before.finds.size..][..expected.size] {
     expect Find { ..find, shot: expected[at].shot } == expected[at]
   }
+}
+
+type Target = Marker where it != :station
+
+// A blunder is a check that's taken metres from the marker that it names.
+type Look = at(Target) | blunder
+
+// An event, and the one or more checks that a crew with no routine takes after it.
+data Round { event: Event, first: Target, second: Look?, third: Look? }
+
+type Rounds = List<Round> where it.size <= 12
+
+fn Crew.take_checks(edit self, round: Round) {
+  looks: List<Look?> = [Look.at(round.first), round.second, round.third]
+  for look in looks.filter_map(drawn => drawn) {
+    @find()
+    match look {
+      :at(marker) => @check(marker)
+      :blunder => @check(:rock, slip: 5.0)
+    }
+  }
+}
+
+// Every find that has no caveat should be where it really lay. If its note says that a sideways
+// slide was taken for a turn, it may be out by as much as that explains. That's three times as far
+// as the tripod has slid, since the find is at most twice as far away as the marker.
+fn expect_true_positions(crew: Crew, margin: F64) {
+  finds = all_finds(crew)
+  expect finds.size == crew.finds.size
+  for at, find in finds {
+    if find.caveat is not none { continue }
+    assumes_a_turn = find.proposal?.bump is some(bump) and not bump.has_second_marker
+    leeway = if assumes_a_turn { 3.0 * crew.slid_by_find[at] } else { 0.0 }
+    expect find.is_at(crew.finds[at], margin + leeway)
+    expect (find.proposal?.point else find.logged).elevation.is_near(
+      crew.finds[at].elevation,
+      margin,
+    )
+  }
+}
+
+test "one bump misplaces no trusted find, whichever markers are sighted" (rounds: Rounds) {
+  (wobble, margin) = each((0.0, 0.001), (0.001, 0.005))
+  var crew = Crew { ..Crew(), wobble }, was_bumped = false
+  for round in rounds {
+    crew.find()
+    if round.event != :new_setup and not (was_bumped and round.event.is_bump()) {
+      crew.undergo(round.event)
+      if round.event.is_bump() { was_bumped = true }
+    }
+
+    crew.take_checks(round)
+  }
+
+  // If only the near marker followed a turn, the log would be that of a tripod that stood still.
+  crew.check(each(Marker.wall, :rock, :post))
+  expect_true_positions(crew, margin)
+}
+
+// This leaves out two kinds of bump, which give a log that something simpler explains as well. One
+// is a bump that the checks on either side of it agree across. The other brings a marker back to
+// where it was before the last bump, so that the checks between them look like slips of the pole.
+test "many bumps misplace no trusted find, whichever markers are sighted" (rounds: Rounds) {
+  (wobble, margin) = each((0.0, 0.001), (0.001, 0.005))
+  var crew = Crew { ..Crew(), wobble }, before_last_bump = Crew()
+  for round in rounds {
+    crew.find()
+    var changed = copy crew
+    changed.undergo(round.event)
+    view = changed.view(round.first)
+    is_hidden = (crew.last_view is some(last) and view.agrees_with(last))
+      or view.agrees_with(before_last_bump.view(round.first))
+    if not round.event.is_bump() {
+      crew = changed
+    } else if not is_hidden {
+      before_last_bump = replace(edit crew, changed)
+    }
+
+    crew.take_checks(round)
+  }
+
+  expect_true_positions(crew, margin)
+}
+
+test "a crew that sights one marker at a time has only the fault's own round in doubt" {
+  event = each(Event.turn(true), :slide(true), :slide(false), :knock, :mistyped_pole(:long))
+  var crew = Crew()
+  for happening in [Event.nothing, event, :nothing, :nothing] {
+    crew.undergo(happening)
+    crew.find()
+    crew.check(each(Marker.wall, :rock, :post))
+  }
+
+  expect all_finds(crew).map(find => find.status()) == [:good, :doubtful, :corrected, :corrected]
+  expect_true_positions(crew, 0.001)
+}
+
+// The next two are limits of the method, which NOTES.md asks the owner about.
+test "a turn that only a near marker follows goes unseen" {
+  var crew = Crew()
+  crew.bump(turn: 0.4)
+  crew.find()
+  crew.check(:near)
+  expect verdicts(crew) == ["good (misplaced)"]
+}
+
+test "two bumps that one position fits are taken for one" {
+  var crew = Crew()
+  crew.bump(turn: 0.4)
+  crew.check(:rock)
+  crew.find()
+  crew.bump(north: -0.05)
+  crew.check(:post)
+  expect verdicts(crew) == ["corrected (misplaced)"]
 }
 
 type Step = find | check(Marker) | slip(Marker) | undergo(Event)

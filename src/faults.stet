@@ -62,7 +62,7 @@ fn describe_height(checks: [Check], at: Int, fault: Fault) -> List<Text> {
   shot = checks[at].sighting.shot
   amount = "{millimetres(fault.miss).abs()} mm"
   typed = shot.typed.height.trim()
-  fitting = metres(shot.reading.pole + fault.miss)
+  fitting = metres(shot.pole + fault.miss)
   tripod = if at == 0 {
     "instrument stood {amount} {if fault.miss > 0.0 { "lower" } else { "higher" }} than logged"
   } else {

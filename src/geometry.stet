@@ -7,9 +7,9 @@ pub data Spot { east: F64, north: F64 }
 
 pub data Point { spot: Spot, elevation: F64 }
 
-// `zenith` is 0 straight up, `distance` is along the line of sight, and `pole` is the height of
-// the prism above the point, as it was typed.
-pub data Reading { horizontal: F64, zenith: F64, distance: F64, pole: F64 }
+// What the instrument measures. `zenith` is 0 straight up, and `distance` is along the line of
+// sight.
+pub data Reading { horizontal: F64, zenith: F64, distance: F64 }
 
 // Where the instrument stands, and the bearing at which its horizontal circle reads zero.
 pub data Pose { spot: Spot, zero: F64 }
@@ -33,8 +33,8 @@ fn Spot.step(self, bearing: F64, length: F64) -> Spot {
 // This is negative if the telescope was flipped over, which cancels the half turn in `horizontal`.
 fn Reading.reach(self) -> F64 { @distance * @zenith.sin() }
 
-// How far the foot of the pole is above the instrument.
-pub fn Reading.rise(self) -> F64 { @distance * @zenith.cos() - @pole }
+// How far the foot of a pole of this height is above the instrument.
+pub fn Reading.rise(self, pole: F64) -> F64 { @distance * @zenith.cos() - pole }
 
 pub fn Pose.locate(self, reading: Reading) -> Spot {
   @spot.step(@zero + reading.horizontal, reading.reach())

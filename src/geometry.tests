@@ -1,7 +1,7 @@
 const origin = Spot { east: 0.0, north: 0.0 }
 
 fn reading(horizontal: F64, zenith: F64, distance: F64) -> Reading {
-  Reading { horizontal: horizontal.to_radians(), zenith: zenith.to_radians(), distance, pole: 1.5 }
+  Reading { horizontal: horizontal.to_radians(), zenith: zenith.to_radians(), distance }
 }
 
 fn Spot.in_millimetres(self) -> (Int, Int) { (millimetres(@east), millimetres(@north)) }
@@ -16,7 +16,7 @@ test "angles run clockwise from north" {
 test "a sloping sight gives the same point on either face of the telescope" {
   sight = each(reading(90.0, 120.0, 10.0), reading(270.0, 240.0, 10.0))
   expect Pose { spot: origin, zero: 0.0 }.locate(sight).in_millimetres() == (8660, 0)
-  expect millimetres(sight.rise()) == -6500
+  expect millimetres(sight.rise(1.5)) == -6500
 }
 
 test "an aimed instrument puts its backsight on the marker" {

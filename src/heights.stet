@@ -97,7 +97,7 @@ fn Checks.miss(self, at: Int) -> F64 {
   @setup.logged_point(sighting.shot).elevation - sighting.marker.elevation
 }
 
-fn Checks.pole(self, at: Int) -> F64 { @setup.stretches[at].sighting.shot.reading.pole }
+fn Checks.pole(self, at: Int) -> F64 { @setup.stretches[at].sighting.shot.pole }
 
 fn Checks.fits(self, at: Int, offset: F64) -> Bool {
   millimetres(@miss(at) - offset).abs() <= @tolerance
@@ -142,6 +142,5 @@ fn Checks.next_check(self, start: Int, end: Int, sunk: F64) -> NextCheck {
 }
 
 fn Checks.was_retyped_before(self, at: Int) -> Bool {
-  @pole(at - 1) != @pole(at)
-    or @setup.stretches[at - 1].finds.any(find => find.reading.pole != @pole(at))
+  @pole(at - 1) != @pole(at) or @setup.stretches[at - 1].finds.any(find => find.pole != @pole(at))
 }

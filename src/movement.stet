@@ -1,6 +1,6 @@
 // Follows the tripod through one setup, as seen from above. No pole height has any effect here, so
 // a check that misses sideways is never blamed on the pole.
-import ./geometry { Pose, Spot, aim_and_slide, millimetres, resect }
+import ./geometry { Pose, Reading, Spot, aim_and_slide, millimetres, resect }
 import ./setups { Setup }
 import ./survey_log { Sighting }
 
@@ -10,6 +10,13 @@ pub type Tolerance = Int where it >= 1, "should be at least 1 mm"
 // A bump shifts a standing tripod by no more than this many millimetres. Beyond that, it was
 // carried, or the log names the wrong marker, and a correction would only hide the mistake.
 pub const largest_bump = 200
+
+// A sighting with no heights in it.
+pub data Sight { reading: Reading, marker: Spot }
+
+pub fn Sight.of(sighting: Sighting) -> Sight {
+  Sight { reading: sighting.shot.reading, marker: sighting.marker.spot }
+}
 
 pub type Finding =
   | steady        // The check fits the tripod's position so far.
@@ -47,6 +54,10 @@ pub spec fn Footing.is_undisturbed(self) -> Bool {
   @finding == :steady and @latest_possible_bump() is none
 }
 
+spec fn all_fit(pose: Pose, sights: [Sight], tolerance: Tolerance) -> Bool {
+  every sight in sights { miss(pose, sight) <= tolerance }
+}
+
 // Returns a footing for each of the setup's sightings, starting with the backsight.
 pub fn follow(setup: Setup, tolerance: Tolerance) -> List<Footing> {
   claim result.size == setup.stretches.size
@@ -54,32 +65,52 @@ pub fn follow(setup: Setup, tolerance: Tolerance) -> List<Footing> {
     every footing in result { footing.is_undisturbed() }
   }
 
-  sightings = setup.stretches.map(stretch => stretch.sighting)
-  var footings = List<Footing>(), pose = setup.logged_pose(), latest: Bump? = none
-  while footings.size < sightings.size {
-    invariant footings.size <= sightings.size
-    invariant if every_check_fits(setup, tolerance) {
-      identical(pose, setup.logged_pose())
+  track(setup.logged_pose(), sights_of(setup), tolerance)
+}
+
+pub proof fn heights_are_ignored(a: Setup, b: Setup, tolerance: Tolerance) {
+  require a.has_same_plan(b)
+  claim identical(follow(a, tolerance), follow(b, tolerance))
+
+  prove identical(sights_of(a), sights_of(b))
+  prove identical(a.logged_pose(), b.logged_pose())
+}
+
+fn sights_of(setup: Setup) -> List<Sight> {
+  setup.stretches.map(stretch => Sight.of(stretch.sighting))
+}
+
+fn track(logged: Pose, sights: [Sight], tolerance: Tolerance) -> List<Footing> {
+  claim result.size == sights.size
+  claim if all_fit(logged, sights, tolerance) {
+    every footing in result { footing.is_undisturbed() }
+  }
+
+  var footings = List<Footing>(), pose = logged, latest: Bump? = none
+  while footings.size < sights.size {
+    invariant footings.size <= sights.size
+    invariant if all_fit(logged, sights, tolerance) {
+      identical(pose, logged)
         and latest is none
         and every footing in footings { footing.is_undisturbed() }
     }
 
     start = footings.size
-    if miss(pose, sightings[start]) <= tolerance {
+    if miss(pose, sights[start]) <= tolerance {
       footings.push(Footing { finding: :steady, bump: latest })
       continue
     }
 
-    episode = gather(sightings, start, pose, tolerance)
+    episode = gather(sights, start, pose, tolerance)
     bump = episode.bump
     if episode.is_undone or bump.slide() > largest_bump {
       failed: Finding = if episode.is_undone { :stray } else { :unexplained }
-      for sighting in sightings[start..episode.end] {
-        finding = if miss(pose, sighting) <= tolerance { Finding.inconclusive } else { failed }
+      for sight in sights[start..episode.end] {
+        finding = if miss(pose, sight) <= tolerance { Finding.inconclusive } else { failed }
         footings.push(Footing { finding, bump: latest })
       }
     } else {
-      doubt_earlier_checks(edit footings, sightings, bump, tolerance)
+      doubt_earlier_checks(edit footings, sights, bump, tolerance)
       footings.push(Footing { finding: :bumped, bump })
       footings.grow_to(episode.end, Footing { finding: :steady, bump })
       pose = bump.to
@@ -90,9 +121,9 @@ pub fn follow(setup: Setup, tolerance: Tolerance) -> List<Footing> {
   footings
 }
 
-// How far a sighting lands from its marker, in millimetres.
-pub fn miss(pose: Pose, sighting: Sighting) -> Int {
-  millimetres(pose.locate(sighting.shot.reading).distance_to(sighting.marker.spot))
+// How far a sight lands from its marker, in millimetres.
+pub fn miss(pose: Pose, sight: Sight) -> Int {
+  millimetres(pose.locate(sight.reading).distance_to(sight.marker))
 }
 
 pub fn Bump.slide(self) -> Int { millimetres(@from.spot.distance_to(@to.spot)) }
@@ -102,70 +133,64 @@ pub fn Bump.slide(self) -> Int { millimetres(@from.spot.distance_to(@to.spot)) }
 pub fn Bump.covers(self, spot: Spot) -> Bool { @to.spot.distance_to(spot) <= 2.0 * @reach }
 
 // Fits a new position to the bad check at `start`, and tries it on the checks that follow.
-fn gather(sightings: [Sighting], start: Int, from: Pose, tolerance: Tolerance) -> Episode {
-  claim start < result.end <= sightings.size
+fn gather(sights: [Sight], start: Int, from: Pose, tolerance: Tolerance) -> Episode {
+  claim start < result.end <= sights.size
 
-  first = sightings[start]
-  to = aim_and_slide(from.spot, first.shot.reading, first.marker.spot)
-  reach = to.spot.distance_to(first.marker.spot)
+  first = sights[start]
+  to = aim_and_slide(from.spot, first.reading, first.marker)
+  reach = to.spot.distance_to(first.marker)
   var bump = Bump { from, to, has_second_marker: false, reach }
-  for at in start + 1..sightings.size {
-    next = sightings[at]
+  for at in start + 1..sights.size {
+    next = sights[at]
     if rules_out(next, bump, tolerance) { return Episode { bump, end: at, is_undone: true } }
     is_second_marker = not bump.has_second_marker and are_well_apart(first, next, from)
-    if is_second_marker and fit_to_ends(sightings[start..at + 1], tolerance) is some(pose) {
+    if is_second_marker and fit_to_ends(sights[start..at + 1], tolerance) is some(pose) {
       bump.to = pose
     }
 
     if miss(bump.to, next) > tolerance { return Episode { bump, end: at, is_undone: false } }
     if is_second_marker { bump.has_second_marker = true }
-    bump.reach = max(bump.reach, bump.to.spot.distance_to(next.marker.spot))
+    bump.reach = max(bump.reach, bump.to.spot.distance_to(next.marker))
   }
 
-  Episode { bump, end: sightings.size, is_undone: false }
+  Episode { bump, end: sights.size, is_undone: false }
 }
 
 // Whether a check shows that the tripod stood as it did before the bump. One that's about as near
 // to both positions shows nothing, as when a slight turn is checked on a marker close by.
-fn rules_out(sighting: Sighting, bump: Bump, tolerance: Tolerance) -> Bool {
-  before = miss(bump.from, sighting)
-  after = miss(bump.to, sighting)
+fn rules_out(sight: Sight, bump: Bump, tolerance: Tolerance) -> Bool {
+  before = miss(bump.from, sight)
+  after = miss(bump.to, sight)
   before <= tolerance and (after > tolerance or after - before > tolerance / 2)
 }
 
 // Two markers that are close together would fix the direction poorly.
-fn are_well_apart(first: Sighting, second: Sighting, pose: Pose) -> Bool {
-  marker = first.marker.spot
-  marker.distance_to(second.marker.spot) > marker.distance_to(pose.spot) / 2.0
+fn are_well_apart(first: Sight, second: Sight, pose: Pose) -> Bool {
+  marker = first.marker
+  marker.distance_to(second.marker) > marker.distance_to(pose.spot) / 2.0
 }
 
-// The position that the first and last sightings give, if all of them could have come from it.
-fn fit_to_ends(sightings: [Sighting], tolerance: Tolerance) -> Pose? {
-  first = sightings[0]
-  last = sightings[sightings.size - 1]
-  pose = resect(first.shot.reading, first.marker.spot, last.shot.reading, last.marker.spot)
+// The position that the first and last sights give, if all of them could have come from it.
+fn fit_to_ends(sights: [Sight], tolerance: Tolerance) -> Pose? {
+  first = sights[0]
+  last = sights[sights.size - 1]
+  pose = resect(first.reading, first.marker, last.reading, last.marker)
   ends_fit = miss(pose, first) + miss(pose, last) <= tolerance
-  if ends_fit and sightings.all(sighting => miss(pose, sighting) <= tolerance) {
-    pose
-  } else {
-    none
-  }
+  if ends_fit and sights.all(sight => miss(pose, sight) <= tolerance) { pose } else { none }
 }
 
 // The bump may have come before any of the checks since the last one that doesn't fit it. A check
 // that's off its marker says nothing either way. The bump can't have come before the backsight.
 fn doubt_earlier_checks(
   edit footings: List<Footing>,
-  sightings: [Sighting],
+  sights: [Sight],
   bump: Bump,
   tolerance: Tolerance,
 ) {
   claim footings.size == old footings.size
 
   for at in reverse 1..footings.size {
-    if not footings[at].finding.is_off_marker() and miss(bump.to, sightings[at]) > tolerance {
-      return
-    }
+    if not footings[at].finding.is_off_marker() and miss(bump.to, sights[at]) > tolerance { return }
 
     footings[at] = footings[at].suspecting(bump)
   }

@@ -1,7 +1,9 @@
 // Judges each find by the checks on either side of it, and proposes corrections.
-import ./geometry { Point, millimetres }
+part rules/sideways
+
+import ./geometry { Point, Spot, millimetres }
 import ./heights { Level }
-import ./movement { Bump, Footing, Tolerance }
+import ./movement { Bump, Footing, Sight, Tolerance }
 import ./setups { Setup, Stretch }
 import ./survey_log { Shot, Sighting }
 
@@ -121,6 +123,19 @@ fn review(setup: Setup, tolerance: Tolerance) -> Review {
     }
   }
 
+  // A find's east and north come from its readings and the tripod's position alone.
+  claim result.checks.size == setup.stretches.size
+  claim every at, check in result.checks {
+    identical(check.sighting, setup.stretches[at].sighting)
+      and identical(check.footing, movement.follow(setup, tolerance)[at])
+  }
+
+  claim every at, finds in result.finds {
+    every find in finds {
+      find.is_placed_by(result.checks[at].footing, result.checks.get(at + 1)?.footing)
+    }
+  }
+
   footings = movement.follow(setup, tolerance)
   levels = heights.explain(setup, footings, tolerance)
   checks = List.filled_by(setup.stretches.size, at => {
@@ -143,7 +158,7 @@ fn measure(
 ) -> Check {
   claim result.is_good == lands_on_marker(setup, sighting, tolerance)
 
-  sideways = movement.miss(setup.logged_pose(), sighting)
+  sideways = movement.miss(setup.logged_pose(), Sight.of(sighting))
   up = millimetres(setup.logged_point(sighting.shot).elevation - sighting.marker.elevation)
   is_good = sideways <= tolerance and up.abs() <= tolerance
   Check { sighting, sideways, up, is_good, footing, level }
@@ -161,12 +176,13 @@ type Neighbors { before: Check, after: Check?, shares_before: Bool, shares_after
 
 fn judge_stretch(setup: Setup, stretch: Stretch, before: Check, after: Check?) -> List<Find> {
   claim every find in result { find.follows_from(before, after) }
+  claim every find in result { find.is_placed_by(before.footing, after?.footing) }
 
   finds = stretch.finds[..]
-  pole_before = before.sighting.shot.reading.pole
-  pole_after = after?.sighting.shot.reading.pole
-  first_unlike_before = finds.find_where(shot => shot.reading.pole != pole_before) else finds.size
-  last_unlike_after = finds.find_last_where(shot => pole_after != shot.reading.pole) else -1
+  pole_before = before.sighting.shot.pole
+  pole_after = after?.sighting.shot.pole
+  first_unlike_before = finds.find_where(shot => shot.pole != pole_before) else finds.size
+  last_unlike_after = finds.find_last_where(shot => pole_after != shot.pole) else -1
   List.filled_by(finds.size, at => {
     shares_before = at < first_unlike_before
     shares_after = at > last_unlike_after
@@ -176,6 +192,7 @@ fn judge_stretch(setup: Setup, stretch: Stretch, before: Check, after: Check?) -
 
 fn judge(setup: Setup, shot: Shot, neighbors: Neighbors) -> Find {
   claim result.follows_from(neighbors.before, neighbors.after)
+  claim result.is_placed_by(neighbors.before.footing, neighbors.after?.footing)
 
   logged = setup.logged_point(shot)
   proposal = neighbors.propose(shot, logged)

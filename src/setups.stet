@@ -165,6 +165,21 @@ fn no_backsight(shot: Shot) -> BadLog {
   BadLog { line: shot.line, message: "{shot.id} needs a setup row and then a backsight before it" }
 }
 
+// Whether two setups have the same angles and distances, from and to the same spots. Any of their
+// heights may differ.
+pub spec fn Setup.has_same_plan(self, other: Setup) -> Bool {
+  identical(@station.point.spot, other.station.point.spot)
+    and @stretches.size == other.stretches.size
+    and every at, stretch in @stretches { stretch.has_same_plan(other.stretches[at]) }
+}
+
+pub spec fn Stretch.has_same_plan(self, other: Stretch) -> Bool {
+  identical(@sighting.shot.reading, other.sighting.shot.reading)
+    and identical(@sighting.marker.spot, other.sighting.marker.spot)
+    and @finds.size == other.finds.size
+    and every at, find in @finds { identical(find.reading, other.finds[at].reading) }
+}
+
 // Where the log says that the instrument stood.
 pub fn Setup.logged_pose(self) -> Pose {
   backsight = @stretches[0].sighting
@@ -175,6 +190,6 @@ pub fn Setup.logged_pose(self) -> Pose {
 pub fn Setup.logged_point(self, shot: Shot) -> Point {
   Point {
     spot: @logged_pose().locate(shot.reading),
-    elevation: @station.point.elevation + @station.instrument_height + shot.reading.rise(),
+    elevation: @station.point.elevation + @station.instrument_height + shot.reading.rise(shot.pole),
   }
 }

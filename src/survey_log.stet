@@ -15,8 +15,9 @@ pub data Typed { height: Text, horizontal: Text, zenith: Text, distance: Text }
 
 pub fn Typed.cells(self) -> List<Text> { [@height, @horizontal, @zenith, @distance] }
 
-// One measurement. `time` is empty if the log doesn't give it.
-pub data Shot { line: Int, id: Text, time: Text, typed: Typed, reading: Reading }
+// One measurement. `time` is empty if the log doesn't give it. `pole` is the height of the prism
+// above the point, as it was typed.
+pub data Shot { line: Int, id: Text, time: Text, typed: Typed, pole: F64, reading: Reading }
 
 // A measurement of a marker, with the place where that marker really is.
 pub data Sighting { shot: Shot, marker: Point }
@@ -113,8 +114,8 @@ fn read_shot(row: csv.Reader, unit: AngleUnit) -> Shot {
     distance: cell(row, "distance"),
   }
 
+  pole = read_length(row, "height")
   reading = Reading {
-    pole: read_length(row, "height"),
     horizontal: read_angle(row, "horizontal", unit),
     zenith: read_angle(row, "zenith", unit),
     distance: read_length(row, "distance"),
@@ -122,7 +123,7 @@ fn read_shot(row: csv.Reader, unit: AngleUnit) -> Shot {
 
   // Instruments log a distance of 0 when they got no reflection.
   if reading.distance <= 0.0 { fail bad_cell(row, "distance", "above 0") }
-  Shot { line: row.line, id: read_id(row), time: row.get("time") else "", typed, reading }
+  Shot { line: row.line, id: read_id(row), time: row.get("time") else "", typed, pole, reading }
 }
 
 fn read_id(row: csv.Reader) -> Str {

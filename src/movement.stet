@@ -58,6 +58,54 @@ spec fn all_fit(pose: Pose, sights: [Sight], tolerance: Tolerance) -> Bool {
   every sight in sights { miss(pose, sight) <= tolerance }
 }
 
+pub spec fn pose_after(bump: Bump?, logged: Pose) -> Pose { bump?.to else logged }
+
+// A check passes if it lands on its marker from the tripod's position so far, and fails only if it
+// doesn't. Only a bump changes that position.
+pub spec fn Footing.is_true_of(
+  self,
+  sight: Sight,
+  earlier: Bump?,
+  logged: Pose,
+  tolerance: Tolerance,
+) -> Bool {
+  fits = miss(pose_after(earlier, logged), sight) <= tolerance
+  match @finding {
+    :steady => fits and identical(@bump, earlier) and @suspected is none
+    :inconclusive => fits and identical(@bump, earlier)
+    :stray | :unexplained => not fits and identical(@bump, earlier)
+    :bumped => not fits and @bump is not none
+  }
+}
+
+// Whether this check may have been taken after the bump.
+pub spec fn Bump.may_precede(self, footing: Footing, sight: Sight, tolerance: Tolerance) -> Bool {
+  footing.finding.is_off_marker() or miss(@to, sight) <= tolerance
+}
+
+// No check is left steady if the bump that shows at `bad` may have come before it.
+pub spec fn Bump.casts_doubt(
+  self,
+  bad: Int,
+  footings: [Footing],
+  sights: [Sight],
+  tolerance: Tolerance,
+) -> Bool {
+  bad <= footings.size <= sights.size and every at in 1..bad {
+    if footings[at].finding == :steady {
+      any later in at..bad { not @may_precede(footings[later], sights[later], tolerance) }
+    }
+  }
+}
+
+pub spec fn doubt_reaches_back(footings: [Footing], sights: [Sight], tolerance: Tolerance) -> Bool {
+  every bad, footing in footings {
+    if footing.finding == :bumped and footing.bump is some(bump) {
+      bump.casts_doubt(bad, footings, sights, tolerance)
+    }
+  }
+}
+
 // Returns a footing for each of the setup's sightings, starting with the backsight.
 pub fn follow(setup: Setup, tolerance: Tolerance) -> List<Footing> {
   claim result.size == setup.stretches.size
@@ -65,7 +113,16 @@ pub fn follow(setup: Setup, tolerance: Tolerance) -> List<Footing> {
     every footing in result { footing.is_undisturbed() }
   }
 
-  track(setup.logged_pose(), sights_of(setup), tolerance)
+  claim every at, footing in result {
+    sight = Sight.of(setup.stretches[at].sighting)
+    footing.is_true_of(sight, result.get(at - 1)?.bump, setup.logged_pose(), tolerance)
+  }
+
+  claim doubt_reaches_back(result, sights_of(setup), tolerance)
+
+  sights = sights_of(setup)
+  prove if every_check_fits(setup, tolerance) { all_fit(setup.logged_pose(), sights, tolerance) }
+  track(setup.logged_pose(), sights, tolerance)
 }
 
 pub proof fn heights_are_ignored(a: Setup, b: Setup, tolerance: Tolerance) {
@@ -76,7 +133,10 @@ pub proof fn heights_are_ignored(a: Setup, b: Setup, tolerance: Tolerance) {
   prove identical(a.logged_pose(), b.logged_pose())
 }
 
-fn sights_of(setup: Setup) -> List<Sight> {
+pub fn sights_of(setup: Setup) -> List<Sight> {
+  claim result.size == setup.stretches.size
+  claim every at, sight in result { identical(sight, Sight.of(setup.stretches[at].sighting)) }
+
   setup.stretches.map(stretch => Sight.of(stretch.sighting))
 }
 
@@ -86,6 +146,12 @@ fn track(logged: Pose, sights: [Sight], tolerance: Tolerance) -> List<Footing> {
     every footing in result { footing.is_undisturbed() }
   }
 
+  claim every at, footing in result {
+    footing.is_true_of(sights[at], result.get(at - 1)?.bump, logged, tolerance)
+  }
+
+  claim doubt_reaches_back(result, sights, tolerance)
+
   var footings = List<Footing>(), pose = logged, latest: Bump? = none
   while footings.size < sights.size {
     invariant footings.size <= sights.size
@@ -94,6 +160,14 @@ fn track(logged: Pose, sights: [Sight], tolerance: Tolerance) -> List<Footing> {
         and latest is none
         and every footing in footings { footing.is_undisturbed() }
     }
+
+    invariant identical(latest, footings.last()?.bump)
+      and identical(pose, pose_after(latest, logged))
+    invariant every at, footing in footings {
+      footing.is_true_of(sights[at], footings.get(at - 1)?.bump, logged, tolerance)
+    }
+
+    invariant doubt_reaches_back(footings, sights, tolerance)
 
     start = footings.size
     if miss(pose, sights[start]) <= tolerance {
@@ -135,12 +209,15 @@ pub fn Bump.covers(self, spot: Spot) -> Bool { @to.spot.distance_to(spot) <= 2.0
 // Fits a new position to the bad check at `start`, and tries it on the checks that follow.
 fn gather(sights: [Sight], start: Int, from: Pose, tolerance: Tolerance) -> Episode {
   claim start < result.end <= sights.size
+  claim every at in start + 1..result.end { miss(result.bump.to, sights[at]) <= tolerance }
 
   first = sights[start]
   to = aim_and_slide(from.spot, first.reading, first.marker)
   reach = to.spot.distance_to(first.marker)
   var bump = Bump { from, to, has_second_marker: false, reach }
   for at in start + 1..sights.size {
+    invariant every done in start + 1..at { miss(bump.to, sights[done]) <= tolerance }
+
     next = sights[at]
     if rules_out(next, bump, tolerance) { return Episode { bump, end: at, is_undone: true } }
     is_second_marker = not bump.has_second_marker and are_well_apart(first, next, from)
@@ -172,6 +249,10 @@ fn are_well_apart(first: Sight, second: Sight, pose: Pose) -> Bool {
 
 // The position that the first and last sights give, if all of them could have come from it.
 fn fit_to_ends(sights: [Sight], tolerance: Tolerance) -> Pose? {
+  claim if result is some(fitted) {
+    every sight in sights { miss(fitted, sight) <= tolerance }
+  }
+
   first = sights[0]
   last = sights[sights.size - 1]
   pose = resect(first.reading, first.marker, last.reading, last.marker)
@@ -187,9 +268,22 @@ fn doubt_earlier_checks(
   bump: Bump,
   tolerance: Tolerance,
 ) {
+  require footings.size <= sights.size
   claim footings.size == old footings.size
+  claim every at, footing in footings {
+    identical(footing, (old footings)[at])
+      or identical(footing, (old footings)[at].suspecting(bump))
+  }
+
+  claim bump.casts_doubt(footings.size, footings, sights, tolerance)
 
   for at in reverse 1..footings.size {
+    invariant footings.size == old footings.size
+    invariant every index, footing in footings {
+      was = (old footings)[index]
+      identical(footing, if index < at { was } else { was.suspecting(bump) })
+    }
+
     if not footings[at].finding.is_off_marker() and miss(bump.to, sights[at]) > tolerance { return }
 
     footings[at] = footings[at].suspecting(bump)

@@ -1,7 +1,7 @@
 // Judges each find by the checks on either side of it, and proposes corrections.
-part rules/sideways
+part rules/doubt, rules/sideways
 
-import ./geometry { Point, Spot, millimetres }
+import ./geometry { Point, Pose, Spot, millimetres }
 import ./heights { Level }
 import ./movement { Bump, Footing, Sight, Tolerance }
 import ./setups { Setup, Stretch }
@@ -136,6 +136,13 @@ fn review(setup: Setup, tolerance: Tolerance) -> Review {
     }
   }
 
+  // The finds before a bump, and on both sides of a check that shows nothing, are doubtful.
+  claim every at, finds in result.finds {
+    every find in finds {
+      find.is_doubted_by(result.checks[at].footing, result.checks.get(at + 1)?.footing)
+    }
+  }
+
   footings = movement.follow(setup, tolerance)
   levels = heights.explain(setup, footings, tolerance)
   checks = List.filled_by(setup.stretches.size, at => {
@@ -176,6 +183,7 @@ type Neighbors { before: Check, after: Check?, shares_before: Bool, shares_after
 
 fn judge_stretch(setup: Setup, stretch: Stretch, before: Check, after: Check?) -> List<Find> {
   claim every find in result { find.follows_from(before, after) }
+  claim every find in result { find.is_doubted_by(before.footing, after?.footing) }
   claim every find in result { find.is_placed_by(before.footing, after?.footing) }
 
   finds = stretch.finds[..]
@@ -192,6 +200,7 @@ fn judge_stretch(setup: Setup, stretch: Stretch, before: Check, after: Check?) -
 
 fn judge(setup: Setup, shot: Shot, neighbors: Neighbors) -> Find {
   claim result.follows_from(neighbors.before, neighbors.after)
+  claim result.is_doubted_by(neighbors.before.footing, neighbors.after?.footing)
   claim result.is_placed_by(neighbors.before.footing, neighbors.after?.footing)
 
   logged = setup.logged_point(shot)

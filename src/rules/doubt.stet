@@ -1,0 +1,77 @@
+// Proves how far the doubt about a bump reaches.
+part of review
+
+spec fn Find.is_doubted_by(self, before: Footing, after: Footing?) -> Bool {
+  opaque
+  is_clear = before.finding is :steady | :bumped and (after?.finding else :steady) == :steady
+  (is_clear or @status() == :doubtful)
+    and identical(@proposal?.bump, (after else before).latest_possible_bump())
+}
+
+spec fn Check.may_follow(self, bump: Bump, tolerance: Tolerance) -> Bool {
+  bump.may_precede(@footing, Sight.of(@sighting), tolerance)
+}
+
+// A find before a bump is doubtful if each check between them fits the bumped position too, or is
+// off its marker.
+pub proof fn doubt_reaches_back(setup: Setup, tolerance: Tolerance, at: Int, bad: Int, bump: Bump) {
+  require review(setup, tolerance) returns _
+  require 0 <= at < bad < setup.stretches.size
+
+  spec reviewed = review(setup, tolerance)
+  spec footing = reviewed.checks[bad].footing
+  claim if footing.finding == :bumped
+      and identical(footing.bump, some(bump))
+      and every between in at + 1..bad { reviewed.checks[between].may_follow(bump, tolerance) } {
+    every find in reviewed.finds[at] { find.status() == :doubtful }
+  }
+
+  footings = movement.follow(setup, tolerance)
+  sights = movement.sights_of(setup)
+  prove every index, check in reviewed.checks {
+    identical(check.footing, footings[index]) and identical(Sight.of(check.sighting), sights[index])
+  }
+
+  if footing.finding == :bumped
+      and identical(footing.bump, some(bump))
+      and every between in at + 1..bad { reviewed.checks[between].may_follow(bump, tolerance) } {
+    prove identical(footing, footings[bad])
+    prove bump.casts_doubt(bad, footings, sights, tolerance)
+    prove every between in at + 1..bad {
+      bump.may_precede(footings[between], sights[between], tolerance)
+    } by {
+      prove reviewed.checks[between].may_follow(bump, tolerance)
+    }
+
+    prove footings[at + 1].finding != :steady
+    prove every find in reviewed.finds[at] { find.is_doubted_by(footings[at], footings[at + 1]) }
+  }
+}
+
+spec fn Find.is_borne_out_by(self, sight: Sight, logged: Pose, tolerance: Tolerance) -> Bool {
+  pose = movement.pose_after(@proposal?.bump, logged)
+  identical(@best_spot(), pose.locate(@shot.reading)) and movement.miss(pose, sight) <= tolerance
+}
+
+// Nobody is told to trust a find's east and north, unless its correction, or the lack of one, puts
+// the next check on its marker.
+pub proof fn next_check_bears_it_out(setup: Setup, tolerance: Tolerance, at: Int) {
+  require review(setup, tolerance) returns _
+  require 0 <= at < setup.stretches.size - 1
+
+  spec next = Sight.of(setup.stretches[at + 1].sighting)
+  claim every find in review(setup, tolerance).finds[at] {
+    find.status() == :doubtful or find.is_borne_out_by(next, setup.logged_pose(), tolerance)
+  }
+
+  reviewed = review(setup, tolerance)
+  before = reviewed.checks[at].footing
+  after = reviewed.checks[at + 1].footing
+  prove after.is_true_of(next, before.bump, setup.logged_pose(), tolerance)
+  prove every find in reviewed.finds[at] {
+    find.status() == :doubtful or find.is_borne_out_by(next, setup.logged_pose(), tolerance)
+  } by {
+    prove find.is_doubted_by(before, after) and find.is_placed_by(before, after)
+    prove identical(find.logged.spot, setup.logged_pose().locate(find.shot.reading))
+  }
+}

@@ -5,8 +5,29 @@ import ./survey_log { Shot }
 
 pub fn metres(length: F64) -> Text { length.round_to(3).to_fixed(3) }
 
+spec fn shows_point(cells: [Text], found: Point?) -> Bool {
+  cells.size == 3
+    and if found is some(point) {
+      cells[0] == metres(point.spot.east)
+        and cells[1] == metres(point.spot.north)
+        and cells[2] == metres(point.elevation)
+    } else {
+      cells[0] == "" and cells[1] == "" and cells[2] == ""
+    }
+}
+
+// Whether the cells are the find's logged position, its status and its proposed position.
+pub spec fn shows_verdict(cells: [Text], find: Find) -> Bool {
+  cells.size == 7
+    and shows_point(cells[..3], find.logged)
+    and cells[3] == find.status().name
+    and shows_point(cells[4..], find.proposal?.point)
+}
+
 // Three cells, which are empty if there's no point.
 pub fn coordinates(found: Point?) -> List<Text> {
+  claim shows_point(result, found)
+
   point = found else return ["", "", ""]
   [metres(point.spot.east), metres(point.spot.north), metres(point.elevation)]
 }

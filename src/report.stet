@@ -7,16 +7,51 @@ import ./survey_log { AngleUnit, Shot }
 import ./wording
 
 pub fn write(reviews: [Review], tolerance: Tolerance, unit: AngleUnit) -> Text {
-  var sections: List<Text> = [summary(reviews, tolerance)]
+  claim result == sections(reviews, tolerance, unit).join("\n")
+
+  sections(reviews, tolerance, unit).join("\n")
+}
+
+fn sections(reviews: [Review], tolerance: Tolerance, unit: AngleUnit) -> List<Text> {
+  // Each setup comes once, in order and with its own number. The doubtful list ends the report.
+  claim result
+    == [summary(reviews, tolerance)]
+      + range_list(0, reviews.size).flat_map(at => setup_sections(at + 1, reviews[at], unit))
+      + [doubtful_list(reviews)]
+
+  var parts: List<Text> = [summary(reviews, tolerance)]
   for index, reviewed in reviews {
-    sections.push(heading(index + 1, reviewed))
-    sections.push(check_table(reviewed.checks))
-    if story(reviewed.checks, unit) is some(told) { sections.push(told) }
-    if reviewed.finds.any(finds => not finds.is_empty()) { sections.push(find_table(reviewed)) }
+    invariant parts
+      == [summary(reviews, tolerance)]
+        + range_list(0, index).flat_map(at => setup_sections(at + 1, reviews[at], unit))
+
+    parts.append(setup_sections(index + 1, reviewed, unit))
   }
 
-  sections.push(doubtful_list(reviews))
-  sections.join("\n")
+  parts.push(doubtful_list(reviews))
+  parts
+}
+
+fn setup_sections(number: Int, reviewed: Review, unit: AngleUnit) -> List<Text> {
+  // Under its heading, a setup has its own checks, any story, and its own finds.
+  spec finds_at = if story(reviewed.checks, unit) is none { 2 } else { 3 }
+  claim result.size >= 2 and result[0] == heading(number, reviewed)
+  claim result[1] == unicode.format_table(check_rows(reviewed.checks), check_alignments)
+  claim if any finds in reviewed.finds { finds.size > 0 } {
+    result.size == finds_at + 1
+      and result[finds_at] == unicode.format_table(find_rows(reviewed), find_alignments)
+  } else {
+    result.size == finds_at
+  }
+
+  var parts: List<Text> = [heading(number, reviewed)]
+  parts.push(unicode.format_table(check_rows(reviewed.checks), check_alignments))
+  if story(reviewed.checks, unit) is some(told) { parts.push(told) }
+  if reviewed.finds.any(finds => not finds.is_empty()) {
+    parts.push(unicode.format_table(find_rows(reviewed), find_alignments))
+  }
+
+  parts
 }
 
 fn summary(reviews: [Review], tolerance: Tolerance) -> Text {
@@ -39,14 +74,23 @@ fn heading(number: Int, reviewed: Review) -> Text {
   )
 }
 
-fn check_table(checks: [Check]) -> Text {
-  var rows: List<List<Text>> = [shot_header("marker") + ["sideways mm", "up mm", "check"]]
-  for check in checks {
-    misses: List<Text> = ["{check.sideways}", "{check.up}", verdict(check)]
-    rows.push(shot_cells(check.sighting.shot) + misses)
-  }
+const check_header: List<Text> = shot_header("marker") + ["sideways mm", "up mm", "check"]
+const check_alignments: List<Align> = shot_alignments + [:right, :right]
 
-  unicode.format_table(rows, shot_alignments + [:right, :right])
+fn check_rows(checks: [Check]) -> List<List<Text>> {
+  // Each check has one row.
+  claim result == [check_header] + checks.map(check => check_row(check))
+
+  var rows: List<List<Text>> = [check_header]
+  rows.append(checks.map(check => check_row(check)))
+  rows
+}
+
+fn check_row(check: Check) -> List<Text> {
+  claim result.size == check_header.size and shows_shot(result[..6], check.sighting.shot)
+
+  misses: List<Text> = ["{check.sideways}", "{check.up}", verdict(check)]
+  shot_cells(check.sighting.shot) + misses
 }
 
 fn verdict(check: Check) -> Str {
@@ -64,23 +108,32 @@ fn story(checks: [Check], unit: AngleUnit) -> Text? {
   if text.is_empty() { none } else { text }
 }
 
-fn find_table(reviewed: Review) -> Text {
-  positions: List<Text> = [
-    "east", "north", "elevation", "status", "new east", "new north", "new elev", "note",
-  ]
-  var rows: List<List<Text>> = [shot_header("find") + positions]
-  for finds in reviewed.finds {
-    for find in finds {
-      var cells = shot_cells(find.shot) + wording.coordinates(find.logged)
-      cells.push(find.status().name)
-      cells.append(wording.coordinates(find.proposal?.point))
-      if find.caveat is some(caveat) { cells.push(caveat.name.replace("_", " ")) }
-      rows.push(cells)
-    }
-  }
+const find_header: List<Text> = shot_header("find")
+  + ["east", "north", "elevation", "status", "new east", "new north", "new elev", "note"]
 
-  alignments = shot_alignments + [:right, :right, :right, :left, :right, :right, :right]
-  unicode.format_table(rows, alignments)
+const find_alignments: List<Align> =
+  shot_alignments + [:right, :right, :right, :left, :right, :right, :right]
+
+fn find_rows(reviewed: Review) -> List<List<Text>> {
+  // Each find has one row.
+  claim result
+    == [find_header] + reviewed.finds.flat_map(finds => finds.map(find => find_row(find)))
+
+  var rows: List<List<Text>> = [find_header]
+  for finds in reviewed.finds { rows.append(finds.map(find => find_row(find))) }
+  rows
+}
+
+fn find_row(find: Find) -> List<Text> {
+  // The readings are as they were typed, beside the find's own position, status and proposal.
+  claim result.size >= 13 and shows_shot(result[..6], find.shot)
+  claim wording.shows_verdict(result[6..13], find)
+
+  var cells = shot_cells(find.shot) + wording.coordinates(find.logged)
+  cells.push(find.status().name)
+  cells.append(wording.coordinates(find.proposal?.point))
+  if find.caveat is some(caveat) { cells.push(caveat.name.replace("_", " ")) }
+  cells
 }
 
 fn doubtful_list(reviews: [Review]) -> Text {
@@ -116,7 +169,19 @@ fn shot_header(name: Str) -> List<Text> {
   ["line", name, "height", "horizontal", "zenith", "distance"]
 }
 
+spec fn shows_shot(cells: [Text], shot: Shot) -> Bool {
+  cells.size == 6
+    and cells[0] == "{shot.line}"
+    and cells[1] == shot.id
+    and cells[2] == shot.typed.height
+    and cells[3] == shot.typed.horizontal
+    and cells[4] == shot.typed.zenith
+    and cells[5] == shot.typed.distance
+}
+
 fn shot_cells(shot: Shot) -> List<Text> {
+  claim shows_shot(result, shot)
+
   var cells: List<Text> = ["{shot.line}", shot.id]
   cells.append(shot.typed.cells())
   cells

@@ -1,5 +1,6 @@
 // Writes the report for people: each setup's checks and finds, and then what's doubtful.
 import unicode { Align }
+import ./doubts
 import ./faults
 import ./movement { Tolerance }
 import ./review { Check, Find, Review, Status }
@@ -7,17 +8,10 @@ import ./survey_log { AngleUnit, Shot }
 import ./wording
 
 pub fn write(reviews: [Review], tolerance: Tolerance, unit: AngleUnit) -> Text {
-  claim result == sections(reviews, tolerance, unit).join("\n")
-
-  sections(reviews, tolerance, unit).join("\n")
-}
-
-fn sections(reviews: [Review], tolerance: Tolerance, unit: AngleUnit) -> List<Text> {
   // Each setup comes once, in order and with its own number. The doubtful list ends the report.
-  claim result
-    == [summary(reviews, tolerance)]
-      + range_list(0, reviews.size).flat_map(at => setup_sections(at + 1, reviews[at], unit))
-      + [doubtful_list(reviews)]
+  spec setups =
+    range_list(0, reviews.size).flat_map(at => setup_sections(at + 1, reviews[at], unit))
+  claim result == ([summary(reviews, tolerance)] + setups + [doubts.write(reviews)]).join("\n")
 
   var parts: List<Text> = [summary(reviews, tolerance)]
   for index, reviewed in reviews {
@@ -28,8 +22,8 @@ fn sections(reviews: [Review], tolerance: Tolerance, unit: AngleUnit) -> List<Te
     parts.append(setup_sections(index + 1, reviewed, unit))
   }
 
-  parts.push(doubtful_list(reviews))
-  parts
+  parts.push(doubts.write(reviews))
+  parts.join("\n")
 }
 
 fn setup_sections(number: Int, reviewed: Review, unit: AngleUnit) -> List<Text> {
@@ -134,33 +128,6 @@ fn find_row(find: Find) -> List<Text> {
   cells.append(wording.coordinates(find.proposal?.point))
   if find.caveat is some(caveat) { cells.push(caveat.name.replace("_", " ")) }
   cells
-}
-
-fn doubtful_list(reviews: [Review]) -> Text {
-  var rows: List<List<Text>> = [["line", "setup", "id", "why"]]
-  for index, reviewed in reviews {
-    for at, check in reviewed.checks {
-      if faults.off_marker(check) is some(reason) {
-        rows.push(doubtful_row(check.sighting.shot, index + 1, "this check {reason}"))
-      }
-
-      for find in reviewed.finds[at] {
-        if find.status() == :doubtful {
-          why = wording.reservation(find, reviewed.checks, at) else panic("a doubt is a caveat")
-          rows.push(doubtful_row(find.shot, index + 1, why))
-        }
-      }
-    }
-  }
-
-  title = "== Doubtful measurements ==\n\n"
-  if rows.size == 1 { return "{title}None.\n" }
-  "{title}{unicode.format_table(rows, [:right, :right])}\n"
-    + "A doubtful find's new position is where it lay if the fault had already happened.\n"
-}
-
-fn doubtful_row(shot: Shot, setup_number: Int, why: Str) -> List<Text> {
-  ["{shot.line}", "{setup_number}", shot.id, why]
 }
 
 const shot_alignments: List<Align> = [:right, :left, :right, :right, :right, :right]

@@ -45,6 +45,7 @@ pub fn Find.status(self) -> Status {
 
 // `finds[i]` are the finds that were measured after `checks[i]`, and before the next check.
 pub data Review { setup: Setup, checks: List<Check>, finds: List<List<Find>> }
+  where finds.size == checks.size
 
 // A good check lands on its marker with no correction.
 spec fn lands_on_marker(setup: Setup, sighting: Sighting, tolerance: Tolerance) -> Bool {

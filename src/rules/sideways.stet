@@ -15,6 +15,7 @@ spec fn Find.is_placed_by(self, before: Footing, after: Footing?) -> Bool {
 }
 
 spec fn Find.has_same_spots(self, other: Find) -> Bool {
+  opaque
   identical(@logged.spot, other.logged.spot)
     and identical(@best_spot(), other.best_spot())
     and if @fallback is some(mine) and other.fallback is some(theirs) {
@@ -23,26 +24,43 @@ spec fn Find.has_same_spots(self, other: Find) -> Bool {
 }
 
 // Whatever heights are typed, each find gets the same east and north, with or without bumps.
-pub proof fn heights_move_no_find_sideways(a: Setup, b: Setup, tolerance: Tolerance) {
+pub proof fn heights_move_no_find_sideways(
+  a: Setup,
+  b: Setup,
+  tolerance: Tolerance,
+  at: Int,
+  index: Int,
+) {
   require a.has_same_plan(b)
+  require 0 <= at < a.stretches.size, 0 <= index < a.stretches[at].finds.size
   require review(a, tolerance) returns _, review(b, tolerance) returns _
-  claim every at, finds in review(a, tolerance).finds {
-    every index, find in finds { find.has_same_spots(review(b, tolerance).finds[at][index]) }
-  }
 
-  movement.heights_are_ignored(a, b, tolerance)
-  ours = review(a, tolerance)
-  theirs = review(b, tolerance)
+  spec ours = review(a, tolerance).finds[at][index]
+  spec theirs = review(b, tolerance).finds[at][index]
+  claim ours.has_same_spots(theirs)
+
+  prove a.stretches[at].has_same_plan(b.stretches[at])
   prove identical(a.logged_pose(), b.logged_pose())
-  prove every at, check in ours.checks { identical(check.footing, theirs.checks[at].footing) }
-  prove every at, finds in ours.finds {
-    every index, find in finds { find.has_same_spots(theirs.finds[at][index]) }
-  } by {
-    prove a.stretches[at].has_same_plan(b.stretches[at])
-    other = theirs.finds[at][index]
-    prove identical(find.shot.reading, other.shot.reading)
-    prove identical(find.logged.spot, other.logged.spot)
-    prove find.is_placed_by(ours.checks[at].footing, ours.checks.get(at + 1)?.footing)
-    prove other.is_placed_by(ours.checks[at].footing, ours.checks.get(at + 1)?.footing)
-  }
+  placed_by_footings(a, tolerance, at, index)
+  placed_by_footings(b, tolerance, at, index)
+  movement.heights_are_ignored(a, b, tolerance)
+  footings = movement.follow(a, tolerance)
+  placed_alike(ours, theirs, footings[at], footings.get(at + 1))
+}
+
+proof fn placed_by_footings(setup: Setup, tolerance: Tolerance, at: Int, index: Int) {
+  require 0 <= at < setup.stretches.size, 0 <= index < setup.stretches[at].finds.size
+  require review(setup, tolerance) returns _
+
+  spec find = review(setup, tolerance).finds[at][index]
+  spec footings = movement.follow(setup, tolerance)
+  claim identical(find.shot.reading, setup.stretches[at].finds[index].reading)
+  claim identical(find.logged.spot, setup.logged_pose().locate(find.shot.reading))
+  claim find.is_placed_by(footings[at], footings.get(at + 1))
+}
+
+proof fn placed_alike(a: Find, b: Find, before: Footing, after: Footing?) {
+  require identical(a.shot.reading, b.shot.reading), identical(a.logged.spot, b.logged.spot)
+  require a.is_placed_by(before, after), b.is_placed_by(before, after)
+  claim a.has_same_spots(b)
 }

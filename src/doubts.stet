@@ -1,0 +1,98 @@
+// Writes the list of doubtful measurements that ends the report.
+import unicode { Align }
+import ./faults
+import ./review { Review }
+import ./survey_log { Shot }
+import ./wording
+
+const title = "== Doubtful measurements ==\n\n"
+const footnote = "A doubtful find's new position is where it lay if the fault had already happened."
+const header: List<Text> = ["line", "setup", "id", "why"]
+const alignments: List<Align> = [:right, :right]
+
+data Doubt { shot: Shot, why: Text }
+
+pub fn write(reviews: [Review]) -> Text {
+  claim if table_rows(reviews).size > 1 {
+    result == "{title}{unicode.format_table(table_rows(reviews), alignments)}\n{footnote}\n"
+  }
+
+  rows = table_rows(reviews)
+  if rows.size == 1 { return "{title}None.\n" }
+  "{title}{unicode.format_table(rows, alignments)}\n{footnote}\n"
+}
+
+fn table_rows(reviews: [Review]) -> List<List<Text>> {
+  // Each doubt has one row, with its own setup's number.
+  claim result
+    == [header] + range_list(0, reviews.size).flat_map(at => setup_rows(at + 1, reviews[at]))
+
+  var rows: List<List<Text>> = [header]
+  for index, reviewed in reviews {
+    invariant rows
+      == [header] + range_list(0, index).flat_map(at => setup_rows(at + 1, reviews[at]))
+
+    rows.append(setup_rows(index + 1, reviewed))
+  }
+
+  rows
+}
+
+spec fn doubtful_shots(reviewed: Review, at: Int) -> [Shot] {
+  check = reviewed.checks[at]
+  finds = reviewed.finds[at].filter(find => find.status() == :doubtful).map(find => find.shot)
+  if check.footing.finding.is_off_marker() { [check.sighting.shot] + finds } else { finds }
+}
+
+spec fn is_row_for(row: [Text], shot: Shot, setup_number: Int) -> Bool {
+  row.size == 4 and row[0] == "{shot.line}" and row[1] == "{setup_number}" and row[2] == shot.id
+}
+
+fn setup_rows(number: Int, reviewed: Review) -> List<List<Text>> {
+  // The rows are those of the doubtful finds and the checks that were off their markers, in order.
+  spec shots = range_list(0, reviewed.finds.size).flat_map(at => doubtful_shots(reviewed, at))
+  claim result.size == shots.size and every at, row in result { is_row_for(row, shots[at], number) }
+
+  var doubts = List<Doubt>()
+  for at in 0..reviewed.checks.size {
+    invariant identical(
+      doubts.map(doubt => doubt.shot),
+      range_list(0, at).flat_map(done => doubtful_shots(reviewed, done)),
+    )
+
+    doubts.append(stretch_doubts(reviewed, at))
+  }
+
+  doubts.map(doubt => doubt.row(number))
+}
+
+fn stretch_doubts(reviewed: Review, at: Int) -> List<Doubt> {
+  claim identical(result.map(doubt => doubt.shot), doubtful_shots(reviewed, at))
+
+  check = reviewed.checks[at]
+  var doubts = List<Doubt>()
+  if faults.off_marker(check) is some(reason) {
+    doubts.push(Doubt { shot: check.sighting.shot, why: "this check {reason}" })
+  }
+
+  spec first = doubts.map(doubt => doubt.shot)
+  for index, find in reviewed.finds[at] {
+    invariant identical(
+      doubts.map(doubt => doubt.shot),
+      first + reviewed.finds[at][..index]
+        .filter(done => done.status() == :doubtful)
+        .map(done => done.shot),
+    )
+
+    if find.status() == :doubtful {
+      why = wording.reservation(find, reviewed.checks, at) else panic("a doubt is a caveat")
+      doubts.push(Doubt { shot: find.shot, why })
+    }
+  }
+
+  doubts
+}
+
+fn Doubt.row(self, setup_number: Int) -> List<Text> {
+  ["{@shot.line}", "{setup_number}", @shot.id, @why]
+}

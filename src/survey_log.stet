@@ -1,4 +1,6 @@
 // Reads a survey log, which is a CSV file whose format README.md gives.
+part rules/reading
+
 import csv
 import math { tau }
 import ./geometry { Point, Reading, Spot }
@@ -38,6 +40,9 @@ const columns: List<Text> = [
 const longest_length = 1e9
 
 pub fn read(bytes: [u8], unit: AngleUnit) -> List<Entry> {
+  // Each row but a marker's or a blank one gives one entry, in order, with its cells as typed.
+  claim if succeeds { result.map(entry => entry.record()) == records_in(bytes) }
+
   read_rows(decode(bytes), unit) catch csv.ParseError(e) {
     fail BadLog { line: e.line, message: "{e.kind.message()}" }
   }
@@ -52,28 +57,83 @@ fn decode(bytes: [u8]) -> Str {
 }
 
 fn read_rows(text: Str, unit: AngleUnit) -> List<Entry> {
+  claim if succeeds { result.map(entry => entry.record()) == records_in(text) }
+
+  var row = open(text)
+  spec table = table_in(text)
+  spec var count = 1
+  var entries = List<Entry>(), markers = Map<Text, Point>()
+  loop {
+    invariant row.separator_byte() == ',' and not row.is_exact()
+    invariant 1 <= count <= table.size and csv.table_of(row.remaining(), ',') == table[count..]
+    invariant bytes_of(row.names) == column_names(table)
+    invariant entries.map(entry => entry.record())
+      == table[1..count].flat_map(cells => records_in_row(column_names(table), cells))
+
+    if not next_row(edit row) { return entries }
+    prove bytes_of(row.row) == table[count]
+    spec count += 1
+    if read_entry(row, edit markers, unit) is some(entry) { entries.push(entry) }
+  }
+}
+
+// Reads the header.
+fn open(text: Str) -> csv.Reader {
+  claim if succeeds {
+    table = table_in(text)
+    table.size > 0
+      and bytes_of(result.names) == column_names(table)
+      and csv.table_of(result.remaining(), ',') == table[1..]
+      and result.separator_byte() == ','
+      and not result.is_exact()
+  }
+
   var row = csv.named_reader(text, ',')
+  proof csv.table_splits_at_first_record(row.names, csv.without_bom(text, true), ',')
   row.rename_columns(name => name.trim().lower_ascii())
   if columns.first_where(name => not row.names.has(name)) is some(missing) {
     fail BadLog { line: 1, message: "the header has no column named {missing}" }
   }
 
-  var entries = List<Entry>(), markers = Map<Text, Point>()
-  while row.next() {
-    if row.row.all(each_cell => each_cell.is_blank()) { continue }
-    match read_kind(row) {
-      :marker => add_marker(edit markers, row)
-      :setup => entries.push(:station(read_station(row, markers)))
-      :backsight => entries.push(:backsight(read_sighting(row, markers, unit)))
-      :check => entries.push(:check(read_sighting(row, markers, unit)))
-      :find => entries.push(:find(read_shot(row, unit)))
-    }
+  row
+}
+
+fn next_row(edit row: csv.Reader) -> Bool {
+  proved require row.separator_byte() == ',' and not row.is_exact()
+  claim row.separator_byte() == ',' and not row.is_exact() and row.names == old row.names
+  claim if succeeds {
+    csv.table_of((old row).remaining(), ',')
+      == if result { [bytes_of(row.row)] + csv.table_of(row.remaining(), ',') } else { [] }
   }
 
-  entries
+  row.next()
+}
+
+// Returns none for a blank row or a marker.
+fn read_entry(row: csv.Reader, edit markers: Map<Text, Point>, unit: AngleUnit) -> Entry? {
+  spec records = records_in_row(bytes_of(row.names), bytes_of(row.row))
+  claim if succeeds {
+    if result is some(entry) { records == [entry.record()] } else { records.size == 0 }
+  }
+
+  if row.row.all(each_cell => each_cell.is_blank()) { return none }
+  match read_kind(row) {
+    :marker => {
+      add_marker(edit markers, row)
+      none
+    }
+    :setup => :station(read_station(row, markers))
+    :backsight => :backsight(read_sighting(row, markers, unit))
+    :check => :check(read_sighting(row, markers, unit))
+    :find => :find(read_shot(row, unit))
+  }
 }
 
 fn read_kind(row: csv.Reader) -> Kind {
+  claim if succeeds {
+    result.name == kind_in(bytes_of(row.names), bytes_of(row.row))
+  }
+
   Kind.from_name(cell(row, "kind").trim().lower_ascii())
     else fail bad_cell(row, "kind", "marker, setup, backsight, check or find")
 }
@@ -107,6 +167,10 @@ fn read_sighting(row: csv.Reader, markers: Map<Text, Point>, unit: AngleUnit) ->
 }
 
 fn read_shot(row: csv.Reader, unit: AngleUnit) -> Shot {
+  claim if succeeds {
+    result.cells() == shot_cells_in(bytes_of(row.names), bytes_of(row.row))
+  }
+
   typed = Typed {
     height: cell(row, "height"),
     horizontal: cell(row, "horizontal"),
@@ -152,6 +216,8 @@ fn read_number(row: csv.Reader, column: Str) -> F64 {
 }
 
 fn cell(row: csv.Reader, column: Str) -> Str {
+  claim result == cell_in(bytes_of(row.names), bytes_of(row.row), column)
+
   row.get(column) else panic("the header was checked for every column")
 }
 

@@ -1,0 +1,75 @@
+// Says what a log's text holds, by the CSV library's definition of a table, for the claims that
+// every row is read.
+part of survey_log
+
+// A row's kind, and then its id and any readings as they were typed.
+spec data Record { kind: List<u8>, cells: List<List<u8>> }
+
+spec fn table_in(text: [u8]) -> List<List<List<u8>>> {
+  csv.table_of(csv.without_bom(text, true), ',')
+}
+
+spec fn column_names(table: [List<List<u8>>]) -> List<List<u8>> {
+  (table.first() else []).map(name => name.trim().lower_ascii())
+}
+
+spec fn cell_in(names: [List<u8>], cells: [List<u8>], column: [u8]) -> List<u8> {
+  at = names.find_where(name => name == column) else return []
+  cells.get(at) else []
+}
+
+spec fn kind_in(names: [List<u8>], cells: [List<u8>]) -> List<u8> {
+  cell_in(names, cells, "kind").trim().lower_ascii()
+}
+
+spec fn shot_cells_in(names: [List<u8>], cells: [List<u8>]) -> List<List<u8>> {
+  [
+    cell_in(names, cells, "id"),
+    cell_in(names, cells, "height"),
+    cell_in(names, cells, "horizontal"),
+    cell_in(names, cells, "zenith"),
+    cell_in(names, cells, "distance"),
+  ]
+}
+
+spec fn records_in_row(names: [List<u8>], cells: [List<u8>]) -> [Record] {
+  opaque
+  kind = kind_in(names, cells)
+  if kind == "marker" or every text in cells { is_blank(text) } { return [] }
+  if kind == "setup" {
+    return [Record { kind, cells: [cell_in(names, cells, "id")] }]
+  }
+
+  [Record { kind, cells: shot_cells_in(names, cells) }]
+}
+
+spec fn records_in(text: [u8]) -> [Record] {
+  table = table_in(text)
+  if table.size == 0 { return [] }
+  table[1..].flat_map(cells => records_in_row(column_names(table), cells))
+}
+
+spec fn bytes_of(texts: [Text]) -> List<List<u8>> { texts.map(text => text.bytes) }
+
+spec fn Shot.cells(self) -> List<List<u8>> {
+  [
+    @id.bytes,
+    @typed.height.bytes,
+    @typed.horizontal.bytes,
+    @typed.zenith.bytes,
+    @typed.distance.bytes,
+  ]
+}
+
+spec fn Entry.record(self) -> Record {
+  match self {
+    :station(station) => Record { kind: "setup".bytes, cells: [station.id.bytes] }
+    :backsight(sighting) => Record { kind: "backsight".bytes, cells: sighting.shot.cells() }
+    :check(sighting) => Record { kind: "check".bytes, cells: sighting.shot.cells() }
+    :find(shot) => Record { kind: "find".bytes, cells: shot.cells() }
+  }
+}
+
+spec fn is_blank(bytes: [u8]) -> Bool {
+  every char in utf8_chars(bytes) { is_blank_char(char) }
+}

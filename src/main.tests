@@ -1,6 +1,7 @@
 // These tests run the real main on a simulated machine.
 import csv
 import server/scenarios { CommandResult, run_command, start_command }
+import ./diary { Diary, Step }
 
 // The marker is 10 m due north. By the check, the tripod has turned a degree anticlockwise.
 const bumped_log = """
@@ -100,4 +101,64 @@ test "a damaged log is read or refused, with no panic" (
     expect e.line >= 1
     ""
   }
+}
+
+// Fewer than 360 bumps keep every angle within a circle.
+type Steps = List<Step> where it.size < 360
+
+test "the CSV has each find of a drawn log once, with its own setup and verdict" (steps: Steps) {
+  diary = Diary(steps)
+  output = process(diary.lines.join("\n"), Options { log: none, csv: true })
+  expected = diary.rows.filter(row => row.is_find()).map(find => {
+    start: List<Text> = ["{find.setup}", "{find.line}", ""]
+    start + find.readings + diary.verdict(find)
+  })
+
+  expect csv.rows(output, ',')[1..].map(cells => copy cells[..15]) == expected
+}
+
+// How each heading and each row of a table in the report should start.
+fn outline(diary: Diary) -> List<Text> {
+  var lines = List<Text>()
+  for index, (site, height) in diary.setups {
+    lines.push("== Setup {index + 1}: on {site.name}, instrument height {height.typed} ==")
+    rows = diary.rows.filter(row => row.setup == index + 1)
+    for check in rows.filter(row => not row.is_find()) {
+      lines.push("{check.line} {check.readings.join(" ")}")
+    }
+
+    for find in rows.filter(row => row.is_find()) {
+      lines.push("{find.line} {find.readings.join(" ")} {diary.verdict(find).join(" ")}")
+    }
+  }
+
+  lines.push("== Doubtful measurements ==")
+  for row in diary.rows {
+    if row.step == :blunder or (row.is_find() and diary.status(row) == "doubtful") {
+      lines.push("{row.line} {row.setup} {row.readings[0]}")
+    }
+  }
+
+  lines
+}
+
+test "the report has each measurement of a drawn log once, and lists the doubtful" (steps: Steps) {
+  diary = Diary(steps)
+  output = process(diary.lines.join("\n"), Options { log: none, csv: false })
+  printed = output.lines()[1..].filter(line => {
+    line.starts_with("==") or line.words().first()?.to_int() is not none
+  })
+
+  expected = outline(diary)
+  expect printed.size == expected.size
+  for at, line in expected {
+    words = line.words().list()
+    expect printed[at].words().list().first_items(words.size) == words
+  }
+
+  counts = ["good", "corrected", "unchecked", "doubtful"].map(status => {
+    "{diary.rows.count(row => row.is_find() and diary.status(row) == status)} {status}"
+  })
+
+  expect output.lines()[0].ends_with(": {counts.join(", ")}.")
 }

@@ -1,4 +1,4 @@
-import ./field { Crew }
+import ./field { Crew, Marker }
 import ./review
 
 fn report_on(crew: Crew) -> Text { write(review.review_all(crew.setups(), 10), 10, :degrees) }
@@ -49,4 +49,12 @@ test "no control character in the log reaches the terminal" {
 
   crew.rows[0] = crew.rows[0].replace("\u{1b}[0m", "time")
   expect not report_on(crew).contains("\u{1b}")
+}
+
+test "each check is shown with its miss and its verdict" {
+  var crew = Crew()
+  crew.bump(turn: 0.3)
+  for marker in [Marker.near, :wall, :wall] { crew.check(marker) }
+  expect report_on(crew).lines()[6..10].map(line => line.words().list()[6..].join(" "))
+    == ["0 0 good", "5 0 inconclusive", "105 0 BAD", "105 0 as before"]
 }

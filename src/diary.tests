@@ -1,0 +1,107 @@
+// A plain model of the whole command, for tests. Each station has one marker 10 m due north, each
+// find is read 4 m due east, and each bump turns the tripod a degree. So the right output follows
+// from the order of the rows, with none of the program's code.
+
+pub table Site | east: F64 | elevation: F64 {
+  summit       | 100.0     | 60.0
+  trench       | 300.0     | 50.0
+}
+
+pub table Height | typed: Str {
+  low            | "1.400"
+  high           | "1.625"
+}
+
+pub table Spelling | horizontal: Str | zenith: Str | distance: Str {
+  plain            | "90"            | "90.0"      | "4"
+  padded           | "090.000"       | " 90 "      | "4.0000"
+  scientific       | "+90"           | "9e1"       | "0.4E1"
+}
+
+pub type Step =
+  | set_up(Site, Height)
+  | backsight
+  | check
+  | bump_and_check
+  | blunder
+  | find(Spelling)
+  | blank_line
+  | blank_row
+  | marker_again
+
+// `readings` are the id and the four readings. `turn` is how many degrees the setup has turned.
+pub data Row { step: Step, line: Int, setup: Int, site: Site, turn: Int, readings: List<Text> }
+
+pub data Diary { lines: List<Text>, rows: List<Row> = [], setups: List<(Site, Height)> = [] }
+
+pub fn Diary.new(steps: [Step]) -> Diary {
+  var diary = Diary { lines: ["kind,id,height,horizontal,zenith,distance,east,north,elevation"] }
+  diary.add(:marker_again)
+  diary.add(:set_up(:summit, :low))
+  for step in steps { diary.add(step) }
+  diary
+}
+
+fn Diary.add(edit self, step: Step) {
+  match step {
+    :set_up(site, height) => {
+      @lines.push("setup,{site.name},{height.typed},,,,,,")
+      @setups.push((site, height))
+      @measure(:backsight)
+    }
+    :backsight => {
+      @setups.push(@setups[@setups.size - 1])
+      @measure(step)
+    }
+    :check | :bump_and_check | :blunder | :find(_) => @measure(step)
+    :blank_line => @lines.push("")
+    :blank_row => @lines.push(", ,,,,,,,")
+    :marker_again => for site in Site.all {
+      @lines.push("marker,{site.name},,,,,{site.east},200,{site.elevation}")
+      @lines.push("marker,{site.name}-peg,,,,,{site.east},210,{site.elevation}")
+    }
+  }
+}
+
+fn Diary.measure(edit self, step: Step) {
+  (site, height) = @setups[@setups.size - 1]
+  var turn = if step == :backsight { 0 } else { @rows[@rows.size - 1].turn }
+  if step == :bump_and_check { turn += 1 }
+  readings: List<Text> = match step {
+    // Finds may share an id.
+    :find(typed) => [typed.name, height.typed, typed.horizontal, typed.zenith, typed.distance]
+    :blunder => ["{site.name}-peg", height.typed, "{turn}", "90", "15"]
+    else => ["{site.name}-peg", height.typed, "{turn}", "90", "10"]
+  }
+
+  kind = if step is :find(_) { "find" } else if step == :backsight { "backsight" } else { "check" }
+  @lines.push("{kind},{readings.join(",")},,,")
+  @rows.push(Row { step, line: @lines.size, setup: @setups.size, site, turn, readings })
+}
+
+pub fn Row.is_find(self) -> Bool { @step is :find(_) }
+
+fn Diary.checks_after(self, find: Row) -> List<Row> {
+  @rows.filter(row => row.setup == find.setup and row.line > find.line and not row.is_find())
+}
+
+pub fn Diary.status(self, find: Row) -> Str {
+  before = @rows.last_where(row => row.line < find.line and not row.is_find())?.step
+  after = @checks_after(find).first()?.step
+  if before is some(:blunder) or after is some(:blunder | :bump_and_check) { return "doubtful" }
+  if find.turn > 0 { "corrected" } else if after is none { "unchecked" } else { "good" }
+}
+
+// A find's logged position, its status and its proposed position.
+pub fn Diary.verdict(self, find: Row) -> List<Text> {
+  turn = @checks_after(find).first_where(row => row.step != :blunder)?.turn else find.turn
+  var cells = position(find.site, 0)
+  cells.push(@status(find))
+  if turn > 0 { cells.append(position(find.site, turn)) } else { cells.append(["", "", ""]) }
+  cells
+}
+
+fn position(site: Site, turn: Int) -> List<Text> {
+  angle = F64(turn).to_radians()
+  [site.east + 4.0 * angle.cos(), 200.0 + 4.0 * angle.sin(), site.elevation].map(x => x.to_fixed(3))
+}

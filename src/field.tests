@@ -68,6 +68,14 @@ pub fn Crew.set_pole(edit self, real: F64, typed: F64) {
 // `slip` is how far east of the marker the pole stands.
 pub fn Crew.check(edit self, marker: Marker, slip: F64 = 0.0) { @sight("check", marker, slip) }
 
+// Lists a new marker, this far east and north of the station, and checks it.
+pub fn Crew.check_peg(edit self, east: F64, north: F64) {
+  id = "peg{@rows.size}"
+  place = Place { east: 1000.0 + east, north: 2000.0 + north, elevation: 100.0 }
+  @rows.push("marker,{id},,,,,{place.east},{place.north},{place.elevation}")
+  @measure("check", id, place)
+}
+
 // Each find is in a different place.
 pub fn Crew.find(edit self) {
   n = F64(@finds.size % 20)

@@ -93,3 +93,29 @@ test "a stray check's height says nothing" {
   crew.check(:wall)
   expect faults(crew) == "-, -, -"
 }
+
+test "a miss of 200 mm may be the tripod's, and a millimetre more is the pole's" {
+  (real, expected) = each((1.7, "-, unclear 200"), (1.701, "-, pole 201"))
+  var crew = Crew()
+  crew.set_pole(real, 1.5)
+  crew.check(:wall)
+  expect faults(crew) == expected
+}
+
+test "a height that fits again only after a bump isn't blamed on the pole" {
+  var crew = Crew()
+  crew.bump(up: -0.03)
+  crew.check(:wall)
+  crew.bump(turn: 0.2, up: 0.03)
+  crew.check(:wall)
+  expect faults(crew) == "-, unclear 30, -"
+}
+
+test "a height that was changed for a find, and then typed back, counts as new" {
+  var crew = Crew()
+  crew.set_pole(2.0, 2.0)
+  crew.find()
+  crew.set_pole(1.55, 1.5)
+  crew.check(:wall)
+  expect faults(crew) == "-, pole 50"
+}

@@ -1,4 +1,4 @@
-import ./field { Crew }
+import ./field { Crew, Marker }
 
 fn findings(crew: Crew) -> Text {
   follow(crew.setups()[0], 10).map(footing => footing.finding.name).join(" ")
@@ -89,4 +89,38 @@ test "a marker too near to show a turn neither dates it nor undoes it" {
   crew.check(:wall)
   crew.check(:near)
   expect findings(crew) == "steady steady inconclusive bumped steady"
+}
+
+test "a slide of 200 mm is a bump, and a millimetre more is not" {
+  (north, expected) = each((0.2, "steady bumped"), (0.201, "steady unexplained"))
+  var crew = Crew()
+  crew.bump(north: north)
+  crew.check(:wall)
+  expect findings(crew) == expected
+}
+
+test "a second marker has to be over half as far from the first as the tripod is" {
+  (east, helps) = each((10.1, true), (9.9, false))
+  var crew = Crew()
+  crew.bump(turn: 0.3)
+  crew.check(:wall)
+  crew.check_peg(east, 20.0)
+  expect last_bump(crew) == (30, 0, helps)
+}
+
+test "two markers give one position only if their misses add up to within the tolerance" {
+  (slip, last) = each((0.016, "steady"), (0.028, "bumped"))
+  var crew = Crew()
+  crew.bump(turn: 0.3)
+  crew.check(:wall)
+  crew.check(:rock, slip)
+  expect findings(crew) == "steady bumped {last}"
+}
+
+test "a later check that fits both positions undoes a bump only if it clearly favours the old" {
+  (marker, expected) = each((Marker.rock, "stray"), (Marker.near, "bumped"))
+  var crew = Crew()
+  crew.check(:wall, slip: 0.012)
+  crew.check(marker)
+  expect findings(crew) == "steady {expected} steady"
 }

@@ -150,6 +150,26 @@ test "a fit to a near marker isn't trusted for a distant find" {
   expect verdicts(crew) == ["doubtful marker_too_near (misplaced)"]
 }
 
+test "a fit is trusted to twice its marker's distance, and no further" {
+  (north, expected) = each((6.05, "corrected no_later_check"), (6.0, "doubtful marker_too_near"))
+  var crew = Crew()
+  crew.bump(turn: 0.4)
+  crew.check_peg(0.0, north)
+  crew.find()  // It's 12.04 m away.
+  expect verdicts(crew) == [expected]
+}
+
+test "a find that two bumps may have come before is proposed for the first" {
+  var crew = Crew()
+  crew.bump(turn: 0.15)
+  crew.find()
+  crew.check(:near)
+  crew.check(:wall)
+  crew.bump(turn: 0.15)
+  crew.check(:wall)
+  expect verdicts(crew) == ["doubtful inconclusive"]
+}
+
 // Each round has a find on either side of its event, and then checks two markers with a find
 // between.
 fn dig(events: [Event], wobble: F64) -> Crew {

@@ -85,6 +85,8 @@ pub fn review_all(setups: [Setup], tolerance: Tolerance) -> List<Review> {
 }
 
 fn review(setup: Setup, tolerance: Tolerance) -> Review {
+  claim identical(result.setup, setup)
+
   // Every find is reported once, with its readings and its uncorrected position.
   claim result.finds.size == setup.stretches.size
   claim every at, stretch in setup.stretches {
@@ -124,13 +126,14 @@ fn review(setup: Setup, tolerance: Tolerance) -> Review {
     }
   }
 
-  // A find's east and north come from its readings and the tripod's position alone.
+  // Every check is reported once, with what it showed about the tripod.
   claim result.checks.size == setup.stretches.size
   claim every at, check in result.checks {
     identical(check.sighting, setup.stretches[at].sighting)
       and identical(check.footing, movement.follow(setup, tolerance)[at])
   }
 
+  // A find's east and north come from its readings and the tripod's position alone.
   claim every at, finds in result.finds {
     every find in finds {
       find.is_placed_by(result.checks[at].footing, result.checks.get(at + 1)?.footing)

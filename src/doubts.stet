@@ -28,12 +28,7 @@ fn table_rows(reviews: [Review]) -> List<List<Text>> {
     == [header] + range_list(0, reviews.size).flat_map(at => setup_rows(at + 1, reviews[at]))
 
   var rows: List<List<Text>> = [header]
-  for index, reviewed in reviews {
-    invariant rows
-      == [header] + range_list(0, index).flat_map(at => setup_rows(at + 1, reviews[at]))
-
-    rows.append(setup_rows(index + 1, reviewed))
-  }
+  for index, reviewed in reviews { rows.append(setup_rows(index + 1, reviewed)) }
 
   rows
 }
@@ -75,15 +70,7 @@ fn stretch_doubts(reviewed: Review, at: Int) -> List<Doubt> {
     doubts.push(Doubt { shot: check.sighting.shot, why: "this check {reason}" })
   }
 
-  spec first = doubts.map(doubt => doubt.shot)
-  for index, find in reviewed.finds[at] {
-    invariant identical(
-      doubts.map(doubt => doubt.shot),
-      first + reviewed.finds[at][..index]
-        .filter(done => done.status() == :doubtful)
-        .map(done => done.shot),
-    )
-
+  for find in reviewed.finds[at] {
     if find.status() == :doubtful {
       why = wording.reservation(find, reviewed.checks, at) else panic("a doubt is a caveat")
       doubts.push(Doubt { shot: find.shot, why })

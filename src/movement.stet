@@ -155,17 +155,9 @@ fn track(logged: Pose, sights: [Sight], tolerance: Tolerance) -> List<Footing> {
   var footings = List<Footing>(), pose = logged, latest: Bump? = none
   while footings.size < sights.size {
     invariant footings.size <= sights.size
-    invariant if all_fit(logged, sights, tolerance) {
-      identical(pose, logged)
-        and latest is none
-        and every footing in footings { footing.is_undisturbed() }
-    }
 
     invariant identical(latest, footings.last()?.bump)
       and identical(pose, pose_after(latest, logged))
-    invariant every at, footing in footings {
-      footing.is_true_of(sights[at], footings.get(at - 1)?.bump, logged, tolerance)
-    }
 
     invariant doubt_reaches_back(footings, sights, tolerance)
 
@@ -216,6 +208,7 @@ fn gather(sights: [Sight], start: Int, from: Pose, tolerance: Tolerance) -> Epis
   reach = to.spot.distance_to(first.marker)
   var bump = Bump { from, to, has_second_marker: false, reach }
   for at in start + 1..sights.size {
+    // A second marker only changes the position if the checks so far fit the new one too.
     invariant every done in start + 1..at { miss(bump.to, sights[done]) <= tolerance }
 
     next = sights[at]
@@ -278,12 +271,6 @@ fn doubt_earlier_checks(
   claim bump.casts_doubt(footings.size, footings, sights, tolerance)
 
   for at in reverse 1..footings.size {
-    invariant footings.size == old footings.size
-    invariant every index, footing in footings {
-      was = (old footings)[index]
-      identical(footing, if index < at { was } else { was.suspecting(bump) })
-    }
-
     if not footings[at].finding.is_off_marker() and miss(bump.to, sights[at]) > tolerance { return }
 
     footings[at] = footings[at].suspecting(bump)

@@ -157,6 +157,13 @@ fn review(setup: Setup, tolerance: Tolerance) -> Review {
     judge_stretch(setup, setup.stretches[at], checks[at], checks.get(at + 1))
   })
 
+  // This lets the claims above use those of `judge_stretch` without a long search.
+  prove every at, judged in finds {
+    every find in judged {
+      find.is_placed_by(checks[at].footing, checks.get(at + 1)?.footing)
+    }
+  }
+
   Review { setup, checks, finds }
 }
 

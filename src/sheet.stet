@@ -55,12 +55,7 @@ fn write_setup(edit out: csv.Writer, number: Int, reviewed: Review) {
   claim out.pending_text()
     == (old out).pending_text() + setup_lines(number, reviewed, reviewed.finds.size)
 
-  for at, finds in reviewed.finds {
-    invariant is_exact(out)
-    invariant out.pending_text() == (old out).pending_text() + setup_lines(number, reviewed, at)
-
-    write_finds(edit out, number, finds, reviewed.checks, at)
-  }
+  for at, finds in reviewed.finds { write_finds(edit out, number, finds, reviewed.checks, at) }
 }
 
 fn write_finds(edit out: csv.Writer, number: Int, finds: [Find], checks: [Check], at: Int) {
@@ -69,7 +64,6 @@ fn write_finds(edit out: csv.Writer, number: Int, finds: [Find], checks: [Check]
   claim out.pending_text() == (old out).pending_text() + find_lines(number, finds, checks, at)
 
   for index, find in finds {
-    invariant is_exact(out)
     invariant out.pending_text()
       == (old out).pending_text() + find_lines(number, finds[..index], checks, at)
 

@@ -64,14 +64,11 @@ fn read_rows(text: Str, unit: AngleUnit) -> List<Entry> {
   spec var count = 1
   var entries = List<Entry>(), markers = Map<Text, Point>()
   loop {
-    invariant row.separator_byte() == ',' and not row.is_exact()
     invariant 1 <= count <= table.size and csv.table_of(row.remaining(), ',') == table[count..]
-    invariant bytes_of(row.names) == column_names(table)
     invariant entries.map(entry => entry.record())
       == table[1..count].flat_map(cells => records_in_row(column_names(table), cells))
 
     if not next_row(edit row) { return entries }
-    prove bytes_of(row.row) == table[count]
     spec count += 1
     if read_entry(row, edit markers, unit) is some(entry) { entries.push(entry) }
   }

@@ -39,11 +39,8 @@ pub proof fn doubt_reaches_back(setup: Setup, tolerance: Tolerance, at: Int, bad
     prove bump.casts_doubt(bad, footings, sights, tolerance)
     prove every between in at + 1..bad {
       bump.may_precede(footings[between], sights[between], tolerance)
-    } by {
-      prove reviewed.checks[between].may_follow(bump, tolerance)
     }
 
-    prove footings[at + 1].finding != :steady
     prove every find in reviewed.finds[at] { find.is_doubted_by(footings[at], footings[at + 1]) }
   }
 }

@@ -32,6 +32,8 @@
 - A miss that needs the tripod to have slid over 200 mm isn't a bump, and nor is one after which a
   check fits the earlier position again. Such a check is listed as doubtful, gives no correction,
   and puts the finds on both sides in doubt. So log a new backsight after putting a tripod back.
+- A later check that fits both positions undoes a bump only if it's nearer the earlier one by over
+  half the tolerance.
 - A check that passed, but also fits the bumped position, is inconclusive. The doubt reaches back
   past it, and past any check that's itself doubtful, to the last one that doesn't fit the bump.
 - A second marker helps to fit a bump only if it's more than half as far from the first as the
@@ -46,4 +48,5 @@
 - After an unclear height, finds with the same pole height are corrected, and others are doubtful.
 - If a wrong pole comes right with no new height typed, the finds since the last bad check are
   doubtful.
+- The report shows a control character, such as a tab beside a reading, as U+FFFD.
 - The CSV has ids and readings exactly as typed, so a spreadsheet would run an id that starts with =.

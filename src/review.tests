@@ -170,6 +170,19 @@ test "a find that two bumps may have come before is proposed for the first" {
   expect verdicts(crew) == ["doubtful inconclusive"]
 }
 
+test "a second bump whose doubt reaches back past the first leaves its proposals alone" {
+  var crew = Crew()
+  crew.bump(turn: 0.3)
+  crew.find()
+  crew.check(:rock, slip: 5.0)
+  crew.check(:wall)
+  crew.check(:rock, slip: 5.0)
+  crew.bump(turn: -0.115, east: 0.04)  // On the wall, this turn and slide cancel out.
+  crew.check(:rock)
+  crew.check(:post)
+  expect verdicts(crew) == ["doubtful before_bad_check"]
+}
+
 // Each round has a find on either side of its event, and then checks two markers with a find
 // between.
 fn dig(events: [Event], wobble: F64) -> Crew {

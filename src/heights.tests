@@ -119,3 +119,49 @@ test "a height that was changed for a find, and then typed back, counts as new" 
   crew.check(:wall)
   expect faults(crew) == "-, pole 50"
 }
+
+test "a tripod that goes on settling isn't taken for a mistyped pole" {
+  var crew = Crew()
+  for _ in 0..3 {
+    crew.bump(up: -0.015)
+    crew.check(:wall)
+  }
+
+  expect faults(crew) == "-, unclear 15, unclear 30, unclear 45"
+}
+
+test "a mistyped instrument height is found across a bump, or a check that's off its marker" {
+  var crew = Crew.unpacked()
+  crew.set_up(typed_height: 1.15)
+  is_bumped = each(true, false)
+  if is_bumped {
+    crew.bump(turn: 0.3)
+  } else {
+    crew.check(:rock, slip: 5.0)
+    crew.check(:wall)
+  }
+
+  crew.set_pole(2.0, 2.0)
+  crew.check(:wall)
+  expect faults(crew) == if is_bumped { "tripod -400, -" } else { "tripod -400, -, again, -" }
+}
+
+test "a check that's off its marker doesn't hide what's known about the pole" {
+  var crew = Crew()
+  crew.set_pole(1.35, 1.3)
+  is_checked = each(true, false)
+  if is_checked { crew.check(:wall) }
+  crew.check(:rock, slip: 5.0)
+  crew.bump(turn: 0.3)
+  crew.check(:wall)
+  expect faults(crew) == if is_checked { "-, pole 50, -, again" } else { "-, -, unclear 50" }
+}
+
+test "a bump that a near marker shows only in height isn't blamed on a new pole" {
+  var crew = Crew()
+  crew.bump(turn: 0.3, up: -0.03)
+  crew.set_pole(2.0, 2.0)
+  crew.check(:near)
+  crew.check(:wall)
+  expect faults(crew) == "-, unclear 30, again"
+}

@@ -13,6 +13,8 @@ pub table Marker | east: F64 | north: F64 | elevation: F64 {
   near           | 1000.8    | 2000.6     | 100.1
 }
 
+pub type Target = Marker where it != :station
+
 pub data Crew {
   rows: List<Text>,
   finds: List<Place> = [],
@@ -113,6 +115,36 @@ pub fn Crew.undergo(edit self, event: Event) {
     :knock => @bump(turn: 0.7, east: -0.02, north: 0.03, up: -0.025)
     :new_setup => @set_up()
   }
+}
+
+// What may happen before one check. A blunder is a check that's metres from the marker it names.
+pub data Spell { new_pole: Pole?, sinks: Bool, turns: Bool, has_blunder: Bool, marker: Target }
+
+pub type Spells = List<Spell> where it.size <= 12
+
+// A crew whose tripod sinks 25 mm at a time and turns at most once, and whose poles are all typed
+// rightly. It never changes poles just as the tripod sinks straight down, since that gives the very
+// log that a mistyped pole would.
+pub fn Crew.on_soft_ground(spells: [Spell], typed_height: F64) -> Crew {
+  var crew = Crew.unpacked(), has_turned = false
+  crew.set_up(typed_height)
+  for spell in spells {
+    turns = spell.turns and not has_turned
+    crew.find()
+    crew.bump(turn: if turns { 0.3 } else { 0.0 }, up: if spell.sinks { -0.025 } else { 0.0 })
+    if turns { has_turned = true }
+    if spell.new_pole is some(pole) and (turns or not spell.sinks) { crew.undergo(:new_pole(pole)) }
+    crew.end_spell(spell)
+  }
+
+  crew.check(:wall)
+  crew
+}
+
+pub fn Crew.end_spell(edit self, spell: Spell) {
+  if spell.has_blunder { @check(:rock, slip: 5.0) }
+  @find()
+  @check(spell.marker)
 }
 
 pub fn Crew.log(self) -> Text { @rows.join("\n") + "\n" }

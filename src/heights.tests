@@ -1,4 +1,4 @@
-import ./field { Crew }
+import ./field { Crew, Spells }
 import ./movement
 
 // Gives each check's fault in millimetres, with "again" for a repeat, and "-" if it has none.
@@ -164,4 +164,31 @@ test "a bump that a near marker shows only in height isn't blamed on a new pole"
   crew.check(:near)
   crew.check(:wall)
   expect faults(crew) == "-, unclear 30, again"
+}
+
+test "a pole that's typed rightly is never blamed, whatever the tripod does" (spells: Spells) {
+  crew = Crew.on_soft_ground(spells, typed_height: each(1.55, 1.6, 1.15))
+  expect not faults(crew).contains("pole")
+}
+
+// Each pole is out by its own amount, since a miss that two share looks just like the tripod's.
+test "a tripod that keeps its height is never blamed, whatever poles are typed" (spells: Spells) {
+  var crew = Crew(), has_turned = false
+  for spell in spells {
+    if spell.turns and not has_turned {
+      crew.bump(turn: 0.3)
+      has_turned = true
+    }
+
+    match spell.new_pole {
+      some(:short) => crew.set_pole(1.35, 1.3)
+      some(:usual) => crew.set_pole(1.5, 1.5)
+      some(:long) => crew.set_pole(2.3, 2.0)
+      none => {}
+    }
+
+    crew.end_spell(spell)
+  }
+
+  expect not faults(crew).contains("tripod")
 }

@@ -1,4 +1,4 @@
-import ./field { Crew, Event, Marker, Place }
+import ./field { Crew, Event, Marker, Place, Target }
 
 fn all_finds(crew: Crew) -> List<Find> {
   review_all(crew.setups(), 10).flat_map(reviewed => reviewed.finds.flat_map(finds => copy finds))
@@ -238,8 +238,6 @@ test "what happens in other setups changes nothing" (earlier: List<Event>, later
     expect Find { ..find, shot: expected[at].shot } == expected[at]
   }
 }
-
-type Target = Marker where it != :station
 
 // A blunder is a check that's taken metres from the marker that it names.
 type Look = at(Target) | blunder

@@ -41,10 +41,13 @@
 - A find that's over twice as far from the tripod as every marker that fixed a bump is doubtful.
 - A check that repeats a known fault confirms its correction. A new fault starts a new doubt, and a
   find between two faults is given both of its possible positions.
-- A miss in height is the pole's if the next check fits, or if it's over 200 mm and not at the
-  backsight. It's the instrument's if the next check repeats it with another pole height. Failing
-  those, it's the pole's if only a new height was typed or the pole was already wrong, the
-  instrument's if only a bump came with it, and otherwise unclear.
+- A miss in height is the pole's if the next check fits, with no bump between. It's the instrument's
+  if the next check repeats it with another pole height. Checks that are off their markers are
+  passed over.
+- Only those two clues count at the backsight, and after an unclear height. Elsewhere a miss of over
+  200 mm is always the pole's. A smaller one with neither clue is the pole's if only a new height
+  was typed or the pole was already wrong, the instrument's if only a bump came with it, and
+  otherwise unclear.
 - After an unclear height, finds with the same pole height are corrected, and others are doubtful.
 - If a wrong pole comes right with no new height typed, the finds since the last bad check are
   doubtful.

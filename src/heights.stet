@@ -23,12 +23,16 @@ pub fn Level.pole_miss(self) -> F64? {
 }
 
 // What's known about a run of checks that have one typed pole height, and miss by the same amount.
+// A check that's off its marker says nothing about heights, so every clue passes over it.
 data Clues {
-  // How the next check differs from them, unless the tripod was bumped again before it.
+  // How the next check differs from them.
   next: NextCheck,
-  is_backsight: Bool,
+  // No check has borne out the instrument's height yet, or the last one left it unclear.
+  is_instrument_suspect: Bool,
   is_too_large_for_a_bump: Bool,
   was_bumped: Bool,
+  // A bump that showed later may already have happened.
+  is_bump_suspected: Bool,
   // The pole's height was typed anew since the check before, or was already wrong then.
   is_pole_suspect: Bool,
 }
@@ -37,13 +41,17 @@ type NextCheck = fits | same_miss_with_another_pole | says_nothing
 
 fn Clues.cause(self) -> Cause {
   if @next == :fits { return :pole }
-  if @is_backsight {
+  if @is_instrument_suspect {
     return if @next == :says_nothing { :unclear } else { :tripod }
   }
 
   if @is_too_large_for_a_bump { return :pole }
   if @next == :same_miss_with_another_pole { return :tripod }
-  if @was_bumped == @is_pole_suspect { :unclear } else if @was_bumped { :tripod } else { :pole }
+  if @is_pole_suspect {
+    return if @was_bumped or @is_bump_suspected { :unclear } else { :pole }
+  }
+
+  if @was_bumped { :tripod } else { :unclear }
 }
 
 pub spec fn every_height_fits(setup: Setup, tolerance: Tolerance) -> Bool {
@@ -72,18 +80,20 @@ pub fn explain(setup: Setup, footings: [Footing], tolerance: Tolerance) -> List<
     }
 
     start = levels.size
-    if footings[start].finding.is_off_marker() or checks.fits(start, sunk) {
+    if not checks.is_on_marker(start) or checks.fits(start, sunk) {
       levels.push(Level { sunk })
       continue
     }
 
     end = checks.end_of_run(start, sunk)
-    was_pole_wrong = levels.last()?.pole_miss() is not none
-    cause = checks.clues(start, end, sunk, was_pole_wrong).cause()
+    cause = checks.clues(levels, end, sunk).cause()
     fault = Fault { cause, miss: checks.miss(start) - sunk, is_new: true }
     if cause == :tripod { sunk = checks.miss(start) }
     levels.push(Level { sunk, fault })
-    levels.grow_to(end, Level { sunk, fault: Fault { ..fault, is_new: false } })
+    repeat = Level { sunk, fault: Fault { ..fault, is_new: false } }
+    for at in start + 1..end {
+      levels.push(if checks.is_on_marker(at) { repeat } else { Level { sunk } })
+    }
   }
 
   levels
@@ -97,6 +107,8 @@ fn Checks.miss(self, at: Int) -> F64 {
   @setup.logged_point(sighting.shot).elevation - sighting.marker.elevation
 }
 
+fn Checks.is_on_marker(self, at: Int) -> Bool { not @footings[at].finding.is_off_marker() }
+
 fn Checks.pole(self, at: Int) -> F64 { @setup.stretches[at].sighting.shot.pole }
 
 fn Checks.fits(self, at: Int, offset: F64) -> Bool {
@@ -106,41 +118,45 @@ fn Checks.fits(self, at: Int, offset: F64) -> Bool {
 // A check that fits both ways counts for the nearer one, so that noise doesn't split a fault that's
 // about as large as the tolerance.
 fn Checks.repeats(self, at: Int, first: Int, sunk: F64) -> Bool {
-  not @footings[at].finding.is_off_marker()
-    and @fits(at, @miss(first))
-    and (@miss(at) - @miss(first)).abs() < (@miss(at) - sunk).abs()
+  @fits(at, @miss(first)) and (@miss(at) - @miss(first)).abs() < (@miss(at) - sunk).abs()
 }
 
 fn Checks.end_of_run(self, start: Int, sunk: F64) -> Int {
   for at in start + 1..@footings.size {
+    if not @is_on_marker(at) { continue }
     if @pole(at) != @pole(start) or not @repeats(at, start, sunk) { return at }
   }
 
   @footings.size
 }
 
-fn Checks.clues(self, start: Int, end: Int, sunk: F64, was_pole_wrong: Bool) -> Clues {
+// The run starts just after the checks that have their `levels`.
+fn Checks.clues(self, levels: [Level], end: Int, sunk: F64) -> Clues {
+  start = levels.size
+  previous = @footings[..start].find_last_where(footing => not footing.finding.is_off_marker())
+  previous_cause = if previous is some(at) { levels[at].fault?.cause } else { none }
   Clues {
     next: @next_check(start, end, sunk),
-    is_backsight: start == 0,
+    is_instrument_suspect: previous is none or previous_cause is some(:unclear),
     is_too_large_for_a_bump: millimetres(@miss(start) - sunk).abs() > largest_bump,
     was_bumped: @footings[start].finding == :bumped,
-    is_pole_suspect: was_pole_wrong or (start > 0 and @was_retyped_before(start)),
+    is_bump_suspected: @footings[start].suspected is not none,
+    is_pole_suspect: previous_cause is some(:pole)
+      or (previous is some(at) and @was_retyped_between(at, start)),
   }
 }
 
 fn Checks.next_check(self, start: Int, end: Int, sunk: F64) -> NextCheck {
-  skipped = @footings[end..].find_where(footing => not footing.finding.is_off_marker())
-    else return :says_nothing
-  next = end + skipped
-  if @footings[next].finding == :bumped { return :says_nothing }
-  if @repeats(next, start, sunk) {
-    return if @pole(next) != @pole(start) { :same_miss_with_another_pole } else { :says_nothing }
-  }
+  if end == @footings.size { return :says_nothing }
+  if @repeats(end, start, sunk) { return :same_miss_with_another_pole }
 
-  if @fits(next, sunk) { :fits } else { :says_nothing }
+  // Another bump may have put the instrument's height right again.
+  if @fits(end, sunk) and @footings[end].finding != :bumped { :fits } else { :says_nothing }
 }
 
-fn Checks.was_retyped_before(self, at: Int) -> Bool {
-  @pole(at - 1) != @pole(at) or @setup.stretches[at - 1].finds.any(find => find.pole != @pole(at))
+fn Checks.was_retyped_between(self, earlier: Int, later: Int) -> Bool {
+  pole = @pole(later)
+  @setup.stretches[earlier..later].any(stretch => {
+    stretch.sighting.shot.pole != pole or stretch.finds.any(find => find.pole != pole)
+  })
 }

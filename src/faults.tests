@@ -72,3 +72,26 @@ test "a check that's far off its marker is itself in doubt" {
   crew.check(:rock)
   expect story(crew)[1].contains("a later check fits again")
 }
+
+test "a sinking is dated from the last check that showed the instrument's height" {
+  var crew = Crew()
+  crew.bump(up: -0.02)
+  crew.check(:wall, slip: each(0.0, 5.0))
+  crew.bump(up: -0.02)
+  crew.check(:wall)
+  crew.set_pole(2.0, 2.0)
+  crew.check(:wall)
+  expect story(crew).last() == "The tripod sank 40 mm between line 8 and line 10."
+}
+
+test "a mistyped instrument height isn't counted as part of a sinking" {
+  var crew = Crew.unpacked()
+  crew.set_up(typed_height: 1.95)
+  crew.bump(up: -0.02)
+  crew.check(:wall)
+  expect story(crew).last()
+    == "  Either the pole was 1.920 and not 1.500, or the instrument stood 420 mm lower than logged."
+  crew.set_pole(2.0, 2.0)
+  crew.check(:wall)
+  expect story(crew).last() == "The instrument stood 420 mm lower than logged."
+}

@@ -1,4 +1,4 @@
-import ./field { Crew }
+import ./field { Crew, Spells }
 import ./review
 
 // The crew's backsight is on line 8.
@@ -94,4 +94,19 @@ test "a mistyped instrument height isn't counted as part of a sinking" {
   crew.set_pole(2.0, 2.0)
   crew.check(:wall)
   expect story(crew).last() == "The instrument stood 420 mm lower than logged."
+}
+
+fn Crew.elevation_at(self, line: Str) -> F64 {
+  number = line.to_int() else panic("a line is named by its number")
+  @elevation_by_line.get(number) else panic("that line has no measurement")
+}
+
+test "a tripod really sank as far as the story says, between the lines it names" (spells: Spells) {
+  crew = Crew.on_soft_ground(spells, typed_height: each(1.55, 1.6, 1.15))
+  for line in story(crew) {
+    words = line.trim_suffix(".").words().list()
+    ["The", "tripod", verb, amount, "mm", "between", _, from, _, _, to] = words else continue
+    expect verb == "sank"
+    expect amount.to_int() == millimetres(crew.elevation_at(from) - crew.elevation_at(to))
+  }
 }

@@ -29,6 +29,8 @@ pub data Crew {
   slid_by_find: List<F64> = [],
   // The latest sight that was really on its marker.
   last_view: View? = none,
+  // The instrument's real elevation at each line that has a measurement.
+  elevation_by_line: Map<Int, F64> = Map(),
 }
 
 // A crew that has set up and taken its backsight.
@@ -188,4 +190,5 @@ fn Crew.measure(edit self, kind: Str, id: Str, place: Place) {
   zenith = (up / distance).acos().to_degrees()
   angles = "{horizontal.to_fixed(4)},{zenith.to_fixed(4)}"
   @rows.push("{kind},{id},{@typed_pole.to_fixed(3)},{angles},{distance.to_fixed(4)},,,")
+  @elevation_by_line[@rows.size] = @instrument.elevation
 }

@@ -63,7 +63,7 @@ fn describe_height(checks: [Check], at: Int, fault: Fault) -> List<Text> {
   amount = "{millimetres(fault.miss).abs()} mm"
   typed = shot.typed.height.trim()
   fitting = metres(shot.pole + fault.miss)
-  tripod = if at == 0 {
+  tripod = if fault.since is none {
     "instrument stood {amount} {if fault.miss > 0.0 { "lower" } else { "higher" }} than logged"
   } else {
     "tripod {if fault.miss > 0.0 { "sank" } else { "rose" }} {amount}"
@@ -78,7 +78,9 @@ fn describe_height(checks: [Check], at: Int, fault: Fault) -> List<Text> {
       "The height on {when(shot)} is out by {amount}, and no check says why.",
       "  Either the pole was {fitting} and not {typed}, or the {tripod}.",
     ]
-    :tripod if at == 0 => ["The {tripod}."]
-    :tripod => ["The {tripod} between {when(checks[at - 1].sighting.shot)} and {when(shot)}."]
+    :tripod if fault.since is some(earlier) => [
+      "The {tripod} between {when(checks[earlier].sighting.shot)} and {when(shot)}.",
+    ]
+    :tripod => ["The {tripod}."]
   }
 }

@@ -10,8 +10,8 @@ pub type Cause =
   | unclear  // It's one of those, and no check says which.
 
 // `miss` is how many metres too high the check landed. `is_new` is false if it only repeats the
-// check before it.
-pub data Fault { cause: Cause, miss: F64, is_new: Bool }
+// check before it. `since` is the last earlier check that showed the instrument's height, if any.
+pub data Fault { cause: Cause, miss: F64, is_new: Bool, since: Int? }
 
 // `sunk` is how many metres the instrument is known to be below its logged height.
 pub data Level { sunk: F64, fault: Fault? = none }
@@ -73,7 +73,7 @@ pub fn explain(setup: Setup, footings: [Footing], tolerance: Tolerance) -> List<
   }
 
   checks = Checks { setup, footings, tolerance }
-  var levels = List<Level>(), sunk = 0.0
+  var levels = List<Level>(), sunk = 0.0, since: Int? = none
   while levels.size < footings.size {
     invariant if every_height_fits(setup, tolerance) {
       identical(sunk, 0.0) and every level in levels { level.is_undisturbed() }
@@ -82,13 +82,18 @@ pub fn explain(setup: Setup, footings: [Footing], tolerance: Tolerance) -> List<
     start = levels.size
     if not checks.is_on_marker(start) or checks.fits(start, sunk) {
       levels.push(Level { sunk })
+      if checks.is_on_marker(start) { since = start }
       continue
     }
 
     end = checks.end_of_run(start, sunk)
     cause = checks.clues(levels, end, sunk).cause()
-    fault = Fault { cause, miss: checks.miss(start) - sunk, is_new: true }
-    if cause == :tripod { sunk = checks.miss(start) }
+    fault = Fault { cause, miss: checks.miss(start) - sunk, is_new: true, since }
+    if cause == :tripod {
+      sunk = checks.miss(start)
+      since = checks.last_on_marker_before(end)
+    }
+
     levels.push(Level { sunk, fault })
     repeat = Level { sunk, fault: Fault { ..fault, is_new: false } }
     for at in start + 1..end {
@@ -108,6 +113,10 @@ fn Checks.miss(self, at: Int) -> F64 {
 }
 
 fn Checks.is_on_marker(self, at: Int) -> Bool { not @footings[at].finding.is_off_marker() }
+
+fn Checks.last_on_marker_before(self, at: Int) -> Int? {
+  @footings[..at].find_last_where(footing => not footing.finding.is_off_marker())
+}
 
 fn Checks.pole(self, at: Int) -> F64 { @setup.stretches[at].sighting.shot.pole }
 
@@ -133,7 +142,7 @@ fn Checks.end_of_run(self, start: Int, sunk: F64) -> Int {
 // The run starts just after the checks that have their `levels`.
 fn Checks.clues(self, levels: [Level], end: Int, sunk: F64) -> Clues {
   start = levels.size
-  previous = @footings[..start].find_last_where(footing => not footing.finding.is_off_marker())
+  previous = @last_on_marker_before(start)
   previous_cause = if previous is some(at) { levels[at].fault?.cause } else { none }
   Clues {
     next: @next_check(start, end, sunk),

@@ -367,3 +367,17 @@ test "any order of work gets a verdict for every find" (steps: List<Step>) {
   expect all_finds(crew).map(find => find.shot.id)
     == List.filled_by(crew.finds.size, at => "F{at + 1}")
 }
+
+test "a miss that was unclear, and then proves the instrument's, is corrected only once" {
+  var crew = Crew()
+  crew.bump(up: -0.03)
+  crew.check(:wall)
+  crew.bump(up: -0.03)
+  crew.find()
+  for pole in [2.0, 1.3] {
+    crew.set_pole(pole, pole)
+    crew.check(:wall)
+  }
+
+  expect verdicts(crew) == ["doubtful before_bad_check"]
+}

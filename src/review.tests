@@ -1,4 +1,4 @@
-import ./field { Crew, Event, Marker, Place, Target }
+import ./field { Crew, Event, Marker, Place, Spells, Target }
 
 fn all_finds(crew: Crew) -> List<Find> {
   review_all(crew.setups(), 10).flat_map(reviewed => reviewed.finds.flat_map(finds => copy finds))
@@ -380,4 +380,19 @@ test "a miss that was unclear, and then proves the instrument's, is corrected on
   }
 
   expect verdicts(crew) == ["doubtful before_bad_check"]
+}
+
+test "with true poles, a find is only ever lowered by what the instrument was out" (
+  spells: Spells,
+) {
+  typed_height = each(1.55, 1.6, 1.15)
+  crew = Crew.on_soft_ground(spells, typed_height)
+  errors = crew.elevation_by_line.map((_, real) => Marker.station.elevation + typed_height - real)
+  for find in all_finds(crew) {
+    positions: List<Point?> = [find.proposal?.point, find.fallback]
+    for point in positions.filter_map(given => given) {
+      lowered = find.logged.elevation - point.elevation
+      expect errors.any(error => error.is_near(lowered, 0.001))
+    }
+  }
 }

@@ -250,6 +250,11 @@ fn Neighbors.pole_miss(self) -> F64? {
     return next.level.pole_miss()
   }
 
+  // The instrument's new height takes in any miss that was unclear until then.
+  if @before.level.fault?.cause is some(:unclear) and @after?.level.fault?.cause is some(:tripod) {
+    return none
+  }
+
   @earlier_pole_miss()
 }
 

@@ -396,3 +396,12 @@ test "with true poles, a find is only ever lowered by what the instrument was ou
     }
   }
 }
+
+test "a wrong pole is still corrected after a check that's off its marker" {
+  var crew = Crew()
+  crew.set_pole(1.8, 1.5)
+  crew.check(:wall)
+  crew.check(:rock, slip: 5.0)
+  crew.find()
+  expect verdicts(crew) == ["doubtful after_bad_check"]
+}

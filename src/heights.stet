@@ -97,7 +97,9 @@ pub fn explain(setup: Setup, footings: [Footing], tolerance: Tolerance) -> List<
     levels.push(Level { sunk, fault })
     repeat = Level { sunk, fault: Fault { ..fault, is_new: false } }
     for at in start + 1..end {
-      levels.push(if checks.is_on_marker(at) { repeat } else { Level { sunk } })
+      // A check that's off its marker shows nothing, so it keeps the fault until a height is typed.
+      keeps_fault = levels[at - 1].fault is not none and not checks.was_retyped_between(at - 1, at)
+      levels.push(if checks.is_on_marker(at) or keeps_fault { repeat } else { Level { sunk } })
     }
   }
 

@@ -143,7 +143,7 @@ test "a mistyped instrument height is found across a bump, or a check that's off
 
   crew.set_pole(2.0, 2.0)
   crew.check(:wall)
-  expect faults(crew) == if is_bumped { "tripod -400, -" } else { "tripod -400, -, again, -" }
+  expect faults(crew) == if is_bumped { "tripod -400, -" } else { "tripod -400, again, again, -" }
 }
 
 test "a check that's off its marker doesn't hide what's known about the pole" {
@@ -154,7 +154,7 @@ test "a check that's off its marker doesn't hide what's known about the pole" {
   crew.check(:rock, slip: 5.0)
   crew.bump(turn: 0.3)
   crew.check(:wall)
-  expect faults(crew) == if is_checked { "-, pole 50, -, again" } else { "-, -, unclear 50" }
+  expect faults(crew) == if is_checked { "-, pole 50, again, again" } else { "-, -, unclear 50" }
 }
 
 test "a bump that a near marker shows only in height isn't blamed on a new pole" {
@@ -191,4 +191,16 @@ test "a tripod that keeps its height is never blamed, whatever poles are typed" 
   }
 
   expect not faults(crew).contains("tripod")
+}
+
+test "a check that's off its marker keeps a pole's fault only until another height is typed" {
+  var crew = Crew()
+  crew.set_pole(1.8, 1.3)
+  crew.check(:wall)
+  crew.check(:rock, slip: 5.0)
+  crew.set_pole(2.0, 2.0)
+  crew.find()
+  crew.set_pole(1.3, 1.3)
+  for _ in 0..2 { crew.check(:rock, slip: 5.0) }
+  expect faults(crew) == "-, pole 500, again, -, -"
 }

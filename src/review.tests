@@ -332,15 +332,15 @@ test "a crew that sights one marker at a time has only the fault's own round in 
   expect_true_positions(crew, 0.001)
 }
 
-// The next two are limits of the method, which NOTES.md asks the owner about.
-test "a turn that only a near marker follows goes unseen" {
+test "a find isn't good if only a marker that's too near to show a turn follows it" {
   var crew = Crew()
   crew.bump(turn: 0.4)
   crew.find()
   crew.check(:near)
-  expect verdicts(crew) == ["good (misplaced)"]
+  expect verdicts(crew) == ["unchecked checks_too_near (misplaced)"]
 }
 
+// This is a limit of the method, which NOTES.md asks the owner about.
 test "two bumps that one position fits are taken for one" {
   var crew = Crew()
   crew.bump(turn: 0.4)

@@ -33,6 +33,9 @@ fn Spot.step(self, bearing: F64, length: F64) -> Spot {
 // This is negative if the telescope was flipped over, which cancels the half turn in `horizontal`.
 fn Reading.reach(self) -> F64 { @distance * @zenith.sin() }
 
+// How many millimetres away the target is, as seen from above.
+pub fn Reading.range(self) -> Int { millimetres(@reach().abs()) }
+
 // How far the foot of a pole of this height is above the instrument.
 pub fn Reading.rise(self, pole: F64) -> F64 { @distance * @zenith.cos() - pole }
 

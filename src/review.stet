@@ -58,6 +58,13 @@ spec fn is_good_check(setup: Setup, at: Int, tolerance: Tolerance) -> Bool {
   0 <= at < setup.stretches.size and lands_on_marker(setup, setup.stretches[at].sighting, tolerance)
 }
 
+// Whether a check lands on its marker sideways, at half this shot's distance or more.
+spec fn shows_direction(setup: Setup, at: Int, shot: Shot, tolerance: Tolerance) -> Bool {
+  sight = Sight.of(setup.stretches[at].sighting)
+  movement.miss(setup.logged_pose(), sight) <= tolerance
+    and shot.reading.range() <= 2 * sight.reading.range()
+}
+
 spec fn Find.is_left_alone(self) -> Bool { @proposal is none and @status() != :doubtful }
 
 spec fn Find.keeps_its_spot(self) -> Bool {
@@ -107,6 +114,17 @@ fn review(setup: Setup, tolerance: Tolerance) -> Review {
   claim every at, finds in result.finds {
     every find in finds {
       if find.status() == :good { is_good_check(setup, at + 1, tolerance) }
+    }
+  }
+
+  // Nor unless a later check landed on a marker that was far enough away to show a turn.
+  claim every at, finds in result.finds {
+    every find in finds {
+      if find.status() == :good {
+        any later in at + 1..setup.stretches.size {
+          shows_direction(setup, later, find.shot, tolerance)
+        }
+      }
     }
   }
 

@@ -289,9 +289,19 @@ test "one bump misplaces no trusted find, whichever markers are sighted" (rounds
     crew.take_checks(round)
   }
 
-  // If only the near marker followed a turn, the log would be that of a tripod that stood still.
-  crew.check(each(Marker.wall, :rock, :post))
   expect_true_positions(crew, margin)
+}
+
+// Any event may be a turn that the near marker doesn't show.
+test "checks on a near marker vouch for no distant find, even after a bump" (events: List<Event>) {
+  var crew = dig([each(Event.nothing, :knock)], 0.0)
+  for event in events {
+    crew.undergo(event)
+    crew.find()
+    crew.check(:near)
+  }
+
+  expect all_finds(crew)[3..].all(find => find.caveat is not none)
 }
 
 // This leaves out two kinds of bump, which give a log that something simpler explains as well. One

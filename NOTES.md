@@ -5,9 +5,8 @@
   point and takes its direction from a backsight. Does the crew ever set up on an unknown point?
 - One marker can't tell a tripod that turned from one that slid sideways. We assume that it turned,
   and say so beside the correction. Should such finds be doubtful instead?
-- A check on a marker close to the tripod can't show a turn, yet it counts as good. With only a
-  marker 1 m away, a find 11 m away can be 80 mm out and called good. Should a find be unchecked if
-  it's over twice as far away as every marker that's checked after it?
+- A marker close to the tripod can't show a turn. So we call a find unchecked if it's over twice as
+  far away as every marker that's checked after it, before the next bump. Is twice the right limit?
 - If a bump is seen on one marker, and a second bump comes before another is sighted, one position
   may happen to fit both checks. The finds between them are then corrected wrongly, by up to 220 mm
   in our trials. Should a correction need a third check to confirm it?
@@ -39,6 +38,7 @@
 - A second marker helps to fit a bump only if it's more than half as far from the first as the
   tripod is. Two bumps that one position fits are taken for one.
 - A find that's over twice as far from the tripod as every marker that fixed a bump is doubtful.
+- A corrected find stays corrected if its later checks are missing or too near, and its note says so.
 - A check that repeats a known fault confirms its correction. A new fault starts a new doubt, and a
   find between two faults is given both of its possible positions.
 - A miss in height is the pole's if the next check fits, with no bump between. It's the instrument's

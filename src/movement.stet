@@ -187,6 +187,41 @@ fn track(logged: Pose, sights: [Sight], tolerance: Tolerance) -> List<Footing> {
   footings
 }
 
+// Whether the check at `later` finds the tripod steady, where it stood at `start`.
+pub spec fn is_steady_since(footings: [Footing], start: Int, later: Int) -> Bool {
+  0 <= start <= later < footings.size
+    and footings[later].finding == :steady
+    and identical(footings[later].bump, footings[start].bump)
+}
+
+// For each check, which of the steady ones from there until the next bump has the farthest marker.
+pub fn farthest_steady_checks(footings: [Footing], sights: [Sight]) -> List<Int?> {
+  require footings.size == sights.size
+  proved require every at in 1..footings.size {
+    footings[at].finding == :bumped or identical(footings[at].bump, footings[at - 1].bump)
+  }
+
+  claim result.size == sights.size
+  claim every at, found in result {
+    if found is some(later) { is_steady_since(footings, at, later) }
+  }
+
+  var checks: List<Int?> = List.filled(sights.size, none), farthest: Int? = none
+  for at in reverse 0..sights.size {
+    invariant if farthest is some(later) {
+      is_steady_since(footings, at, later) and footings[at].finding != :bumped
+    }
+
+    is_nearer =
+      farthest is some(later) and sights[at].reading.range() < sights[later].reading.range()
+    if footings[at].finding == :steady and not is_nearer { farthest = at }
+    if footings[at].finding == :bumped { farthest = none }
+    checks[at] = farthest
+  }
+
+  checks
+}
+
 // How far a sight lands from its marker, in millimetres.
 pub fn miss(pose: Pose, sight: Sight) -> Int {
   millimetres(pose.locate(sight.reading).distance_to(sight.marker))

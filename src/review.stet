@@ -8,6 +8,7 @@ import ./setups { Setup, Stretch }
 import ./survey_log { Shot, Sighting }
 
 // `sideways` and `up` are the millimetres by which the check misses, with no correction.
+// `steady_range` is how many millimetres away this check and the later ones bear out the direction.
 pub data Check {
   sighting: Sighting,
   sideways: Int,
@@ -15,6 +16,7 @@ pub data Check {
   is_good: Bool,
   footing: Footing,
   level: Level,
+  steady_range: Int?,
 }
 
 pub type Status = good | corrected | unchecked | doubtful
@@ -29,6 +31,7 @@ pub table Caveat   | is_doubt: Bool {
   marker_too_near  | true
   no_later_check   | false
   pole_not_checked | false
+  checks_too_near  | false
 }
 
 // The corrected position, and what went into it. `sunk` and `pole_miss` are in metres.
@@ -81,6 +84,15 @@ spec fn Find.follows_from(self, before: Check, after: Check?) -> Bool {
     and (if @status() == :good { after is some(next) and next.is_good })
     and (if before.is_undisturbed() and (after else before).is_undisturbed() { @is_left_alone() })
     and (if (after else before).footing.latest_possible_bump() is none { @keeps_its_spot() })
+}
+
+spec fn Find.is_covered_by(self, after: Check?) -> Bool {
+  if @status() == :good {
+    after is some(next)
+      and next.footing.bump is none
+      and next.steady_range is some(range)
+      and @shot.reading.range() <= 2 * range
+  }
 }
 
 pub fn review_all(setups: [Setup], tolerance: Tolerance) -> List<Review> {
@@ -167,8 +179,11 @@ fn review(setup: Setup, tolerance: Tolerance) -> Review {
 
   footings = movement.follow(setup, tolerance)
   levels = heights.explain(setup, footings, tolerance)
+  sights = movement.sights_of(setup)
+  farthest = movement.farthest_steady_checks(footings, sights)
   checks = List.filled_by(setup.stretches.size, at => {
-    measure(setup, setup.stretches[at].sighting, footings[at], levels[at], tolerance)
+    range = farthest[at].map(later => sights[later].reading.range())
+    measure(setup, setup.stretches[at].sighting, footings[at], levels[at], range, tolerance)
   })
 
   finds = List.filled_by(checks.size, at => {
@@ -182,6 +197,19 @@ fn review(setup: Setup, tolerance: Tolerance) -> Review {
     }
   }
 
+  prove every at, judged in finds {
+    every find in judged { find.is_covered_by(checks.get(at + 1)) }
+  }
+
+  prove every at, check in checks {
+    if check.footing.bump is none and check.steady_range is some(range) {
+      any later in at..checks.size {
+        sight = Sight.of(setup.stretches[later].sighting)
+        movement.miss(setup.logged_pose(), sight) <= tolerance and sight.reading.range() == range
+      }
+    }
+  }
+
   Review { setup, checks, finds }
 }
 
@@ -190,6 +218,7 @@ fn measure(
   sighting: Sighting,
   footing: Footing,
   level: Level,
+  steady_range: Int?,
   tolerance: Tolerance,
 ) -> Check {
   claim result.is_good == lands_on_marker(setup, sighting, tolerance)
@@ -197,7 +226,7 @@ fn measure(
   sideways = movement.miss(setup.logged_pose(), Sight.of(sighting))
   up = millimetres(setup.logged_point(sighting.shot).elevation - sighting.marker.elevation)
   is_good = sideways <= tolerance and up.abs() <= tolerance
-  Check { sighting, sideways, up, is_good, footing, level }
+  Check { sighting, sideways, up, is_good, footing, level, steady_range }
 }
 
 // Whether this check is the first to show that something went wrong.
@@ -206,12 +235,18 @@ pub fn Check.shows_new_fault(self) -> Bool {
     or (@level.fault is some(fault) and fault.is_new)
 }
 
+// A turn that's too slight to show on a near marker can still put a distant find far out.
+fn Check.covers(self, shot: Shot) -> Bool {
+  @steady_range is some(range) and shot.reading.range() <= 2 * range
+}
+
 // The checks on either side of a find. It shares a check's pole if no other height was typed
 // between the two.
 type Neighbors { before: Check, after: Check?, shares_before: Bool, shares_after: Bool }
 
 fn judge_stretch(setup: Setup, stretch: Stretch, before: Check, after: Check?) -> List<Find> {
   claim every find in result { find.follows_from(before, after) }
+  claim every find in result { find.is_covered_by(after) }
   claim every find in result { find.is_doubted_by(before.footing, after?.footing) }
   claim every find in result { find.is_placed_by(before.footing, after?.footing) }
 
@@ -229,12 +264,13 @@ fn judge_stretch(setup: Setup, stretch: Stretch, before: Check, after: Check?) -
 
 fn judge(setup: Setup, shot: Shot, neighbors: Neighbors) -> Find {
   claim result.follows_from(neighbors.before, neighbors.after)
+  claim result.is_covered_by(neighbors.after)
   claim result.is_doubted_by(neighbors.before.footing, neighbors.after?.footing)
   claim result.is_placed_by(neighbors.before.footing, neighbors.after?.footing)
 
   logged = setup.logged_point(shot)
   proposal = neighbors.propose(shot, logged)
-  caveat = neighbors.caveat(proposal)
+  caveat = neighbors.caveat(shot, proposal)
   earlier = if caveat is some(:before_bad_check | :inconclusive) {
     neighbors.propose_by_earlier_check(shot, logged)?.point
   } else {
@@ -280,7 +316,7 @@ fn Neighbors.earlier_pole_miss(self) -> F64? {
   if @shares_before { @before.level.pole_miss() } else { none }
 }
 
-fn Neighbors.caveat(self, proposal: Proposal?) -> Caveat? {
+fn Neighbors.caveat(self, shot: Shot, proposal: Proposal?) -> Caveat? {
   if @after is some(next) {
     // A bad check only vouches for a find if it repeats a fault that the find is corrected for.
     if not next.is_good and (@before.is_good or proposal is none) { return :before_bad_check }
@@ -297,8 +333,9 @@ fn Neighbors.caveat(self, proposal: Proposal?) -> Caveat? {
     return :marker_too_near
   }
 
-  if @after is none { return :no_later_check }
-  if @shares_before or @shares_after { none } else { :pole_not_checked }
+  next = @after else return :no_later_check
+  if not @shares_before and not @shares_after { return :pole_not_checked }
+  if next.covers(shot) { none } else { :checks_too_near }
 }
 
 fn Neighbors.height_doubt(self) -> Caveat? {

@@ -350,6 +350,25 @@ test "a find isn't good if only a marker that's too near to show a turn follows 
   expect verdicts(crew) == ["unchecked checks_too_near (misplaced)"]
 }
 
+test "a check clears a find at twice its marker's distance, and no further" {
+  (north, expected) = each((6.05, "good"), (6.0, "unchecked checks_too_near"))
+  var crew = Crew()
+  crew.find()  // It's 12.04 m away.
+  crew.check_peg(0.0, north)
+  expect verdicts(crew) == [expected]
+}
+
+test "a later check on a far marker clears a find, unless a bump comes first" {
+  (east, expected) = each((0.0, "good"), (0.04, "unchecked checks_too_near"))
+  var crew = Crew()
+  crew.find()
+  crew.check(:near)
+  crew.bump(east: east)
+  crew.check(:wall)
+  crew.check(:rock)
+  expect verdicts(crew) == [expected]
+}
+
 // This is a limit of the method, which NOTES.md asks the owner about.
 test "two bumps that one position fits are taken for one" {
   var crew = Crew()

@@ -63,6 +63,7 @@ fn explain(caveat: Caveat, checks: [Check], at: Int) -> Text {
     :marker_too_near => "over twice as far away as any marker that fixed the tripod's new position"
     :no_later_check => "no check follows it in its setup"
     :pole_not_checked => "no check was taken while this pole height was in use"
+    :checks_too_near => "over twice as far away as the markers that were checked after it"
   }
 }
 

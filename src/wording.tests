@@ -21,11 +21,18 @@ test "a note gives each part of a correction, and which way it goes" {
       + "raised 500 mm for this pole height"
 }
 
-test "a good find has no note, until its check turns out inconclusive" {
+test "a good find has no note" {
+  var crew = Crew()
+  crew.find()
+  crew.check(:wall)
+  expect first_note(crew) == ""
+}
+
+test "a note says that a check was too near, until it turns out inconclusive" {
   var crew = Crew()
   crew.find()
   crew.check(:near)
-  expect first_note(crew) == ""
+  expect first_note(crew) == "over twice as far away as the markers that were checked after it"
   crew.bump(turn: 0.3)
   crew.check(:wall)
   expect first_note(crew)

@@ -80,6 +80,13 @@ pub fn Crew.check_peg(edit self, east: F64, north: F64) {
   @measure("check", id, place)
 }
 
+// Sights another marker that's just as far away as the wall, and logs it as the wall.
+pub fn Crew.mistake_for_wall(edit self, bearing: F64) {
+  angle = bearing.to_radians()
+  east = 1000.0 + 20.0 * angle.sin()
+  @measure("check", "wall", Place { east, north: 2000.0 + 20.0 * angle.cos(), elevation: 100.5 })
+}
+
 // Each find is in a different place.
 pub fn Crew.find(edit self) {
   n = F64(@finds.size % 20)

@@ -434,3 +434,10 @@ test "a wrong pole is still corrected after a check that's off its marker" {
   crew.find()
   expect verdicts(crew) == ["doubtful after_bad_check"]
 }
+
+test "a misnamed marker at the right distance isn't taken for a turn" {
+  var crew = Crew()
+  crew.mistake_for_wall(bearing: 90.0)
+  crew.find()
+  expect verdicts(crew) == ["doubtful after_bad_check"]
+}

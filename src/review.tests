@@ -441,3 +441,24 @@ test "a misnamed marker at the right distance isn't taken for a turn" {
   crew.find()
   expect verdicts(crew) == ["doubtful after_bad_check"]
 }
+
+// Two markers that are nearer together than this look just like a turn.
+type Bearing = Int where 11 <= it <= 349
+
+type Chore = find | check(Target) | misname
+
+test "misnamed checks move no find, if the tripod stood still" (
+  chores: List<Chore>,
+  bearing: Bearing,
+) {
+  var crew = Crew()
+  for chore in chores {
+    match chore {
+      :find => crew.find()
+      :check(marker) => crew.check(marker)
+      :misname => crew.mistake_for_wall(F64(bearing))
+    }
+  }
+
+  for at, find in all_finds(crew) { expect find.is_at(crew.finds[at]) }
+}

@@ -28,9 +28,10 @@
 - A log with a bad row is refused whole. That includes a find or a check with no backsight since the
   last setup row, a distance of 0 or less, and a length beyond a billion metres.
 - A marker may be listed again only with the same coordinates. Finds may share an id.
-- A miss that needs the tripod to have slid over 200 mm isn't a bump, and nor is one after which a
-  check fits the earlier position again. Such a check is listed as doubtful, gives no correction,
-  and puts the finds on both sides in doubt. So log a new backsight after putting a tripod back.
+- A miss isn't a bump if it needs a slide of over 200 mm, or if a later check fits the earlier
+  position again. Nor is a miss of over 200 mm that needs a turn of over 10 degrees, until a second
+  marker confirms it. Such a check is listed as doubtful, gives no correction, and puts the finds on
+  both sides in doubt. So log a new backsight after putting a tripod back.
 - A later check that fits both positions undoes a bump only if it's nearer the earlier one by over
   half the tolerance.
 - A check that passed, but also fits the bumped position, is inconclusive. The doubt reaches back

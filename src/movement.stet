@@ -11,6 +11,10 @@ pub type Tolerance = Int where it >= 1, "should be at least 1 mm"
 // carried, or the log names the wrong marker, and a correction would only hide the mistake.
 pub const largest_bump = 200
 
+// One marker alone shows a turn of no more than this many degrees. Beyond that, the log may just as
+// well name the wrong one of two markers that are equally far away.
+const largest_unconfirmed_turn = 10.0
+
 // A sighting with no heights in it.
 pub data Sight { reading: Reading, marker: Spot }
 
@@ -169,7 +173,7 @@ fn track(logged: Pose, sights: [Sight], tolerance: Tolerance) -> List<Footing> {
 
     episode = gather(sights, start, pose, tolerance)
     bump = episode.bump
-    if episode.is_undone or bump.slide() > largest_bump {
+    if episode.is_undone or not bump.is_credible(sights[start]) {
       failed: Finding = if episode.is_undone { :stray } else { :unexplained }
       for sight in sights[start..episode.end] {
         finding = if miss(pose, sight) <= tolerance { Finding.inconclusive } else { failed }
@@ -228,6 +232,15 @@ pub fn miss(pose: Pose, sight: Sight) -> Int {
 }
 
 pub fn Bump.slide(self) -> Int { millimetres(@from.spot.distance_to(@to.spot)) }
+
+// Whether a bump, and not a mistake in the log, is what made the check `first` miss.
+fn Bump.is_credible(self, first: Sight) -> Bool {
+  if @slide() > largest_bump { return false }
+
+  // On a near marker, a slide can look like a large turn.
+  if @has_second_marker or miss(@from, first) <= largest_bump { return true }
+  @from.turn_to(@to).abs().to_degrees() <= largest_unconfirmed_turn
+}
 
 // An error in the fitted direction grows with distance, so a fit isn't trusted far past its
 // markers.

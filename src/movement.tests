@@ -124,3 +124,20 @@ test "a later check that fits both positions undoes a bump only if it clearly fa
   crew.check(marker)
   expect findings(crew) == "steady {expected} steady"
 }
+
+test "a turn of over 10 degrees is a bump only once a second marker confirms it" {
+  (turn, expected) = each((9.9, "bumped"), (10.1, "unexplained"), (-10.1, "unexplained"))
+  var crew = Crew()
+  crew.bump(turn)
+  crew.check(:wall)
+  expect findings(crew) == "steady {expected}"
+  crew.check(:rock)
+  expect findings(crew) == "steady bumped steady"
+}
+
+test "a slide is a bump even if a near marker makes it look like a large turn" {
+  var crew = Crew()
+  crew.bump(east: 0.19)
+  crew.check_peg(0.0, 0.5)
+  expect findings(crew) == "steady bumped"
+}

@@ -59,3 +59,8 @@ test "the header needs every column" {
   expect refusal("") == "1: the header has no column named kind"
   expect refusal("kind,id,height\n") == "1: the header has no column named horizontal"
 }
+
+test "two ditto marks don't swallow the row between them" {
+  text = start + "find,F1,1.5,0,90,5,,,\"\nfind,F2,1.5,0,90,5,,,\"\n"
+  expect refusal(text) == "3: a quote runs on into the next row: is it a ditto mark?"
+}

@@ -64,3 +64,27 @@ test "two ditto marks don't swallow the row between them" {
   text = start + "find,F1,1.5,0,90,5,,,\"\nfind,F2,1.5,0,90,5,,,\"\n"
   expect refusal(text) == "3: a quote runs on into the next row: is it a ditto mark?"
 }
+
+// Each row may have a ditto mark in one of its twelve cells.
+type Column = Int where 0 <= it < 12
+
+test "a log with ditto marks is refused, or has all of its rows" (dittos: List<Column?>) {
+  var text = "time,kind,id,height,horizontal,zenith,distance,east,north,elevation,layer,note\n"
+  for ditto in dittos {
+    var cells = "09:15,find,F1,1.5,0,90,5,,,,IV,bone".split(',').list()
+    if ditto is some(column) { cells[column] = "\"" }
+    text.add("{cells.join(",")}\n")
+  }
+
+  entries = read(text, :degrees) catch _ {
+    expect dittos.any(ditto => ditto is not none)
+    return
+  }
+
+  expect entries.size == dittos.size
+}
+
+test "a quoted note may have commas and several lines" {
+  note = each("burnt,\ncheck,\nlater", "a,b,c,d,e,f,g,h,i,j\nk", "a,b,c,d,e,f,g,h,i,find")
+  expect refusal(start + "find,F1,1.5,0,90,5,,,\"{note}\"\n") == "accepted"
+}

@@ -26,7 +26,8 @@
 - Markers' coordinates are trusted, and the instrument is taken to stay level, as a compensator
   keeps it. The Earth's curvature and grid scale are ignored.
 - A log with a bad row is refused whole. That includes a find or a check with no backsight since the
-  last setup row, a distance of 0 or less, and a length beyond a billion metres.
+  last setup row, a distance of 0 or less, a length beyond a billion metres, and a quoted cell that
+  has taken in another row, as happens between two ditto marks (").
 - A marker may be listed again only with the same coordinates. Finds may share an id.
 - A miss isn't a bump if it needs a slide of over 200 mm, or if a later check fits the earlier
   position again. Nor is a miss of over 200 mm that needs a turn of over 10 degrees, until a second

@@ -114,6 +114,13 @@ fn read_entry(row: csv.Reader, edit markers: Map<Text, Point>, unit: AngleUnit) 
   }
 
   if row.row.all(each_cell => each_cell.is_blank()) { return none }
+  if row.row.any(each_cell => holds_a_row(each_cell, row.names.size)) {
+    fail BadLog {
+      line: row.line,
+      message: "a quote runs on into the next row: is it a ditto mark?",
+    }
+  }
+
   match read_kind(row) {
     :marker => {
       add_marker(edit markers, row)
@@ -126,12 +133,21 @@ fn read_entry(row: csv.Reader, edit markers: Map<Text, Point>, unit: AngleUnit) 
   }
 }
 
+// Two ditto marks, one below the other, are valid CSV for one cell that holds all that's between.
+fn holds_a_row(text: Str, column_count: Int) -> Bool {
+  text.has('\n')
+    and text.count(",") >= column_count - 1
+    and text.lines().any(line => line.split(',').any(word => kind_named(word) is not none))
+}
+
+fn kind_named(word: Str) -> Kind? { Kind.from_name(word.trim().lower_ascii()) }
+
 fn read_kind(row: csv.Reader) -> Kind {
   claim if succeeds {
     result.name == kind_in(bytes_of(row.names), bytes_of(row.row))
   }
 
-  Kind.from_name(cell(row, "kind").trim().lower_ascii())
+  kind_named(cell(row, "kind"))
     else fail bad_cell(row, "kind", "marker, setup, backsight, check or find")
 }
 

@@ -7,9 +7,16 @@
   and say so beside the correction. Should such finds be doubtful instead?
 - A marker close to the tripod can't show a turn. So we call a find unchecked if it's over twice as
   far away as every marker that's checked after it, before the next bump. Is twice the right limit?
-- If a bump is seen on one marker, and a second bump comes before another is sighted, one position
-  may happen to fit both checks. The finds between them are then corrected wrongly, by up to 220 mm
-  in our trials. Should a correction need a third check to confirm it?
+- One position may happen to fit two checks that it shouldn't: after two bumps that were each seen
+  on one marker, or after one disturbed marker. The finds between are then corrected wrongly, by up
+  to 220 mm in our trials. Should a correction need a third check to confirm it?
+- A slide and a turn can cancel out on one marker, at once or in two bumps. If only that marker is
+  checked, finds that are some 30 mm out are called good. Should a good find need two markers?
+- A tripod that sinks straight down just as the pole is changed looks like a mistyped pole, until
+  another pole height is checked. We blame the pole, so finds with other pole heights are unchecked
+  and not corrected. Should they be doubtful?
+- A misnamed marker can look like a large turn, so one of over 10 degrees needs a second marker.
+  Is that the right limit?
 
 ## Rules that must always hold
 1. Every measurement belongs to exactly one setup. None is lost or counted twice.
@@ -50,6 +57,7 @@
   200 mm is always the pole's. A smaller one with neither clue is the pole's if only a new height
   was typed or the pole was already wrong, the instrument's if only a bump came with it, and
   otherwise unclear.
+- A check that's off its marker doesn't end a pole's correction.
 - After an unclear height, finds with the same pole height are corrected, and others are doubtful.
 - If a wrong pole comes right with no new height typed, the finds since the last bad check are
   doubtful.

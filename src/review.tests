@@ -369,7 +369,7 @@ test "a later check on a far marker clears a find, unless a bump comes first" {
   expect verdicts(crew) == [expected]
 }
 
-// This is a limit of the method, which NOTES.md asks the owner about.
+// The next four are limits of the method, which NOTES.md asks the owner about.
 test "two bumps that one position fits are taken for one" {
   var crew = Crew()
   crew.bump(turn: 0.4)
@@ -378,6 +378,36 @@ test "two bumps that one position fits are taken for one" {
   crew.bump(north: -0.05)
   crew.check(:post)
   expect verdicts(crew) == ["corrected (misplaced)"]
+}
+
+test "one disturbed marker is taken for a bump, if the next check fits both ways" {
+  var crew = Crew()
+  crew.check_peg(20.0, 0.0)
+  crew.rows[crew.rows.size - 2] = "marker,peg8,,,,,1020.04,2000.04,100"
+  crew.find()
+  crew.check(:wall)
+  expect verdicts(crew) == ["corrected (misplaced)"]
+}
+
+test "a slide and a turn that cancel out on the only marker go unseen" {
+  var crew = Crew()
+  crew.bump(east: 0.04)
+  if each(false, true) { crew.check(:wall) }
+  crew.bump(turn: -0.115)
+  crew.check(:wall)
+  crew.find()
+  crew.check(:wall)
+  expect verdicts(crew) == ["good (misplaced)"]
+}
+
+test "a tripod that sinks straight down as the pole is changed is taken for a wrong pole" {
+  var crew = Crew()
+  crew.bump(up: -0.03)
+  crew.set_pole(2.0, 2.0)
+  crew.check(:wall)
+  crew.set_pole(1.3, 1.3)
+  crew.find()
+  expect verdicts(crew) == ["unchecked no_later_check (misplaced)"]
 }
 
 type Step = find | check(Marker) | slip(Marker) | undergo(Event)

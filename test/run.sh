@@ -30,6 +30,9 @@ LOG
 expect_exit 0 "$PROGRAM" --csv log.csv
 expect_text out 'F1,1.5,91,90,4,3.999,-0.070,50.000,doubtful,4.000,0.000,50.000'
 
+expect_exit 3 sh -c '"$1" log.csv > /dev/full' sh "$PROGRAM"
+expect_text err 'the output is incomplete'
+
 echo 'find,F2,tall,91,90,4,,,' >> log.csv
 expect_exit 1 "$PROGRAM" log.csv
 expect_text err 'line 8: height should be a number'

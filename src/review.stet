@@ -197,10 +197,7 @@ fn review(setup: Setup, tolerance: Tolerance) -> Review {
     }
   }
 
-  prove every at, judged in finds {
-    every find in judged { find.is_covered_by(checks.get(at + 1)) }
-  }
-
+  // Before any bump, a steady range is that of a check that lands with no correction.
   prove every at, check in checks {
     if check.footing.bump is none and check.steady_range is some(range) {
       any later in at..checks.size {

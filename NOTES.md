@@ -47,7 +47,7 @@
 - A second marker helps to fit a bump only if it's more than half as far from the first as the
   tripod is. Two bumps that one position fits are taken for one.
 - A find that's over twice as far from the tripod as every marker that fixed a bump is doubtful.
-- A corrected find stays corrected if its later checks are missing or too near, and its note says so.
+- A corrected find stays corrected if its later checks are missing or too near. Its note says so.
 - A check that repeats a known fault confirms its correction. A new fault starts a new doubt, and a
   find between two faults is given both of its possible positions.
 - A miss in height is the pole's if the next check fits, with no bump between. It's the instrument's

@@ -160,6 +160,11 @@ pub fn Crew.log(self) -> Text { @rows.join("\n") + "\n" }
 
 pub fn Crew.setups(self) -> List<Setup> { setups.split(survey_log.read(@log(), :degrees)) }
 
+// How far a spot really is from the instrument, on the level.
+pub fn Crew.range(self, east: F64, north: F64) -> F64 {
+  (east - @instrument.east).hypot(north - @instrument.north)
+}
+
 // Where a marker is as the instrument sees it, to the right of its zero direction and along it.
 pub fn Crew.view(self, marker: Marker) -> View {
   east = marker.east - @instrument.east

@@ -292,16 +292,25 @@ test "one bump misplaces no trusted find, whichever markers are sighted" (rounds
   expect_true_positions(crew, margin)
 }
 
-// Any event may be a turn that the near marker doesn't show.
+// Any event may be a turn that the near marker doesn't show. A find is distant if it's over twice
+// as far from the tripod as that marker, as all are until the tripod has slid some metres.
 test "checks on a near marker vouch for no distant find, even after a bump" (events: List<Event>) {
-  var crew = dig([each(Event.nothing, :knock)], 0.0)
+  var crew = dig([each(Event.nothing, :knock)], 0.0), distant = List<Int>()
   for event in events {
     crew.undergo(event)
+    at = crew.finds.size
     crew.find()
     crew.check(:near)
+    to_find = crew.range(crew.finds[at].east, crew.finds[at].north)
+    to_marker = crew.range(Marker.near.east, Marker.near.north)
+
+    // The program rounds both to the millimetre.
+    if to_find > 2.0 * to_marker + 0.002 { distant.push(at) }
   }
 
-  expect all_finds(crew)[3..].all(find => find.caveat is not none)
+  finds = all_finds(crew)
+  expect distant.size >= min(events.size, 50)
+  expect distant.all(at => finds[at].caveat is not none)
 }
 
 // This leaves out two kinds of bump, which give a log that something simpler explains as well. One

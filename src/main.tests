@@ -69,6 +69,71 @@ test "angles may be in gon" with scenarios {
   })
 }
 
+// Nothing went wrong in the field, and the bead lay 8 m due east.
+const gon_log = """
+  kind,id,height,horizontal,zenith,distance,east,north,elevation
+  marker,S1,,,,,500,300,1012.4
+  marker,M1,,,,,500,310,1012.4
+  setup,S1,1.5,,,,,,
+  backsight,M1,1.5,0,100,10,,,
+  find,bead-1,1.5,100,100,8,,,
+  check,M1,1.5,0,100,10,,,
+
+  """
+
+const degrees_log: Text = gon_log.replace("100,", "90,")
+
+test "a log that's read in the wrong unit is refused, with the option to use" with scenarios {
+  (log, option, advice) = each(
+    (gon_log, "", "degrees, but this one fits in gon: use --angles gon"),
+    (degrees_log[..], "--angles gon", "gon, but this one fits in degrees: use --angles degrees"),
+  )
+
+  format = each("", "--csv")
+  stderr = "tripod: line 5: no backsight or check is good in {advice}\n"
+  with_tool(() => {
+    expect run_command("{format} {option}", input: log) == CommandResult { exit_code: 1, stderr }
+  })
+}
+
+// The CSV's last row from its coordinates on, or else the line for which the log is refused.
+fn last_find(log: Str, angles: AngleUnit = :degrees, tolerance: Tolerance = 10) -> Text {
+  options = Options { log: none, csv: true, tolerance, angles }
+  output = process(log, options) catch e { return "refused for line {e.line}" }
+  rows = csv.rows(output, ',')
+  rows[rows.size - 1][8..].join(",")
+}
+
+test "a wrong unit is reported at the first check that would be good, at the tolerance in force" {
+  (tolerance, line) = each((15, 7), (12, 7), (11, 8), (200, 5))
+  log = gon_log.replace("backsight,M1,1.5", "backsight,M1,1.3").replace("M1,1.5", "M1,1.512")
+    + "check,M1,1.5,0,100,10,,,\n"
+  expect last_find(log, :degrees, tolerance) == "refused for line {line}"
+}
+
+test "a log with a good check in its unit keeps its answer, even if another fits the other unit" {
+  expect last_find(gon_log, :gon) == "508.000,300.000,1012.400,good,,,,"
+  expect last_find(degrees_log.replace("check,", "check,M1,1.5,0,100,10,,,\ncheck,"))
+    == "508.000,300.000,1012.400,doubtful,,,,between the check on line 5 and the bad one on line 7"
+}
+
+test "a log with no good check in either unit keeps its answer" {
+  expect last_find(degrees_log.replace("setup,S1,1.5", "setup,S1,1.8"))
+    == "508.000,300.000,1012.700,corrected,508.000,300.000,1012.400,"
+      + "lowered 300 mm for this pole height"
+}
+
+test "a log that the other unit would refuse keeps its answer" {
+  log = degrees_log + "find,bead-2,1.5,380,90,8,,,\n"
+  expect last_find(log) == "refused for line 8"
+  expect last_find(log, :gon).contains(",corrected,")
+}
+
+test "a bad row is reported before a wrong unit" {
+  rows = each("\nfind,bead-2,1.5,380,100,8,,,", "setup,S1,1.5,,,,,,\nfind,bead-2,1.5,0,100,8,,,")
+  expect last_find(gon_log + rows) == "refused for line 9"
+}
+
 test "each kind of failure has its exit code, and prints no finds" with scenarios {
   with_tool(() => {
     expect run_command("", input: bumped_log + "check,X,1.5,0,90,1,,,\n")

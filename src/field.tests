@@ -22,6 +22,8 @@ pub data Crew {
   zero: F64 = 0.0,
   pole: F64 = 1.5,
   typed_pole: F64 = 1.5,
+  // The instrument reads in degrees if this is 360, and in gon if it's 400.
+  full_circle: F64 = 360.0,
   // The prism is off by up to this many metres along each axis, differently on each row.
   wobble: F64 = 0.0,
   // How many metres the tripod has slid since it was set up, and had slid by each find.
@@ -200,7 +202,8 @@ fn Crew.measure(edit self, kind: Str, id: Str, place: Place) {
   distance = (east * east + north * north + up * up).sqrt()
   horizontal = (90.0 - north.atan2(east).to_degrees() - @zero).floor_mod(360.0)
   zenith = (up / distance).acos().to_degrees()
-  angles = "{horizontal.to_fixed(4)},{zenith.to_fixed(4)}"
+  scale = @full_circle / 360.0
+  angles = "{(horizontal * scale).to_fixed(4)},{(zenith * scale).to_fixed(4)}"
   @rows.push("{kind},{id},{@typed_pole.to_fixed(3)},{angles},{distance.to_fixed(4)},,,")
   @elevation_by_line[@rows.size] = @instrument.elevation
 }

@@ -4,9 +4,9 @@ import system
 import ./movement { Tolerance }
 import ./report
 import ./review
-import ./setups
 import ./sheet
 import ./survey_log { AngleUnit }
+import ./units
 
 // Splits a survey log into setups, finds bumped tripods and mistyped pole heights, and proposes
 // corrections. With no LOG, it reads standard input.
@@ -22,8 +22,8 @@ Options is cli.Cli {
 }
 
 fn process(log: [u8], options: Options) -> Text {
-  entries = survey_log.read(log, options.angles)
-  reviews = review.review_all(setups.split(entries), options.tolerance)
+  setups = units.read_setups(log, options.angles, options.tolerance)
+  reviews = review.review_all(setups, options.tolerance)
   if options.csv {
     sheet.write(reviews)
   } else {

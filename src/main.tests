@@ -2,6 +2,7 @@
 import csv
 import server/scenarios { CommandResult, run_command, start_command }
 import ./diary { Diary, Step }
+import ./field { Crew, Event }
 
 // The marker is 10 m due north. By the check, the tripod has turned a degree anticlockwise.
 const bumped_log = """
@@ -132,6 +133,27 @@ test "a log that the other unit would refuse keeps its answer" {
 test "a bad row is reported before a wrong unit" {
   rows = each("\nfind,bead-2,1.5,380,100,8,,,", "setup,S1,1.5,,,,,,\nfind,bead-2,1.5,0,100,8,,,")
   expect last_find(gon_log + rows) == "refused for line 9"
+}
+
+type Events = List<Event> where it.size <= 12
+
+// Each of these logs starts with a good backsight.
+test "a crew's log gives coordinates in its own unit alone, whatever else went wrong" (
+  events: Events,
+  angles: AngleUnit,
+  as_csv: Bool,
+) {
+  (unit, full_circle) = each((AngleUnit.degrees, 360.0), (AngleUnit.gon, 400.0))
+  var crew = Crew { ..Crew.unpacked(), full_circle, wobble: 0.001 }
+  crew.set_up()
+  for event in events {
+    crew.undergo(event)
+    crew.find()
+    crew.check(:rock)
+  }
+
+  output = process(crew.log(), Options { log: none, csv: as_csv, angles }) catch _ { "" }
+  expect output.is_empty() == (angles != unit)
 }
 
 test "each kind of failure has its exit code, and prints no finds" with scenarios {

@@ -51,7 +51,7 @@ pub data Review { setup: Setup, checks: List<Check>, finds: List<List<Find>> }
   where finds.size == checks.size
 
 // A good check lands on its marker with no correction.
-spec fn lands_on_marker(setup: Setup, sighting: Sighting, tolerance: Tolerance) -> Bool {
+pub spec fn lands_on_marker(setup: Setup, sighting: Sighting, tolerance: Tolerance) -> Bool {
   landed = setup.logged_point(sighting.shot)
   millimetres(landed.spot.distance_to(sighting.marker.spot)) <= tolerance
     and -tolerance <= millimetres(landed.elevation - sighting.marker.elevation) <= tolerance

@@ -26,6 +26,10 @@
 5. A find is never called good unless a later check of its setup was good.
 6. A setup whose checks are all good gets no correction and no doubt.
 7. A mistyped pole height never moves a find sideways.
+8. A log that has good checks only in the other unit of angle never gives coordinates. (A log that a
+   unit would refuse has no good checks in that unit.)
+9. A log with a good backsight or check in the unit in force is never refused by rule 8, and the
+   other unit has no effect on its finds.
 
 ## Other rules
 - A check is good if it lands within the tolerance both sideways and in height, to the nearest

@@ -220,10 +220,17 @@ fn measure(
 ) -> Check {
   claim result.is_good == lands_on_marker(setup, sighting, tolerance)
 
+  Landing { sideways, up, is_good } = land(setup, sighting, tolerance)
+  Check { sighting, sideways, up, is_good, footing, level, steady_range }
+}
+
+// What one check shows by itself, with no correction.
+pub data Landing { sideways: Int, up: Int, is_good: Bool }
+
+pub fn land(setup: Setup, sighting: Sighting, tolerance: Tolerance) -> Landing {
   sideways = movement.miss(setup.logged_pose(), Sight.of(sighting))
   up = millimetres(setup.logged_point(sighting.shot).elevation - sighting.marker.elevation)
-  is_good = sideways <= tolerance and up.abs() <= tolerance
-  Check { sighting, sideways, up, is_good, footing, level, steady_range }
+  Landing { sideways, up, is_good: sideways <= tolerance and up.abs() <= tolerance }
 }
 
 // Whether this check is the first to show that something went wrong.

@@ -1,8 +1,9 @@
-// Reads a log's setups in the unit of angle that the user gave.
+// Reads a log's setups in the unit of angle that the user gave, and refuses a log whose checks show
+// that it was written in the other.
 import ./movement { Tolerance }
 import ./review
 import ./setups { Setup }
-import ./survey_log { AngleUnit }
+import ./survey_log { AngleUnit, BadLog }
 
 spec fn has_good_check(logged: [Setup], tolerance: Tolerance) -> Bool {
   any setup in logged {
@@ -27,7 +28,41 @@ pub fn read_setups(log: [u8], unit: AngleUnit, tolerance: Tolerance) -> List<Set
     setups_in(log, unit) returns logged and identical(result, logged)
   }
 
-  setups_in(log, unit)
+  // A log that fits neither unit is refused only if it can't be read.
+  claim if not fits(log, :degrees, tolerance) and not fits(log, :gon, tolerance) {
+    succeeds == setups_in(log, unit) succeeds
+  }
+
+  logged = setups_in(log, unit)
+  if first_good_line(logged, tolerance) is not none { return logged }
+
+  other = other_unit(unit)
+  reread = setups_in(log, other) catch BadLog(_) { return logged }
+  line = first_good_line(reread, tolerance) else return logged
+  fail BadLog {
+    line,
+    message: "no backsight or check is good in {unit.name}, but this one fits in {other.name}: "
+      + "use --angles {other.name}",
+  }
+}
+
+table other_unit(unit: AngleUnit) -> AngleUnit {
+  :degrees => :gon
+  :gon     => :degrees
 }
 
 fn setups_in(log: [u8], unit: AngleUnit) -> List<Setup> { setups.split(survey_log.read(log, unit)) }
+
+fn first_good_line(logged: [Setup], tolerance: Tolerance) -> Int? {
+  claim (result is not none) == has_good_check(logged, tolerance)
+
+  for setup in logged {
+    for stretch in setup.stretches {
+      if review.land(setup, stretch.sighting, tolerance).is_good {
+        return stretch.sighting.shot.line
+      }
+    }
+  }
+
+  none
+}

@@ -24,3 +24,10 @@ test "$(grep -c 'The tripod was bumped' report)" = 1000
 # Every find really lay 4 m east of the station.
 "$PROGRAM" --csv log.csv > finds.csv
 test "$(grep -c ',4.000,0.000,50.000,' finds.csv)" = 200000
+
+# In the wrong unit no check is good, so the whole log is read in both.
+code=0
+"$PROGRAM" --angles gon log.csv > report 2> err || code=$?
+test "$code" = 1
+test ! -s report
+grep -q 'line 5: .* use --angles degrees' err

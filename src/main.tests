@@ -156,6 +156,41 @@ test "a crew's log gives coordinates in its own unit alone, whatever else went w
   expect output.is_empty() == (angles != unit)
 }
 
+test "the questions about a misnamed marker end with the question mark alone" {
+  misnamed = "check,M1,1.5,90,90,15,,,\n"
+  log = degrees_log.replace("check,", "{misnamed}check,") + misnamed
+  expect process(log, Options { log: none, csv: false }) == """
+    1 setup and 1 find: 0 good, 0 corrected, 0 unchecked, 1 doubtful.
+    A good check is within 10 mm of its marker.
+
+    == Setup 1: on S1, instrument height 1.500 ==
+
+    line  marker  height  horizontal  zenith  distance  sideways mm  up mm  check
+       5  M1         1.5           0      90        10            0      0  good
+       7  M1         1.5          90      90        15        18028      0  BAD
+       8  M1         1.5           0      90        10            0      0  good
+       9  M1         1.5          90      90        15        18028      0  BAD
+
+    The check on line 7 can't be trusted.
+      It misses, yet a later check fits again: was the pole on the marker, and is that sound?
+    The check on line 9 can't be trusted.
+      It misses by too much for a bump: is the marker misnamed, or a setup row missing?
+
+    line  find    height  horizontal  zenith  distance     east    north  elevation  status    new east  new north  new elev  note
+       6  bead-1     1.5          90      90         8  508.000  300.000   1012.400  doubtful                                 before bad check
+
+    == Doubtful measurements ==
+
+    line  setup  id      why
+       6      1  bead-1  between the check on line 5 and the bad one on line 7
+       7      1  M1      this check misses, yet a later check fits again: was the pole on the marker, and is that sound?
+       9      1  M1      this check misses by too much for a bump: is the marker misnamed, or a setup row missing?
+
+    A doubtful find's new position is where it lay if the fault had already happened.
+
+    """
+}
+
 test "each kind of failure has its exit code, and prints no finds" with scenarios {
   with_tool(() => {
     expect run_command("", input: bumped_log + "check,X,1.5,0,90,1,,,\n")

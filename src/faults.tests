@@ -110,3 +110,14 @@ test "a tripod really sank as far as the story says, between the lines it names"
     expect amount.to_int() == millimetres(crew.elevation_at(from) - crew.elevation_at(to))
   }
 }
+
+test "each line of a story ends in one full stop or one question mark" (spells: Spells) {
+  var crew = Crew.on_soft_ground(spells, typed_height: each(1.55, 1.15))
+  crew.undergo(:mistyped_pole(:long))
+  crew.check(:rock, slip: each(0.0, 5.0))
+  for line in story(crew) {
+    [.., before, last] = line.bytes else panic("a line has words")
+    expect last is '.' | '?'
+    expect before.is_letter() or before.is_digit()
+  }
+}

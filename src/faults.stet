@@ -11,7 +11,7 @@ pub fn describe(checks: [Check], at: Int, unit: AngleUnit) -> List<Text> {
   check = checks[at]
   var lines = List<Text>()
   if off_marker(check) is some(reason) {
-    lines.append(["The check on {when(check.sighting.shot)} can't be trusted.", "  It {reason}."])
+    lines.append(["The check on {when(check.sighting.shot)} can't be trusted.", "  It {reason}"])
   }
 
   if check.footing.finding == :bumped {

@@ -378,7 +378,7 @@ test "a later check on a far marker clears a find, unless a bump comes first" {
   expect verdicts(crew) == [expected]
 }
 
-// The next four are limits of the method, which NOTES.md asks the owner about.
+// The next four are limits of the method, which README.md tells the crew about.
 test "two bumps that one position fits are taken for one" {
   var crew = Crew()
   crew.bump(turn: 0.4)
@@ -417,6 +417,102 @@ test "a tripod that sinks straight down as the pole is changed is taken for a wr
   crew.set_pole(1.3, 1.3)
   crew.find()
   expect verdicts(crew) == ["unchecked no_later_check (misplaced)"]
+}
+
+// Gives the last find's status, and how many millimetres it's put from where it really lay.
+// README.md quotes the trials that use this.
+fn outcome(crew: Crew) -> (Status, Int) {
+  at = crew.finds.size - 1
+  find = all_finds(crew)[at]
+  real = crew.finds[at]
+  point = find.proposal?.point else find.logged
+  sideways = point.spot.distance_to(Spot { east: real.east, north: real.north })
+  (find.status(), millimetres(sideways.hypot(point.elevation - real.elevation)))
+}
+
+test "checking two markers in a row shows a slide that one marker hides" {
+  (turn, markers, expected) = each(
+    (0.0, [Marker.wall, :wall], (Status.corrected, 27)),
+    (0.0, [Marker.wall, :rock], (Status.corrected, 0)),
+    (-0.115, [Marker.wall, :wall], (Status.good, 27)),
+    (-0.115, [Marker.wall, :rock], (Status.doubtful, 27)),
+  )
+
+  var crew = Crew()
+  crew.bump(turn, east: 0.04)
+  for marker in markers { crew.check(marker) }
+  crew.find()
+  for marker in markers { crew.check(marker) }
+  expect outcome(crew) == expected
+}
+
+test "a second marker shows that a slight turn was a misnamed marker" {
+  var crew = Crew()
+  crew.mistake_for_wall(bearing: 9.9)
+  crew.find()
+  expect outcome(crew) == (:corrected, 2078)
+  crew.check(:rock)
+  expect outcome(crew) == (:doubtful, 0)
+}
+
+test "a misnamed backsight goes unseen unless another marker is checked" {
+  (checks_another, expected) =
+    each((false, (Status.good, 17_029)), (true, (Status.doubtful, 17_029)))
+  var crew = Crew()
+  crew.mistake_for_wall(bearing: 90.0)
+  edit row = crew.rows[crew.rows.size - 1]
+  row = row.replace("check", "backsight")
+  if checks_another { crew.check(:rock) }
+  crew.find()
+  crew.mistake_for_wall(bearing: 90.0)
+  expect outcome(crew) == expected
+}
+
+test "a pole that's raised only for the last check moves the later finds by that much" {
+  var crew = Crew()
+  crew.set_pole(1.8, 1.5)
+  crew.check(:wall)
+  crew.set_pole(1.5, 1.5)
+  crew.find()
+  expect outcome(crew) == (:corrected, 300)
+  crew.check(:wall)
+  expect outcome(crew) == (:doubtful, 300)
+}
+
+test "a pole that's raised only for a find goes unseen unless its height is typed" {
+  (typed, expected) = each((1.5, (Status.good, 300)), (1.8, (Status.unchecked, 0)))
+  var crew = Crew()
+  crew.set_pole(1.8, typed)
+  crew.find()
+  crew.set_pole(1.5, 1.5)
+  crew.check(:wall)
+  expect outcome(crew) == expected
+}
+
+test "a check with another pole height shows that a wrong pole was a sinking" {
+  var crew = Crew()
+  crew.bump(up: -0.03)
+  crew.set_pole(2.0, 2.0)
+  crew.check(:wall)
+  crew.set_pole(1.3, 1.3)
+  crew.find()
+  expect outcome(crew) == (:unchecked, 30)
+  crew.check(:wall)
+  expect outcome(crew) == (:corrected, 0)
+}
+
+test "two pole heights that are equally wrong are taken for a sinking, until a third is checked" {
+  var crew = Crew()
+  for typed in [1.3, 2.0] {
+    crew.set_pole(typed + 0.05, typed)
+    crew.check(:wall)
+  }
+
+  crew.set_pole(1.5, 1.5)
+  crew.find()
+  expect outcome(crew) == (:corrected, 50)
+  crew.check(:wall)
+  expect outcome(crew) == (:doubtful, 0)
 }
 
 type Step = find | check(Marker) | slip(Marker) | undergo(Event)

@@ -1,23 +1,5 @@
 # Notes
 
-## Open questions
-- SPEC.md names no log format. We read a CSV of our own, in which each setup stands on a known
-  point and takes its direction from a backsight. Does the crew ever set up on an unknown point?
-- One marker can't tell a tripod that turned from one that slid sideways. We assume that it turned,
-  and say so beside the correction. Should such finds be doubtful instead?
-- A marker close to the tripod can't show a turn. So we call a find unchecked if it's over twice as
-  far away as every marker that's checked after it, before the next bump. Is twice the right limit?
-- One position may happen to fit two checks that it shouldn't: after two bumps that were each seen
-  on one marker, or after one disturbed marker. The finds between are then corrected wrongly, by up
-  to 220 mm in our trials. Should a correction need a third check to confirm it?
-- A slide and a turn can cancel out on one marker, at once or in two bumps. If only that marker is
-  checked, finds that are some 30 mm out are called good. Should a good find need two markers?
-- A tripod that sinks straight down just as the pole is changed looks like a mistyped pole, until
-  another pole height is checked. We blame the pole, so finds with other pole heights are unchecked
-  and not corrected. Should they be doubtful?
-- A misnamed marker can look like a large turn, so one of over 10 degrees needs a second marker.
-  Is that the right limit?
-
 ## Rules that must always hold
 1. Every measurement belongs to exactly one setup. None is lost or counted twice.
 2. A correction never crosses into another setup.
@@ -39,6 +21,8 @@
 - A log with a bad row is refused whole. That includes a find or a check with no backsight since the
   last setup row, a distance of 0 or less, a length beyond a billion metres, and a quoted cell that
   has taken in another row, as happens between two ditto marks (").
+- A bad row is reported before a wrong unit. So a log in gon that has an angle of over 360, and is
+  read in degrees, is refused for that angle, with no mention of `--angles`.
 - A marker may be listed again only with the same coordinates. Finds may share an id.
 - A miss isn't a bump if it needs a slide of over 200 mm, or if a later check fits the earlier
   position again. Nor is a miss of over 200 mm that needs a turn of over 10 degrees, until a second
@@ -50,6 +34,7 @@
   past it, and past any check that's itself doubtful, to the last one that doesn't fit the bump.
 - A second marker helps to fit a bump only if it's more than half as far from the first as the
   tripod is. Two bumps that one position fits are taken for one.
+- A correction needs no third check to confirm it, and a good find needs no second marker.
 - A find that's over twice as far from the tripod as every marker that fixed a bump is doubtful.
 - A corrected find stays corrected if its later checks are missing or too near. Its note says so.
 - A check that repeats a known fault confirms its correction. A new fault starts a new doubt, and a

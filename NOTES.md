@@ -1,5 +1,12 @@
 # Notes
 
+## Open questions
+- A wrong pole height on a fix can unsettle a free station, and its finds then get no proposal, even
+  for a bump. Does that count as a height changing a find's east or north? We take it that it
+  doesn't: the `east` and `north` columns stay the same, and a proposal is withheld but never moved.
+- Two ditto marks can swallow `free` and `fix` rows, in a log that was accepted before those kinds
+  existed. Should it still be accepted? We refuse it, since rule 1 says that no measurement is lost.
+
 ## Rules that must always hold
 1. Every measurement belongs to exactly one setup. None is lost or counted twice.
 2. A correction never crosses into another setup.
@@ -7,11 +14,17 @@
 4. The original readings appear unchanged beside any correction.
 5. A find is never called good unless a later check of its setup was good.
 6. A setup whose checks are all good gets no correction and no doubt.
-7. A mistyped pole height never moves a find sideways.
+7. No typed height ever moves a find sideways, or decides which fix is left out.
 8. A log that has good checks only in the other unit of angle never gives coordinates. (A log that a
    unit would refuse has no good checks in that unit.)
 9. A log with a good backsight or check in the unit in force is never refused by rule 8, and the
    other unit has no effect on its finds.
+10. A free station's position comes from its own fixes alone.
+11. A find from an unsettled station is always doubtful and never gets a proposal, whatever its
+    later checks show.
+
+In all of these notes, a settled station's kept fixes are checks, and the first is its backsight.
+Nothing at an unsettled station is a good check, and a fix that's left out is no check at all.
 
 ## Other rules
 - A check is good if it lands within the tolerance both sideways and in height, to the nearest
@@ -21,6 +34,14 @@
 - A log with a bad row is refused whole. That includes a find or a check with no backsight since the
   last setup row, a distance of 0 or less, a length beyond a billion metres, and a quoted cell that
   has taken in another row, as happens between two ditto marks (").
+- The words `free` and `fix` in a quoted cell are only taken for rows from the log's first `free` row
+  on, or if both quotes stand alone in their cells, as ditto marks do.
+- A `free` row's label can't be blank. It may repeat, or be a marker's id, with no effect.
+- Fixes are on one spot if no two of their markers are 1 mm apart from above, to the nearest
+  millimetre. A marker may be fixed more than once, and each fix then counts.
+- An unsettled station's story gives the largest miss of a kept fix, and in height also how far apart
+  the highest and the lowest are. If they disagree both sideways and in height, it says both.
+- Whether a find is far from its station's markers goes by its proposed position, if it has one.
 - A bad row is reported before a wrong unit. So a log in gon that has an angle of over 360, and is
   read in degrees, is refused for that angle, with no mention of `--angles`.
 - A marker may be listed again only with the same coordinates. Finds may share an id.

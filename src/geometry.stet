@@ -70,6 +70,37 @@ pub fn resect(first: Reading, first_marker: Spot, second: Reading, second_marker
   )
 }
 
+// The pose that gives the least sum of squared misses, for readings that are each of a marker.
+pub fn best_fit(pairs: [(Reading, Spot)]) -> Pose {
+  require pairs.size > 0
+
+  unturned = Pose { spot: Spot { east: 0.0, north: 0.0 }, zero: 0.0 }
+  seen_centre = centre(pairs.map(((reading, _)) => unturned.locate(reading)))
+  real_centre = centre(pairs.map(((_, marker)) => marker))
+
+  // The best pose makes the two centres meet, so only the turn about them is left to find.
+  var along = 0.0, across = 0.0
+  for (reading, marker) in pairs {
+    seen = unturned.locate(reading).relative_to(seen_centre)
+    real = marker.relative_to(real_centre)
+    along += seen.east * real.east + seen.north * real.north
+    across += seen.north * real.east - seen.east * real.north
+  }
+
+  turned = Pose { ..unturned, zero: across.atan2(along) }
+  turned_centre = centre(pairs.map(((reading, _)) => turned.locate(reading)))
+  Pose { ..turned, spot: real_centre.relative_to(turned_centre) }
+}
+
+fn centre(spots: [Spot]) -> Spot {
+  count = F64(spots.size)
+  Spot { east: spots.sum(spot => spot.east) / count, north: spots.sum(spot => spot.north) / count }
+}
+
+fn Spot.relative_to(self, other: Spot) -> Spot {
+  Spot { east: @east - other.east, north: @north - other.north }
+}
+
 fn Pose.slid(self, from: Spot, to: Spot) -> Pose {
   Pose { spot: @spot.step(from.bearing_to(to), from.distance_to(to)), zero: @zero }
 }

@@ -31,3 +31,35 @@ test "a turn past north goes the short way" {
   expect earlier.turn_to(later).to_degrees().is_near(2.0, 1e-9)
   expect later.turn_to(earlier).to_degrees().is_near(-2.0, 1e-9)
 }
+
+// A reading in whole degrees, and a marker that it needn't fit at all. Lengths are in decimetres.
+data Pair { horizontal: u16, is_flipped: Bool, distance: u8, east: i8, north: i8 }
+
+type Pairs = List<Pair> where 1 <= it.size <= 12
+
+test "no slide or turn improves on the best fit, even on a national grid" (drawn: Pairs) {
+  grid = each(0.0, 4_200_000.0)
+  pairs = drawn.map(pair => {
+    zenith = if pair.is_flipped { 260.0 } else { 100.0 }
+    marker = Spot { east: grid + F64(pair.east) / 10.0, north: grid + F64(pair.north) / 10.0 }
+    (reading(F64(pair.horizontal), zenith, F64(pair.distance) / 10.0), marker)
+  })
+
+  best = best_fit(pairs)
+  for turn in [0.0, 0.0001, -0.0001, 1.0, pi] {
+    for (east, north) in [(0.0, 0.0), (0.01, 0.0), (-0.01, 0.0), (0.0, 0.01), (0.0, -0.01)] {
+      spot = Spot { east: best.spot.east + east, north: best.spot.north + north }
+      other = Pose { spot, zero: best.zero + turn }
+      expect squared_misses(best, pairs) <= squared_misses(other, pairs) + 1e-6
+    }
+  }
+
+  for (second, marker) in pairs {
+    other = resect(pairs[0].0, pairs[0].1, second, marker)
+    expect squared_misses(best, pairs) <= squared_misses(other, pairs) + 1e-6
+  }
+}
+
+fn squared_misses(pose: Pose, pairs: [(Reading, Spot)]) -> F64 {
+  pairs.sum(((seen, marker)) => pose.locate(seen).distance_to(marker).powi(2))
+}

@@ -26,6 +26,9 @@ pub data Sighting { shot: Shot, marker: Point }
 
 pub data Station { id: Text, point: Point, instrument_height: F64 }
 
+// A tripod on an unknown point, with the sights of markers that fix its position.
+pub data FreeStation { line: Int, id: Text, fixes: List<Sighting> = [] }
+
 pub type Entry = station(Station) | backsight(Sighting) | check(Sighting) | find(Shot)
 
 pub data BadLog { line: Int, message: Text }

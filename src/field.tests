@@ -160,7 +160,7 @@ pub fn Crew.end_spell(edit self, spell: Spell) {
 
 pub fn Crew.log(self) -> Text { @rows.join("\n") + "\n" }
 
-pub fn Crew.setups(self) -> List<Setup> { setups.split(survey_log.read(@log(), :degrees)) }
+pub fn Crew.setups(self) -> List<Setup> { setups.split(survey_log.read(@log(), :degrees), 10) }
 
 // How far a spot really is from the instrument, on the level.
 pub fn Crew.range(self, east: F64, north: F64) -> F64 {

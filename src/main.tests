@@ -284,3 +284,107 @@ test "the report has each measurement of a drawn log once, and lists the doubtfu
 
   expect output.lines()[0].ends_with(": {counts.join(", ")}.")
 }
+
+// A log whose first row after these markers is on line 6.
+fn site_log(rows: Str) -> Text {
+  """
+    kind,id,height,horizontal,zenith,distance,east,north,elevation
+    marker,S1,,,,,500,300,1012.4
+    marker,M1,,,,,500,320,1012.4
+    marker,M2,,,,,515,300,1012.4
+    marker,M3,,,,,500,290,1012.4
+    {rows}
+
+    """
+}
+
+fn csv_rows(log: Str, angles: AngleUnit = :degrees) -> List<Text> {
+  output = process(log, Options { log: none, csv: true, angles })
+  output.lines()[1..].map(line => copy line)
+}
+
+test "the report heads a free station with the instrument's own position" with scenarios {
+  log = site_log("""
+    free,P1,,,,,,,
+    fix,M1,1.5,30,90,20,,,
+    fix,M2,1.5,120,90,15,,,
+    find,bead-1,1.5,120,120,8,,,
+    check,M1,1.5,30,90,20,,,
+    """)
+  stdout = """
+    1 setup and 1 find: 1 good, 0 corrected, 0 unchecked, 0 doubtful.
+    A good check is within 10 mm of its marker.
+
+    == Setup 1: free station P1, instrument at 500.000 300.000 1013.900 ==
+
+    line  marker  height  horizontal  zenith  distance  sideways mm  up mm  check
+       7  M1         1.5          30      90        20            0      0  good
+       8  M2         1.5         120      90        15            0      0  good
+      10  M1         1.5          30      90        20            0      0  good
+
+    line  find    height  horizontal  zenith  distance     east    north  elevation  status  new east  new north  new elev  note
+       9  bead-1     1.5         120     120         8  506.928  300.000   1008.400  good
+
+    == Doubtful measurements ==
+
+    None.
+
+    """
+  with_tool(() => {
+    expect run_command("", input: log) == CommandResult { stdout }
+  })
+}
+
+test "three fixes share their misfit, and a setup on a marker may follow" {
+  log = site_log("""
+    free,P1,1.62,,,,,,
+    fix,M1,1.5,0,100,20.009,,,
+    fix,M2,1.506,100.03,100,15,,,
+    fix,M3,1.501,200,100,10,,,
+    find,bead-1,1.5,50,100,24,,,
+    check,M1,1.5,0,100,20.005,,,
+    setup,S1,1.5,,,,,,
+    backsight,M1,1.5,0,100,20,,,
+    find,bead-2,1.5,100,100,8,,,
+    """)
+  expect csv_rows(log, :gon) == [
+    "1,10,,bead-1,1.5,50,100,24,516.968,316.972,1012.401,good,,,,",
+    "2,14,,bead-2,1.5,100,100,8,508.000,300.000,1012.400,unchecked,,,,"
+      + "no check follows it in its setup",
+  ]
+}
+
+test "a bump at a free station is corrected as at any other" {
+  log = site_log("""
+    free,P1,,,,,,,
+    fix,M1,1.5,0,90,20,,,
+    fix,M2,1.5,90,90,15,,,
+    find,bead-1,1.5,90,90,6,,,
+    check,M1,1.5,0,90,20,,,
+    find,bead-2,1.5,90.3,90,7,,,
+    check,M1,1.5,0.3,90,20,,,
+    check,M2,1.5,90.3,90,15,,,
+    find,bead-3,1.5,90.3,90,8,,,
+    check,M1,1.5,0.3,90,20,,,
+    """)
+  expect csv_rows(log) == [
+    "1,9,,bead-1,1.5,90,90,6,506.000,300.000,1012.400,good,,,,",
+    "1,11,,bead-2,1.5,90.3,90,7,507.000,299.963,1012.400,doubtful,507.000,300.000,1012.400,"
+      + "between the check on line 10 and the bad one on line 12; moved for the bump",
+    "1,14,,bead-3,1.5,90.3,90,8,508.000,299.958,1012.400,corrected,508.000,300.000,1012.400,"
+      + "moved for the bump",
+  ]
+}
+
+test "a backsight at a free station is refused" {
+  log = site_log("""
+    setup,S1,1.5,,,,,,
+    backsight,M1,1.5,0,90,20,,,
+    free,P1,,,,,,,
+    fix,M1,1.5,0,90,15,,,
+    fix,M3,1.5,180,90,15,,,
+    find,bead-1,1.5,90,90,8,,,
+    backsight,M1,1.5,0,90,15,,,
+    """)
+  expect last_find(log) == "refused for line 12"
+}

@@ -2,6 +2,7 @@
 import unicode { Align }
 import ./doubts
 import ./faults
+import ./geometry { Point }
 import ./movement { Tolerance }
 import ./review { Check, Find, Review, Status }
 import ./survey_log { AngleUnit, Shot }
@@ -61,11 +62,16 @@ fn summary(reviews: [Review], tolerance: Tolerance) -> Text {
 fn statuses_of(finds: [Find]) -> List<Status> { finds.map(find => find.status()) }
 
 fn heading(number: Int, reviewed: Review) -> Text {
-  station = reviewed.setup.station
-  printable_line(
-    "== Setup {number}: on {station.id.trim()}, "
-      + "instrument height {wording.metres(station.instrument_height)} =="
-  )
+  place = match reviewed.setup.stand {
+    :known(station) =>
+      "on {station.id.trim()}, instrument height {wording.metres(station.instrument_height)}"
+    :free(fixed) => {
+      position = wording.coordinates(Point { spot: fixed.pose.spot, elevation: fixed.elevation })
+      "free station {fixed.station.id.trim()}, instrument at {position.join(" ")}"
+    }
+  }
+
+  printable_line("== Setup {number}: {place} ==")
 }
 
 const check_header: List<Text> = shot_header("marker") + ["sideways mm", "up mm", "check"]

@@ -1,50 +1,93 @@
-// Splits a log into setups. Each backsight starts one, on the station that was last named.
-import ./geometry { Point, Pose, aim }
-import ./survey_log { BadLog, Entry, Shot, Sighting, Station }
+// Splits a log into setups. Each backsight starts one, on the station that was last named, and so
+// does each free station.
+import ./geometry { Point, Pose, aim, millimetres }
+import ./movement { Tolerance }
+import ./resection { Resection }
+import ./survey_log { BadLog, Entry, FreeStation, Shot, Sighting, Station }
+
+const fewest_fixes = 2
+const most_fixes = 12
+
+// Where the tripod stands: over a marker, or where its fixes put it.
+pub type Stand = known(Station) | free(Resection)
 
 // A sight of a marker, and the finds that were measured before the next one.
 pub data Stretch { sighting: Sighting, finds: List<Shot> = [] }
 
-// The first stretch begins with the backsight, and each of the others with a check.
-pub data Setup { station: Station, stretches: List<Stretch> } where stretches.size > 0
+// The opening stretches begin with the backsight or the kept fixes, and the others with a check.
+pub data Setup { stand: Stand, stretches: List<Stretch> }
+  where 0 < stand.opening_count() <= stretches.size
+
+fn Stand.opening_count(self) -> Int {
+  if self is :free(fixed) { fixed.kept.size } else { 1 }
+}
 
 spec fn shots_in_entry(entry: Entry) -> [Shot] {
   match entry {
     :station(_) => []
-    :backsight(sighting) | :check(sighting) => [sighting.shot]
+    :free(station) => station.fixes.map(fix => fix.shot)
+    :backsight(sighting) | :fix(sighting) | :check(sighting) => [sighting.shot]
     :find(shot) => [shot]
   }
 }
 
+spec fn opening_entry(setup: Setup) -> Entry {
+  match setup.stand {
+    :known(_) => :backsight(setup.stretches[0].sighting)
+    :free(fixed) => :free(fixed.station)
+  }
+}
+
 spec fn shots_in_setup(setup: Setup) -> [Shot] {
-  setup.stretches.flat_map(stretch => [stretch.sighting.shot] + stretch.finds)
+  opening = setup.stand.opening_count()
+  shots_in_entry(opening_entry(setup))
+    + setup.stretches[opening - 1].finds
+    + setup.stretches[opening..].flat_map(stretch => [stretch.sighting.shot] + stretch.finds)
 }
 
-// The rows that a stretch stands for.
-spec fn stretch_entries(stretch: Stretch, is_first: Bool) -> [Entry] {
-  sight = if is_first { Entry.backsight(stretch.sighting) } else { Entry.check(stretch.sighting) }
-  [sight] + stretch.finds.map(shot => Entry.find(shot))
-}
+spec fn find_entries(stretch: Stretch) -> [Entry] { stretch.finds.map(shot => Entry.find(shot)) }
 
+// The rows that a setup stands for.
 spec fn setup_entries(setup: Setup) -> [Entry] {
-  stretch_entries(setup.stretches[0], true)
-    + setup.stretches[1..].flat_map(stretch => stretch_entries(stretch, false))
+  opening = setup.stand.opening_count()
+  [opening_entry(setup)]
+    + find_entries(setup.stretches[opening - 1])
+    + setup.stretches[opening..].flat_map(
+      stretch => [Entry.check(stretch.sighting)] + find_entries(stretch)
+    )
 }
 
-spec fn backsight_count(entries: [Entry]) -> Int { entries.count(entry => entry is :backsight(_)) }
+// A free station's kept fixes are its first checks, in order and with no find between them.
+spec fn opens_with_its_fixes(setup: Setup) -> Bool {
+  if setup.stand is :free(fixed) {
+    every at, fix in fixed.kept {
+      identical(setup.stretches[at].sighting, fix)
+        and (at == fixed.kept.size - 1 or setup.stretches[at].finds.size == 0)
+    }
+  }
+}
 
+spec fn start_count(entries: [Entry]) -> Int {
+  entries.count(entry => entry is :backsight(_) | :free(_))
+}
+
+// The station of the last setup row, unless a free row has come since.
 spec fn latest_station(entries: [Entry]) -> Station? {
   last = entries.last() else return none
-  if last is :station(station) { station } else { latest_station(entries[..entries.size - 1]) }
+  match last {
+    :station(station) => station
+    :free(_) => none
+    else => latest_station(entries[..entries.size - 1])
+  }
 }
 
-// Whether there's a backsight with no setup row after it.
+// Whether there's a backsight or a free station with no setup row after it.
 spec fn ends_oriented(entries: [Entry]) -> Bool {
   last = entries.last() else return false
   match last {
     :station(_) => false
-    :backsight(_) => true
-    :check(_) | :find(_) => ends_oriented(entries[..entries.size - 1])
+    :backsight(_) | :free(_) => true
+    :fix(_) | :check(_) | :find(_) => ends_oriented(entries[..entries.size - 1])
   }
 }
 
@@ -53,17 +96,30 @@ spec fn may_follow(earlier: [Entry], entry: Entry) -> Bool {
     :station(_) => true
     :backsight(sighting) =>
       latest_station(earlier) is some(station) and station.point.spot != sighting.marker.spot
+    :free(station) => 2 <= station.fixes.size <= 12 and are_on_two_spots(station.fixes)
+    :fix(_) => false
     :check(_) | :find(_) => ends_oriented(earlier)
+  }
+}
+
+spec fn are_on_two_spots(fixes: [Sighting]) -> Bool {
+  any one in fixes {
+    any other in fixes {
+      millimetres(one.marker.spot.distance_to(other.marker.spot)) != 0
+    }
   }
 }
 
 // Whether the setup in which these entries end stands on the last station that they name.
 spec fn has_its_station(setups: [Setup], entries: [Entry]) -> Bool {
-  setups.get(backsight_count(entries) - 1) is some(setup)
-    and identical(latest_station(entries), some(setup.station))
+  setup = setups.get(start_count(entries) - 1) else return false
+  match setup.stand {
+    :known(station) => identical(latest_station(entries), some(station))
+    :free(_) => latest_station(entries) is none
+  }
 }
 
-pub fn split(entries: [Entry]) -> List<Setup> {
+pub fn split(entries: [Entry], tolerance: Tolerance) -> List<Setup> {
   // One after another, the setups hold the log's measurements, each once and in order.
   claim if succeeds {
     identical(
@@ -72,11 +128,10 @@ pub fn split(entries: [Entry]) -> List<Setup> {
     )
   }
 
-  claim if succeeds {
-    result.size == entries.count(entry => entry is :backsight(_))
-  }
+  claim if succeeds { result.size == start_count(entries) }
 
-  // Each backsight starts a setup, each check starts a stretch, and nothing else starts either.
+  // Each backsight or free station starts a setup, and each check starts a later stretch.
+  // Nothing else starts either.
   claim if succeeds {
     identical(
       result.flat_map(setup => setup_entries(setup)),
@@ -91,7 +146,18 @@ pub fn split(entries: [Entry]) -> List<Setup> {
     }
   }
 
-  // A log is refused just if a measurement has no station or no direction.
+  // A free station's position comes from its own fixes alone, and those are its first checks.
+  claim if succeeds {
+    every setup in result {
+      opens_with_its_fixes(setup)
+        and if setup.stand is :free(fixed) {
+          identical(fixed, resection.solve(fixed.station, tolerance))
+        }
+    }
+  }
+
+  // A log is refused just if a measurement has no station or no direction, a fix is out of place,
+  // or a free station hasn't the fixes that it needs.
   claim succeeds == every at, entry in entries { may_follow(entries[..at], entry) }
 
   var setups = List<Setup>(), latest: Station? = none, is_oriented = false
@@ -104,7 +170,7 @@ pub fn split(entries: [Entry]) -> List<Setup> {
       setups.flat_map(setup => setup_entries(setup)),
       entries[..at].filter(done => done is not :station(_)),
     )
-    invariant setups.size == backsight_count(entries[..at])
+    invariant setups.size == start_count(entries[..at])
     invariant identical(latest, latest_station(entries[..at]))
     invariant is_oriented == ends_oriented(entries[..at])
     invariant if is_oriented { has_its_station(setups, entries[..at]) }
@@ -120,8 +186,18 @@ pub fn split(entries: [Entry]) -> List<Setup> {
         is_oriented = false
       }
       :backsight(sighting) => {
-        setups.push(begin(latest, sighting))
+        station = latest else fail no_station(sighting.shot, setups)
+        setups.push(begin(station, sighting))
         is_oriented = true
+      }
+      :free(station) => {
+        setups.push(begin_free(station, tolerance))
+        latest = none
+        is_oriented = true
+      }
+      :fix(sighting) => fail BadLog {
+        line: sighting.shot.line,
+        message: "a fix has to follow a free row, before any find or check",
       }
       :check(sighting) => {
         if not is_oriented { fail no_backsight(sighting.shot) }
@@ -137,17 +213,36 @@ pub fn split(entries: [Entry]) -> List<Setup> {
   setups
 }
 
-fn begin(latest: Station?, backsight: Sighting) -> Setup {
+fn begin(station: Station, backsight: Sighting) -> Setup {
   line = backsight.shot.line
-  station = latest else fail BadLog { line, message: "a backsight needs a setup row before it" }
   if station.point.spot == backsight.marker.spot {
     fail BadLog { line, message: "a backsight to the tripod's own position gives no direction" }
   }
 
-  Setup { station, stretches: [Stretch { sighting: backsight }] }
+  Setup { stand: :known(station), stretches: [Stretch { sighting: backsight }] }
+}
+
+fn begin_free(station: FreeStation, tolerance: Tolerance) -> Setup {
+  line = station.line
+  count = station.fixes.size
+  if not (fewest_fixes <= count <= most_fixes) {
+    fail BadLog {
+      line,
+      message: "a free station needs {fewest_fixes} to {most_fixes} fixes, not {count}",
+    }
+  }
+
+  if resection.are_on_one_spot(resection.sights_of(station.fixes)) {
+    fail BadLog { line, message: "fixes that are all on one spot give no direction" }
+  }
+
+  fixed = resection.solve(station, tolerance)
+  stretches = fixed.kept.map(sighting => Stretch { sighting })
+  Setup { stand: :free(fixed), stretches }
 }
 
 fn Setup.add_check(edit self, sighting: Sighting) {
+  claim if opens_with_its_fixes(old self) { opens_with_its_fixes(self) }
   claim identical(shots_in_setup(self), shots_in_setup(old self) + [sighting.shot])
   claim identical(setup_entries(self), setup_entries(old self) + [Entry.check(sighting)])
 
@@ -155,10 +250,16 @@ fn Setup.add_check(edit self, sighting: Sighting) {
 }
 
 fn Setup.add_find(edit self, shot: Shot) {
+  claim if opens_with_its_fixes(old self) { opens_with_its_fixes(self) }
   claim identical(shots_in_setup(self), shots_in_setup(old self) + [shot])
   claim identical(setup_entries(self), setup_entries(old self) + [Entry.find(shot)])
 
   @stretches[@stretches.size - 1].finds.push(shot)
+}
+
+fn no_station(backsight: Shot, earlier: [Setup]) -> BadLog {
+  reason = if earlier.last()?.stand is some(:free(_)) { ", not a free row" } else { "" }
+  BadLog { line: backsight.line, message: "a backsight needs a setup row before it{reason}" }
 }
 
 fn no_backsight(shot: Shot) -> BadLog {
@@ -168,9 +269,16 @@ fn no_backsight(shot: Shot) -> BadLog {
 // Whether two setups have the same angles and distances, from and to the same spots. Any of their
 // heights may differ.
 pub spec fn Setup.has_same_plan(self, other: Setup) -> Bool {
-  identical(@station.point.spot, other.station.point.spot)
+  @stand.has_same_plan(other.stand)
     and @stretches.size == other.stretches.size
     and every at, stretch in @stretches { stretch.has_same_plan(other.stretches[at]) }
+}
+
+pub spec fn Stand.has_same_plan(self, other: Stand) -> Bool {
+  match self {
+    :known(ours) => other is :known(theirs) and identical(ours.point.spot, theirs.point.spot)
+    :free(ours) => other is :free(theirs) and identical(ours.pose, theirs.pose)
+  }
 }
 
 pub spec fn Stretch.has_same_plan(self, other: Stretch) -> Bool {
@@ -183,13 +291,23 @@ pub spec fn Stretch.has_same_plan(self, other: Stretch) -> Bool {
 // Where the log says that the instrument stood.
 pub fn Setup.logged_pose(self) -> Pose {
   backsight = @stretches[0].sighting
-  aim(@station.point.spot, backsight.shot.reading, backsight.marker.spot)
+  match @stand {
+    :known(station) => aim(station.point.spot, backsight.shot.reading, backsight.marker.spot)
+    :free(fixed) => fixed.pose
+  }
+}
+
+fn Setup.instrument_elevation(self) -> F64 {
+  match @stand {
+    :known(station) => station.point.elevation + station.instrument_height
+    :free(fixed) => fixed.elevation
+  }
 }
 
 // A measurement's coordinates, with no correction.
 pub fn Setup.logged_point(self, shot: Shot) -> Point {
   Point {
     spot: @logged_pose().locate(shot.reading),
-    elevation: @station.point.elevation + @station.instrument_height + shot.reading.rise(shot.pole),
+    elevation: @instrument_elevation() + shot.reading.rise(shot.pole),
   }
 }

@@ -29,11 +29,17 @@ pub data Station { id: Text, point: Point, instrument_height: F64 }
 // A tripod on an unknown point, with the sights of markers that fix its position.
 pub data FreeStation { line: Int, id: Text, fixes: List<Sighting> = [] }
 
-pub type Entry = station(Station) | backsight(Sighting) | check(Sighting) | find(Shot)
+pub type Entry =
+  | station(Station)
+  | backsight(Sighting)
+  | free(FreeStation)
+  | fix(Sighting)  // In what `read` returns, this is a fix that has no free station to join.
+  | check(Sighting)
+  | find(Shot)
 
 pub data BadLog { line: Int, message: Text }
 
-type Kind = marker | setup | backsight | check | find
+type Kind = marker | setup | backsight | free | fix | check | find
 
 const columns: List<Text> = [
   "kind", "id", "height", "horizontal", "zenith", "distance", "east", "north", "elevation",
@@ -43,8 +49,10 @@ const columns: List<Text> = [
 const longest_length = 1e9
 
 pub fn read(bytes: [u8], unit: AngleUnit) -> List<Entry> {
-  // Each row but a marker's or a blank one gives one entry, in order, with its cells as typed.
-  claim if succeeds { result.map(entry => entry.record()) == records_in(bytes) }
+  // Each row but a marker's or a blank one is read once, in order, with its cells as typed.
+  claim if succeeds {
+    result.flat_map(entry => entry.records()) == records_in(bytes)
+  }
 
   read_rows(decode(bytes), unit) catch csv.ParseError(e) {
     fail BadLog { line: e.line, message: "{e.kind.message()}" }
@@ -60,7 +68,9 @@ fn decode(bytes: [u8]) -> Str {
 }
 
 fn read_rows(text: Str, unit: AngleUnit) -> List<Entry> {
-  claim if succeeds { result.map(entry => entry.record()) == records_in(text) }
+  claim if succeeds {
+    result.flat_map(entry => entry.records()) == records_in(text)
+  }
 
   var row = open(text)
   spec table = table_in(text)
@@ -68,12 +78,23 @@ fn read_rows(text: Str, unit: AngleUnit) -> List<Entry> {
   var entries = List<Entry>(), markers = Map<Text, Point>()
   loop {
     invariant 1 <= count <= table.size and csv.table_of(row.remaining(), ',') == table[count..]
-    invariant entries.map(entry => entry.record())
+    invariant entries.flat_map(entry => entry.records())
       == table[1..count].flat_map(cells => records_in_row(column_names(table), cells))
 
     if not next_row(edit row) { return entries }
     spec count += 1
-    if read_entry(row, edit markers, unit) is some(entry) { entries.push(entry) }
+    if read_entry(row, edit markers, unit) is some(entry) { add_entry(edit entries, entry) }
+  }
+}
+
+fn add_entry(edit entries: List<Entry>, take entry: Entry) {
+  claim entries.flat_map(added => added.records())
+    == (old entries).flat_map(added => added.records()) + (old entry).records()
+
+  if entry is :fix(sighting) and edit entries.last() is some(:free(station)) {
+    station.fixes.push(sighting)
+  } else {
+    entries.push(entry)
   }
 }
 
@@ -113,7 +134,7 @@ fn next_row(edit row: csv.Reader) -> Bool {
 fn read_entry(row: csv.Reader, edit markers: Map<Text, Point>, unit: AngleUnit) -> Entry? {
   spec records = records_in_row(bytes_of(row.names), bytes_of(row.row))
   claim if succeeds {
-    if result is some(entry) { records == [entry.record()] } else { records.size == 0 }
+    if result is some(entry) { records == entry.records() } else { records.size == 0 }
   }
 
   if row.row.all(each_cell => each_cell.is_blank()) { return none }
@@ -131,6 +152,8 @@ fn read_entry(row: csv.Reader, edit markers: Map<Text, Point>, unit: AngleUnit) 
     }
     :setup => :station(read_station(row, markers))
     :backsight => :backsight(read_sighting(row, markers, unit))
+    :free => :free(FreeStation { line: row.line, id: read_id(row) })
+    :fix => :fix(read_sighting(row, markers, unit))
     :check => :check(read_sighting(row, markers, unit))
     :find => :find(read_shot(row, unit))
   }
@@ -151,7 +174,7 @@ fn read_kind(row: csv.Reader) -> Kind {
   }
 
   kind_named(cell(row, "kind"))
-    else fail bad_cell(row, "kind", "marker, setup, backsight, check or find")
+    else fail bad_cell(row, "kind", "marker, setup, backsight, free, fix, check or find")
 }
 
 fn add_marker(edit markers: Map<Text, Point>, row: csv.Reader) {

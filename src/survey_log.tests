@@ -21,6 +21,15 @@ test "reads each kind of row, and keeps the cells as they were typed" {
     == Typed { height: "1.500", horizontal: " 045.10", zenith: "90", distance: "1e1" }
 }
 
+test "a free row has only a label, and takes the fixes that follow it" {
+  rows = "Free,M1,tall,,,,,,\nfix,M1,1.5,0,90,5,,,\nmarker,M2,,,,,0,0,0\n\nFIX,M2,1.5,0,90,5,,,\n"
+  [:free(station)] = read(start + rows, :degrees) else panic("there should be one free station")
+  expect (station.line, station.id) == (3, "M1")
+  expect station.fixes.map(fix => fix.shot.line) == [4, 7]
+  expect refusal(start + "free,,,,,,,,") == `3: id should be a name, not ""`
+  expect refusal(start + "free,P,,,,,,,\nfix,P,1.5,0,90,5,,,") == "4: no marker row above defines P"
+}
+
 test "columns may come in any order, with a time and others among them" {
   text = "\u{feff}Time,note,ID,kind,distance,zenith,horizontal,height,east,north,elevation\r\n"
     + "09:15,\"bone, burnt\",F1,find,4,100,200,0,,,\r\n"
@@ -37,7 +46,7 @@ test "a marker may be repeated, but not moved" {
 
 test "a bad row is refused with its line" {
   expect refusal(start + "fnd,F1,1.5,0,90,5,,,")
-    == `3: kind should be marker, setup, backsight, check or find, not "fnd"`
+    == `3: kind should be marker, setup, backsight, free, fix, check or find, not "fnd"`
   expect refusal(start + "find,,1.5,0,90,5,,,") == `3: id should be a name, not ""`
   expect refusal(start + "find,F1,,0,90,5,,,") == `3: height should be a number, not ""`
   expect refusal(start + "find,F1,1.5,nan,90,5,,,") == `3: horizontal should be a number, not "nan"`

@@ -13,7 +13,7 @@ spec fn has_good_check(logged: [Setup], tolerance: Tolerance) -> Bool {
 
 // Whether the log can be read in this unit, and then has a good backsight or check.
 spec fn fits(log: [u8], unit: AngleUnit, tolerance: Tolerance) -> Bool {
-  setups_in(log, unit) returns logged and has_good_check(logged, tolerance)
+  setups_in(log, unit, tolerance) returns logged and has_good_check(logged, tolerance)
 }
 
 pub fn read_setups(log: [u8], unit: AngleUnit, tolerance: Tolerance) -> List<Setup> {
@@ -25,19 +25,19 @@ pub fn read_setups(log: [u8], unit: AngleUnit, tolerance: Tolerance) -> List<Set
   // A log that fits its unit is never refused, and the unit is never switched.
   claim if fits(log, unit, tolerance) { succeeds }
   claim if succeeds {
-    setups_in(log, unit) returns logged and identical(result, logged)
+    setups_in(log, unit, tolerance) returns logged and identical(result, logged)
   }
 
   // A log that fits neither unit is refused only if it can't be read.
   claim if not fits(log, :degrees, tolerance) and not fits(log, :gon, tolerance) {
-    succeeds == setups_in(log, unit) succeeds
+    succeeds == setups_in(log, unit, tolerance) succeeds
   }
 
-  logged = setups_in(log, unit)
+  logged = setups_in(log, unit, tolerance)
   if first_good_line(logged, tolerance) is not none { return logged }
 
   other = other_unit(unit)
-  reread = setups_in(log, other) catch BadLog(_) { return logged }
+  reread = setups_in(log, other, tolerance) catch BadLog(_) { return logged }
   line = first_good_line(reread, tolerance) else return logged
   fail BadLog {
     line,
@@ -51,7 +51,9 @@ table other_unit(unit: AngleUnit) -> AngleUnit {
   :gon     => :degrees
 }
 
-fn setups_in(log: [u8], unit: AngleUnit) -> List<Setup> { setups.split(survey_log.read(log, unit)) }
+fn setups_in(log: [u8], unit: AngleUnit, tolerance: Tolerance) -> List<Setup> {
+  setups.split(survey_log.read(log, unit), tolerance)
+}
 
 fn first_good_line(logged: [Setup], tolerance: Tolerance) -> Int? {
   claim (result is not none) == has_good_check(logged, tolerance)

@@ -51,6 +51,6 @@ test "a log is refused just if its only good checks are in the other unit" (sess
   if not fits_its_unit and first_good is some((good_line, _)) {
     expect read_setups(log, unit, tolerance) fails survey_log.BadLog { line: good_line, .. }
   } else {
-    expect read_setups(log, unit, tolerance) == setups.split(survey_log.read(log, unit))
+    expect read_setups(log, unit, tolerance) == setups.split(survey_log.read(log, unit), tolerance)
   }
 }

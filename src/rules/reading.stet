@@ -36,7 +36,7 @@ spec fn records_in_row(names: [List<u8>], cells: [List<u8>]) -> [Record] {
   opaque
   kind = kind_in(names, cells)
   if kind == "marker" or every text in cells { is_blank(text) } { return [] }
-  if kind == "setup" {
+  if kind == "setup" or kind == "free" {
     return [Record { kind, cells: [cell_in(names, cells, "id")] }]
   }
 
@@ -61,12 +61,17 @@ spec fn Shot.cells(self) -> List<List<u8>> {
   ]
 }
 
-spec fn Entry.record(self) -> Record {
+spec fn Shot.record(self, kind: [u8]) -> Record { Record { kind, cells: @cells() } }
+
+spec fn Entry.records(self) -> [Record] {
   match self {
-    :station(station) => Record { kind: "setup".bytes, cells: [station.id.bytes] }
-    :backsight(sighting) => Record { kind: "backsight".bytes, cells: sighting.shot.cells() }
-    :check(sighting) => Record { kind: "check".bytes, cells: sighting.shot.cells() }
-    :find(shot) => Record { kind: "find".bytes, cells: shot.cells() }
+    :station(station) => [Record { kind: "setup".bytes, cells: [station.id.bytes] }]
+    :backsight(sighting) => [sighting.shot.record("backsight")]
+    :free(station) => [Record { kind: "free".bytes, cells: [station.id.bytes] }]
+      + station.fixes.map(fix => fix.shot.record("fix"))
+    :fix(sighting) => [sighting.shot.record("fix")]
+    :check(sighting) => [sighting.shot.record("check")]
+    :find(shot) => [shot.record("find")]
   }
 }
 

@@ -388,3 +388,71 @@ test "a backsight at a free station is refused" {
     """)
   expect last_find(log) == "refused for line 12"
 }
+
+test "a third fix shows up a disturbed marker, which unsettles a station of two" {
+  log = site_log("""
+    free,P1,,,,,,,
+    fix,M1,1.5,0,90,20,,,
+    fix,M2,1.5,90,90,15,,,
+    fix,M3,1.5,180,90,10.12,,,
+    find,bead-1,1.5,90,90,8,,,
+    check,M1,1.5,0,90,20,,,
+    free,P2,,,,,,,
+    fix,M1,1.5,0,90,20,,,
+    fix,M3,1.5,180,90,10.12,,,
+    find,bead-2,1.5,90,90,8,,,
+    check,M1,1.5,0,90,19.94,,,
+    """)
+  expect csv_rows(log) == [
+    "1,10,,bead-1,1.5,90,90,8,508.000,300.000,1012.400,good,,,,",
+    "2,15,,bead-2,1.5,90,90,8,508.000,300.060,1012.400,doubtful,,,,"
+      + "the fixes of its station disagree",
+  ]
+}
+
+test "a third fix shows up a mistyped pole, which unsettles a station of two" {
+  log = site_log("""
+    free,P1,,,,,,,
+    fix,M1,1.5,0,90,20,,,
+    fix,M2,1.5,90,90,15,,,
+    fix,M3,1.2,180,90,10,,,
+    find,bead-1,1.2,90,90,8,,,
+    find,bead-2,1.5,90,90,6,,,
+    check,M1,1.5,0,90,20,,,
+    free,P2,,,,,,,
+    fix,M1,1.5,0,90,20,,,
+    fix,M2,1.2,90,90,15,,,
+    find,bead-3,1.5,90,90,8,,,
+    check,M1,1.5,0,90,20,,,
+    """)
+  expect csv_rows(log) == [
+    "1,10,,bead-1,1.2,90,90,8,508.000,300.000,1012.700,corrected,508.000,300.000,1012.400,"
+      + "lowered 300 mm for this pole height",
+    "1,11,,bead-2,1.5,90,90,6,506.000,300.000,1012.400,good,,,,",
+    "2,16,,bead-3,1.5,90,90,8,508.000,300.000,1012.250,doubtful,,,,"
+      + "the fixes of its station disagree",
+  ]
+}
+
+test "good fixes in the other unit refuse a log, even if a check lands from the unsettled station" {
+  log = site_log("""
+    free,P1,,,,,,,
+    fix,M1,1.5,0,100,20,,,
+    fix,M2,1.5,100,100,15,,,
+    find,bead-1,1.5,100,100,8,,,
+    """)
+  unsettled = """
+    free,P2,,,,,,,
+    fix,M1,1.5,0,90,20,,,
+    fix,M2,1.2,90,90,15,,,
+    fix,M3,1.8,180,90,10,,,
+    check,M1,1.5,0,90,20,,,
+    """
+  expect csv_rows(log + each("", unsettled)) fails survey_log.BadLog {
+    line: 7,
+    message: "no backsight or check is good in degrees, but this one fits in gon: use --angles gon",
+  }
+
+  // Nor does that check refuse a log that's read in the other unit.
+  expect csv_rows(site_log(unsettled), :gon).is_empty()
+}

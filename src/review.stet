@@ -9,6 +9,7 @@ import ./survey_log { Shot, Sighting }
 
 // `sideways` and `up` are the millimetres by which the check misses, with no correction.
 // `steady_range` is how many millimetres away this check and the later ones bear out the direction.
+// At an unsettled station, no check is good, and its footing and level are evidence of nothing.
 pub data Check {
   sighting: Sighting,
   sideways: Int,
@@ -23,6 +24,7 @@ pub type Status = good | corrected | unchecked | doubtful
 
 // Why the checks don't vouch for a find.
 pub table Caveat   | is_doubt: Bool {
+  fixes_disagree   | true
   before_bad_check | true
   after_bad_check  | true
   inconclusive     | true
@@ -50,10 +52,11 @@ pub fn Find.status(self) -> Status {
 pub data Review { setup: Setup, checks: List<Check>, finds: List<List<Find>> }
   where finds.size == checks.size
 
-// A good check lands on its marker with no correction.
+// A good check lands on its marker with no correction, from a settled station.
 pub spec fn lands_on_marker(setup: Setup, sighting: Sighting, tolerance: Tolerance) -> Bool {
   landed = setup.logged_point(sighting.shot)
-  millimetres(landed.spot.distance_to(sighting.marker.spot)) <= tolerance
+  setup.is_settled()
+    and millimetres(landed.spot.distance_to(sighting.marker.spot)) <= tolerance
     and -tolerance <= millimetres(landed.elevation - sighting.marker.elevation) <= tolerance
 }
 
@@ -69,6 +72,10 @@ spec fn shows_direction(setup: Setup, at: Int, shot: Shot, tolerance: Tolerance)
 }
 
 spec fn Find.is_left_alone(self) -> Bool { @proposal is none and @status() != :doubtful }
+
+spec fn Find.is_unsettled(self) -> Bool {
+  @status() == :doubtful and @caveat == :fixes_disagree and @proposal is none and @fallback is none
+}
 
 spec fn Find.keeps_its_spot(self) -> Bool {
   if @proposal is some(proposal) { identical(proposal.point.spot, @logged.spot) }
@@ -112,6 +119,13 @@ fn review(setup: Setup, tolerance: Tolerance) -> Review {
     result.finds[at].size == stretch.finds.size and every index, find in result.finds[at] {
       identical(find.shot, stretch.finds[index])
         and identical(find.logged, setup.logged_point(find.shot))
+    }
+  }
+
+  // Whatever its checks show, an unsettled station's finds are doubtful, and get no proposal.
+  claim if not setup.is_settled() {
+    every finds in result.finds {
+      every find in finds { find.is_unsettled() }
     }
   }
 
@@ -164,16 +178,20 @@ fn review(setup: Setup, tolerance: Tolerance) -> Review {
   }
 
   // A find's east and north come from its readings and the tripod's position alone.
-  claim every at, finds in result.finds {
-    every find in finds {
-      find.is_placed_by(result.checks[at].footing, result.checks.get(at + 1)?.footing)
+  claim if setup.is_settled() {
+    every at, finds in result.finds {
+      every find in finds {
+        find.is_placed_by(result.checks[at].footing, result.checks.get(at + 1)?.footing)
+      }
     }
   }
 
   // The finds before a bump, and on both sides of a check that shows nothing, are doubtful.
-  claim every at, finds in result.finds {
-    every find in finds {
-      find.is_doubted_by(result.checks[at].footing, result.checks.get(at + 1)?.footing)
+  claim if setup.is_settled() {
+    every at, finds in result.finds {
+      every find in finds {
+        find.is_doubted_by(result.checks[at].footing, result.checks.get(at + 1)?.footing)
+      }
     }
   }
 
@@ -185,6 +203,10 @@ fn review(setup: Setup, tolerance: Tolerance) -> Review {
     range = farthest[at].map(later => sights[later].reading.range())
     measure(setup, setup.stretches[at].sighting, footings[at], levels[at], range, tolerance)
   })
+
+  if not setup.is_settled() {
+    return Review { setup, checks, finds: doubt_every_find(setup) }
+  }
 
   finds = List.filled_by(checks.size, at => {
     judge_stretch(setup, setup.stretches[at], checks[at], checks.get(at + 1))
@@ -210,6 +232,13 @@ fn review(setup: Setup, tolerance: Tolerance) -> Review {
   Review { setup, checks, finds }
 }
 
+fn doubt_every_find(setup: Setup) -> List<List<Find>> {
+  setup.stretches.map(stretch => stretch.finds.map(shot => {
+    logged = setup.logged_point(shot)
+    Find { shot, logged, proposal: none, fallback: none, caveat: :fixes_disagree }
+  }))
+}
+
 fn measure(
   setup: Setup,
   sighting: Sighting,
@@ -230,7 +259,8 @@ pub data Landing { sideways: Int, up: Int, is_good: Bool }
 pub fn land(setup: Setup, sighting: Sighting, tolerance: Tolerance) -> Landing {
   sideways = movement.miss(setup.logged_pose(), Sight.of(sighting))
   up = millimetres(setup.logged_point(sighting.shot).elevation - sighting.marker.elevation)
-  Landing { sideways, up, is_good: sideways <= tolerance and up.abs() <= tolerance }
+  is_good = setup.is_settled() and sideways <= tolerance and up.abs() <= tolerance
+  Landing { sideways, up, is_good }
 }
 
 // Whether this check is the first to show that something went wrong.

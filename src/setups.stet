@@ -288,6 +288,11 @@ pub spec fn Stretch.has_same_plan(self, other: Stretch) -> Bool {
     and every at, find in @finds { identical(find.reading, other.finds[at].reading) }
 }
 
+// Whether the instrument's position is sure enough to judge checks by. Over a marker, it always is.
+pub fn Setup.is_settled(self) -> Bool {
+  if @stand is :free(fixed) { fixed.is_settled() } else { true }
+}
+
 // Where the log says that the instrument stood.
 pub fn Setup.logged_pose(self) -> Pose {
   backsight = @stretches[0].sighting

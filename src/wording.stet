@@ -55,6 +55,7 @@ pub fn reservation(find: Find, checks: [Check], at: Int) -> Text? {
 fn explain(caveat: Caveat, checks: [Check], at: Int) -> Text {
   before = when(checks[at].sighting.shot)
   match caveat {
+    :fixes_disagree => "the fixes of its station disagree"
     :before_bad_check => "between the check on {before} and the bad one on {after(checks, at)}"
     :after_bad_check => "follows the bad check on {before}, which no correction explains"
     :inconclusive => "beside a check that passed, but couldn't have shown the fault"

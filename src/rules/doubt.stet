@@ -32,7 +32,8 @@ pub proof fn doubt_reaches_back(setup: Setup, tolerance: Tolerance, at: Int, bad
     identical(check.footing, footings[index]) and identical(Sight.of(check.sighting), sights[index])
   }
 
-  if footing.finding == :bumped
+  if setup.is_settled()
+      and footing.finding == :bumped
       and identical(footing.bump, some(bump))
       and every between in at + 1..bad { reviewed.checks[between].may_follow(bump, tolerance) } {
     prove identical(footing, footings[bad])
@@ -60,6 +61,8 @@ pub proof fn next_check_bears_it_out(setup: Setup, tolerance: Tolerance, at: Int
   claim every find in review(setup, tolerance).finds[at] {
     find.status() == :doubtful or find.is_borne_out_by(next, setup.logged_pose(), tolerance)
   }
+
+  if not setup.is_settled() { return }
 
   reviewed = review(setup, tolerance)
   before = reviewed.checks[at].footing

@@ -23,7 +23,8 @@ spec fn Find.has_same_spots(self, other: Find) -> Bool {
     }
 }
 
-// Whatever heights are typed, each find gets the same east and north, with or without bumps.
+// Whatever heights are typed, each find gets the same east and north, with or without bumps. A
+// height can unsettle a free station, though, and then its finds get no proposal.
 pub proof fn heights_move_no_find_sideways(
   a: Setup,
   b: Setup,
@@ -37,7 +38,8 @@ pub proof fn heights_move_no_find_sideways(
 
   spec ours = review(a, tolerance).finds[at][index]
   spec theirs = review(b, tolerance).finds[at][index]
-  claim ours.has_same_spots(theirs)
+  claim identical(ours.logged.spot, theirs.logged.spot)
+  claim if a.is_settled() and b.is_settled() { ours.has_same_spots(theirs) }
 
   prove a.stretches[at].has_same_plan(b.stretches[at])
   prove identical(a.logged_pose(), b.logged_pose())
@@ -45,7 +47,9 @@ pub proof fn heights_move_no_find_sideways(
   placed_by_footings(b, tolerance, at, index)
   movement.heights_are_ignored(a, b, tolerance)
   footings = movement.follow(a, tolerance)
-  placed_alike(ours, theirs, footings[at], footings.get(at + 1))
+  if a.is_settled() and b.is_settled() {
+    placed_alike(ours, theirs, footings[at], footings.get(at + 1))
+  }
 }
 
 proof fn placed_by_footings(setup: Setup, tolerance: Tolerance, at: Int, index: Int) {
@@ -56,7 +60,7 @@ proof fn placed_by_footings(setup: Setup, tolerance: Tolerance, at: Int, index: 
   spec footings = movement.follow(setup, tolerance)
   claim identical(find.shot.reading, setup.stretches[at].finds[index].reading)
   claim identical(find.logged.spot, setup.logged_pose().locate(find.shot.reading))
-  claim find.is_placed_by(footings[at], footings.get(at + 1))
+  claim if setup.is_settled() { find.is_placed_by(footings[at], footings.get(at + 1)) }
 }
 
 proof fn placed_alike(a: Find, b: Find, before: Footing, after: Footing?) {

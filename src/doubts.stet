@@ -2,6 +2,7 @@
 import unicode { Align }
 import ./faults
 import ./review { Review }
+import ./setups { Setup }
 import ./survey_log { Shot }
 import ./wording
 
@@ -33,10 +34,19 @@ fn table_rows(reviews: [Review]) -> List<List<Text>> {
   rows
 }
 
+spec fn doubtful_fixes(setup: Setup) -> [Shot] {
+  :free(fixed) = setup.stand else return []
+  if not fixed.is_settled() { return fixed.station.fixes.map(fix => fix.shot) }
+  at = fixed.left_out else return []
+  fix = fixed.station.fixes.get(at) else return []
+  [fix.shot]
+}
+
 spec fn doubtful_shots(reviewed: Review, at: Int) -> [Shot] {
   check = reviewed.checks[at]
   finds = reviewed.finds[at].filter(find => find.status() == :doubtful).map(find => find.shot)
-  if check.footing.finding.is_off_marker() { [check.sighting.shot] + finds } else { finds }
+  is_off_marker = reviewed.setup.is_settled() and check.footing.finding.is_off_marker()
+  if is_off_marker { [check.sighting.shot] + finds } else { finds }
 }
 
 spec fn is_row_for(row: [Text], shot: Shot, setup_number: Int) -> Bool {
@@ -44,15 +54,18 @@ spec fn is_row_for(row: [Text], shot: Shot, setup_number: Int) -> Bool {
 }
 
 fn setup_rows(number: Int, reviewed: Review) -> List<List<Text>> {
-  // The rows are those of the doubtful finds and the checks that were off their markers, in order.
-  spec shots = range_list(0, reviewed.finds.size).flat_map(at => doubtful_shots(reviewed, at))
+  // The rows are those of the doubtful fixes and finds, and of the checks that were off their
+  // markers, in order.
+  spec shots = doubtful_fixes(reviewed.setup)
+    + range_list(0, reviewed.finds.size).flat_map(at => doubtful_shots(reviewed, at))
   claim result.size == shots.size and every at, row in result { is_row_for(row, shots[at], number) }
 
-  var doubts = List<Doubt>()
+  var doubts = fix_doubts(reviewed.setup)
   for at in 0..reviewed.checks.size {
     invariant identical(
       doubts.map(doubt => doubt.shot),
-      range_list(0, at).flat_map(done => doubtful_shots(reviewed, done)),
+      doubtful_fixes(reviewed.setup)
+        + range_list(0, at).flat_map(done => doubtful_shots(reviewed, done)),
     )
 
     doubts.append(stretch_doubts(reviewed, at))
@@ -61,12 +74,29 @@ fn setup_rows(number: Int, reviewed: Review) -> List<List<Text>> {
   doubts.map(doubt => doubt.row(number))
 }
 
+fn fix_doubts(setup: Setup) -> List<Doubt> {
+  claim identical(result.map(doubt => doubt.shot), doubtful_fixes(setup))
+
+  :free(fixed) = setup.stand else return []
+  var doubts = List<Doubt>()
+  for at, fix in fixed.station.fixes {
+    if fixed.left_out == at {
+      why = "this fix is left out, as the rest agree without it: is its marker sound?"
+      doubts.push(Doubt { shot: fix.shot, why })
+    } else if not fixed.is_settled() {
+      doubts.push(Doubt { shot: fix.shot, why: wording.fixes_disagree })
+    }
+  }
+
+  doubts
+}
+
 fn stretch_doubts(reviewed: Review, at: Int) -> List<Doubt> {
   claim identical(result.map(doubt => doubt.shot), doubtful_shots(reviewed, at))
 
   check = reviewed.checks[at]
   var doubts = List<Doubt>()
-  if faults.off_marker(check) is some(reason) {
+  if reviewed.setup.is_settled() and faults.off_marker(check) is some(reason) {
     doubts.push(Doubt { shot: check.sighting.shot, why: "this check {reason}" })
   }
 

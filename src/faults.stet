@@ -2,6 +2,7 @@
 import ./geometry { millimetres }
 import ./heights { Fault }
 import ./movement { Bump }
+import ./resection { Resection }
 import ./review { Check }
 import ./survey_log { AngleUnit }
 import ./wording { metres, when }
@@ -25,6 +26,28 @@ pub fn describe(checks: [Check], at: Int, unit: AngleUnit) -> List<Text> {
 
   lines
 }
+
+// The whole story of an unsettled station, whose `checks` begin with its kept fixes.
+pub fn describe_unsettled(fixed: Resection, checks: [Check]) -> List<Text> {
+  fixes = checks[..fixed.kept.size]
+  var lines = List<Text>()
+  if not fixed.agrees_sideways {
+    worst = largest(fixes.map(fix => fix.sideways))
+    lines.push("The fixes disagree sideways, and miss their markers by up to {worst} mm.")
+  }
+
+  if not fixed.agrees_in_height {
+    worst = largest(fixes.map(fix => fix.up.abs()))
+    elevations = fixed.kept.map(fix => resection.elevation_by(fix)).sorted()
+    spread = millimetres(elevations[elevations.size - 1] - elevations[0])
+    lines.push("The fixes disagree in height, and miss their markers by up to {worst} mm.")
+    lines.push("  The highest and the lowest are {spread} mm apart.")
+  }
+
+  lines
+}
+
+fn largest(misses: [Int]) -> Int { misses.max() else panic("a free station keeps some fixes") }
 
 // Why the check itself is a doubtful measurement, if it is.
 pub fn off_marker(check: Check) -> Str? {

@@ -456,3 +456,89 @@ test "good fixes in the other unit refuse a log, even if a check lands from the 
   // Nor does that check refuse a log that's read in the other unit.
   expect csv_rows(site_log(unsettled), :gon).is_empty()
 }
+
+// The report's lines from its first table on, with single spaces and without the tables' headers.
+fn report_lines(log: Str) -> List<Text> {
+  output = process(log, Options { log: none, csv: false })
+  output.lines()[5..]
+    .filter(line => not line.is_empty() and not line.starts_with("line"))
+    .map(line => line.words().list().join(" "))
+}
+
+const footnote = "A doubtful find's new position is where it lay if the fault had already happened."
+
+test "a fix that's left out is shown in its place with its misses, and listed as doubtful" {
+  log = site_log("""
+    free,P1,,,,,,,
+    fix,M1,1.5,0,90,20,,,
+    fix,M3,1.2,180,90,10.12,,,
+    fix,M2,1.5,90,90,15,,,
+    find,bead-1,1.5,90,90,8,,,
+    check,M1,1.5,0,90,20,,,
+    """)
+  expect report_lines(log) == [
+    "7 M1 1.5 0 90 20 0 0 good",
+    "8 M3 1.2 180 90 10.12 120 300 left out",
+    "9 M2 1.5 90 90 15 0 0 good",
+    "11 M1 1.5 0 90 20 0 0 good",
+    "10 bead-1 1.5 90 90 8 508.000 300.000 1012.400 good",
+    "== Doubtful measurements ==",
+    "8 1 M3 this fix is left out, as the rest agree without it: is its marker sound?",
+    footnote,
+  ]
+}
+
+test "a station that's unsettled sideways blames none of its checks" {
+  log = site_log("""
+    free,P1,,,,,,,
+    fix,M1,1.5,0,90,20,,,
+    fix,M3,1.5,180,90,10.12,,,
+    find,bead-1,1.5,90,90,8,,,
+    check,M1,1.5,0,90,19.94,,,
+    check,M1,1.2,0.3,90,19.94,,,
+    check,M1,1.5,0,90,24.94,,,
+    """)
+  expect report_lines(log) == [
+    "7 M1 1.5 0 90 20 60 0 unsettled",
+    "8 M3 1.5 180 90 10.12 60 0 unsettled",
+    "10 M1 1.5 0 90 19.94 0 0 unsettled",
+    "11 M1 1.2 0.3 90 19.94 104 300 unsettled",
+    "12 M1 1.5 0 90 24.94 5000 0 unsettled",
+    "The fixes disagree sideways, and miss their markers by up to 60 mm.",
+    "9 bead-1 1.5 90 90 8 508.000 300.060 1012.400 doubtful fixes disagree",
+    "== Doubtful measurements ==",
+    "7 1 M1 the fixes of its station disagree",
+    "8 1 M3 the fixes of its station disagree",
+    "9 1 bead-1 the fixes of its station disagree",
+    footnote,
+  ]
+}
+
+test "a station that's unsettled in height may have a fix left out too" {
+  log = site_log("""
+    free,P1,,,,,,,
+    fix,M1,1.5,0,90,20,,,
+    fix,M2,1.2,90,90,15,,,
+    fix,M3,2.0,180,90,10.12,,,
+    """)
+  expect report_lines(log) == [
+    "7 M1 1.5 0 90 20 0 -150 unsettled",
+    "8 M2 1.2 90 90 15 0 150 unsettled",
+    "9 M3 2.0 180 90 10.12 120 -650 left out",
+    "The fixes disagree in height, and miss their markers by up to 150 mm.",
+    "The highest and the lowest are 300 mm apart.",
+    "== Doubtful measurements ==",
+    "7 1 M1 the fixes of its station disagree",
+    "8 1 M2 the fixes of its station disagree",
+    "9 1 M3 this fix is left out, as the rest agree without it: is its marker sound?",
+    footnote,
+  ]
+}
+
+test "a story tells both ways in which the fixes disagree" {
+  log = site_log("free,P1,,,,,,,\nfix,M1,1.5,0,90,20,,,\nfix,M3,1.4,180,90,10.12,,,")
+  expect report_lines(log)[2..4] == [
+    "The fixes disagree sideways, and miss their markers by up to 60 mm.",
+    "The fixes disagree in height, and miss their markers by up to 50 mm.",
+  ]
+}

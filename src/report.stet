@@ -5,14 +5,15 @@ import ./faults
 import ./geometry { Point }
 import ./movement { Tolerance }
 import ./review { Check, Find, Review, Status }
-import ./survey_log { AngleUnit, Shot }
+import ./setups { Setup }
+import ./survey_log { AngleUnit, Shot, Sighting }
 import ./wording
 
 pub fn write(reviews: [Review], tolerance: Tolerance, unit: AngleUnit) -> Text {
   // Each setup comes once, in order and with its own number. The doubtful list ends the report.
-  spec setups =
+  spec sections =
     range_list(0, reviews.size).flat_map(at => setup_sections(at + 1, reviews[at], unit))
-  claim result == ([summary(reviews, tolerance)] + setups + [doubts.write(reviews)]).join("\n")
+  claim result == ([summary(reviews, tolerance)] + sections + [doubts.write(reviews)]).join("\n")
 
   var parts: List<Text> = [summary(reviews, tolerance)]
   for index, reviewed in reviews {
@@ -29,9 +30,9 @@ pub fn write(reviews: [Review], tolerance: Tolerance, unit: AngleUnit) -> Text {
 
 fn setup_sections(number: Int, reviewed: Review, unit: AngleUnit) -> List<Text> {
   // Under its heading, a setup has its own checks, any story, and its own finds.
-  spec finds_at = if story(reviewed.checks, unit) is none { 2 } else { 3 }
+  spec finds_at = if story(reviewed, unit) is none { 2 } else { 3 }
   claim result.size >= 2 and result[0] == heading(number, reviewed)
-  claim result[1] == unicode.format_table(check_rows(reviewed.checks), check_alignments)
+  claim result[1] == unicode.format_table(check_rows(reviewed), check_alignments)
   claim if any finds in reviewed.finds { finds.size > 0 } {
     result.size == finds_at + 1
       and result[finds_at] == unicode.format_table(find_rows(reviewed), find_alignments)
@@ -40,8 +41,8 @@ fn setup_sections(number: Int, reviewed: Review, unit: AngleUnit) -> List<Text> 
   }
 
   var parts: List<Text> = [heading(number, reviewed)]
-  parts.push(unicode.format_table(check_rows(reviewed.checks), check_alignments))
-  if story(reviewed.checks, unit) is some(told) { parts.push(told) }
+  parts.push(unicode.format_table(check_rows(reviewed), check_alignments))
+  if story(reviewed, unit) is some(told) { parts.push(told) }
   if reviewed.finds.any(finds => not finds.is_empty()) {
     parts.push(unicode.format_table(find_rows(reviewed), find_alignments))
   }
@@ -77,20 +78,43 @@ fn heading(number: Int, reviewed: Review) -> Text {
 const check_header: List<Text> = shot_header("marker") + ["sideways mm", "up mm", "check"]
 const check_alignments: List<Align> = shot_alignments + [:right, :right]
 
-fn check_rows(checks: [Check]) -> List<List<Text>> {
-  // Each check has one row.
-  claim result == [check_header] + checks.map(check => check_row(check))
+fn check_rows(reviewed: Review) -> List<List<Text>> {
+  // Each check has one row, and a fix that's left out has one in its place among them.
+  spec listed = reviewed.checks.map(check => check_row(check, reviewed.setup))
+  claim if reviewed.setup.stand is :free(fixed) and fixed.left_out is some(at) {
+    result
+      == [check_header]
+        + listed[..at]
+        + [left_out_row(fixed.station.fixes[at], reviewed.setup)]
+        + listed[at..]
+  } else {
+    result == [check_header] + listed
+  }
 
+  setup = reviewed.setup
   var rows: List<List<Text>> = [check_header]
-  rows.append(checks.map(check => check_row(check)))
+  rows.append(reviewed.checks.map(check => check_row(check, setup)))
+  if setup.stand is :free(fixed) and fixed.left_out is some(at) {
+    rows.insert(1 + at, left_out_row(fixed.station.fixes[at], setup))
+  }
+
   rows
 }
 
-fn check_row(check: Check) -> List<Text> {
+fn check_row(check: Check, setup: Setup) -> List<Text> {
   claim result.size == check_header.size and shows_shot(result[..6], check.sighting.shot)
 
-  misses: List<Text> = ["{check.sideways}", "{check.up}", verdict(check)]
+  label = if setup.is_settled() { verdict(check) } else { "unsettled" }
+  misses: List<Text> = ["{check.sideways}", "{check.up}", label]
   shot_cells(check.sighting.shot) + misses
+}
+
+fn left_out_row(fix: Sighting, setup: Setup) -> List<Text> {
+  claim result.size == check_header.size and shows_shot(result[..6], fix.shot)
+
+  (sideways, up) = review.misses(setup, fix)
+  misses: List<Text> = ["{sideways}", "{up}", "left out"]
+  shot_cells(fix.shot) + misses
 }
 
 fn verdict(check: Check) -> Str {
@@ -99,7 +123,12 @@ fn verdict(check: Check) -> Str {
   if check.is_good { "good" } else { "as before" }
 }
 
-fn story(checks: [Check], unit: AngleUnit) -> Text? {
+fn story(reviewed: Review, unit: AngleUnit) -> Text? {
+  checks = reviewed.checks
+  if reviewed.setup.stand is :free(fixed) and not fixed.is_settled() {
+    return faults.describe_unsettled(fixed, checks).map(line => printable_line(line)).join("")
+  }
+
   var text = ""
   for at in 0..checks.size {
     for line in faults.describe(checks, at, unit) { text.add(printable_line(line)) }

@@ -257,10 +257,16 @@ fn measure(
 pub data Landing { sideways: Int, up: Int, is_good: Bool }
 
 pub fn land(setup: Setup, sighting: Sighting, tolerance: Tolerance) -> Landing {
-  sideways = movement.miss(setup.logged_pose(), Sight.of(sighting))
-  up = millimetres(setup.logged_point(sighting.shot).elevation - sighting.marker.elevation)
+  (sideways, up) = misses(setup, sighting)
   is_good = setup.is_settled() and sideways <= tolerance and up.abs() <= tolerance
   Landing { sideways, up, is_good }
+}
+
+// How many millimetres a sighting lands beside its marker, and above it.
+pub fn misses(setup: Setup, sighting: Sighting) -> (Int, Int) {
+  sideways = movement.miss(setup.logged_pose(), Sight.of(sighting))
+  up = millimetres(setup.logged_point(sighting.shot).elevation - sighting.marker.elevation)
+  (sideways, up)
 }
 
 // Whether this check is the first to show that something went wrong.

@@ -3,6 +3,8 @@ import ./geometry { Point, millimetres }
 import ./review { Caveat, Check, Find, Proposal }
 import ./survey_log { Shot }
 
+pub const fixes_disagree = "the fixes of its station disagree"
+
 pub fn metres(length: F64) -> Text { length.round_to(3).to_fixed(3) }
 
 spec fn shows_point(cells: [Text], found: Point?) -> Bool {
@@ -55,7 +57,7 @@ pub fn reservation(find: Find, checks: [Check], at: Int) -> Text? {
 fn explain(caveat: Caveat, checks: [Check], at: Int) -> Text {
   before = when(checks[at].sighting.shot)
   match caveat {
-    :fixes_disagree => "the fixes of its station disagree"
+    :fixes_disagree => fixes_disagree
     :before_bad_check => "between the check on {before} and the bad one on {after(checks, at)}"
     :after_bad_check => "follows the bad check on {before}, which no correction explains"
     :inconclusive => "beside a check that passed, but couldn't have shown the fault"

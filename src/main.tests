@@ -542,3 +542,49 @@ test "a story tells both ways in which the fixes disagree" {
     "The fixes disagree in height, and miss their markers by up to 50 mm.",
   ]
 }
+
+// The markers are 2 m apart, and the nearer one is 18 m north of the tripod.
+const close_markers_log = """
+  kind,id,height,horizontal,zenith,distance,east,north,elevation
+  marker,M1,,,,,500,320,1012.4
+  marker,M4,,,,,500,318,1012.4
+  free,P1,,,,,,,
+  fix,M1,1.5,0,90,20,,,
+  fix,M4,1.5,0,90,18,,,
+
+  """
+
+test "a find that's far from close markers is unchecked, unless it has another reservation" {
+  rows = """
+    find,bead-1,1.5,0,90,14,,,
+    find,bead-2,1.5,0,90,13.999,,,
+    check,M1,1.5,0,90,20,,,
+    find,bead-3,1.5,0,90,5,,,
+    """
+  expect csv_rows(close_markers_log + rows) == [
+    "1,7,,bead-1,1.5,0,90,14,500.000,314.000,1012.400,good,,,,",
+    "1,8,,bead-2,1.5,0,90,13.999,500.000,313.999,1012.400,unchecked,,,,"
+      + "far from the markers that fixed its station",
+    "1,10,,bead-3,1.5,0,90,5,500.000,305.000,1012.400,unchecked,,,,no check follows it in its setup",
+  ]
+}
+
+test "a corrected find stays corrected, and is far if its proposed position is" {
+  (distance, start) =
+    each(("14.000", ""), ("13.999", "far from the markers that fixed its station; "))
+  bad_check = "check,M1,1.5,2,90,20,,,\n"
+  log = close_markers_log + "{bad_check}find,bead,1.5,2,90,{distance},,,\n{bad_check}"
+  expect last_find(log)
+    .contains(",corrected,500.000,3{distance},1012.400,{start}moved for the bump")
+}
+
+test "neither a check nor a fix that's left out brings a find nearer the markers" {
+  rows = """
+    marker,M5,,,,,500,305,1012.4
+    fix,M5,1.5,0,90,5.2,,,
+    find,bead,1.5,0,90,6,,,
+    check,M5,1.5,0,90,5,,,
+    """
+  expect last_find(close_markers_log + rows)
+    == "500.000,306.000,1012.400,unchecked,,,,far from the markers that fixed its station"
+}

@@ -1,22 +1,28 @@
 // Works out where a free station stood from its fixes, and whether they agree well enough to settle
 // it. All that's decided about east, north and direction goes by Sights, which hold no heights.
-import ./geometry { Pose, best_fit, millimetres }
+import ./geometry { Pose, Spot, best_fit, millimetres }
 import ./movement { Sight, Tolerance, miss }
 import ./survey_log { FreeStation, Sighting }
 
 // `left_out` is an index into the station's fixes, and `kept` are the others. `elevation` is the
-// instrument's own.
+// instrument's own. `span` is that of the kept fixes' markers.
 pub data Resection {
   station: FreeStation,
   left_out: Int?,
   kept: List<Sighting>,
   pose: Pose,
   elevation: F64,
+  span: Int,
   agrees_sideways: Bool,
   agrees_in_height: Bool,
 }
 
 pub fn Resection.is_settled(self) -> Bool { @agrees_sideways and @agrees_in_height }
+
+// An error in the direction grows with the distance from the markers, and faster if they're close.
+pub fn Resection.covers(self, spot: Spot) -> Bool {
+  @kept.any(fix => millimetres(fix.marker.spot.distance_to(spot)) <= 2 * @span)
+}
 
 pub fn solve(station: FreeStation, tolerance: Tolerance) -> Resection {
   require station.fixes.size >= 2
@@ -32,6 +38,7 @@ pub fn solve(station: FreeStation, tolerance: Tolerance) -> Resection {
     kept,
     pose: pose_by(sights),
     elevation,
+    span: span(sights),
     agrees_sideways: agree(sights, tolerance),
     agrees_in_height: 2 * level_count > kept.size,
   }
@@ -59,8 +66,18 @@ fn agree(sights: [Sight], tolerance: Tolerance) -> Bool {
   sights.all(sight => miss(pose, sight) <= tolerance)
 }
 
-pub fn are_on_one_spot(sights: [Sight]) -> Bool {
-  sights.all(one => sights.all(other => millimetres(one.marker.distance_to(other.marker)) == 0))
+pub fn are_on_one_spot(sights: [Sight]) -> Bool { span(sights) == 0 }
+
+// How many millimetres apart the farthest two markers are, as seen from above.
+fn span(sights: [Sight]) -> Int {
+  var widest = 0
+  for one in sights {
+    for other in sights {
+      widest = max(widest, millimetres(one.marker.distance_to(other.marker)))
+    }
+  }
+
+  widest
 }
 
 fn pose_by(sights: [Sight]) -> Pose { best_fit(sights.map(sight => (sight.reading, sight.marker))) }

@@ -34,6 +34,7 @@ pub table Caveat   | is_doubt: Bool {
   no_later_check   | false
   pole_not_checked | false
   checks_too_near  | false
+  far_from_markers | false
 }
 
 // The corrected position, and what went into it. `sunk` and `pole_miss` are in metres.
@@ -102,6 +103,10 @@ spec fn Find.is_covered_by(self, after: Check?) -> Bool {
   }
 }
 
+spec fn Find.is_flagged_if_far(self, setup: Setup) -> Bool {
+  if setup.is_far_from_fixes(@best_spot()) { @caveat is not none and @status() != :good }
+}
+
 pub fn review_all(setups: [Setup], tolerance: Tolerance) -> List<Review> {
   // Each setup is reviewed just as if it were the only one.
   claim result.size == setups.size
@@ -152,6 +157,11 @@ fn review(setup: Setup, tolerance: Tolerance) -> Review {
         }
       }
     }
+  }
+
+  // Nor if it's far from the markers that fixed its station.
+  claim every finds in result.finds {
+    every find in finds { find.is_flagged_if_far(setup) }
   }
 
   // Good work is left alone.
@@ -287,6 +297,7 @@ type Neighbors { before: Check, after: Check?, shares_before: Bool, shares_after
 fn judge_stretch(setup: Setup, stretch: Stretch, before: Check, after: Check?) -> List<Find> {
   claim every find in result { find.follows_from(before, after) }
   claim every find in result { find.is_covered_by(after) }
+  claim every find in result { find.is_flagged_if_far(setup) }
   claim every find in result { find.is_doubted_by(before.footing, after?.footing) }
   claim every find in result { find.is_placed_by(before.footing, after?.footing) }
 
@@ -305,12 +316,17 @@ fn judge_stretch(setup: Setup, stretch: Stretch, before: Check, after: Check?) -
 fn judge(setup: Setup, shot: Shot, neighbors: Neighbors) -> Find {
   claim result.follows_from(neighbors.before, neighbors.after)
   claim result.is_covered_by(neighbors.after)
+  claim result.is_flagged_if_far(setup)
   claim result.is_doubted_by(neighbors.before.footing, neighbors.after?.footing)
   claim result.is_placed_by(neighbors.before.footing, neighbors.after?.footing)
 
   logged = setup.logged_point(shot)
   proposal = neighbors.propose(shot, logged)
-  caveat = neighbors.caveat(shot, proposal)
+  var caveat = neighbors.caveat(shot, proposal)
+  if caveat is none and setup.is_far_from_fixes((proposal?.point else logged).spot) {
+    caveat = :far_from_markers
+  }
+
   earlier = if caveat is some(:before_bad_check | :inconclusive) {
     neighbors.propose_by_earlier_check(shot, logged)?.point
   } else {

@@ -1,6 +1,6 @@
 // Splits a log into setups. Each backsight starts one, on the station that was last named, and so
 // does each free station.
-import ./geometry { Point, Pose, aim, millimetres }
+import ./geometry { Point, Pose, Spot, aim, millimetres }
 import ./movement { Tolerance }
 import ./resection { Resection }
 import ./survey_log { BadLog, Entry, FreeStation, Shot, Sighting, Station }
@@ -105,7 +105,7 @@ spec fn may_follow(earlier: [Entry], entry: Entry) -> Bool {
 spec fn are_on_two_spots(fixes: [Sighting]) -> Bool {
   any one in fixes {
     any other in fixes {
-      millimetres(one.marker.spot.distance_to(other.marker.spot)) != 0
+      millimetres(one.marker.spot.distance_to(other.marker.spot)) > 0
     }
   }
 }
@@ -291,6 +291,10 @@ pub spec fn Stretch.has_same_plan(self, other: Stretch) -> Bool {
 // Whether the instrument's position is sure enough to judge checks by. Over a marker, it always is.
 pub fn Setup.is_settled(self) -> Bool {
   if @stand is :free(fixed) { fixed.is_settled() } else { true }
+}
+
+pub fn Setup.is_far_from_fixes(self, spot: Spot) -> Bool {
+  @stand is :free(fixed) and not fixed.covers(spot)
 }
 
 // Where the log says that the instrument stood.

@@ -67,6 +67,7 @@ fn explain(caveat: Caveat, checks: [Check], at: Int) -> Text {
     :no_later_check => "no check follows it in its setup"
     :pole_not_checked => "no check was taken while this pole height was in use"
     :checks_too_near => "over twice as far away as the markers that were checked after it"
+    :far_from_markers => "far from the markers that fixed its station"
   }
 }
 

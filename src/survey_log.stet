@@ -75,7 +75,7 @@ fn read_rows(text: Str, unit: AngleUnit) -> List<Entry> {
   var row = open(text)
   spec table = table_in(text)
   spec var count = 1
-  var entries = List<Entry>(), markers = Map<Text, Point>()
+  var entries = List<Entry>(), markers = Map<Text, Point>(), follows_free = false
   loop {
     invariant 1 <= count <= table.size and csv.table_of(row.remaining(), ',') == table[count..]
     invariant entries.flat_map(entry => entry.records())
@@ -83,7 +83,9 @@ fn read_rows(text: Str, unit: AngleUnit) -> List<Entry> {
 
     if not next_row(edit row) { return entries }
     spec count += 1
-    if read_entry(row, edit markers, unit) is some(entry) { add_entry(edit entries, entry) }
+    entry = read_entry(row, edit markers, unit, follows_free) else continue
+    if entry is :free(_) { follows_free = true }
+    add_entry(edit entries, entry)
   }
 }
 
@@ -130,15 +132,20 @@ fn next_row(edit row: csv.Reader) -> Bool {
   row.next()
 }
 
-// Returns none for a blank row or a marker.
-fn read_entry(row: csv.Reader, edit markers: Map<Text, Point>, unit: AngleUnit) -> Entry? {
+// Returns none for a blank row or a marker. `follows_free` says whether any free row is above it.
+fn read_entry(
+  row: csv.Reader,
+  edit markers: Map<Text, Point>,
+  unit: AngleUnit,
+  follows_free: Bool,
+) -> Entry? {
   spec records = records_in_row(bytes_of(row.names), bytes_of(row.row))
   claim if succeeds {
     if result is some(entry) { records == entry.records() } else { records.size == 0 }
   }
 
   if row.row.all(each_cell => each_cell.is_blank()) { return none }
-  if row.row.any(each_cell => holds_a_row(each_cell, row.names.size)) {
+  if row.row.any(each_cell => holds_a_row(each_cell, row, follows_free)) {
     fail BadLog {
       line: row.line,
       message: "a quote runs on into the next row: is it a ditto mark?",
@@ -160,11 +167,19 @@ fn read_entry(row: csv.Reader, edit markers: Map<Text, Point>, unit: AngleUnit) 
 }
 
 // Two ditto marks, one below the other, are valid CSV for one cell that holds all that's between.
-fn holds_a_row(text: Str, column_count: Int) -> Bool {
-  text.has('\n')
-    and text.count(",") >= column_count - 1
-    and text.lines().any(line => line.split(',').any(word => kind_named(word) is not none))
+fn holds_a_row(text: Str, row: csv.Reader, follows_free: Bool) -> Bool {
+  if not text.has('\n') or text.count(",") < row.names.size - 1 { return false }
+
+  // Logs with no free station have always been able to use "free" and "fix" as words in a note.
+  counts_every_kind =
+    follows_free or kind_named(cell(row, "kind")) == :free or is_between_lone_quotes(text)
+  text.lines().any(line => line.split(',').any(word => {
+    kind_named(word) is some(kind) and (counts_every_kind or kind is not :free | :fix)
+  }))
 }
+
+// A quote that's alone in its cell has a comma or the end of a line on each side.
+fn is_between_lone_quotes(text: Str) -> Bool { text.bytes is [',' | '\r' | '\n', .., ',' | '\n'] }
 
 fn kind_named(word: Str) -> Kind? { Kind.from_name(word.trim().lower_ascii()) }
 

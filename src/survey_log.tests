@@ -97,3 +97,42 @@ test "a quoted note may have commas and several lines" {
   note = each("burnt,\ncheck,\nlater", "a,b,c,d,e,f,g,h,i,j\nk", "a,b,c,d,e,f,g,h,i,find")
   expect refusal(start + "find,F1,1.5,0,90,5,,,\"{note}\"\n") == "accepted"
 }
+
+test "a log with no free station may still have free and fix in a long note" {
+  word = each("fix", "Free")
+  note =
+    each("a,b,c,d,e,f,g,h,i\n{word}", "\n{word},b,c,d,e,f,g,h,i", "was\n{word},M1,1.5,0,90,5,,,")
+  expect refusal(start + "find,F1,1.5,0,90,5,,,\"{note}\"\n") == "accepted"
+}
+
+test "a note whose quote is left open doesn't swallow a fix" {
+  (rows, line) = each(("free,P,,,,,,,", 3), ("free,P,,,,,,,\nfix,M1,1.5,0,90,5,,,", 4))
+  expect refusal("{start}{rows}\"loose\nfix,M1,1.5,0,90,5,,,peg\"\n")
+    == "{line}: a quote runs on into the next row: is it a ditto mark?"
+}
+
+test "ditto marks swallow no part of a free station, nor the whole of one" {
+  rows: List<Str> = [
+    "find,F1,1.5,0,90,5,,,",
+    "free,P,,,,,,,",
+    "fix,M1,1.5,0,90,5,,,",
+    "fix,M1,1.5,0,90,5,,,",
+  ]
+
+  first = each(0..3)
+  second = each(first + 1..4)
+  column = each(0..11)
+  line_end = each("\n", "\r\n")
+  var text = "time,kind,id,height,horizontal,zenith,distance,east,north,elevation,note\n"
+  text.add(",marker,M1,,,,,100,200,50,\n")
+  for at, row in rows {
+    line = ",{row},"
+    var cells = line.split(',').list()
+    if at == first or at == second { cells[column] = "\"" }
+    text.add(cells.join(",") + line_end)
+  }
+
+  // Two marks in place of neighbouring kinds leave no kind to be seen between them.
+  reason = if column == 1 and second == first + 1 { "kind should be" } else { "a quote runs on" }
+  expect refusal(text).starts_with("{first + 3}: {reason}")
+}

@@ -57,6 +57,23 @@ pub fn Crew.set_up(edit self, typed_height: F64 = 1.55) {
   @sight("backsight", :wall)
 }
 
+// Stands the tripod on no marker, this far east and north of the station.
+pub fn Crew.set_up_free(edit self, east: F64 = -3.0, north: F64 = 2.0, zero: F64 = 211.0) {
+  @instrument = Place { east: 1000.0 + east, north: 2000.0 + north, elevation: 100.87 }
+  @zero = zero
+  @slid = 0.0
+  @rows.push("free,P,,,,,,,")
+}
+
+// A crew that has just begun a free station, and has yet to fix it.
+pub fn Crew.free() -> Crew {
+  var crew = Crew.unpacked()
+  crew.set_up_free()
+  crew
+}
+
+pub fn Crew.fix(edit self, marker: Marker, slip: F64 = 0.0) { @sight("fix", marker, slip) }
+
 // `turn` is in degrees.
 pub fn Crew.bump(edit self, turn: F64 = 0.0, east: F64 = 0.0, north: F64 = 0.0, up: F64 = 0.0) {
   @zero += turn

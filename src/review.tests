@@ -1,4 +1,4 @@
-import ./field { Crew, Event, Marker, Place, Spells, Target }
+import ./field { Crew, Event, Marker, Place, Pole, Spells, Target }
 
 fn all_finds(crew: Crew) -> List<Find> {
   review_all(crew.setups(), 10).flat_map(reviewed => reviewed.finds.flat_map(finds => copy finds))
@@ -185,8 +185,9 @@ test "a second bump whose doubt reaches back past the first leaves its proposals
 
 // Each round has a find on either side of its event, and then checks two markers with a find
 // between.
-fn dig(events: [Event], wobble: F64) -> Crew {
-  var crew = Crew { ..Crew(), wobble }
+fn dig(events: [Event], wobble: F64) -> Crew { dig_on(Crew { ..Crew(), wobble }, events) }
+
+fn dig_on(take crew: Crew, events: [Event]) -> Crew {
   for event in events {
     crew.find()
     crew.undergo(event)
@@ -596,4 +597,126 @@ test "misnamed checks move no find, if the tripod stood still" (
   }
 
   for at, find in all_finds(crew) { expect find.is_at(crew.finds[at]) }
+}
+
+type Events = List<Event> where it.size <= 12
+type ExtraMarkers = List<Marker> where it.size <= 10
+
+test "a free station anywhere puts its good and corrected finds where they really lay" (
+  east: i8,
+  north: i8,
+  zero: u16,
+  extra: ExtraMarkers,
+  events: Events,
+) {
+  (wobble, margin) = each((0.0, 0.001), (0.001, 0.005))
+  var crew = Crew { ..Crew.unpacked(), wobble }
+  crew.set_up_free(F64(east) / 25.0, F64(north) / 25.0, F64(zero))
+  for marker in extra + [Marker.wall, :rock] { crew.fix(marker) }
+  crew = dig_on(crew, [Event.nothing] + events)
+  expect all_finds(crew)[..3].all(find => find.status() == :good)
+  for at, find in all_finds(crew) {
+    if find.caveat is none { expect find.is_at(crew.finds[at], margin) }
+  }
+}
+
+test "a fix that's left out has no effect on any find" (extra: ExtraMarkers, events: Events) {
+  markers = [Marker.wall, :rock, :post] + extra.first_items(8)
+  blunder = each(0, 1, markers.size)
+  var crew = Crew.free()
+  for marker in markers[..blunder] { crew.fix(marker) }
+  crew.set_pole(1.8, 1.3)
+  crew.fix(:rock, slip: 0.5)
+  row = crew.rows.size - 1
+  crew.set_pole(1.5, 1.5)
+  for marker in markers[blunder..] { crew.fix(marker) }
+  crew = dig_on(crew, events)
+  finds = all_finds(crew)
+  crew.rows[row] = ""
+  expect finds == all_finds(crew)
+}
+
+// The pole is really 1.5 m high, whatever's typed.
+data Fix { marker: Marker, typed: Pole, slips: Bool }
+
+type Fixes = List<Fix> where it.size <= 10
+
+fn dig_after_fixes(fixes: [Fix], events: [Event]) -> Crew {
+  var crew = Crew.free()
+  crew.fix(:wall)
+  for fix in fixes {
+    crew.set_pole(1.5, fix.typed.height)
+    crew.fix(fix.marker, slip: if fix.slips { 0.05 } else { 0.0 })
+  }
+
+  crew.set_pole(1.5, 1.5)
+  crew.fix(:rock)
+  dig_on(crew, events)
+}
+
+test "a fix's typed height may withhold a proposal, but moves no find sideways" (
+  fixes: Fixes,
+  events: Events,
+) {
+  truthful = all_finds(dig_after_fixes(fixes.map(fix => Fix { ..fix, typed: :usual }), events))
+  for at, find in all_finds(dig_after_fixes(fixes, events)) {
+    other = truthful[at]
+    expect find.logged.spot == other.logged.spot
+    if find.caveat == :fixes_disagree {
+      expect find.status() == :doubtful and find.proposal is none
+    } else {
+      expect (find.proposal?.point else find.logged).spot
+        == (other.proposal?.point else other.logged).spot
+    }
+  }
+}
+
+test "a mistyped pole on the first fix is the pole's, as on a backsight" {
+  var crew = Crew.free()
+  crew.set_pole(1.5, 1.2)
+  crew.fix(:wall)
+  crew.set_pole(1.5, 1.5)
+  crew.fix(:rock)
+  crew.fix(:post)
+  expect verdicts(dig_on(crew, [Event.nothing])) == ["good", "good", "good"]
+}
+
+// The next three are limits of a free station, which README.md quotes.
+test "two fixes can hide a disturbed marker, which a third shows" {
+  (has_third, expected) = each((false, Status.good), (true, Status.doubtful))
+  var crew = Crew.free()
+  crew.fix(:wall, slip: 0.1)
+  crew.fix(:station)
+  if has_third { crew.fix(:rock) }
+  crew.find()
+  if has_third { crew.check(:rock) } else { crew.check(:wall, slip: 0.1) }
+  expect outcome(crew) == (expected, 60)
+}
+
+test "two fixes can hide swapped names, and outvote a third but not a fourth" {
+  var crew = Crew.free()
+  crew.rows[1] = "marker,wall,,,,,1000,2000,100.5"
+  crew.rows[2] = "marker,station,,,,,1000,2020,100"
+  count = each(2..=4)
+  for marker in [Marker.wall, :station, :rock, :post][..count] { crew.fix(marker) }
+  crew.find()
+  crew.check(:wall)
+  :free(fixed) = crew.setups()[0].stand else panic("the station is free")
+  expect (fixed.left_out == 2) == (count == 3)
+  if count == 4 {
+    expect outcome(crew).0 == :doubtful
+  } else {
+    expect outcome(crew) == (:good, 16_125)
+  }
+}
+
+test "a wrong pole on most of the fixes goes into the instrument's elevation" {
+  var crew = Crew.free()
+  crew.set_pole(1.8, 1.5)
+  for marker in [Marker.wall, :rock, :post] { crew.fix(marker) }
+  crew.set_pole(2.0, 2.0)
+  crew.find()
+  expect outcome(crew) == (:unchecked, 300)
+  crew.check(:wall)
+  expect outcome(crew) == (:doubtful, 0)
 }

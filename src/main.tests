@@ -242,8 +242,17 @@ test "the CSV has each find of a drawn log once, with its own setup and verdict"
 // How each heading and each row of a table in the report should start.
 fn outline(diary: Diary) -> List<Text> {
   var lines = List<Text>()
-  for index, (site, height) in diary.setups {
-    lines.push("== Setup {index + 1}: on {site.name}, instrument height {height.typed} ==")
+  for index, (site, height, fixing) in diary.setups {
+    elevation = site.elevation + (height.typed.to_float() else panic("a height is a number"))
+    position = "{site.east.to_fixed(3)} 200.000 {elevation.to_fixed(3)}"
+    lines.push(
+      if fixing is none {
+        "== Setup {index + 1}: on {site.name}, instrument height {height.typed} =="
+      } else {
+        "== Setup {index + 1}: free station {site.name}, instrument at {position} =="
+      }
+    )
+
     rows = diary.rows.filter(row => row.setup == index + 1)
     for check in rows.filter(row => not row.is_find()) {
       lines.push("{check.line} {check.readings.join(" ")}")
@@ -256,9 +265,7 @@ fn outline(diary: Diary) -> List<Text> {
 
   lines.push("== Doubtful measurements ==")
   for row in diary.rows {
-    if row.step == :blunder or (row.is_find() and diary.status(row) == "doubtful") {
-      lines.push("{row.line} {row.setup} {row.readings[0]}")
-    }
+    if diary.is_doubtful(row) { lines.push("{row.line} {row.setup} {row.readings[0]}") }
   }
 
   lines

@@ -31,3 +31,24 @@ code=0
 test "$code" = 1
 test ! -s report
 grep -q 'line 5: .* use --angles degrees' err
+
+# As long a log of free stations, each with the most fixes allowed, of which one has to be left out.
+awk 'BEGIN {
+  print "kind,id,height,horizontal,zenith,distance,east,north,elevation"
+  for (fix = 1; fix <= 12; fix++) printf "marker,M%d,,,,,0,%d,50\n", fix, 2 * fix
+  for (station = 0; station < 17000; station++) {
+    printf "free,P%d,,,,,,,\n", station
+    for (fix = 1; fix <= 12; fix++) {
+      printf "fix,M%d,1.5,0,90,%d,,,\n", fix, 2 * fix + (fix == 1 + station % 12)
+    }
+    print "find,F,1.5,90,90,4,,,"
+    print "check,M5,1.5,0,90,10,,,"
+  }
+}' > free.csv
+
+"$PROGRAM" free.csv > report
+test "$(grep -c 'instrument at 0.000 0.000 51.500 ==' report)" = 17000
+test "$(grep -c ' 1000  *0  left out$' report)" = 17000
+
+"$PROGRAM" --csv free.csv > finds.csv
+test "$(grep -c ',4.000,0.000,50.000,good,' finds.csv)" = 17000

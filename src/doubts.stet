@@ -80,6 +80,17 @@ fn fix_doubts(setup: Setup) -> List<Doubt> {
   :free(fixed) = setup.stand else return []
   var doubts = List<Doubt>()
   for at, fix in fixed.station.fixes {
+    invariant identical(
+      doubts.map(doubt => doubt.shot),
+      if not fixed.is_settled() {
+        fixed.station.fixes[..at].map(done => done.shot)
+      } else if fixed.left_out is some(odd) and odd < at {
+        doubtful_fixes(setup)
+      } else {
+        []
+      },
+    )
+
     if fixed.left_out == at {
       why = "this fix is left out, as the rest agree without it: is its marker sound?"
       doubts.push(Doubt { shot: fix.shot, why })

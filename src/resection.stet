@@ -1,5 +1,7 @@
 // Works out where a free station stood from its fixes, and whether they agree well enough to settle
 // it. All that's decided about east, north and direction goes by Sights, which hold no heights.
+part rules/fixes
+
 import ./geometry { Pose, Spot, best_fit, millimetres }
 import ./movement { Sight, Tolerance, miss }
 import ./survey_log { FreeStation, Sighting }
@@ -26,12 +28,31 @@ pub fn Resection.covers(self, spot: Spot) -> Bool {
 
 pub fn solve(station: FreeStation, tolerance: Tolerance) -> Resection {
   require station.fixes.size >= 2
+  claim identical(result.station, station)
+
+  // Every fix is kept, in order, but for any odd one out.
+  claim result.left_out == odd_one_out(sights_of(station.fixes), tolerance)
+  claim if result.left_out is some(at) {
+    0 <= at < station.fixes.size
+      and identical(result.kept, station.fixes[..at] + station.fixes[at + 1..])
+  } else {
+    identical(result.kept, station.fixes)
+  }
+
+  // The position comes from the kept fixes alone.
+  claim identical(result.pose, pose_by(sights_of(result.kept)))
+  claim identical(result.elevation, median_elevation(result.kept))
+  claim result.span == span(sights_of(result.kept))
+
+  // It's settled just if they agree both sideways and in height.
+  claim result.is_settled()
+    == (agree(sights_of(result.kept), tolerance)
+      and agree_in_height(result.kept, result.elevation, tolerance))
 
   left_out = odd_one_out(sights_of(station.fixes), tolerance)
   kept = if left_out is some(at) { without(station.fixes, at) } else { station.fixes }
   sights = sights_of(kept)
-  elevation = median(kept.map(fix => elevation_by(fix)))
-  level_count = kept.count(fix => height_miss(elevation, fix).abs() <= tolerance)
+  elevation = median_elevation(kept)
   Resection {
     station,
     left_out,
@@ -40,7 +61,7 @@ pub fn solve(station: FreeStation, tolerance: Tolerance) -> Resection {
     elevation,
     span: span(sights),
     agrees_sideways: agree(sights, tolerance),
-    agrees_in_height: 2 * level_count > kept.size,
+    agrees_in_height: agree_in_height(kept, elevation, tolerance),
   }
 }
 
@@ -48,10 +69,21 @@ pub fn sights_of(fixes: [Sighting]) -> List<Sight> { fixes.map(fix => Sight.of(f
 
 // If the sights disagree, the only one without which the rest agree.
 fn odd_one_out(sights: [Sight], tolerance: Tolerance) -> Int? {
+  claim if result is some(at) { 0 <= at < sights.size }
+  claim every at in 0..sights.size {
+    (result == at)
+      == (not agree(sights, tolerance) and every other in 0..sights.size {
+        agree(without(sights, other), tolerance) == (other == at)
+      })
+  }
+
   if agree(sights, tolerance) { return none }
 
   var found: Int? = none
   for at in 0..sights.size {
+    invariant if found is some(earlier) { 0 <= earlier < at }
+    invariant every done in 0..at { agree(without(sights, done), tolerance) == (found == done) }
+
     if not agree(without(sights, at), tolerance) { continue }
     if found is not none { return none }
     found = at
@@ -61,15 +93,34 @@ fn odd_one_out(sights: [Sight], tolerance: Tolerance) -> Int? {
 }
 
 fn agree(sights: [Sight], tolerance: Tolerance) -> Bool {
+  claim if are_on_two_spots(sights) {
+    result == every sight in sights { miss(pose_by(sights), sight) <= tolerance }
+  } else {
+    not result
+  }
+
   if are_on_one_spot(sights) { return false }
   pose = pose_by(sights)
   sights.all(sight => miss(pose, sight) <= tolerance)
+}
+
+fn agree_in_height(fixes: [Sighting], elevation: F64, tolerance: Tolerance) -> Bool {
+  2 * fixes.count(fix => height_miss(elevation, fix).abs() <= tolerance) > fixes.size
 }
 
 pub fn are_on_one_spot(sights: [Sight]) -> Bool { span(sights) == 0 }
 
 // How many millimetres apart the farthest two markers are, as seen from above.
 fn span(sights: [Sight]) -> Int {
+  claim every one in sights {
+    every other in sights { millimetres(one.marker.distance_to(other.marker)) <= result }
+  }
+
+  claim result == 0
+    or (result > 0 and any one in sights {
+      any other in sights { millimetres(one.marker.distance_to(other.marker)) == result }
+    })
+
   var widest = 0
   for one in sights {
     for other in sights {
@@ -92,8 +143,8 @@ fn height_miss(elevation: F64, fix: Sighting) -> Int {
   millimetres(elevation + fix.shot.reading.rise(fix.shot.pole) - fix.marker.elevation)
 }
 
-fn median(values: [F64]) -> F64 {
-  sorted = values.sorted()
+fn median_elevation(fixes: [Sighting]) -> F64 {
+  sorted = fixes.map(fix => elevation_by(fix)).sorted()
   (sorted[(sorted.size - 1) / 2] + sorted[sorted.size / 2]) / 2.0
 }
 

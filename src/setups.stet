@@ -1,7 +1,7 @@
 // Splits a log into setups. Each backsight starts one, on the station that was last named, and so
 // does each free station.
 import ./geometry { Point, Pose, Spot, aim, millimetres }
-import ./movement { Tolerance }
+import ./movement { Sight, Tolerance }
 import ./resection { Resection }
 import ./survey_log { BadLog, Entry, FreeStation, Shot, Sighting, Station }
 
@@ -57,6 +57,12 @@ spec fn setup_entries(setup: Setup) -> [Entry] {
     )
 }
 
+spec fn Stand.is_solved(self, tolerance: Tolerance) -> Bool {
+  if self is :free(fixed) {
+    fixed.station.fixes.size >= 2 and identical(fixed, resection.solve(fixed.station, tolerance))
+  }
+}
+
 // A free station's kept fixes are its first checks, in order and with no find between them.
 spec fn opens_with_its_fixes(setup: Setup) -> Bool {
   if setup.stand is :free(fixed) {
@@ -103,11 +109,7 @@ spec fn may_follow(earlier: [Entry], entry: Entry) -> Bool {
 }
 
 spec fn are_on_two_spots(fixes: [Sighting]) -> Bool {
-  any one in fixes {
-    any other in fixes {
-      millimetres(one.marker.spot.distance_to(other.marker.spot)) > 0
-    }
-  }
+  resection.are_on_two_spots(fixes.map(fix => Sight.of(fix)))
 }
 
 // Whether the setup in which these entries end stands on the last station that they name.
@@ -149,10 +151,7 @@ pub fn split(entries: [Entry], tolerance: Tolerance) -> List<Setup> {
   // A free station's position comes from its own fixes alone, and those are its first checks.
   claim if succeeds {
     every setup in result {
-      opens_with_its_fixes(setup)
-        and if setup.stand is :free(fixed) {
-          identical(fixed, resection.solve(fixed.station, tolerance))
-        }
+      setup.stand.is_solved(tolerance) and opens_with_its_fixes(setup)
     }
   }
 
@@ -180,6 +179,7 @@ pub fn split(entries: [Entry], tolerance: Tolerance) -> List<Setup> {
 
     invariant every done in 0..at { may_follow(entries[..done], entries[done]) }
 
+    spec earlier = setups.flat_map(setup => setup_entries(setup))
     match entry {
       :station(station) => {
         latest = station
@@ -202,10 +202,12 @@ pub fn split(entries: [Entry], tolerance: Tolerance) -> List<Setup> {
       :check(sighting) => {
         if not is_oriented { fail no_backsight(sighting.shot) }
         setups[setups.size - 1].add_check(sighting)
+        prove identical(setups.flat_map(setup => setup_entries(setup)), earlier + [entry])
       }
       :find(shot) => {
         if not is_oriented { fail no_backsight(shot) }
         setups[setups.size - 1].add_find(shot)
+        prove identical(setups.flat_map(setup => setup_entries(setup)), earlier + [entry])
       }
     }
   }
@@ -223,6 +225,15 @@ fn begin(station: Station, backsight: Sighting) -> Setup {
 }
 
 fn begin_free(station: FreeStation, tolerance: Tolerance) -> Setup {
+  claim succeeds == may_follow([], :free(station))
+  claim if succeeds {
+    result.stand is :free(_)
+      and result.stand.is_solved(tolerance)
+      and opens_with_its_fixes(result)
+      and identical(setup_entries(result), [Entry.free(station)])
+      and identical(shots_in_setup(result), shots_in_entry(:free(station)))
+  }
+
   line = station.line
   count = station.fixes.size
   if not (fewest_fixes <= count <= most_fixes) {
@@ -286,6 +297,17 @@ pub spec fn Stretch.has_same_plan(self, other: Stretch) -> Bool {
     and identical(@sighting.marker.spot, other.sighting.marker.spot)
     and @finds.size == other.finds.size
     and every at, find in @finds { identical(find.reading, other.finds[at].reading) }
+}
+
+// Whatever heights are typed for its fixes, a free station begins a setup with the same plan.
+pub proof fn fixes_give_one_plan(a: FreeStation, b: FreeStation, tolerance: Tolerance) {
+  require a.fixes.size >= 2, resection.have_same_plan(a.fixes, b.fixes)
+  require resection.solve(a, tolerance) returns _, resection.solve(b, tolerance) returns _
+  claim if begin_free(a, tolerance) returns ours and begin_free(b, tolerance) returns theirs {
+    ours.has_same_plan(theirs)
+  }
+
+  resection.heights_are_ignored(a, b, tolerance)
 }
 
 // Whether the instrument's position is sure enough to judge checks by. Over a marker, it always is.

@@ -1,0 +1,30 @@
+// Says when fixes agree, and proves that no height has a say in where a free station stands.
+part of resection
+
+pub spec fn are_on_two_spots(sights: [Sight]) -> Bool {
+  any one in sights {
+    any other in sights { millimetres(one.marker.distance_to(other.marker)) > 0 }
+  }
+}
+
+// Whether two lists of fixes differ in nothing that shows from above. Any heights may differ.
+pub spec fn have_same_plan(ours: [Sighting], theirs: [Sighting]) -> Bool {
+  ours.size == theirs.size and every at, fix in ours {
+    identical(fix.shot.reading, theirs[at].shot.reading)
+      and identical(fix.marker.spot, theirs[at].marker.spot)
+  }
+}
+
+pub proof fn heights_are_ignored(a: FreeStation, b: FreeStation, tolerance: Tolerance) {
+  require a.fixes.size >= 2, have_same_plan(a.fixes, b.fixes)
+  require solve(a, tolerance) returns _, solve(b, tolerance) returns _
+
+  spec ours = solve(a, tolerance)
+  spec theirs = solve(b, tolerance)
+  claim ours.left_out == theirs.left_out and have_same_plan(ours.kept, theirs.kept)
+  claim identical(ours.pose, theirs.pose)
+
+  prove identical(sights_of(a.fixes), sights_of(b.fixes))
+  prove have_same_plan(ours.kept, theirs.kept)
+  prove identical(sights_of(ours.kept), sights_of(theirs.kept))
+}

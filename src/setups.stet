@@ -227,11 +227,17 @@ fn begin(station: Station, backsight: Sighting) -> Setup {
 fn begin_free(station: FreeStation, tolerance: Tolerance) -> Setup {
   claim succeeds == may_follow([], :free(station))
   claim if succeeds {
-    result.stand is :free(_)
-      and result.stand.is_solved(tolerance)
+    result.stand.is_solved(tolerance)
       and opens_with_its_fixes(result)
       and identical(setup_entries(result), [Entry.free(station)])
       and identical(shots_in_setup(result), shots_in_entry(:free(station)))
+  }
+
+  claim if succeeds {
+    result.stand is :free(fixed)
+      and identical(fixed.station, station)
+      and result.stretches.size == fixed.kept.size
+      and every stretch in result.stretches { stretch.finds.size == 0 }
   }
 
   line = station.line
@@ -308,6 +314,13 @@ pub proof fn fixes_give_one_plan(a: FreeStation, b: FreeStation, tolerance: Tole
   }
 
   resection.heights_are_ignored(a, b, tolerance)
+  if begin_free(a, tolerance) returns ours and begin_free(b, tolerance) returns theirs {
+    prove ours.stretches.size == theirs.stretches.size
+    prove every at, stretch in ours.stretches { stretch.has_same_plan(theirs.stretches[at]) } by {
+      prove identical(stretch.sighting, resection.solve(a, tolerance).kept[at])
+      prove identical(theirs.stretches[at].sighting, resection.solve(b, tolerance).kept[at])
+    }
+  }
 }
 
 // Whether the instrument's position is sure enough to judge checks by. Over a marker, it always is.

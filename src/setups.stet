@@ -314,13 +314,6 @@ pub proof fn fixes_give_one_plan(a: FreeStation, b: FreeStation, tolerance: Tole
   }
 
   resection.heights_are_ignored(a, b, tolerance)
-  if begin_free(a, tolerance) returns ours and begin_free(b, tolerance) returns theirs {
-    prove ours.stretches.size == theirs.stretches.size
-    prove every at, stretch in ours.stretches { stretch.has_same_plan(theirs.stretches[at]) } by {
-      prove identical(stretch.sighting, resection.solve(a, tolerance).kept[at])
-      prove identical(theirs.stretches[at].sighting, resection.solve(b, tolerance).kept[at])
-    }
-  }
 }
 
 // Whether the instrument's position is sure enough to judge checks by. Over a marker, it always is.

@@ -31,9 +31,9 @@ Nothing at an unsettled station is a good check, and a fix that's left out is no
   millimetre, with no correction. The backsight counts as a check of distance and height.
 - Markers' coordinates are trusted, and the instrument is taken to stay level, as a compensator
   keeps it. The Earth's curvature and grid scale are ignored.
-- A log with a bad row is refused whole. That includes a find or a check with no backsight since the
-  last setup row, a distance of 0 or less, a length beyond a billion metres, and a quoted cell that
-  has taken in another row, as happens between two ditto marks (").
+- A log with a bad row is refused whole. That includes a find or a check with no backsight or free
+  row since the last setup row, a distance of 0 or less, a length beyond a billion metres, and a
+  quoted cell that has taken in another row, as happens between two ditto marks (").
 - The words `free` and `fix` in a quoted cell are only taken for rows from the log's first `free` row
   on, or if both quotes stand alone in their cells, as ditto marks do.
 - A `free` row's label can't be blank. It may repeat, or be a marker's id, with no effect.
@@ -48,7 +48,7 @@ Nothing at an unsettled station is a good check, and a fix that's left out is no
 - A miss isn't a bump if it needs a slide of over 200 mm, or if a later check fits the earlier
   position again. Nor is a miss of over 200 mm that needs a turn of over 10 degrees, until a second
   marker confirms it. Such a check is listed as doubtful, gives no correction, and puts the finds on
-  both sides in doubt. So log a new backsight after putting a tripod back.
+  both sides in doubt. So start a new setup after putting a tripod back.
 - A later check that fits both positions undoes a bump only if it's nearer the earlier one by over
   half the tolerance.
 - A check that passed, but also fits the bumped position, is inconclusive. The doubt reaches back

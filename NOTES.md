@@ -1,20 +1,21 @@
 # Notes
 
 ## Open questions
-- A wrong pole height on a fix can unsettle a free station, and its finds then get no proposal, even
-  for a bump. Does that count as a height changing a find's east or north? We take it that it
-  doesn't: the `east` and `north` columns stay the same, and a proposal is withheld but never moved.
-- Two ditto marks can swallow `free` and `fix` rows, in a log that was accepted before those kinds
-  existed. Should it still be accepted? We refuse it, since rule 1 says that no measurement is lost.
+- Should a reshot from a later setup place a find? The ticket on reshots makes no exception for one,
+  but SPEC.md says that corrections never cross into another setup (rule 2), and an unsettled
+  station's find never gets a proposal (rule 11). The ticket names neither rule, so we keep both.
+  Such a reshot is accepted, and the find's note says `reshot on line 14`, but it places nothing.
 
 ## Rules that must always hold
 1. Every measurement belongs to exactly one setup. None is lost or counted twice.
-2. A correction never crosses into another setup.
+2. A correction never crosses into another setup. So a reshot only places a find of its own setup.
 3. Every find measured between the last good check and the first bad one is marked doubtful.
 4. The original readings appear unchanged beside any correction.
 5. A find is never called good unless a later check of its setup was good.
 6. A setup whose checks are all good gets no correction and no doubt.
-7. No typed height ever moves a find sideways, or decides which fix is left out.
+7. No typed height ever moves a find sideways, or decides which fix is left out. It may unsettle a
+   station and so withhold a proposal, or change a status and so whether a reshot places a find. No
+   other east or north depends on one.
 8. A log that has good checks only in the other unit of angle never gives coordinates. (A log that a
    unit would refuse has no good checks in that unit.)
 9. A log with a good backsight or check in the unit in force is never refused by rule 8, and the
@@ -22,6 +23,8 @@
 10. A free station's position comes from its own fixes alone.
 11. A find from an unsettled station is always doubtful and never gets a proposal, whatever its
     later checks show.
+12. Every status, reading and uncorrected position is just as if each `reshot` row were a `find` row.
+13. A reshot that's doubtful or unchecked never places a find.
 
 In all of these notes, a settled station's kept fixes are checks, and the first is its backsight.
 Nothing at an unsettled station is a good check, and a fix that's left out is no check at all.
@@ -35,7 +38,11 @@ Nothing at an unsettled station is a good check, and a fix that's left out is no
   row since the last setup row, a distance of 0 or less, a length beyond a billion metres, and a
   quoted cell that has taken in another row, as happens between two ditto marks (").
 - The words `free` and `fix` in a quoted cell are only taken for rows from the log's first `free` row
-  on, or if both quotes stand alone in their cells, as ditto marks do.
+  on, or if both quotes stand alone in their cells, as ditto marks do. The same goes for the word
+  `reshot`, from the first `reshot` row on.
+- A reshot's id has to match its find's in capitals and small letters too.
+- In the report's table of finds, a placed find keeps the short note that says why it's doubtful. The
+  report's last line speaks of reshots only if one has placed a find.
 - A `free` row's label can't be blank. It may repeat, or be a marker's id, with no effect.
 - Fixes are on one spot if no two of their markers are 1 mm apart from above, to the nearest
   millimetre. A marker may be fixed more than once, and each fix then counts.

@@ -135,6 +135,14 @@ test "a bad row is reported before a wrong unit" {
   expect last_find(gon_log + rows) == "refused for line 9"
 }
 
+test "a reshot with no find is reported before a wrong unit" with scenarios {
+  stderr = "tripod: line 8: no find row above this reshot has the id bead-2\n"
+  with_tool(() => {
+    expect run_command("", input: gon_log + "reshot,bead-2,1.5,100,100,8,,,")
+      == CommandResult { exit_code: 1, stderr }
+  })
+}
+
 type Events = List<Event> where it.size <= 12
 
 // Each of these logs starts with a good backsight.

@@ -52,6 +52,13 @@ test "a measurement never falls back on an earlier setup's backsight" {
   }
 }
 
+test "a reshot needs a backsight of its own setup, as a find does" {
+  reshot = find.replace("find", "reshot")
+  expect split_rows([setup_1, backsight, find, setup_2, reshot]) fails BadLog { line: 9, .. }
+  setups = split_rows([setup_1, backsight, find, reshot, setup_2, backsight, reshot])
+  expect setups.map(setup => setup.outline()) == ["S1 6[7, 8]", "S2 10[11]"]
+}
+
 test "a measurement with no setup is refused" {
   expect split_rows([each(find, check_row, backsight)]) fails BadLog { line: 5, .. }
 }

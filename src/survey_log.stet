@@ -18,8 +18,16 @@ pub data Typed { height: Text, horizontal: Text, zenith: Text, distance: Text }
 pub fn Typed.cells(self) -> List<Text> { [@height, @horizontal, @zenith, @distance] }
 
 // One measurement. `time` is empty if the log doesn't give it. `pole` is the height of the prism
-// above the point, as it was typed.
-pub data Shot { line: Int, id: Text, time: Text, typed: Typed, pole: F64, reading: Reading }
+// above the point, as it was typed. A reshot is a find that `repeats` the one on an earlier line.
+pub data Shot {
+  line: Int,
+  id: Text,
+  time: Text,
+  typed: Typed,
+  pole: F64,
+  reading: Reading,
+  repeats: Int? = none,
+}
 
 // A measurement of a marker, with the place where that marker really is.
 pub data Sighting { shot: Shot, marker: Point }
@@ -39,7 +47,10 @@ pub type Entry =
 
 pub data BadLog { line: Int, message: Text }
 
-type Kind = marker | setup | backsight | free | fix | check | find
+type Kind = marker | setup | backsight | free | fix | check | find | reshot
+
+// The line of the last find row with each id, among a log's first `count` entries.
+type FindIndex { lines: Map<Text, Int> = Map(), count: Size = 0 }
 
 const columns: List<Text> = [
   "kind", "id", "height", "horizontal", "zenith", "distance", "east", "north", "elevation",
@@ -76,6 +87,7 @@ fn read_rows(text: Str, unit: AngleUnit) -> List<Entry> {
   spec table = table_in(text)
   spec var count = 1
   var entries = List<Entry>(), markers = Map<Text, Point>(), follows_free = false
+  var finds = FindIndex {}
   loop {
     invariant 1 <= count <= table.size and csv.table_of(row.remaining(), ',') == table[count..]
     invariant entries.flat_map(entry => entry.records())
@@ -83,7 +95,7 @@ fn read_rows(text: Str, unit: AngleUnit) -> List<Entry> {
 
     if not next_row(edit row) { return entries }
     spec count += 1
-    entry = read_entry(row, edit markers, unit, follows_free) else continue
+    entry = read_entry(row, entries, edit markers, edit finds, unit, follows_free) else continue
     if entry is :free(_) { follows_free = true }
     add_entry(edit entries, entry)
   }
@@ -135,7 +147,9 @@ fn next_row(edit row: csv.Reader) -> Bool {
 // Returns none for a blank row or a marker. `follows_free` says whether any free row is above it.
 fn read_entry(
   row: csv.Reader,
+  above: [Entry],
   edit markers: Map<Text, Point>,
+  edit finds: FindIndex,
   unit: AngleUnit,
   follows_free: Bool,
 ) -> Entry? {
@@ -163,6 +177,7 @@ fn read_entry(
     :fix => :fix(read_sighting(row, markers, unit))
     :check => :check(read_sighting(row, markers, unit))
     :find => :find(read_shot(row, unit))
+    :reshot => :find(read_reshot(row, above, edit finds, unit))
   }
 }
 
@@ -189,7 +204,7 @@ fn read_kind(row: csv.Reader) -> Kind {
   }
 
   kind_named(cell(row, "kind"))
-    else fail bad_cell(row, "kind", "marker, setup, backsight, free, fix, check or find")
+    else fail bad_cell(row, "kind", "marker, setup, backsight, free, fix, check, find or reshot")
 }
 
 fn add_marker(edit markers: Map<Text, Point>, row: csv.Reader) {
@@ -242,6 +257,26 @@ fn read_shot(row: csv.Reader, unit: AngleUnit) -> Shot {
   // Instruments log a distance of 0 when they got no reflection.
   if reading.distance <= 0.0 { fail bad_cell(row, "distance", "above 0") }
   Shot { line: row.line, id: read_id(row), time: row.get("time") else "", typed, pole, reading }
+}
+
+fn read_reshot(row: csv.Reader, above: [Entry], edit finds: FindIndex, unit: AngleUnit) -> Shot {
+  shot = read_shot(row, unit)
+  id = shot.id.trim()
+  finds.catch_up(above)
+  line = finds.lines.get(id)
+    else fail BadLog { line: row.line, message: "no find row above this reshot has the id {id}" }
+  Shot { ..shot, repeats: line }
+}
+
+// Only a reshot calls for this, so a log that has none never pays for the index.
+fn FindIndex.catch_up(edit self, entries: [Entry]) {
+  while @count < entries.size {
+    if entries[@count] is :find(shot) and shot.repeats is none {
+      @lines[shot.id.trim()] = shot.line
+    }
+
+    @count += 1
+  }
 }
 
 fn read_id(row: csv.Reader) -> Str {

@@ -30,6 +30,25 @@ test "a free row has only a label, and takes the fixes that follow it" {
   expect refusal(start + "free,P,,,,,,,\nfix,P,1.5,0,90,5,,,") == "4: no marker row above defines P"
 }
 
+// A log with a sight for each kind and id. The first is on line 3.
+fn sights(rows: [Str]) -> Text { start + rows.map(row => "{row},1.5,0,90,5,,,\n").join("") }
+
+test "a reshot repeats the nearest find row above it with its id, whatever spaces are around that" {
+  text = sights([
+    "find,A", "find, A", "find,B", "reshot,A ", "Reshot,A", "find,A", "reshot,A", "reshot,B",
+  ])
+  shots =
+    read(text, :degrees).filter_map(entry => if entry is :find(shot) { some(shot) } else { none })
+  expect shots.map(shot => shot.repeats) == [none, none, none, 4, 4, none, 8, 5]
+  expect shots[3].id == "A "
+}
+
+test "a reshot with no find above it is refused" {
+  other = each("find,F1", "find,m1", "find,M 1", "check,M1")
+  expect refusal(sights([other, "reshot,M1", "find,M1"]))
+    == "4: no find row above this reshot has the id M1"
+}
+
 test "columns may come in any order, with a time and others among them" {
   text = "\u{feff}Time,note,ID,kind,distance,zenith,horizontal,height,east,north,elevation\r\n"
     + "09:15,\"bone, burnt\",F1,find,4,100,200,0,,,\r\n"
@@ -46,7 +65,7 @@ test "a marker may be repeated, but not moved" {
 
 test "a bad row is refused with its line" {
   expect refusal(start + "fnd,F1,1.5,0,90,5,,,")
-    == `3: kind should be marker, setup, backsight, free, fix, check or find, not "fnd"`
+    == `3: kind should be marker, setup, backsight, free, fix, check, find or reshot, not "fnd"`
   expect refusal(start + "find,,1.5,0,90,5,,,") == `3: id should be a name, not ""`
   expect refusal(start + "find,F1,,0,90,5,,,") == `3: height should be a number, not ""`
   expect refusal(start + "find,F1,1.5,nan,90,5,,,") == `3: horizontal should be a number, not "nan"`

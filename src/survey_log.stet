@@ -49,6 +49,9 @@ pub data BadLog { line: Int, message: Text }
 
 type Kind = marker | setup | backsight | free | fix | check | find | reshot
 
+// Whether a log has had a row of each of these kinds yet.
+type KindsSeen { free: Bool = false, reshot: Bool = false }
+
 // The line of the last find row with each id, among a log's first `count` entries.
 type FindIndex { lines: Map<Text, Int> = Map(), count: Size = 0 }
 
@@ -86,8 +89,8 @@ fn read_rows(text: Str, unit: AngleUnit) -> List<Entry> {
   var row = open(text)
   spec table = table_in(text)
   spec var count = 1
-  var entries = List<Entry>(), markers = Map<Text, Point>(), follows_free = false
-  var finds = FindIndex {}
+  var entries = List<Entry>(), markers = Map<Text, Point>()
+  var finds = FindIndex {}, seen = KindsSeen {}
   loop {
     invariant 1 <= count <= table.size and csv.table_of(row.remaining(), ',') == table[count..]
     invariant entries.flat_map(entry => entry.records())
@@ -95,8 +98,9 @@ fn read_rows(text: Str, unit: AngleUnit) -> List<Entry> {
 
     if not next_row(edit row) { return entries }
     spec count += 1
-    entry = read_entry(row, entries, edit markers, edit finds, unit, follows_free) else continue
-    if entry is :free(_) { follows_free = true }
+    entry = read_entry(row, entries, edit markers, edit finds, unit, seen) else continue
+    if entry is :free(_) { seen.free = true }
+    if entry is :find(shot) and shot.repeats is not none { seen.reshot = true }
     add_entry(edit entries, entry)
   }
 }
@@ -144,14 +148,14 @@ fn next_row(edit row: csv.Reader) -> Bool {
   row.next()
 }
 
-// Returns none for a blank row or a marker. `follows_free` says whether any free row is above it.
+// Returns none for a blank row or a marker.
 fn read_entry(
   row: csv.Reader,
   above: [Entry],
   edit markers: Map<Text, Point>,
   edit finds: FindIndex,
   unit: AngleUnit,
-  follows_free: Bool,
+  seen: KindsSeen,
 ) -> Entry? {
   spec records = records_in_row(bytes_of(row.names), bytes_of(row.row))
   claim if succeeds {
@@ -159,7 +163,7 @@ fn read_entry(
   }
 
   if row.row.all(each_cell => each_cell.is_blank()) { return none }
-  if row.row.any(each_cell => holds_a_row(each_cell, row, follows_free)) {
+  if row.row.any(each_cell => holds_a_row(each_cell, row, seen)) {
     fail BadLog {
       line: row.line,
       message: "a quote runs on into the next row: is it a ditto mark?",
@@ -182,14 +186,19 @@ fn read_entry(
 }
 
 // Two ditto marks, one below the other, are valid CSV for one cell that holds all that's between.
-fn holds_a_row(text: Str, row: csv.Reader, follows_free: Bool) -> Bool {
+fn holds_a_row(text: Str, row: csv.Reader, seen: KindsSeen) -> Bool {
   if not text.has('\n') or text.count(",") < row.names.size - 1 { return false }
 
-  // Logs with no free station have always been able to use "free" and "fix" as words in a note.
-  counts_every_kind =
-    follows_free or kind_named(cell(row, "kind")) == :free or is_between_lone_quotes(text)
+  // Logs with no such rows have always been able to use "free", "fix" and "reshot" in a note.
+  is_ditto = is_between_lone_quotes(text)
+  own_kind = kind_named(cell(row, "kind"))
   text.lines().any(line => line.split(',').any(word => {
-    kind_named(word) is some(kind) and (counts_every_kind or kind is not :free | :fix)
+    kind = kind_named(word) else return false
+    match kind {
+      :free | :fix => is_ditto or seen.free or own_kind == :free
+      :reshot => is_ditto or seen.reshot or own_kind == :reshot
+      :marker | :setup | :backsight | :check | :find => true
+    }
   }))
 }
 

@@ -155,3 +155,40 @@ test "ditto marks swallow no part of a free station, nor the whole of one" {
   reason = if column == 1 and second == first + 1 { "kind should be" } else { "a quote runs on" }
   expect refusal(text).starts_with("{first + 3}: {reason}")
 }
+
+test "ditto marks around a reshot are refused just as they are around a find" {
+  first = each(0..2)
+  second = each(first + 1..3)
+  ditto_columns = (each(0..11), each(0..11))
+  line_end = each("\n", "\r\n")
+  var text = "time,kind,id,height,horizontal,zenith,distance,east,north,elevation,note\n"
+  for at, kind in ["find", "reshot", "reshot"] {
+    line = ",{kind},F1,1.5,0,90,5,,,,"
+    var cells = line.split(',').list()
+    if at == first { cells[ditto_columns.0] = "\"" }
+    if at == second { cells[ditto_columns.1] = "\"" }
+    text.add(cells.join(",") + line_end)
+  }
+
+  expect refusal(text).starts_with("{first + 2}: ")
+  expect refusal(text) == refusal(text.replace("reshot", "find"))
+}
+
+test "a log with no reshot may still have that word in a long note, even at a free station" {
+  earlier = each("", "free,P,,,,,,,\n")
+  note =
+    each("a,b,c,d,e,f,g,h,i\nReshot", "\nreshot,b,c,d,e,f,g,h,i", "was\nreshot,F1,1.5,0,90,5,,,")
+  expect refusal("{start}{earlier}find,F1,1.5,0,90,5,,,\"{note}\"\n") == "accepted"
+}
+
+test "a reshot doesn't stop a long note from having free and fix in it" {
+  row = "find,F2,1.5,0,90,5,,,\"a,b,c,d,e,f,g,h,free\nfix\"\n"
+  expect refusal(sights(["find,F1", "reshot,F1"]) + row) == "accepted"
+}
+
+test "from the first reshot on, a note whose quote is left open doesn't swallow another" {
+  (rows, line) = each(("", 4), ("\nfind,F2,1.5,0,90,5,,,", 5))
+  reshot = "reshot,F1,1.5,0,90,5,,,"
+  expect refusal(sights(["find,F1"]) + "{reshot}{rows}\"loose\n{reshot}soil\"\n")
+    == "{line}: a quote runs on into the next row: is it a ditto mark?"
+}

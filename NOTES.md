@@ -38,8 +38,8 @@ Nothing at an unsettled station is a good check, and a fix that's left out is no
   row since the last setup row, a distance of 0 or less, a length beyond a billion metres, and a
   quoted cell that has taken in another row, as happens between two ditto marks (").
 - The words `free` and `fix` in a quoted cell are only taken for rows from the log's first `free` row
-  on, or if both quotes stand alone in their cells, as ditto marks do. The same goes for the word
-  `reshot`, from the first `reshot` row on.
+  on, or if both quotes stand alone in their cells, spaces aside, as ditto marks do. The same goes
+  for the word `reshot`, from the first `reshot` row on.
 - A reshot's id has to match its find's in capitals and small letters too.
 - In the report's table of finds, a placed find keeps the short note that says why it's doubtful. The
   report's last line speaks of reshots only if one has placed a find.

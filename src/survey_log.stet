@@ -202,8 +202,10 @@ fn holds_a_row(text: Str, row: csv.Reader, seen: KindsSeen) -> Bool {
   }))
 }
 
-// A quote that's alone in its cell has a comma or the end of a line on each side.
-fn is_between_lone_quotes(text: Str) -> Bool { text.bytes is [',' | '\r' | '\n', .., ',' | '\n'] }
+// A quote that's alone in its cell has a comma or the end of a line on each side, spaces aside.
+fn is_between_lone_quotes(text: Str) -> Bool {
+  text.trim_chars(" ").bytes is [',' | '\r' | '\n', .., ',' | '\n']
+}
 
 fn kind_named(word: Str) -> Kind? { Kind.from_name(word.trim().lower_ascii()) }
 

@@ -174,6 +174,13 @@ test "ditto marks around a reshot are refused just as they are around a find" {
   expect refusal(text) == refusal(text.replace("reshot", "find"))
 }
 
+test "a stray space beside a ditto mark doesn't let it swallow a row" {
+  kind = each(Kind.all)
+  (first, second) = each(("\" ", "\""), ("\"", " \""))
+  expect refusal("{start}find,F1,1.5,0,90,5,,,{first}\n{kind.name},F1,1.5,0,90,5,,,{second}\n")
+    == "3: a quote runs on into the next row: is it a ditto mark?"
+}
+
 test "a log with no reshot may still have that word in a long note, even at a free station" {
   earlier = each("", "free,P,,,,,,,\n")
   note =

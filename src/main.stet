@@ -3,6 +3,7 @@ import io
 import system
 import ./movement { Tolerance }
 import ./report
+import ./reshots
 import ./review
 import ./sheet
 import ./survey_log { AngleUnit }
@@ -23,7 +24,8 @@ Options is cli.Cli {
 
 fn process(log: [u8], options: Options) -> Text {
   setups = units.read_setups(log, options.angles, options.tolerance)
-  reviews = review.review_all(setups, options.tolerance)
+  var reviews = review.review_all(setups, options.tolerance)
+  reshots.apply(edit reviews)
   if options.csv {
     sheet.write(reviews)
   } else {

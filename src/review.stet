@@ -40,9 +40,20 @@ pub table Caveat   | is_doubt: Bool {
 // The corrected position, and what went into it. `sunk` and `pole_miss` are in metres.
 pub data Proposal { point: Point, bump: Bump?, sunk: F64, pole_miss: F64? }
 
+// The reshot that gave a find its proposal, or else the find's last one.
+pub type Reshot = placing(Frozen<Shot>) | noted(Frozen<Shot>)
+
 // If the find may have come before or after a fault, `proposal` takes it to be after. `fallback` is
 // where it lay otherwise, if that also differs from `logged` because of an earlier fault.
-pub data Find { shot: Shot, logged: Point, proposal: Proposal?, fallback: Point?, caveat: Caveat? }
+// This module goes by the checks alone, and leaves `reshot` for `reshots.apply` to fill in.
+pub data Find {
+  shot: Shot,
+  logged: Point,
+  proposal: Proposal?,
+  fallback: Point?,
+  caveat: Caveat?,
+  reshot: Reshot? = none,
+}
 
 pub fn Find.status(self) -> Status {
   if @caveat is some(caveat) and caveat.is_doubt { return :doubtful }

@@ -39,16 +39,22 @@ pub fn when(shot: Shot) -> Text {
   if shot.time.is_blank() { "line {shot.line}" } else { "line {shot.line} ({shot.time.trim()})" }
 }
 
-// Why a find that came after `checks[at]` has its status. It's empty for a good find.
+// Why a find that came after `checks[at]` has its status, and whether it was reshot.
 pub fn note(find: Find, checks: [Check], at: Int) -> Text {
   var parts = List<Text>()
   if reservation(find, checks, at) is some(words) { parts.push(words) }
-  if find.proposal is some(proposal) { parts.append(changes(proposal)) }
+  if find.proposal is some(proposal) and find.reshot is not some(:placing(_)) {
+    parts.append(changes(proposal))
+  }
+
+  if find.reshot is some(:noted(shot)) { parts.push("reshot on {when(shot.value)}") }
   parts.join("; ")
 }
 
-// What the checks leave open about a find, if anything.
+// What the checks leave open about a find, if anything, or else the reshot that placed it.
 pub fn reservation(find: Find, checks: [Check], at: Int) -> Text? {
+  if find.reshot is some(:placing(shot)) { return "placed by its reshot on {when(shot.value)}" }
+
   reason = explain(try find.caveat, checks, at)
   fallback = find.fallback else return reason
   "{reason} (if it came before this fault, it lay at {coordinates(fallback).join(" ")})"

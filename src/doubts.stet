@@ -7,7 +7,6 @@ import ./survey_log { Shot }
 import ./wording
 
 const title = "== Doubtful measurements ==\n\n"
-const footnote = "A doubtful find's new position is where it lay if the fault had already happened."
 const header: List<Text> = ["line", "setup", "id", "why"]
 const alignments: List<Align> = [:right, :right]
 
@@ -15,12 +14,22 @@ data Doubt { shot: Shot, why: Text }
 
 pub fn write(reviews: [Review]) -> Text {
   claim if table_rows(reviews).size > 1 {
-    result == "{title}{unicode.format_table(table_rows(reviews), alignments)}\n{footnote}\n"
+    result
+      == "{title}{unicode.format_table(table_rows(reviews), alignments)}\n{footnote(reviews)}\n"
   }
 
   rows = table_rows(reviews)
   if rows.size == 1 { return "{title}None.\n" }
-  "{title}{unicode.format_table(rows, alignments)}\n{footnote}\n"
+  "{title}{unicode.format_table(rows, alignments)}\n{footnote(reviews)}\n"
+}
+
+fn footnote(reviews: [Review]) -> Text {
+  has_placed_find = reviews.any(reviewed => {
+    reviewed.finds.any(finds => finds.any(find => find.reshot is some(:placing(_))))
+  })
+
+  exception = if has_placed_find { ", unless a reshot placed it" } else { "" }
+  "A doubtful find's new position is where it lay if the fault had already happened{exception}."
 }
 
 fn table_rows(reviews: [Review]) -> List<List<Text>> {

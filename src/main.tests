@@ -812,3 +812,42 @@ test "a reshot from a later setup doesn't displace one from the find's own" {
   expect csv_rows(log)[0]
     .ends_with(",doubtful,508.001,300.000,1012.400,placed by its reshot on line 10")
 }
+
+// The tripod turns twice, and each bead lies between the two bumps.
+const twice_bumped = """
+  setup,S1,1.5,,,,,,
+  backsight,M1,1.5,0,90,20,,,
+  check,M1,1.5,0.3,90,20,,,
+  find,bead-1,1.5,90.3,90,8,,,
+  find,bead-2,1.5,90.3,90,6,,,
+  reshot,bead-2,1.5,90.6,90,6,,,
+  check,M1,1.5,0.6,90,20,,,
+
+  """
+
+test "the report shows a placed find's new proposal, and no other position for it" {
+  lines = report_lines(site_log(twice_bumped + "reshot,bead-1,1.5,90.6,90,8,,,"))
+  why = "between the check on line 8 and the bad one on line 12 (if it came before this fault,"
+  expect lines.last_items(9) == [
+    "9 bead-1 1.5 90.3 90 8 508.000 299.958 1012.400 doubtful 508.000 300.000 1012.400 "
+      + "before bad check",
+    "10 bead-2 1.5 90.3 90 6 506.000 299.969 1012.400 doubtful 506.000 300.031 1012.400 "
+      + "before bad check",
+    "11 bead-2 1.5 90.6 90 6 506.000 299.937 1012.400 doubtful 506.000 300.000 1012.400 "
+      + "before bad check",
+    "13 bead-1 1.5 90.6 90 8 508.000 299.916 1012.400 corrected 508.000 300.000 1012.400 "
+      + "no later check",
+    "== Doubtful measurements ==",
+    "9 1 bead-1 placed by its reshot on line 13",
+    "10 1 bead-2 {why} it lay at 506.000 300.000 1012.400)",
+    "11 1 bead-2 {why} it lay at 506.000 299.969 1012.400)",
+    "A doubtful find's new position is where it lay if the fault had already happened, "
+      + "unless a reshot placed it.",
+  ]
+}
+
+test "a report in which no find is placed is just as if its reshots were finds" {
+  log = site_log(twice_bumped)
+  expect report_lines(log) == report_lines(log.replace("reshot", "find"))
+  expect report_lines(log).last() == footnote
+}

@@ -34,6 +34,7 @@ pub type Step =
   | bump_and_check
   | blunder
   | find(Spelling)
+  | reshot(Spelling)
   | blank_line
   | blank_row
   | marker_again
@@ -85,6 +86,10 @@ fn Diary.add(edit self, step: Step) {
       if fixing is none { @add_backsight(site, height) } else { @add(:set_up(site, height)) }
     }
     :check | :bump_and_check | :blunder | :find(_) => @measure(step)
+    :reshot(typed) => {
+      if not @rows.any(row => row.step == :find(typed)) { @measure(:find(typed)) }
+      @measure(step)
+    }
     :blank_line => @lines.push("")
     :blank_row => @lines.push(", ,,,,,,,")
     :marker_again => for site in Site.all {
@@ -106,12 +111,24 @@ fn Diary.measure(edit self, step: Step) {
   if step == :bump_and_check { turn += 1 }
   readings: List<Text> = match step {
     // Finds may share an id.
-    :find(typed) => [typed.name, height.typed, typed.horizontal, typed.zenith, typed.distance]
+    :find(typed) | :reshot(typed) => [
+      typed.name,
+      height.typed,
+      typed.horizontal,
+      typed.zenith,
+      typed.distance,
+    ]
     :blunder => ["{site.name}-peg", height.typed, "{turn}", "90", "15"]
     else => ["{site.name}-peg", height.typed, "{turn}", "90", "10"]
   }
 
-  kind = if step is :find(_) { "find" } else if step == :backsight { "backsight" } else { "check" }
+  kind = match step {
+    :find(_) => "find"
+    :reshot(_) => "reshot"
+    :backsight => "backsight"
+    else => "check"
+  }
+
   @record(kind, step, turn, readings)
 }
 
@@ -121,7 +138,7 @@ fn Diary.record(edit self, kind: Str, step: Step, turn: Int, readings: List<Text
   @rows.push(Row { step, line: @lines.size, setup: @setups.size, site, turn, readings })
 }
 
-pub fn Row.is_find(self) -> Bool { @step is :find(_) }
+pub fn Row.is_find(self) -> Bool { @step is :find(_) | :reshot(_) }
 
 fn Diary.checks_after(self, find: Row) -> List<Row> {
   @rows.filter(row => row.setup == find.setup and row.line > find.line and not row.is_find())
@@ -131,7 +148,7 @@ fn Diary.is_unsettled(self, row: Row) -> Bool { @setups[row.setup - 1].2 == :dis
 
 pub fn Diary.is_doubtful(self, row: Row) -> Bool {
   match row.step {
-    :find(_) => @status(row) == "doubtful"
+    :find(_) | :reshot(_) => @status(row) == "doubtful"
     :free(_, _, _) => row.is_left_out or @is_unsettled(row)
     :blunder => not @is_unsettled(row)
     else => false
@@ -146,12 +163,33 @@ pub fn Diary.status(self, find: Row) -> Str {
   if find.turn > 0 { "corrected" } else if after is none { "unchecked" } else { "good" }
 }
 
+fn Diary.reshots(self, find: Row) -> List<Row> {
+  :find(typed) = find.step else return []
+  later = @rows.filter(row => row.line > find.line)
+  end = later.find_where(row => row.step == find.step) else later.size
+  later[..end].filter(row => row.step == :reshot(typed))
+}
+
+fn Diary.placer(self, find: Row) -> Row? {
+  if @status(find) != "doubtful" { return none }
+  @reshots(find).last_where(row => row.setup == find.setup and @status(row) is "good" | "corrected")
+}
+
+// A find's note, given the one that it has if every reshot is logged as a find.
+pub fn Diary.note(self, find: Row, plain: Str) -> Text {
+  if @placer(find) is some(placer) { return "placed by its reshot on line {placer.line}" }
+  last = @reshots(find).last() else return plain
+  "{plain}{if plain.is_empty() { "" } else { "; " }}reshot on line {last.line}"
+}
+
 // A find's logged position, its status and its proposed position.
 pub fn Diary.verdict(self, find: Row) -> List<Text> {
   turn = @checks_after(find).first_where(row => row.step != :blunder)?.turn else find.turn
   var cells = position(find.site, 0)
   cells.push(@status(find))
-  if turn > 0 and not @is_unsettled(find) {
+  if @placer(find) is some(placer) {
+    cells.append(position(placer.site, placer.turn))
+  } else if turn > 0 and not @is_unsettled(find) {
     cells.append(position(find.site, turn))
   } else {
     cells.append(["", "", ""])

@@ -247,6 +247,23 @@ test "the CSV has each find of a drawn log once, with its own setup and verdict"
   expect csv.rows(output, ',')[1..].map(cells => copy cells[..15]) == expected
 }
 
+test "a drawn log's reshots change only the notes and proposals of their finds" (steps: Steps) {
+  // A find is placed far more often if the whole log is one setup.
+  keeps_setups = each(true, false)
+  diary = Diary(
+    steps.filter(step => keeps_setups or step is not :set_up(_, _) | :free(_, _, _) | :backsight)
+  )
+  log = diary.lines.join("\n")
+  options = Options { log: none, csv: true }
+  var expected = csv.rows(process(log.replace("reshot,", "find,"), options), ',')
+  for at, find in diary.rows.filter(row => row.is_find()) {
+    plain = expected[at + 1]
+    expected[at + 1] = plain[..12] + diary.verdict(find)[4..] + [diary.note(find, plain[15])]
+  }
+
+  expect csv.rows(process(log, options), ',') == expected
+}
+
 // How each heading and each row of a table in the report should start.
 fn outline(diary: Diary) -> List<Text> {
   var lines = List<Text>()

@@ -52,3 +52,22 @@ test "$(grep -c ' 1000  *0  left out$' report)" = 17000
 
 "$PROGRAM" --csv free.csv > finds.csv
 test "$(grep -c ',4.000,0.000,50.000,good,' finds.csv)" = 17000
+
+# As long a log of reshots. Each of 80,000 doubtful finds has one, and the first has 90,000 more.
+awk 'BEGIN {
+  print "kind,id,height,horizontal,zenith,distance,east,north,elevation"
+  print "marker,S,,,,,0,0,50"
+  print "marker,M,,,,,0,10,50"
+  print "setup,S,1.5,,,,,,"
+  print "backsight,M,1.5,0,90,10,,,"
+  for (find = 1; find <= 80000; find++) printf "find,F%d,1.5,90,90,4,,,\n", find
+  print "check,M,1.5,1,90,10,,,"
+  for (find = 1; find <= 170000; find++) printf "reshot,F%d,1.5,91,90,4,,,\n", find <= 80000 ? find : 1
+}' > reshots.csv
+
+"$PROGRAM" reshots.csv > report
+test "$(grep -c 'placed by its reshot on line' report)" = 80000
+
+"$PROGRAM" --csv reshots.csv > finds.csv
+test "$(grep -c ',doubtful,4.000,0.000,50.000,placed by its reshot' finds.csv)" = 80000
+grep -q '^1,6,,F1,.* on line 250006$' finds.csv

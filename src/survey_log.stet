@@ -68,6 +68,9 @@ pub fn read(bytes: [u8], unit: AngleUnit) -> List<Entry> {
     result.flat_map(entry => entry.records()) == records_in(bytes)
   }
 
+  // Each reshot repeats the nearest find row above it that has its id.
+  claim if succeeds { reshots_are_paired(result) }
+
   read_rows(decode(bytes), unit) catch csv.ParseError(e) {
     fail BadLog { line: e.line, message: "{e.kind.message()}" }
   }
@@ -86,6 +89,8 @@ fn read_rows(text: Str, unit: AngleUnit) -> List<Entry> {
     result.flat_map(entry => entry.records()) == records_in(text)
   }
 
+  claim if succeeds { reshots_are_paired(result) }
+
   var row = open(text)
   spec table = table_in(text)
   spec var count = 1
@@ -95,6 +100,8 @@ fn read_rows(text: Str, unit: AngleUnit) -> List<Entry> {
     invariant 1 <= count <= table.size and csv.table_of(row.remaining(), ',') == table[count..]
     invariant entries.flat_map(entry => entry.records())
       == table[1..count].flat_map(cells => records_in_row(column_names(table), cells))
+    invariant finds.is_true_of(entries) and (finds.count == 0 or finds.count < entries.size)
+    invariant reshots_are_paired(entries)
 
     if not next_row(edit row) { return entries }
     spec count += 1
@@ -108,6 +115,11 @@ fn read_rows(text: Str, unit: AngleUnit) -> List<Entry> {
 fn add_entry(edit entries: List<Entry>, take entry: Entry) {
   claim entries.flat_map(added => added.records())
     == (old entries).flat_map(added => added.records()) + (old entry).records()
+  claim entries.size >= (old entries).size + if old entry is :find(_) { 1 } else { 0 }
+  claim every count in 0..(old entries).size { identical(entries[..count], (old entries)[..count]) }
+  claim if reshots_are_paired(old entries) and (old entry).repeats_nearest_find(old entries) {
+    reshots_are_paired(entries)
+  }
 
   if entry is :fix(sighting) and edit entries.last() is some(:free(station)) {
     station.fixes.push(sighting)
@@ -157,6 +169,11 @@ fn read_entry(
   unit: AngleUnit,
   seen: KindsSeen,
 ) -> Entry? {
+  proved require finds.is_true_of(above)
+  claim finds.is_true_of(above)
+  claim if succeeds { finds.count == old finds.count or result is some(:find(_)) }
+  claim if succeeds and result is some(entry) { entry.repeats_nearest_find(above) }
+
   spec records = records_in_row(bytes_of(row.names), bytes_of(row.row))
   claim if succeeds {
     if result is some(entry) { records == entry.records() } else { records.size == 0 }
@@ -271,6 +288,14 @@ fn read_shot(row: csv.Reader, unit: AngleUnit) -> Shot {
 }
 
 fn read_reshot(row: csv.Reader, above: [Entry], edit finds: FindIndex, unit: AngleUnit) -> Shot {
+  proved require finds.is_true_of(above)
+  claim finds.is_true_of(above)
+  claim if succeeds {
+    result.repeats is some(line)
+      and line == last_find_line(above, result.id.trim())
+      and result.cells() == shot_cells_in(bytes_of(row.names), bytes_of(row.row))
+  }
+
   shot = read_shot(row, unit)
   id = shot.id.trim()
   finds.catch_up(above)
@@ -281,7 +306,12 @@ fn read_reshot(row: csv.Reader, above: [Entry], edit finds: FindIndex, unit: Ang
 
 // Only a reshot calls for this, so a log that has none never pays for the index.
 fn FindIndex.catch_up(edit self, entries: [Entry]) {
+  proved require @is_true_of(entries)
+  claim @is_true_of(entries) and @count == entries.size
+
   while @count < entries.size {
+    invariant @is_true_of(entries)
+
     if entries[@count] is :find(shot) and shot.repeats is none {
       @lines[shot.id.trim()] = shot.line
     }

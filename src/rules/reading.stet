@@ -71,10 +71,32 @@ spec fn Entry.records(self) -> [Record] {
       + station.fixes.map(fix => fix.shot.record("fix"))
     :fix(sighting) => [sighting.shot.record("fix")]
     :check(sighting) => [sighting.shot.record("check")]
-    :find(shot) => [shot.record("find")]
+    :find(shot) => [shot.record(if shot.repeats is none { "find" } else { "reshot" })]
   }
 }
 
 spec fn is_blank(bytes: [u8]) -> Bool {
   every char in utf8_chars(bytes) { is_blank_char(char) }
+}
+
+// The line of the last find row that has this id, but for spaces around it.
+spec fn last_find_line(entries: [Entry], id: Str) -> Int? {
+  last = entries.last() else return none
+  if last is :find(shot) and shot.repeats is none and shot.id.trim() == id { return shot.line }
+  last_find_line(entries[..entries.size - 1], id)
+}
+
+spec fn Entry.repeats_nearest_find(self, above: [Entry]) -> Bool {
+  if self is :find(shot) and shot.repeats is not none {
+    shot.repeats == last_find_line(above, shot.id.trim())
+  }
+}
+
+spec fn reshots_are_paired(entries: [Entry]) -> Bool {
+  every at, entry in entries { entry.repeats_nearest_find(entries[..at]) }
+}
+
+spec fn FindIndex.is_true_of(self, entries: [Entry]) -> Bool {
+  @count <= entries.size
+    and every id: Text { @lines.get(id) == last_find_line(entries[..@count], id) }
 }

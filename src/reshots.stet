@@ -1,35 +1,73 @@
 // Once every find is judged, lets a good or corrected reshot place a doubtful one.
+part rules/placing
+
 import ./review { Find, Proposal, Reshot, Review }
 
 // A reshot with its verdict, and the index of the setup that measured it.
 data Repeat { setup: Int, find: Find }
 
+// The reshots of the find on each line, in order.
+type RepeatsByLine = Map<Int?, List<Repeat>>
+
 pub fn apply(edit reviews: List<Review>) {
-  by_line = repeats_in(reviews).group_by(repeat => repeat.find.shot.repeats)
+  // Each find gets just what its own reshots call for, and nothing else changes.
+  spec judged = old reviews
+  claim reviews.size == judged.size
+  claim every setup, reviewed in reviews {
+    review_results_from(reviewed, judged[setup], setup, repeats_by_line(judged))
+  }
+
+  // No find is given a position from another setup, or from a measurement that's in doubt or
+  // unchecked. So an unsettled station's finds, which are all doubtful, still have no proposal.
+  claim every setup, reviewed in reviews { is_placed_from_within(reviewed, judged[setup]) } by {
+    placers_are_in_own_setup(reviewed, judged, setup, repeats_by_line(judged))
+  }
+
+  by_line = repeats_by_line(reviews)
   for setup, edit reviewed in reviews {
-    for edit finds in reviewed.finds {
-      for edit find in finds {
-        if by_line.get(find.shot.line) is some(repeats) { follow(edit find, setup, repeats) }
-      }
+    invariant every done in 0..setup {
+      review_results_from(reviews[done], judged[done], done, by_line)
     }
+
+    invariant every rest in setup..reviews.size { identical(reviews[rest], judged[rest]) }
+
+    apply_to_setup(edit reviewed, setup, by_line)
   }
 }
 
-fn repeats_in(reviews: [Review]) -> List<Repeat> {
+fn apply_to_setup(edit reviewed: Review, setup: Int, by_line: RepeatsByLine) {
+  claim review_results_from(reviewed, old reviewed, setup, by_line)
+
+  for edit finds in reviewed.finds { apply_to_stretch(edit finds, setup, by_line) }
+}
+
+fn apply_to_stretch(edit finds: List<Find>, setup: Int, by_line: RepeatsByLine) {
+  claim stretch_results_from(finds, old finds, setup, by_line)
+
+  for edit find in finds {
+    if by_line.get(find.shot.line) is some(repeats) { follow(edit find, setup, repeats) }
+  }
+}
+
+fn repeats_by_line(reviews: [Review]) -> RepeatsByLine {
+  claim is_index_of(result, reviews)
+
   var repeats = List<Repeat>()
   for setup, reviewed in reviews {
-    for finds in reviewed.finds {
-      for find in finds {
-        if find.shot.repeats is not none { repeats.push(Repeat { setup, find }) }
-      }
-    }
+    invariant identical(repeats, all_repeats(reviews, setup))
+
+    repeats.append(reviewed.finds.flat_map(finds => {
+      finds.filter(find => find.shot.repeats is not none).map(find => Repeat { setup, find })
+    }))
   }
 
-  repeats
+  repeats.group_by(repeat => repeat.find.shot.repeats)
 }
 
 // `repeats` are all of this find's reshots, in order.
 fn follow(edit find: Find, setup: Int, repeats: [Repeat]) {
+  claim results_from(find, old find, setup, repeats)
+
   if find.status() == :doubtful
       and repeats.last_where(repeat => repeat.may_place(setup)) is some(placer) {
     reshot = placer.find

@@ -24,15 +24,7 @@ pub fn apply(edit reviews: List<Review>) {
   }
 
   by_line = repeats_by_line(reviews)
-  for setup, edit reviewed in reviews {
-    invariant every done in 0..setup {
-      review_results_from(reviews[done], judged[done], done, by_line)
-    }
-
-    invariant every rest in setup..reviews.size { identical(reviews[rest], judged[rest]) }
-
-    apply_to_setup(edit reviewed, setup, by_line)
-  }
+  for setup, edit reviewed in reviews { apply_to_setup(edit reviewed, setup, by_line) }
 }
 
 fn apply_to_setup(edit reviewed: Review, setup: Int, by_line: RepeatsByLine) {

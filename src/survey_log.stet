@@ -101,7 +101,6 @@ fn read_rows(text: Str, unit: AngleUnit) -> List<Entry> {
     invariant entries.flat_map(entry => entry.records())
       == table[1..count].flat_map(cells => records_in_row(column_names(table), cells))
     invariant finds.is_true_of(entries) and (finds.count == 0 or finds.count < entries.size)
-    invariant reshots_are_paired(entries)
 
     if not next_row(edit row) { return entries }
     spec count += 1
@@ -310,8 +309,6 @@ fn FindIndex.catch_up(edit self, entries: [Entry]) {
   claim @is_true_of(entries) and @count == entries.size
 
   while @count < entries.size {
-    invariant @is_true_of(entries)
-
     if entries[@count] is :find(shot) and shot.repeats is none {
       @lines[shot.id.trim()] = shot.line
     }

@@ -23,7 +23,7 @@
 10. A free station's position comes from its own fixes alone.
 11. A find from an unsettled station is always doubtful and never gets a proposal, whatever its
     later checks show.
-12. Every status, reading and uncorrected position is just as if each `reshot` row were a `find` row.
+12. Every status, reading and uncorrected position is just as if each `reshot` row were a `find`.
 13. A reshot that's doubtful or unchecked never places a find.
 
 In all of these notes, a settled station's kept fixes are checks, and the first is its backsight.
@@ -38,11 +38,11 @@ Nothing at an unsettled station is a good check, and a fix that's left out is no
   row since the last setup row, a distance of 0 or less, a length beyond a billion metres, and a
   quoted cell that has taken in another row, as happens between two ditto marks (").
 - The words `free` and `fix` in a quoted cell are only taken for rows from the log's first `free` row
-  on, or if both quotes stand alone in their cells, spaces aside, as ditto marks do. The same goes
-  for the word `reshot`, from the first `reshot` row on.
+  on, or if both quotes stand alone in their cells, spaces aside, as ditto marks do. The same
+  goes for the word `reshot`, from the first `reshot` row on.
 - A reshot's id has to match its find's in capitals and small letters too.
-- In the report's table of finds, a placed find keeps the short note that says why it's doubtful. The
-  report's last line speaks of reshots only if one has placed a find.
+- In the report's table of finds, a placed find keeps the short note that says why it's doubtful.
+  The report's last line speaks of reshots only if one has placed a find.
 - A `free` row's label can't be blank. It may repeat, or be a marker's id, with no effect.
 - Fixes are on one spot if no two of their markers are 1 mm apart from above, to the nearest
   millimetre. A marker may be fixed more than once, and each fix then counts.

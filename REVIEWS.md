@@ -80,3 +80,100 @@ These follow the rules as written, or are gaps that README.md or NOTES.md names,
    out. At a free station, a disturbed marker among two left a good find 86 mm out, swapped names
    among three left one 9 m out, and a wrong pole on every fix left an unchecked one 300 mm out.
 7. **An id such as `=1+1` reaches the CSV as typed,** so a spreadsheet would run it.
+
+## 2027-01-08, second review, of 6b5f39c
+Two more bugs were seen, both in telling when the tripod moved. The code is the same as at the
+review above, so its two bugs are still open.
+
+**Tried:** what that review didn't list. 46,000 simulated setups with leaning poles, misnamed checks,
+mistyped instrument heights, sinkings, bumps and wrong poles, alone and together, compared with the
+truth. No good or corrected find was over 20 mm out in height. I read six of the setups that had one
+over 25 mm out sideways, and each was bug 3, item 8 or a gap that README.md names. 3,000 setups gave
+the same answers in gon, on a national grid, with the circle's zero moved and with every other sight
+flipped, and their report and CSV agreed on all 42,000 finds. Also odd options, a pipe for a log, a
+full disk, a file name that isn't UTF-8, a byte order mark, other encodings, decimal commas, Turkish
+ids, notes of several lines, and twelve more kinds of 250,000-row log, such as all bumps or all
+misnamed checks (2.4 s at most).
+
+Each input below follows these seven lines:
+
+    kind,id,height,horizontal,zenith,distance,east,north,elevation
+    marker,S1,,,,,500,300,1012.4
+    marker,M1,,,,,500,320,1012.4
+    marker,M2,,,,,515,300,1012.4
+    marker,M3,,,,,500,290,1012.4
+    setup,S1,1.5,,,,,,
+    backsight,M1,1.5,0,90,20,,,
+
+### Bug 3: after two different misses in a row, a perfect check is a bump, and sound finds are moved
+The tripod never moves. The pole leans at a check, and again when the crew retries it.
+
+    check,M2,1.5,90,90,15.1,,,
+    check,M2,1.5,90,90,15.08,,,
+    check,M1,1.5,0,90,20,,,
+    find,a,1.5,180,90,8,,,
+    check,M1,1.5,0,90,20,,,
+
+**Right:** no bump, lines 8 and 9 listed as doubtful, and `a` good at 500.000 292.000. NOTES.md says
+that a miss isn't a bump "if a later check fits the earlier position again", and that such a check
+"is listed as doubtful" and "gives no correction". Lines 10 and 12 repeat the backsight exactly. The
+program gets it right with either miss alone, or if both read 15.1.
+
+**Seen:** three bumps. Line 10 is `BAD`, with both misses shown as 0 mm. `a` is `corrected` to
+499.888 292.000, which is 112 mm out, and the doubtful list says `None.`
+
+A reshot in the place of `a` puts its find 112 mm out too. The second miss may also be a misnamed
+check: with `check,M2,1.5,0,90,20,,,` as line 9, `a` is 140 mm out. A simulated crew that always
+sighted two markers in a row, and leaned the pole at one such pair, was told of a bump in 876 of
+1,000 setups.
+
+### Bug 4: a misnamed check between two markers makes one bump into two, and spoils the correction
+The tripod slides 100 mm east, once. The crew sights M1, sights M3 but logs it as M1, and repeats
+that sight with the right name.
+
+    check,M1,1.5,359.7135,90,20,,,
+    check,M1,1.5,180.5729,90,10,,,
+    check,M3,1.5,180.5729,90,10,,,
+    find,a,1.5,359.2838,90,8.001,,,
+    check,M3,1.5,180.5729,90,10,,,
+
+**Right:** one bump, a slide of 100 mm, line 9 listed as doubtful, and `a` corrected to
+500.000 308.000. One position fits lines 8, 10 and 12, and NOTES.md says that "two bumps that one
+position fits are taken for one". The program finds that bump and position without line 9.
+
+**Seen:** it says that line 9 can't be trusted, but tells of two bumps, each a turn with no slide,
+and the second "between line 8 and line 10", when nothing moved. `a` is `corrected` to
+499.820 307.999. That's 180 mm out, where it was 100 mm out before the correction.
+
+A knock of 15 degrees fares similarly. If M1 and M2 both show it, with a misnamed check between, no
+bump is reported, every check after the backsight "can't be trusted", and the find gets no proposal.
+NOTES.md says that a second marker confirms such a turn.
+
+### For the owner to decide
+These follow the rules as written, but could hurt. In items 8 to 12, the doubtful list says `None.`
+
+8. **Sighting two markers in a row doesn't always show a disturbed one.** README.md lists that gap
+   under "On one marker". Move M2 by 100 mm at right angles to the line from M1, so that it reads
+   `89.772,90,15.08`, and check M1 and M2 both before and after a find at `180,90,8`. The find was
+   `corrected` by 112 mm, and its note stated no assumption, though M1 never missed. Should a bump
+   that leaves one marker exactly in place be doubtful, or should the crew sight three?
+9. **A backsight that's taken again hides a bump.** Log a find at `185,90,8`, and then
+   `backsight,M1,1.5,5,90,20,,,` with no new `setup` row. The 5 degrees aren't mentioned, and the
+   find is only `unchecked`, though it's 700 mm out if the knock came first. Should the report warn?
+10. **One mistyped angle on a setup's last check moves the later finds by metres.** With a zenith of
+    99 for 90 on M2, the story says that a pole of `-0.847 would fit`, and a sound find was
+    `corrected` upward by 2.3 m. A horizontal of 9 for 0 on M1 moved one 1.3 m. The note does say that
+    no check follows. Should a pole height below 0 give a correction?
+11. **A pole that's raised for one check can move finds in the middle of a setup too.** README.md
+    only warns of a setup's last check. Check M1 with the pole raised 300 mm and nothing typed, log
+    finds at 1.5 and then 1.8, and end with a good check at 1.5. The first was `corrected`, and
+    300 mm out.
+12. **Two faults that README.md doesn't name give wrong corrections.** At a free station whose last
+    fix and next check were on a marker that had sunk 100 mm, a sound find was raised 100 mm, though
+    the other two fixes agreed. With that fix first, it was doubtful. And with a wrong prism constant
+    that added 30 mm to every distance, checks on one marker doubled a find's error to 60 mm.
+13. **A real note can be taken for ditto marks.** This one refuses the log, though it's rightly quoted
+    and holds no row. With `weigh` for `check`, it's accepted.
+
+        "with bone, shell, ochre, flint, clay, ash, seeds
+        to do: wash, draw, check, bag"

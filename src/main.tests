@@ -868,3 +868,44 @@ test "a report in which no find is placed is just as if its reshots were finds" 
   expect report_lines(log) == report_lines(log.replace("reshot", "find"))
   expect report_lines(log).last() == footnote
 }
+
+// A log whose first row after this backsight is on line 8.
+fn backsight_log(rows: Str) -> Text {
+  site_log("setup,S1,1.5,,,,,,\nbacksight,M1,1.5,0,90,20,,,\n{rows}")
+}
+
+const fits_again = "this check misses, yet a later check fits again: "
+  + "was the pole on the marker, and is that sound?"
+
+test "two checks that miss differently are doubtful, and no bump, if the next one fits" {
+  log = backsight_log("""
+    check,M2,1.5,90,90,15.1,,,
+    check,M2,1.5,90,90,15.08,,,
+    check,M1,1.5,0,90,20,,,
+    find,a,1.5,180,90,8,,,
+    check,M1,1.5,0,90,20,,,
+    """)
+  expect csv_rows(log) == ["1,11,,a,1.5,180,90,8,500.000,292.000,1012.400,good,,,,"]
+  expect report_lines(log).last_items(4)
+    == ["== Doubtful measurements ==", "8 1 M2 {fits_again}", "9 1 M2 {fits_again}", footnote]
+}
+
+test "checks that miss after a real bump are no bumps, if a later one fits that position" {
+  log = backsight_log("""
+    check,M1,1.5,0.3,90,20,,,
+    check,M2,1.5,90.3,90,15,,,
+    check,M2,1.5,90.3,90,15.1,,,
+    find,a,1.5,90.3,90,8,,,
+    check,M2,1.5,90.3,90,15.06,,,
+    check,M2,1.5,90.3,90,14.95,,,
+    check,M1,1.5,0.3,90,20,,,
+    find,b,1.5,180.3,90,8,,,
+    check,M1,1.5,0.3,90,20,,,
+    """)
+  expect csv_rows(log) == [
+    "1,11,,a,1.5,90.3,90,8,508.000,299.958,1012.400,doubtful,508.000,300.000,1012.400,"
+      + "between the check on line 10 and the bad one on line 12; moved for the bump",
+    "1,15,,b,1.5,180.3,90,8,499.958,292.000,1012.400,corrected,500.000,292.000,1012.400,"
+      + "moved for the bump",
+  ]
+}

@@ -91,6 +91,14 @@ pub fn Crew.set_pole(edit self, real: F64, typed: F64) {
 // `slip` is how far east of the marker the pole stands.
 pub fn Crew.check(edit self, marker: Marker, slip: F64 = 0.0) { @sight("check", marker, slip) }
 
+// A check whose prism is `metres` from the marker, towards this bearing.
+pub fn Crew.lean(edit self, marker: Marker, metres: F64, bearing: F64) {
+  angle = bearing.to_radians()
+  east = marker.east + metres * angle.sin()
+  north = marker.north + metres * angle.cos()
+  @measure("check", marker.name, Place { east, north, elevation: marker.elevation })
+}
+
 // Lists a new marker, this far east and north of the station, and checks it.
 pub fn Crew.check_peg(edit self, east: F64, north: F64) {
   id = "peg{@rows.size}"

@@ -1,4 +1,5 @@
 import ./field { Crew, Event, Marker, Place, Pole, Spells, Target }
+import ./movement { Finding }
 
 fn all_finds(crew: Crew) -> List<Find> {
   review_all(crew.setups(), 10).flat_map(reviewed => reviewed.finds.flat_map(finds => copy finds))
@@ -719,4 +720,59 @@ test "a wrong pole on most of the fixes goes into the instrument's elevation" {
   expect outcome(crew) == (:unchecked, 300)
   crew.check(:wall)
   expect outcome(crew) == (:doubtful, 0)
+}
+
+fn all_checks(crew: Crew) -> List<Check> {
+  review_all(crew.setups(), 10).flat_map(reviewed => copy reviewed.checks)
+}
+
+fn lines_where(crew: Crew, is_wanted: fn(Finding) -> Bool) -> List<Int> {
+  all_checks(crew)
+    .filter(check => is_wanted(check.footing.finding))
+    .map(check => check.sighting.shot.line)
+}
+
+type FarMarker = Target where it != :near
+type LeanMillimetres = Int where 30 <= it <= 190
+
+data Lean { marker: FarMarker, millimetres: LeanMillimetres, bearing: u16 }
+
+// README.md gives ten positions as the limit.
+type Leans = List<Lean> where it.size <= 10
+
+// What really happens to the tripod, and the sound checks that first show it.
+type Mishap = nothing | turn_on_one_marker | knock_on_two_markers
+
+data Bout { mishap: Mishap, leans: Leans }
+
+type Bouts = List<Bout> where it.size <= 6
+
+// The real turns are so large that no lean looks like a return to an earlier position.
+test "however the pole leans, sound checks afterwards leave just the real bumps" (bouts: Bouts) {
+  (wobble, margin) = each((0.0, 0.001), (0.001, 0.005))
+  var crew = Crew { ..Crew(), wobble }, bumped = List<Int>(), leaning = List<Int>()
+  for bout in bouts {
+    if bout.mishap != :nothing {
+      is_knock = bout.mishap == :knock_on_two_markers
+      crew.bump(turn: 2.0, east: if is_knock { 0.04 } else { 0.0 })
+      crew.check(:wall)
+      bumped.push(crew.rows.size)
+      if is_knock { crew.check(:rock) }
+    }
+
+    for lean in bout.leans {
+      crew.lean(lean.marker, F64(lean.millimetres) / 1000.0, F64(lean.bearing))
+      leaning.push(crew.rows.size)
+    }
+
+    for marker in [Marker.wall, :rock, :post] { crew.check(marker) }
+    crew.find()
+    crew.check(:wall)
+  }
+
+  expect lines_where(crew, finding => finding == :bumped) == bumped
+  expect lines_where(crew, finding => finding.is_off_marker()) == leaning
+  for at, find in all_finds(crew) {
+    expect find.caveat is none and find.is_at(crew.finds[at], margin)
+  }
 }

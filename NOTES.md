@@ -52,12 +52,17 @@ Nothing at an unsettled station is a good check, and a fix that's left out is no
 - A bad row is reported before a wrong unit. So a log in gon that has an angle of over 360, and is
   read in degrees, is refused for that angle, with no mention of `--angles`.
 - A marker may be listed again only with the same coordinates. Finds may share an id.
-- A miss isn't a bump if it needs a slide of over 200 mm, or if a later check fits the earlier
-  position again. Nor is a miss of over 200 mm that needs a turn of over 10 degrees, until a second
-  marker confirms it. Such a check is listed as doubtful, gives no correction, and puts the finds on
-  both sides in doubt. So start a new setup after putting a tripod back.
+- A miss isn't a bump if it needs a slide of over 200 mm, or if a later check fits any of the ten
+  positions before the latest one again. Nor is a miss of over 200 mm that needs a turn of over 10
+  degrees, until a second marker confirms it. Such a check is listed as doubtful, gives no
+  correction, and puts the finds on both sides in doubt. So start a new setup after putting a tripod
+  back.
 - A later check that fits both positions undoes a bump only if it's nearer the earlier one by over
   half the tolerance.
+- Once a later bump has been undone, a check that merely fits the bump before it doesn't count as
+  that bump's second marker. One that needs a new fit does.
+- If a second marker moved a bump's position, and a later check fits only the position from before
+  that, it's the second marker's check that's doubtful.
 - A check that passed, but also fits the bumped position, is inconclusive. The doubt reaches back
   past it, and past any check that's itself doubtful, to the last one that doesn't fit the bump.
 - A second marker helps to fit a bump only if it's more than half as far from the first as the

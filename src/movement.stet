@@ -1,8 +1,9 @@
 // Follows the tripod through one setup, as seen from above. No pole height has any effect here, so
 // a check that misses sideways is never blamed on the pole.
-import ./geometry { Pose, Reading, Spot, aim_and_slide, millimetres, resect }
+import ./geometry { Pose, Reading, Spot, millimetres }
 import ./setups { Setup }
 import ./survey_log { Sighting }
+import ./trail
 
 // How many millimetres a good check may miss its marker by.
 pub type Tolerance = Int where it >= 1, "should be at least 1 mm"
@@ -10,10 +11,6 @@ pub type Tolerance = Int where it >= 1, "should be at least 1 mm"
 // A bump shifts a standing tripod by no more than this many millimetres. Beyond that, it was
 // carried, or the log names the wrong marker, and a correction would only hide the mistake.
 pub const largest_bump = 200
-
-// One marker alone shows a turn of no more than this many degrees. Beyond that, the log may just as
-// well name the wrong one of two markers that are equally far away.
-const largest_unconfirmed_turn = 10.0
 
 // A sighting with no heights in it.
 pub data Sight { reading: Reading, marker: Spot }
@@ -43,9 +40,6 @@ pub data Footing { finding: Finding, bump: Bump?, suspected: Bump? = none }
 
 pub fn Footing.latest_possible_bump(self) -> Bump? { @suspected else @bump }
 
-// The checks before `end` that agree on one new position.
-data Episode { bump: Bump, end: Int, is_undone: Bool }
-
 pub spec fn every_check_fits(setup: Setup, tolerance: Tolerance) -> Bool {
   every stretch in setup.stretches {
     sighting = stretch.sighting
@@ -58,7 +52,7 @@ pub spec fn Footing.is_undisturbed(self) -> Bool {
   @finding == :steady and @latest_possible_bump() is none
 }
 
-spec fn all_fit(pose: Pose, sights: [Sight], tolerance: Tolerance) -> Bool {
+pub spec fn all_fit(pose: Pose, sights: [Sight], tolerance: Tolerance) -> Bool {
   every sight in sights { miss(pose, sight) <= tolerance }
 }
 
@@ -156,35 +150,21 @@ fn track(logged: Pose, sights: [Sight], tolerance: Tolerance) -> List<Footing> {
 
   claim doubt_reaches_back(result, sights, tolerance)
 
-  var footings = List<Footing>(), pose = logged, latest: Bump? = none
-  while footings.size < sights.size {
-    invariant footings.size <= sights.size
-
-    invariant identical(latest, footings.last()?.bump)
-      and identical(pose, pose_after(latest, logged))
-
+  var footings = List<Footing>(), latest: Bump? = none
+  for at, role in trail.roles(logged, sights, tolerance) {
+    invariant footings.size == at and identical(latest, footings.last()?.bump)
     invariant doubt_reaches_back(footings, sights, tolerance)
 
-    start = footings.size
-    if miss(pose, sights[start]) <= tolerance {
-      footings.push(Footing { finding: :steady, bump: latest })
-      continue
-    }
-
-    episode = gather(sights, start, pose, tolerance)
-    bump = episode.bump
-    if episode.is_undone or not bump.is_credible(sights[start]) {
-      failed: Finding = if episode.is_undone { :stray } else { :unexplained }
-      for sight in sights[start..episode.end] {
-        finding = if miss(pose, sight) <= tolerance { Finding.inconclusive } else { failed }
-        footings.push(Footing { finding, bump: latest })
-      }
-    } else {
+    if miss(latest?.to else logged, sights[at]) <= tolerance {
+      finding: Finding = if role is :standing { :steady } else { :inconclusive }
+      footings.push(Footing { finding, bump: latest })
+    } else if role is :first(bump) {
       doubt_earlier_checks(edit footings, sights, bump, tolerance)
       footings.push(Footing { finding: :bumped, bump })
-      footings.grow_to(episode.end, Footing { finding: :steady, bump })
-      pose = bump.to
       latest = bump
+    } else {
+      finding: Finding = if role is :undone { :stray } else { :unexplained }
+      footings.push(Footing { finding, bump: latest })
     }
   }
 
@@ -233,73 +213,9 @@ pub fn miss(pose: Pose, sight: Sight) -> Int {
 
 pub fn Bump.slide(self) -> Int { millimetres(@from.spot.distance_to(@to.spot)) }
 
-// Whether a bump, and not a mistake in the log, is what made the check `first` miss.
-fn Bump.is_credible(self, first: Sight) -> Bool {
-  if @slide() > largest_bump { return false }
-
-  // On a near marker, a slide can look like a large turn.
-  if @has_second_marker or miss(@from, first) <= largest_bump { return true }
-  @from.turn_to(@to).abs().to_degrees() <= largest_unconfirmed_turn
-}
-
 // An error in the fitted direction grows with distance, so a fit isn't trusted far past its
 // markers.
 pub fn Bump.covers(self, spot: Spot) -> Bool { @to.spot.distance_to(spot) <= 2.0 * @reach }
-
-// Fits a new position to the bad check at `start`, and tries it on the checks that follow.
-fn gather(sights: [Sight], start: Int, from: Pose, tolerance: Tolerance) -> Episode {
-  claim start < result.end <= sights.size
-  claim every at in start + 1..result.end { miss(result.bump.to, sights[at]) <= tolerance }
-
-  first = sights[start]
-  to = aim_and_slide(from.spot, first.reading, first.marker)
-  reach = to.spot.distance_to(first.marker)
-  var bump = Bump { from, to, has_second_marker: false, reach }
-  for at in start + 1..sights.size {
-    // A second marker only changes the position if the checks so far fit the new one too.
-    invariant every done in start + 1..at { miss(bump.to, sights[done]) <= tolerance }
-
-    next = sights[at]
-    if rules_out(next, bump, tolerance) { return Episode { bump, end: at, is_undone: true } }
-    is_second_marker = not bump.has_second_marker and are_well_apart(first, next, from)
-    if is_second_marker and fit_to_ends(sights[start..at + 1], tolerance) is some(pose) {
-      bump.to = pose
-    }
-
-    if miss(bump.to, next) > tolerance { return Episode { bump, end: at, is_undone: false } }
-    if is_second_marker { bump.has_second_marker = true }
-    bump.reach = max(bump.reach, bump.to.spot.distance_to(next.marker))
-  }
-
-  Episode { bump, end: sights.size, is_undone: false }
-}
-
-// Whether a check shows that the tripod stood as it did before the bump. One that's about as near
-// to both positions shows nothing, as when a slight turn is checked on a marker close by.
-fn rules_out(sight: Sight, bump: Bump, tolerance: Tolerance) -> Bool {
-  before = miss(bump.from, sight)
-  after = miss(bump.to, sight)
-  before <= tolerance and (after > tolerance or after - before > tolerance / 2)
-}
-
-// Two markers that are close together would fix the direction poorly.
-fn are_well_apart(first: Sight, second: Sight, pose: Pose) -> Bool {
-  marker = first.marker
-  marker.distance_to(second.marker) > marker.distance_to(pose.spot) / 2.0
-}
-
-// The position that the first and last sights give, if all of them could have come from it.
-fn fit_to_ends(sights: [Sight], tolerance: Tolerance) -> Pose? {
-  claim if result is some(fitted) {
-    every sight in sights { miss(fitted, sight) <= tolerance }
-  }
-
-  first = sights[0]
-  last = sights[sights.size - 1]
-  pose = resect(first.reading, first.marker, last.reading, last.marker)
-  ends_fit = miss(pose, first) + miss(pose, last) <= tolerance
-  if ends_fit and sights.all(sight => miss(pose, sight) <= tolerance) { pose } else { none }
-}
 
 // The bump may have come before any of the checks since the last one that doesn't fit it. A check
 // that's off its marker says nothing either way. The bump can't have come before the backsight.

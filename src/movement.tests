@@ -141,3 +141,43 @@ test "a slide is a bump even if a near marker makes it look like a large turn" {
   crew.check_peg(0.0, 0.5)
   expect findings(crew) == "steady bumped"
 }
+
+test "a later check is tried on the last ten positions" {
+  (count, expected) =
+    each((10, "{"stray ".repeat(10)}steady"), (11, "{"bumped ".repeat(11)}bumped"))
+  var crew = Crew()
+  for at in 1..=count { crew.check(:wall, slip: 0.03 * F64(at)) }
+  crew.check(:wall)
+  expect findings(crew) == "steady {expected}"
+}
+
+test "a check that fits several positions goes back only to one that it clearly favours" {
+  (marker, expected) = each((Marker.rock, "stray stray"), (Marker.near, "bumped bumped"))
+  var crew = Crew()
+  crew.check(:wall, slip: 0.025)
+  crew.check(:wall, slip: 0.05)
+  crew.check(marker)
+  expect findings(crew) == "steady {expected} steady"
+}
+
+test "a check that undoes a later bump doesn't confirm the one that it fits" {
+  var crew = Crew()
+  crew.bump(turn: 0.3)
+  crew.check(:wall)
+  crew.check(:wall, slip: 0.05)
+  crew.check(:rock)
+  expect findings(crew) == "steady bumped stray steady"
+  expect last_bump(crew) == (30, 0, false)
+}
+
+test "of two sights of a second marker that each agree with the first, the last counts" {
+  var crew = Crew()
+  crew.bump(turn: 0.3)
+  crew.check(:wall)
+  crew.lean(:rock, 0.05, bearing: 59.0)
+  crew.check(:rock)
+  expect findings(crew) == "steady bumped stray steady"
+  expect last_bump(crew) == (30, 0, true)
+  crew.lean(:rock, 0.05, bearing: 59.0)
+  expect findings(crew) == "steady bumped steady stray steady"
+}

@@ -317,21 +317,27 @@ test "checks on a near marker vouch for no distant find, even after a bump" (eve
 
 // This leaves out two kinds of bump, which give a log that something simpler explains as well. One
 // is a bump that the checks on either side of it agree across. The other brings a marker back to
-// where it was before the last bump, so that the checks between them look like slips of the pole.
+// where it was before an earlier bump, so that the checks between them look like slips of the pole.
 test "many bumps misplace no trusted find, whichever markers are sighted" (rounds: Rounds) {
   (wobble, margin) = each((0.0, 0.001), (0.001, 0.005))
-  var crew = Crew { ..Crew(), wobble }, before_last_bump = Crew()
+  var crew = Crew { ..Crew(), wobble }, before_bumps: List<Crew> = [Crew()]
   for round in rounds {
     crew.find()
     var changed = copy crew
     changed.undergo(round.event)
     view = changed.view(round.first)
     is_hidden = (crew.last_view is some(last) and view.agrees_with(last))
-      or view.agrees_with(before_last_bump.view(round.first))
+      or view.agrees_with(before_bumps[before_bumps.size - 1].view(round.first))
+      or Marker.all.any(marker => {
+        seen = changed.view(marker)
+        not seen.agrees_with(crew.view(marker))
+          and before_bumps.any(earlier => seen.agrees_with(earlier.view(marker)))
+      })
+
     if not round.event.is_bump() {
       crew = changed
     } else if not is_hidden {
-      before_last_bump = replace(edit crew, changed)
+      before_bumps.push(replace(edit crew, changed))
     }
 
     crew.take_checks(round)

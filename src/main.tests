@@ -909,3 +909,37 @@ test "checks that miss after a real bump are no bumps, if a later one fits that 
       + "moved for the bump",
   ]
 }
+
+test "a misnamed check between two markers leaves a slide as one bump" {
+  log = backsight_log("""
+    check,M1,1.5,359.7135,90,20,,,
+    check,M1,1.5,180.5729,90,10,,,
+    check,M3,1.5,180.5729,90,10,,,
+    find,a,1.5,359.2838,90,8.001,,,
+    check,M3,1.5,180.5729,90,10,,,
+    """)
+  expect csv_rows(log) == [
+    "1,11,,a,1.5,359.2838,90,8.001,499.900,308.000,1012.400,corrected,500.000,308.000,1012.400,"
+      + "moved for the bump",
+  ]
+  expect report_lines(log)[5..9] == [
+    "The tripod was bumped between line 7 and line 8.",
+    "It turned 0.000 degrees clockwise and slid 100 mm.",
+    "The check on line 9 can't be trusted.",
+    "It misses by too much for a bump: is the marker misnamed, or a setup row missing?",
+  ]
+}
+
+test "a misnamed check between two markers doesn't hide a large knock" {
+  log = backsight_log("""
+    check,M1,1.5,15,90,20,,,
+    check,M1,1.5,195,90,10,,,
+    check,M2,1.5,105,90,15,,,
+    find,a,1.5,105,90,8,,,
+    check,M2,1.5,105,90,15,,,
+    """)
+  expect csv_rows(log) == [
+    "1,11,,a,1.5,105,90,8,507.727,297.929,1012.400,corrected,508.000,300.000,1012.400,"
+      + "moved for the bump",
+  ]
+}

@@ -107,6 +107,11 @@ pub fn Crew.check_peg(edit self, east: F64, north: F64) {
   @measure("check", id, place)
 }
 
+pub fn Crew.misname(edit self, sighted: Marker, logged: Marker) {
+  place = Place { east: sighted.east, north: sighted.north, elevation: sighted.elevation }
+  @measure("check", logged.name, place)
+}
+
 // Sights another marker that's just as far away as the wall, and logs it as the wall.
 pub fn Crew.mistake_for_wall(edit self, bearing: F64) {
   angle = bearing.to_radians()

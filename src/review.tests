@@ -782,3 +782,53 @@ test "however the pole leans, sound checks afterwards leave just the real bumps"
     expect find.caveat is none and find.is_at(crew.finds[at], margin)
   }
 }
+
+fn Crew.without(self, lines: [Int]) -> Crew {
+  var crew = copy self
+  for line in lines { crew.rows[line - 1] = "" }
+  crew
+}
+
+fn bumps_by_line(crew: Crew) -> List<(Int, Bump?)> {
+  all_checks(crew)
+    .filter(check => check.footing.finding == :bumped)
+    .map(check => (check.sighting.shot.line, check.footing.bump))
+}
+
+// Expects the checks on these lines to be doubtful, with the finds on both sides, and the bumps to
+// be just as if those checks weren't there.
+fn expect_no_say(crew: Crew, lines: [Int]) {
+  expect bumps_by_line(crew) == bumps_by_line(crew.without(lines))
+  for reviewed in review_all(crew.setups(), 10) {
+    for at, check in reviewed.checks {
+      if not lines.has(check.sighting.shot.line) { continue }
+      expect check.footing.finding.is_off_marker()
+      expect (reviewed.finds[at - 1] + reviewed.finds[at]).all(find => find.status() == :doubtful)
+    }
+  }
+}
+
+data Misnaming { sighted: Target, logged: Target } where sighted != logged
+
+type Task = find | check(Target) | undergo(Event) | large_knock | misname(Misnaming)
+
+// README.md gives ten misnamed checks in a row as the limit.
+type Tasks = List<Task> where it.size <= 40 and it.count(task => task is :misname(_)) < 10
+
+test "misnamed checks anywhere leave the bumps that the log gives without them" (tasks: Tasks) {
+  var crew = Crew { ..Crew(), wobble: each(0.0, 0.001) }, misnamed = List<Int>()
+  for task in tasks {
+    match task {
+      :find => crew.find()
+      :check(marker) => crew.check(marker)
+      :undergo(event) => crew.undergo(event)
+      :large_knock => crew.bump(turn: 15.0, east: 0.05)
+      :misname(slip) => {
+        crew.misname(slip.sighted, slip.logged)
+        misnamed.push(crew.rows.size)
+      }
+    }
+  }
+
+  expect_no_say(crew, misnamed)
+}

@@ -25,6 +25,7 @@
     later checks show.
 12. Every status, reading and uncorrected position is just as if each `reshot` row were a `find`.
 13. A reshot that's doubtful or unchecked never places a find.
+14. A check that's listed as doubtful never gives a correction, and never makes one bump into two.
 
 In all of these notes, a settled station's kept fixes are checks, and the first is its backsight.
 Nothing at an unsettled station is a good check, and a fix that's left out is no check at all.
@@ -67,6 +68,8 @@ Nothing at an unsettled station is a good check, and a fix that's left out is no
   past it, and past any check that's itself doubtful, to the last one that doesn't fit the bump.
 - A second marker helps to fit a bump only if it's more than half as far from the first as the
   tripod is. Two bumps that one position fits are taken for one.
+- Up to ten different misses that are too large for a bump may come between a bump's markers, and
+  don't change it.
 - A correction needs no third check to confirm it, and a good find needs no second marker.
 - A find that's over twice as far from the tripod as every marker that fixed a bump is doubtful.
 - A corrected find stays corrected if its later checks are missing or too near. Its note says so.

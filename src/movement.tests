@@ -181,3 +181,48 @@ test "of two sights of a second marker that each agree with the first, the last 
   crew.lean(:rock, 0.05, bearing: 59.0)
   expect findings(crew) == "steady bumped steady stray steady"
 }
+
+test "a misnamed check that's the right distance from a sound one doesn't take it from its bump" {
+  var crew = Crew()
+  crew.bump(turn: each(0.3, 15.0), east: 0.04)
+  crew.check(:wall)
+
+  // Each of these is where a marker would be if it were mirrored in the line to the other.
+  if each(false, true) {
+    crew.mistake_for_wall(bearing: 216.87)
+  } else {
+    crew.check_peg(-15.0, -5.0)
+    crew.rows[crew.rows.size - 1] = crew.rows[crew.rows.size - 1].replace("peg9", "rock")
+  }
+
+  crew.check(:rock)
+  expect findings(crew).replace("stray", "unexplained") == "steady bumped unexplained steady"
+  expect last_bump(crew).1 == 40
+}
+
+test "a bump's second marker may follow ten misnamed checks that all differ" {
+  var crew = Crew()
+  crew.bump(turn: each(0.3, 15.0), east: 0.04)
+  crew.check(:wall)
+  for at in 1..=10 { crew.mistake_for_wall(bearing: 15.0 * F64(at) + 30.0) }
+  crew.check(:rock)
+  expect findings(crew) == "steady bumped {"unexplained ".repeat(10)}steady"
+}
+
+test "of misnamed checks in a row, only the last is told as one that a later check undoes" {
+  var crew = Crew()
+  for bearing in [90.0, 180.0, 90.0] { crew.mistake_for_wall(bearing) }
+  crew.check(:wall)
+  expect findings(crew) == "steady unexplained unexplained stray steady"
+}
+
+test "a misnamed check that's the right distance from a bump's first marker doesn't hide it" {
+  var crew = Crew()
+  crew.bump(turn: each(0.3, 15.0), east: 0.04)
+  crew.mistake_for_wall(bearing: 216.87)
+  crew.check(:rock)
+  expect findings(crew) == "steady unexplained unexplained"  // The tripod may have been carried.
+  crew.check(:wall)
+  expect findings(crew) == "steady unexplained bumped steady"
+  expect last_bump(crew).1 == 40
+}

@@ -179,7 +179,7 @@ test "a second bump whose doubt reaches back past the first leaves its proposals
   crew.check(:wall)
   crew.check(:rock, slip: 5.0)
   crew.bump(turn: -0.115, east: 0.04)  // On the wall, this turn and slide cancel out.
-  crew.check(:rock)
+  crew.check_peg(9.9, 20.0)            // This is too near the wall to fit one position with it.
   crew.check(:post)
   expect verdicts(crew) == ["doubtful before_bad_check"]
 }
@@ -813,8 +813,9 @@ data Misnaming { sighted: Target, logged: Target } where sighted != logged
 type Task = find | check(Target) | undergo(Event) | large_knock | misname(Misnaming)
 
 // README.md gives ten misnamed checks in a row as the limit.
-type Tasks = List<Task> where it.size <= 40 and it.count(task => task is :misname(_)) < 10
+type Tasks = List<Task> where it.size <= 40 and it.count(task => task is :misname(_)) <= 10
 
+// The knocks stay short of 110 degrees, where the post would look just like the rock.
 test "misnamed checks anywhere leave the bumps that the log gives without them" (tasks: Tasks) {
   var crew = Crew { ..Crew(), wobble: each(0.0, 0.001) }, misnamed = List<Int>()
   for task in tasks {
@@ -822,7 +823,7 @@ test "misnamed checks anywhere leave the bumps that the log gives without them" 
       :find => crew.find()
       :check(marker) => crew.check(marker)
       :undergo(event) => crew.undergo(event)
-      :large_knock => crew.bump(turn: 15.0, east: 0.05)
+      :large_knock => if crew.zero < 100.0 { crew.bump(turn: 15.0, east: 0.05) }
       :misname(slip) => {
         crew.misname(slip.sighted, slip.logged)
         misnamed.push(crew.rows.size)
@@ -831,4 +832,17 @@ test "misnamed checks anywhere leave the bumps that the log gives without them" 
   }
 
   expect_no_say(crew, misnamed)
+}
+
+// The pole leans only after a sound check on its marker, and the crew then tries that marker again.
+test "a leaning check that's tried again never splits a bump" (lean: Lean, event: Event) {
+  var crew = Crew()
+  crew.undergo(event)
+  crew.bump(turn: 2.0)
+  crew.check(lean.marker)
+  crew.lean(lean.marker, F64(lean.millimetres) / 1000.0, F64(lean.bearing))
+  for marker in [lean.marker, :wall, :rock, :post] { crew.check(marker) }
+  crew.find()
+  expect bumps_by_line(crew).size == 1
+  expect outcome(crew) == (:corrected, 0)
 }

@@ -28,15 +28,16 @@ data Episode {
   spare: Box<Episode>? = none,
 }
 
-// Each of `bumps` starts from the one before it. `rival` is a position that the latest checks agree
-// on, but that isn't credible.
+// Each of `bumps` starts from the one before it. `rivals` start from the last of those, and are the
+// positions that later checks have suggested, but that aren't credible. They close no episode,
+// since a misnamed check gives one too.
 type Trail {
   logged: Pose,
   sights: [Sight],
   tolerance: Tolerance,
   roles: List<Role>,
   bumps: List<Episode> = [],
-  rival: Episode? = none,
+  rivals: List<Episode> = [],
 }
 
 pub fn roles(logged: Pose, sights: [Sight], tolerance: Tolerance) -> List<Role> {
@@ -59,17 +60,29 @@ pub fn roles(logged: Pose, sights: [Sight], tolerance: Tolerance) -> List<Role> 
 fn Trail.add(edit self, at: Int) {
   sight = @sights[at]
   if @earlier_position(sight) is some(count) { @go_back(count) }
-  if @bumps.is_empty() and @rival is none and miss(@logged, sight) <= @tolerance { return }
+  if @bumps.is_empty() and @rivals.is_empty() and miss(@logged, sight) <= @tolerance { return }
 
   @roles[at] = :undone  // This holds unless its episode is kept, or is left unconfirmed.
-  if edit @latest() is some(latest) { latest.reconsider(sight, @tolerance) }
   var episode = @take_agreeing(sight) else Episode.new(@pose(), sight)
   episode.checks.push(at)
   @leave_rival()
-  if episode.is_credible() { @bumps.push(episode) } else { @rival = episode }
+  if is_credible(episode.bump, episode.first) {
+    @rivals.clear()
+    @bumps.push(episode)
+    return
+  }
+
+  // A second marker that leaves no credible bump may be sound, and the first one misnamed.
+  if episode.spare is some(spare) and spare.value.checks.size == episode.checks.size - 1 {
+    @rivals.push(Episode { ..Episode.new(@pose(), sight), checks: [at] })
+  }
+
+  @rivals.push(episode)
+  @rivals.remove_range(0, max(@rivals.size - 1 - positions_recalled, 0))
 }
 
-fn Trail.latest(self) -> edit Episode? { @rival else @bumps.last() }
+// The episodes that a check may join are the rivals, and at -1 the last bump.
+fn Trail.open_episode(self, index: Int) -> read Episode? { @rivals.get(index) else @bumps.last() }
 
 // Where the tripod stood after this many of `bumps`.
 fn Trail.pose_after(self, count: Int) -> Pose { @bumps.get(count - 1)?.bump.to else @logged }
@@ -80,7 +93,8 @@ fn Trail.pose(self) -> Pose { @pose_after(@bumps.size) }
 // that's about as near to both positions shows nothing, as when a slight turn is checked on a
 // marker close by.
 fn Trail.earlier_position(self, sight: Sight) -> Int? {
-  var after = miss(@latest()?.bump.to else @logged, sight), found: Int? = none
+  latest = @open_episode(@rivals.size - 1)?.bump.to else @logged
+  var after = miss(latest, sight), found: Int? = none
   for count in reverse max(@bumps.size - positions_recalled, 0)..=@bumps.size {
     if after <= @tolerance / 2 { break }
 
@@ -95,23 +109,49 @@ fn Trail.earlier_position(self, sight: Sight) -> Int? {
 }
 
 fn Trail.go_back(edit self, count: Int) {
-  @rival = none
+  @rivals.clear()
   if count == @bumps.size { return }
 
   @bumps.truncate(count)
   if edit @bumps.last() is some(episode) { episode.was_left = true }
 }
 
+// The last rival's checks are unconfirmed, even if it's joined again and then undone.
 fn Trail.leave_rival(edit self) {
-  rival = @rival.take() else return
-  for at in rival.checks { @roles[at] = :unconfirmed }
+  rival = @rivals.last() else return
+  for at in reverse rival.checks {
+    if @roles[at] is :unconfirmed { return }
+    @roles[at] = :unconfirmed
+  }
 }
 
-// Takes out the latest episode, if this check agrees with it, and fits its bump to the check too.
+// Takes out the episode that this check agrees with, and fits its bump to the check too.
 fn Trail.take_agreeing(edit self, sight: Sight) -> Episode? {
-  bump = try @latest()?.bump_with(sight, @sights, @tolerance)
-  episode = try (@rival.take() else @bumps.pop())
-  episode.moved_to(bump, sight, @tolerance)
+  (index, bump) = try @best_agreement(sight)
+  if index < 0 {
+    @leave_rival()
+    @rivals.clear()
+  }
+
+  var episode = if index < 0 { try @bumps.pop() } else { @rivals.remove(index) }
+  episode.move_to(bump, sight, @tolerance)
+  episode
+}
+
+// The latest open episode that agrees with this check, and the bump that they give. A misnamed
+// marker may be just as far from this one as the real one is, so a new fit that isn't credible is
+// the last resort.
+fn Trail.best_agreement(self, sight: Sight) -> (Int, Bump)? {
+  var last_resort: (Int, Bump)? = none
+  for index in reverse -1..@rivals.size {
+    open = @open_episode(index) else continue
+    episode = open.spare_for(sight, @tolerance) else open
+    bump = episode.bump_with(sight, @sights, @tolerance) else continue
+    if episode.fits(sight, @tolerance) or is_credible(bump, episode.first) { return (index, bump) }
+    if last_resort is none { last_resort = (index, bump) }
+  }
+
+  last_resort
 }
 
 // With one marker, the tripod is taken to have turned, and to have slid only towards it or away.
@@ -121,26 +161,40 @@ fn Episode.new(from: Pose, first: Sight) -> Episode {
   Episode { bump: Bump { from, to, has_second_marker: false, reach }, first }
 }
 
-// The episode with the bump that `bump_with` gave for this check.
-fn Episode.moved_to(take self, bump: Bump, next: Sight, tolerance: Tolerance) -> Episode {
-  if miss(@bump.to, next) <= tolerance { return Episode { ..self, bump } }
-
-  @spare = none
-  Episode { ..self, bump, spare: Box.of(copy self) }
+fn Episode.fits(self, sight: Sight, tolerance: Tolerance) -> Bool {
+  miss(@bump.to, sight) <= tolerance
 }
 
-// Changes places with the spare, if this check only fits that. A later check may change them back.
-fn Episode.reconsider(edit self, next: Sight, tolerance: Tolerance) {
-  spare = @spare else return
-  if miss(@bump.to, next) <= tolerance or miss(spare.value.bump.to, next) > tolerance { return }
+// The spare, if only that fits this check, or if the second marker left no credible bump.
+fn Episode.spare_for(self, next: Sight, tolerance: Tolerance) -> read Episode? {
+  spare = try @spare
+  if @fits(next, tolerance) { return none }
+  if spare.value.fits(next, tolerance) or not is_credible(@bump, @first) {
+    spare.value
+  } else {
+    none
+  }
+}
 
-  if @spare.take() is some(boxed) { @spare = Box.of(replace(edit self, boxed.value)) }
+// Takes the bump that this check gave. If that came from the spare, the two change places, and a
+// later check may change them back.
+fn Episode.move_to(edit self, bump: Bump, next: Sight, tolerance: Tolerance) {
+  if @spare_for(next, tolerance) is not none and @spare.take() is some(spare) {
+    @spare = Box.of(replace(edit self, spare.value))
+  }
+
+  if not @fits(next, tolerance) {
+    @spare = none
+    @spare = Box.of(copy self)
+  }
+
+  @bump = bump
 }
 
 // The bump that the episode's checks and the next one give, if they agree on a position.
 fn Episode.bump_with(self, next: Sight, sights: [Sight], tolerance: Tolerance) -> Bump? {
   // What was undone may have been real, so a check that merely fits again adds no certainty.
-  if @was_left and miss(@bump.to, next) <= tolerance { return @bump }
+  if @was_left and @fits(next, tolerance) { return @bump }
 
   var bump = @bump
   if not bump.has_second_marker and are_well_apart(@first, next, bump.from) {
@@ -166,11 +220,11 @@ fn Episode.refit(self, second: Sight, sights: [Sight], tolerance: Tolerance) -> 
   if ends_fit and @checks.all(at => miss(pose, sights[at]) <= tolerance) { pose } else { none }
 }
 
-// Whether a bump, and not a mistake in the log, is what made the first check miss.
-fn Episode.is_credible(self) -> Bool {
-  if @bump.slide() > largest_bump { return false }
+// Whether a bump, and not a mistake in the log, is what made the check `first` miss.
+fn is_credible(bump: Bump, first: Sight) -> Bool {
+  if bump.slide() > largest_bump { return false }
 
   // On a near marker, a slide can look like a large turn.
-  if @bump.has_second_marker or miss(@bump.from, @first) <= largest_bump { return true }
-  @bump.from.turn_to(@bump.to).abs().to_degrees() <= largest_unconfirmed_turn
+  if bump.has_second_marker or miss(bump.from, first) <= largest_bump { return true }
+  bump.from.turn_to(bump.to).abs().to_degrees() <= largest_unconfirmed_turn
 }

@@ -1,4 +1,4 @@
-import ./field { Crew, Event, Marker, Place, Pole, Spells, Target }
+import ./field { Crew, Event, Marker, Place, Pole, Spells, Target, View }
 import ./movement { Finding }
 
 fn all_finds(crew: Crew) -> List<Find> {
@@ -201,9 +201,35 @@ fn dig_on(take crew: Crew, events: [Event]) -> Crew {
   crew
 }
 
+// Whether a bump moves a marker, as the instrument sees it, to where it was for an earlier crew.
+fn brings_marker_back(before: Crew, after: Crew, earlier: [Crew]) -> Bool {
+  Marker.all.any(marker => {
+    seen = after.view(marker)
+    not seen.agrees_with(before.view(marker))
+      and earlier.any(crew => seen.agrees_with(crew.view(marker)))
+  })
+}
+
+// Leaves out each bump that brings a marker back, since the checks then say that the tripod never
+// moved.
+fn without_returns(take crew: Crew, events: [Event]) -> List<Event> {
+  var kept = List<Event>(), before_bumps = List<Crew>()
+  for event in events {
+    var changed = copy crew
+    changed.undergo(event)
+    if event.is_bump() and brings_marker_back(crew, changed, before_bumps) { continue }
+    if event.is_bump() { before_bumps.push(crew) }
+    if event == :new_setup { before_bumps.clear() }
+    kept.push(event)
+    crew = changed
+  }
+
+  kept
+}
+
 test "a find that's called good or corrected is where it really lay" (events: List<Event>) {
   (wobble, margin) = each((0.0, 0.001), (0.001, 0.005))
-  crew = dig(events, wobble)
+  crew = dig(without_returns(Crew(), events), wobble)
   finds = all_finds(crew)
   expect finds.size == crew.finds.size
   for at, find in finds {
@@ -328,12 +354,7 @@ test "many bumps misplace no trusted find, whichever markers are sighted" (round
     view = changed.view(round.first)
     is_hidden = (crew.last_view is some(last) and view.agrees_with(last))
       or view.agrees_with(before_bumps[before_bumps.size - 1].view(round.first))
-      or Marker.all.any(marker => {
-        seen = changed.view(marker)
-        not seen.agrees_with(crew.view(marker))
-          and before_bumps.any(earlier => seen.agrees_with(earlier.view(marker)))
-      })
-
+      or brings_marker_back(crew, changed, before_bumps)
     if not round.event.is_bump() {
       crew = changed
     } else if not is_hidden {
@@ -386,7 +407,7 @@ test "a later check on a far marker clears a find, unless a bump comes first" {
   expect verdicts(crew) == [expected]
 }
 
-// The next four are limits of the method, which README.md tells the crew about.
+// The next five are limits of the method, which README.md tells the crew about.
 test "two bumps that one position fits are taken for one" {
   var crew = Crew()
   crew.bump(turn: 0.4)
@@ -395,6 +416,12 @@ test "two bumps that one position fits are taken for one" {
   crew.bump(north: -0.05)
   crew.check(:post)
   expect verdicts(crew) == ["corrected (misplaced)"]
+}
+
+test "real bumps that bring the tripod back are taken for checks that were off their markers" {
+  crew = dig([:turn(true), :turn(true), :turn(true)] + List.filled(4, Event.turn(false)), 0.0)
+  expect lines_where(crew, finding => finding == :bumped).is_empty()
+  expect all_finds(crew)[..20].all(find => find.status() == :doubtful and find.proposal is none)
 }
 
 test "one disturbed marker is taken for a bump, if the next check fits both ways" {
@@ -620,7 +647,7 @@ test "a free station anywhere puts its good and corrected finds where they reall
   var crew = Crew { ..Crew.unpacked(), wobble }
   crew.set_up_free(F64(east) / 25.0, F64(north) / 25.0, F64(zero))
   for marker in extra + [Marker.wall, :rock] { crew.fix(marker) }
-  crew = dig_on(crew, [Event.nothing] + events)
+  crew = dig_on(crew, [Event.nothing] + without_returns(crew, events))
   expect all_finds(crew)[..3].all(find => find.status() == :good)
   for at, find in all_finds(crew) {
     if find.caveat is none { expect find.is_at(crew.finds[at], margin) }
@@ -815,20 +842,31 @@ type Task = find | check(Target) | undergo(Event) | large_knock | misname(Misnam
 // README.md gives ten misnamed checks in a row as the limit.
 type Tasks = List<Task> where it.size <= 40 and it.count(task => task is :misname(_)) <= 10
 
-// The knocks stay short of 110 degrees, where the post would look just like the rock.
+// The knocks stay short of 110 degrees, where the post would look just like the rock. A misnamed
+// check that happens to be the right distance from another can look just like a tripod that was
+// carried off, so movement.tests has those.
 test "misnamed checks anywhere leave the bumps that the log gives without them" (tasks: Tasks) {
   var crew = Crew { ..Crew(), wobble: each(0.0, 0.001) }, misnamed = List<Int>()
+  var views = List<View>(), false_views = List<View>()
   for task in tasks {
     match task {
       :find => crew.find()
-      :check(marker) => crew.check(marker)
+      :check(marker) => {
+        crew.check(marker)
+        views.push(crew.view(marker))
+      }
       :undergo(event) => crew.undergo(event)
       :large_knock => if crew.zero < 100.0 { crew.bump(turn: 15.0, east: 0.05) }
       :misname(slip) => {
         crew.misname(slip.sighted, slip.logged)
         misnamed.push(crew.rows.size)
+        false_views.push(View { ..crew.view(slip.sighted), marker: slip.logged })
       }
     }
+  }
+
+  for view in false_views {
+    if views.any(other => other.marker != view.marker and other.agrees_with(view)) { return }
   }
 
   expect_no_say(crew, misnamed)

@@ -177,7 +177,7 @@ test "of two sights of a second marker that each agree with the first, the last 
   crew.lean(:rock, 0.05, bearing: 59.0)
   crew.check(:rock)
   expect findings(crew) == "steady bumped stray steady"
-  expect last_bump(crew) == (30, 0, true)
+  expect last_bump(crew) == (30, 0, false)
   crew.lean(:rock, 0.05, bearing: 59.0)
   expect findings(crew) == "steady bumped steady stray steady"
 }

@@ -884,3 +884,15 @@ test "a leaning check that's tried again never splits a bump" (lean: Lean, event
   expect bumps_by_line(crew).size == 1
   expect outcome(crew) == (:corrected, 0)
 }
+
+test "a real bump that happens to undo a second marker leaves the correction's assumption stated" {
+  var crew = Crew()
+  crew.undergo(:slide(true))
+  crew.check(:post)
+  crew.find()
+  crew.check(:post)
+  crew.check(:wall)
+  crew.undergo(:knock)
+  crew.check(:near)
+  expect all_finds(crew)[0].proposal?.bump?.has_second_marker == false
+}

@@ -18,7 +18,7 @@ pub type Role =
   | unconfirmed  // It fits a new position that no bump would give.
 
 // The checks that agree on one new position, starting with the one that `first` is the sight of.
-// `was_left` says that later bumps were undone to get back to it. `spare` is the same episode
+// `was_left` says that a later position was undone to get back to it. `spare` is the same episode
 // without the second marker that moved it, in case that check was off its marker.
 data Episode {
   bump: Bump,
@@ -185,7 +185,8 @@ fn Episode.move_to(edit self, bump: Bump, next: Sight, tolerance: Tolerance) {
 
   if not @fits(next, tolerance) {
     @spare = none
-    @spare = Box.of(copy self)
+    is_undoing = is_credible(@bump, @first) and is_credible(bump, @first)
+    @spare = Box.of(Episode { ..self, was_left: @was_left or is_undoing })
   }
 
   @bump = bump

@@ -61,7 +61,7 @@ Nothing at an unsettled station is a good check, and a fix that's left out is no
 - A later check that fits both positions undoes a bump only if it's nearer the earlier one by over
   half the tolerance.
 - If a second marker moved a bump's position, and a later check fits only the position from before
-  that, it's the second marker's check that's doubtful.
+  that, it's the second marker's check that's doubtful. That ends once another check bears it out.
 - Once a later position has been undone, a check that merely fits the bump before it doesn't count
   as that bump's second marker. One that needs a new fit does.
 - A check that passed, but also fits the bumped position, is inconclusive. The doubt reaches back

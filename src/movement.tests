@@ -226,3 +226,32 @@ test "a misnamed check that's the right distance from a bump's first marker does
   expect findings(crew) == "steady unexplained bumped steady"
   expect last_bump(crew).1 == 40
 }
+
+test "a second marker that another check has borne out is never undone" {
+  var crew = Crew()
+  crew.bump(east: 0.04)
+  for marker in [Marker.wall, :rock, :post] { crew.check(marker) }
+  crew.bump(turn: 0.115, east: -0.04)  // This is where the wall alone had put the tripod.
+  crew.check(:rock)
+  expect findings(crew) == "steady bumped steady steady bumped"
+}
+
+test "the checks from a tripod that was carried off are all told alike" {
+  var crew = Crew()
+  crew.bump(east: 1.0)
+  for marker in [Marker.wall, :rock, :wall] { crew.check(marker) }
+  expect findings(crew) == "steady unexplained unexplained unexplained"
+  crew.bump(east: -1.0)
+  crew.check(:wall)
+  expect findings(crew) == "steady stray stray stray steady"
+}
+
+test "a bump after the tripod was carried off undoes none of the checks before it" {
+  var crew = Crew()
+  crew.bump(east: 1.0)
+  crew.check(:rock)
+  crew.check(:wall)
+  crew.bump(turn: 0.1)
+  crew.check(:wall)
+  expect not findings(crew).contains("stray")
+}

@@ -770,6 +770,18 @@ type LeanMillimetres = Int where 30 <= it <= 190
 
 data Lean { marker: FarMarker, millimetres: LeanMillimetres, bearing: u16 }
 
+fn Lean.spot(self) -> Spot {
+  metres = F64(@millimetres) / 1000.0
+  angle = F64(@bearing).to_radians()
+  Spot { east: @marker.east + metres * angle.sin(), north: @marker.north + metres * angle.cos() }
+}
+
+// Whether one position of the tripod could put both on their markers.
+fn Lean.agrees_with(self, other: Lean) -> Bool {
+  real = (@marker.east - other.marker.east).hypot(@marker.north - other.marker.north)
+  @spot().distance_to(other.spot()).is_near(real, 0.025)
+}
+
 // README.md gives ten positions as the limit.
 type Leans = List<Lean> where it.size <= 10
 
@@ -780,7 +792,8 @@ data Bout { mishap: Mishap, leans: Leans }
 
 type Bouts = List<Bout> where it.size <= 6
 
-// The real turns are so large that no lean looks like a return to an earlier position.
+// The real turns are so large that no lean looks like a return to an earlier position. After a
+// turn on one marker, two leans that agree would look just like the markers that fix a slide.
 test "however the pole leans, sound checks afterwards leave just the real bumps" (bouts: Bouts) {
   (wobble, margin) = each((0.0, 0.001), (0.001, 0.005))
   var crew = Crew { ..Crew(), wobble }, bumped = List<Int>(), leaning = List<Int>()
@@ -793,7 +806,11 @@ test "however the pole leans, sound checks afterwards leave just the real bumps"
       if is_knock { crew.check(:rock) }
     }
 
-    for lean in bout.leans {
+    for at, lean in bout.leans {
+      if bout.mishap == :turn_on_one_marker and at > 0 and lean.agrees_with(bout.leans[0]) {
+        continue
+      }
+
       crew.lean(lean.marker, F64(lean.millimetres) / 1000.0, F64(lean.bearing))
       leaning.push(crew.rows.size)
     }

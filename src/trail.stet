@@ -23,7 +23,7 @@ pub type Role =
 data Episode {
   bump: Bump,
   first: Sight,
-  checks: List<Int> = [],
+  checks: List<Int>,
   was_left: Bool = false,
   spare: Box<Episode>? = none,
 }
@@ -39,6 +39,9 @@ type Trail {
   bumps: List<Episode> = [],
   rivals: List<Episode> = [],
 }
+
+// The open episode that a check agrees with, or whose spare it does, and the bump that they give.
+data Agreement { index: Int, is_with_spare: Bool, bump: Bump, is_last_resort: Bool }
 
 pub fn roles(logged: Pose, sights: [Sight], tolerance: Tolerance) -> List<Role> {
   claim result.size == sights.size
@@ -63,26 +66,44 @@ fn Trail.add(edit self, at: Int) {
   if @bumps.is_empty() and @rivals.is_empty() and miss(@logged, sight) <= @tolerance { return }
 
   @roles[at] = :undone  // This holds unless its episode is kept, or is left unconfirmed.
-  var episode = @take_agreeing(sight) else Episode.new(@pose(), sight)
-  episode.checks.push(at)
-  @leave_rival()
+  agreement = @best_agreement(sight)
+  stays = agreement is some(last) and last.index == @rivals.size - 1 and not last.is_with_spare
+  if not stays { @leave_rival() }
+  found = agreement else return @keep(Episode.new(@pose(), sight, at))
+
+  var episode = @take_open(found.index)
+  if found.is_with_spare {
+    episode.swap_with_spare()
+  } else {
+    episode.test_spare(sight, @tolerance)
+  }
+
+  episode.add(at, sight, found.bump, @tolerance)
+
+  // It may be the episode's first marker that was misnamed, and this one that's sound.
+  if found.is_last_resort { @rivals.push(Episode.new(@pose(), sight, at)) }
+  @keep(episode)
+}
+
+fn Trail.keep(edit self, take episode: Episode) {
   if is_credible(episode.bump, episode.first) {
     @rivals.clear()
     @bumps.push(episode)
-    return
+  } else {
+    @rivals.remove_range(0, max(@rivals.size - positions_recalled, 0))
+    @rivals.push(episode)
   }
-
-  // A second marker that leaves no credible bump may be sound, and the first one misnamed.
-  if episode.spare is some(spare) and spare.value.checks.size == episode.checks.size - 1 {
-    @rivals.push(Episode { ..Episode.new(@pose(), sight), checks: [at] })
-  }
-
-  @rivals.push(episode)
-  @rivals.remove_range(0, max(@rivals.size - 1 - positions_recalled, 0))
 }
 
 // The episodes that a check may join are the rivals, and at -1 the last bump.
 fn Trail.open_episode(self, index: Int) -> read Episode? { @rivals.get(index) else @bumps.last() }
+
+fn Trail.take_open(edit self, index: Int) -> Episode {
+  if index >= 0 { return @rivals.remove(index) }
+
+  @rivals.clear()
+  @bumps.pop() else panic("the episode at -1 is the last bump")
+}
 
 // Where the tripod stood after this many of `bumps`.
 fn Trail.pose_after(self, count: Int) -> Pose { @bumps.get(count - 1)?.bump.to else @logged }
@@ -125,40 +146,29 @@ fn Trail.leave_rival(edit self) {
   }
 }
 
-// Takes out the episode that this check agrees with, and fits its bump to the check too.
-fn Trail.take_agreeing(edit self, sight: Sight) -> Episode? {
-  (index, bump) = try @best_agreement(sight)
-  if index < 0 {
-    @leave_rival()
-    @rivals.clear()
-  }
-
-  var episode = if index < 0 { try @bumps.pop() } else { @rivals.remove(index) }
-  episode.move_to(bump, sight, @tolerance)
-  episode
-}
-
-// The latest open episode that agrees with this check, and the bump that they give. A misnamed
-// marker may be just as far from this one as the real one is, so a new fit that isn't credible is
-// the last resort.
-fn Trail.best_agreement(self, sight: Sight) -> (Int, Bump)? {
-  var last_resort: (Int, Bump)? = none
+// The latest open episode that agrees with this check. A misnamed marker may be just as far from
+// this one as the real one is, so a new fit that isn't credible is the last resort.
+fn Trail.best_agreement(self, sight: Sight) -> Agreement? {
+  var last_resort: Agreement? = none
   for index in reverse -1..@rivals.size {
     open = @open_episode(index) else continue
-    episode = open.spare_for(sight, @tolerance) else open
+    spare = open.spare_for(sight, @tolerance)
+    episode = spare else open
     bump = episode.bump_with(sight, @sights, @tolerance) else continue
-    if episode.fits(sight, @tolerance) or is_credible(bump, episode.first) { return (index, bump) }
-    if last_resort is none { last_resort = (index, bump) }
+    is_last_resort = not episode.fits(sight, @tolerance) and not is_credible(bump, episode.first)
+    agreement = Agreement { index, is_with_spare: spare is not none, bump, is_last_resort }
+    if not is_last_resort { return agreement }
+    if last_resort is none { last_resort = agreement }
   }
 
   last_resort
 }
 
 // With one marker, the tripod is taken to have turned, and to have slid only towards it or away.
-fn Episode.new(from: Pose, first: Sight) -> Episode {
+fn Episode.new(from: Pose, first: Sight, at: Int) -> Episode {
   to = aim_and_slide(from.spot, first.reading, first.marker)
   reach = to.spot.distance_to(first.marker)
-  Episode { bump: Bump { from, to, has_second_marker: false, reach }, first }
+  Episode { bump: Bump { from, to, has_second_marker: false, reach }, first, checks: [at] }
 }
 
 fn Episode.fits(self, sight: Sight, tolerance: Tolerance) -> Bool {
@@ -176,20 +186,27 @@ fn Episode.spare_for(self, next: Sight, tolerance: Tolerance) -> read Episode? {
   }
 }
 
-// Takes the bump that this check gave. If that came from the spare, the two change places, and a
-// later check may change them back.
-fn Episode.move_to(edit self, bump: Bump, next: Sight, tolerance: Tolerance) {
-  if @spare_for(next, tolerance) is not none and @spare.take() is some(spare) {
-    @spare = Box.of(replace(edit self, spare.value))
-  }
+// The one that's swapped out becomes the spare, since a later check may fit it again.
+fn Episode.swap_with_spare(edit self) {
+  spare = @spare.take() else panic("only an episode that has a spare is swapped")
+  swapped_out = replace(edit self, spare.value)
+  @spare = Box.of(swapped_out)
+}
 
+// The spare is given up once another check sides with a credible bump against it.
+fn Episode.test_spare(edit self, next: Sight, tolerance: Tolerance) {
+  if is_credible(@bump, @first) and @spare?.value.fits(next, tolerance) == false { @spare = none }
+}
+
+// Adds a check, with the bump that it gave.
+fn Episode.add(edit self, at: Int, next: Sight, bump: Bump, tolerance: Tolerance) {
   if not @fits(next, tolerance) {
-    @spare = none
     is_undoing = is_credible(@bump, @first) and is_credible(bump, @first)
-    @spare = Box.of(Episode { ..self, was_left: @was_left or is_undoing })
+    @spare = Box.of(Episode { ..self, was_left: @was_left or is_undoing, spare: none })
   }
 
   @bump = bump
+  @checks.push(at)
 }
 
 // The bump that the episode's checks and the next one give, if they agree on a position.

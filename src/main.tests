@@ -943,3 +943,39 @@ test "a misnamed check between two markers doesn't hide a large knock" {
       + "moved for the bump",
   ]
 }
+
+// A log with a column for notes, whose first row after this backsight is on line 6.
+fn noted_log(rows: Str) -> Text {
+  """
+    kind,id,height,horizontal,zenith,distance,east,north,elevation,note
+    marker,S1,,,,,500,300,1012.4,
+    marker,M1,,,,,500,320,1012.4,
+    setup,S1,1.5,,,,,,,
+    backsight,M1,1.5,0,90,20,,,,
+    {rows}
+
+    """
+}
+
+test "a ditto mark with words after it swallows no reshot or free station" with scenarios {
+  reshot = """
+    find,a,1.5,90,90,8,,,,
+    check,M1,1.5,0.3,90,20,,,,windy
+    check,M1,1.5,0.3,90,20,,,," and dusty
+    reshot,a,1.5,90.3,90,8,,,,"
+    check,M1,1.5,0.3,90,20,,,,
+    """
+  free = """
+    marker,M3,,,,,500,290,1012.4,windy
+    check,M1,1.5,0,90,20,,,," and dusty
+    free,P1,,,,,,,,
+    fix,M1,1.5,0,90,10,,,,
+    fix,M3,1.5,180,90,20,,,,"
+    find,a,1.5,90,90,8,,,,
+    """
+  (rows, line) = each((reshot, 8), (free, 7))
+  stderr = "tripod: line {line}: a quote runs on into the next row: is it a ditto mark?\n"
+  with_tool(() => {
+    expect run_command("--csv", input: noted_log(rows)) == CommandResult { exit_code: 1, stderr }
+  })
+}

@@ -199,3 +199,44 @@ test "from the first reshot on, a note whose quote is left open doesn't swallow 
   expect refusal(sights(["find,F1"]) + "{reshot}{rows}\"loose\n{reshot}soil\"\n")
     == "{line}: a quote runs on into the next row: is it a ditto mark?"
 }
+
+// What a crew may type in a cell, with a quote that opens or closes by mistake.
+table Opening | text: Str {
+  ditto       | `"`
+  with_words  | `" and dusty`
+  unclosed    | `"loose`
+  with_tab    | "\"\t"
+}
+
+table Closing | text: Str {
+  ditto       | `"`
+  inches      | `2"`
+}
+
+// A sound log, with a row of each kind that's drawn. Its notes come first and last.
+fn log_of(kinds: [Kind]) -> List<List<Text>> {
+  rows = [
+    "kind,id,height,horizontal,zenith,distance,east,north,elevation", "marker,M,,,,,1,2,3",
+  ].map(row => "{row}") + ([Kind.find] + kinds).map(kind => "{kind.name},M,1.5,0,90,5,1,2,3")
+  rows.map(row => "layer,{row},note".split(',').map(text => copy text))
+}
+
+// The first quote may be in the header.
+test "no row of any kind is lost between two quotes" (
+  kinds: List<Kind>,
+  first: u8,
+  gap: u8,
+  opening: Opening,
+  closing: Closing,
+) {
+  line_end = each("\n", "\r\n")
+  column = each(0, 2, 10)
+  var rows = log_of(kinds)
+  expect refusal(rows.map(cells => cells.join(",")).join(line_end)) == "accepted"
+
+  from = Int(first) % (rows.size - 1)
+  to = from + 1 + Int(gap) % (rows.size - 1 - from)
+  rows[from][column] = opening.text
+  rows[to][column] = closing.text
+  expect refusal(rows.map(cells => cells.join(",")).join(line_end)).starts_with("{from + 1}: ")
+}

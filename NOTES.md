@@ -26,6 +26,7 @@
 12. Every status, reading and uncorrected position is just as if each `reshot` row were a `find`.
 13. A reshot that's doubtful or unchecked never places a find.
 14. A check that's listed as doubtful never gives a correction, and never makes one bump into two.
+15. No row is lost between quotes, whatever its kind.
 
 In all of these notes, a settled station's kept fixes are checks, and the first is its backsight.
 Nothing at an unsettled station is a good check, and a fix that's left out is no check at all.
@@ -38,9 +39,8 @@ Nothing at an unsettled station is a good check, and a fix that's left out is no
 - A log with a bad row is refused whole. That includes a find or a check with no backsight or free
   row since the last setup row, a distance of 0 or less, a length beyond a billion metres, and a
   quoted cell that has taken in another row, as happens between two ditto marks (").
-- The words `free` and `fix` in a quoted cell are only taken for rows from the log's first `free` row
-  on, or if both quotes stand alone in their cells, spaces aside, as ditto marks do. The same
-  goes for the word `reshot`, from the first `reshot` row on.
+- A quoted cell is taken to hold a row if it has a line break, as many commas as a row has, and the
+  name of any kind of row alone between commas or line breaks. That goes for the header's cells too.
 - A reshot's id has to match its find's in capitals and small letters too.
 - In the report's table of finds, a placed find keeps the short note that says why it's doubtful.
   The report's last line speaks of reshots only if one has placed a find.

@@ -49,9 +49,6 @@ pub data BadLog { line: Int, message: Text }
 
 type Kind = marker | setup | backsight | free | fix | check | find | reshot
 
-// Whether a log has had a row of each of these kinds yet.
-type KindsSeen { free: Bool = false, reshot: Bool = false }
-
 // The line of the last find row with each id, among a log's first `count` entries.
 type FindIndex { lines: Map<Text, Int> = Map(), count: Size = 0 }
 
@@ -94,8 +91,7 @@ fn read_rows(text: Str, unit: AngleUnit) -> List<Entry> {
   var row = open(text)
   spec table = table_in(text)
   spec var count = 1
-  var entries = List<Entry>(), markers = Map<Text, Point>()
-  var finds = FindIndex {}, seen = KindsSeen {}
+  var entries = List<Entry>(), markers = Map<Text, Point>(), finds = FindIndex {}
   loop {
     invariant 1 <= count <= table.size and csv.table_of(row.remaining(), ',') == table[count..]
     invariant entries.flat_map(entry => entry.records())
@@ -104,9 +100,7 @@ fn read_rows(text: Str, unit: AngleUnit) -> List<Entry> {
 
     if not next_row(edit row) { return entries }
     spec count += 1
-    entry = read_entry(row, entries, edit markers, edit finds, unit, seen) else continue
-    if entry is :free(_) { seen.free = true }
-    if entry is :find(shot) and shot.repeats is not none { seen.reshot = true }
+    entry = read_entry(row, entries, edit markers, edit finds, unit) else continue
     add_entry(edit entries, entry)
   }
 }
@@ -140,6 +134,7 @@ fn open(text: Str) -> csv.Reader {
 
   var row = csv.named_reader(text, ',')
   proof csv.table_splits_at_first_record(row.names, csv.without_bom(text, true), ',')
+  refuse_swallowed_rows(row.names, 1)
   row.rename_columns(name => name.trim().lower_ascii())
   if columns.first_where(name => not row.names.has(name)) is some(missing) {
     fail BadLog { line: 1, message: "the header has no column named {missing}" }
@@ -166,7 +161,6 @@ fn read_entry(
   edit markers: Map<Text, Point>,
   edit finds: FindIndex,
   unit: AngleUnit,
-  seen: KindsSeen,
 ) -> Entry? {
   proved require finds.is_true_of(above)
   claim finds.is_true_of(above)
@@ -179,13 +173,7 @@ fn read_entry(
   }
 
   if row.row.all(each_cell => each_cell.is_blank()) { return none }
-  if row.row.any(each_cell => holds_a_row(each_cell, row, seen)) {
-    fail BadLog {
-      line: row.line,
-      message: "a quote runs on into the next row: is it a ditto mark?",
-    }
-  }
-
+  refuse_swallowed_rows(row.row, row.line)
   match read_kind(row) {
     :marker => {
       add_marker(edit markers, row)
@@ -202,25 +190,15 @@ fn read_entry(
 }
 
 // Two ditto marks, one below the other, are valid CSV for one cell that holds all that's between.
-fn holds_a_row(text: Str, row: csv.Reader, seen: KindsSeen) -> Bool {
-  if not text.has('\n') or text.count(",") < row.names.size - 1 { return false }
-
-  // Logs with no such rows have always been able to use "free", "fix" and "reshot" in a note.
-  is_ditto = is_between_lone_quotes(text)
-  own_kind = kind_named(cell(row, "kind"))
-  text.lines().any(line => line.split(',').any(word => {
-    kind = kind_named(word) else return false
-    match kind {
-      :free | :fix => is_ditto or seen.free or own_kind == :free
-      :reshot => is_ditto or seen.reshot or own_kind == :reshot
-      :marker | :setup | :backsight | :check | :find => true
-    }
-  }))
+fn refuse_swallowed_rows(cells: [Text], line: Int) {
+  if cells.any(text => holds_a_row(text, cells.size)) {
+    fail BadLog { line, message: "a quote runs on into the next row: is it a ditto mark?" }
+  }
 }
 
-// A quote that's alone in its cell has a comma or the end of a line on each side, spaces aside.
-fn is_between_lone_quotes(text: Str) -> Bool {
-  text.trim_chars(" ").bytes is [',' | '\r' | '\n', .., ',' | '\n']
+fn holds_a_row(text: Str, column_count: Int) -> Bool {
+  if not text.has('\n') or text.count(",") < column_count - 1 { return false }
+  text.lines().any(line => line.split(',').any(word => kind_named(word) is not none))
 }
 
 fn kind_named(word: Str) -> Kind? { Kind.from_name(word.trim().lower_ascii()) }

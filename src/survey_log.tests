@@ -117,11 +117,13 @@ test "a quoted note may have commas and several lines" {
   expect refusal(start + "find,F1,1.5,0,90,5,,,\"{note}\"\n") == "accepted"
 }
 
-test "a log with no free station may still have free and fix in a long note" {
-  word = each("fix", "Free")
+test "a long note that looks like a row is refused, whichever kind it names" {
+  kind = each(Kind.all)
+  word = kind.name
   note =
     each("a,b,c,d,e,f,g,h,i\n{word}", "\n{word},b,c,d,e,f,g,h,i", "was\n{word},M1,1.5,0,90,5,,,")
-  expect refusal(start + "find,F1,1.5,0,90,5,,,\"{note}\"\n") == "accepted"
+  expect refusal(start + "find,F1,1.5,0,90,5,,,\"{note}\"\n")
+    == "3: a quote runs on into the next row: is it a ditto mark?"
 }
 
 test "a note whose quote is left open doesn't swallow a fix" {
@@ -181,19 +183,7 @@ test "a stray space beside a ditto mark doesn't let it swallow a row" {
     == "3: a quote runs on into the next row: is it a ditto mark?"
 }
 
-test "a log with no reshot may still have that word in a long note, even at a free station" {
-  earlier = each("", "free,P,,,,,,,\n")
-  note =
-    each("a,b,c,d,e,f,g,h,i\nReshot", "\nreshot,b,c,d,e,f,g,h,i", "was\nreshot,F1,1.5,0,90,5,,,")
-  expect refusal("{start}{earlier}find,F1,1.5,0,90,5,,,\"{note}\"\n") == "accepted"
-}
-
-test "a reshot doesn't stop a long note from having free and fix in it" {
-  row = "find,F2,1.5,0,90,5,,,\"a,b,c,d,e,f,g,h,free\nfix\"\n"
-  expect refusal(sights(["find,F1", "reshot,F1"]) + row) == "accepted"
-}
-
-test "from the first reshot on, a note whose quote is left open doesn't swallow another" {
+test "a note whose quote is left open doesn't swallow a second reshot" {
   (rows, line) = each(("", 4), ("\nfind,F2,1.5,0,90,5,,,", 5))
   reshot = "reshot,F1,1.5,0,90,5,,,"
   expect refusal(sights(["find,F1"]) + "{reshot}{rows}\"loose\n{reshot}soil\"\n")

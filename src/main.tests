@@ -979,3 +979,24 @@ test "a ditto mark with words after it swallows no reshot or free station" with 
     expect run_command("--csv", input: noted_log(rows)) == CommandResult { exit_code: 1, stderr }
   })
 }
+
+test "checks on a marker whose fix was left out show no bump" {
+  log = site_log("""
+    free,P1,,,,,,,
+    fix,M1,1.5,0,90,20,,,
+    fix,M2,1.5,90.3,90,15.08,,,
+    fix,M3,1.5,180,90,10,,,
+    check,M2,1.5,90.3,90,15.08,,,
+    find,a,1.5,45,90,20,,,
+    check,M2,1.5,90.3,90,15.08,,,
+    find,b,1.5,180,90,8,,,
+    """)
+  expect csv_rows(log) == [
+    "1,11,,a,1.5,45,90,20,514.142,314.142,1012.400,doubtful,,,,"
+      + "between the check on line 10 and the bad one on line 12",
+    "1,13,,b,1.5,180,90,8,500.000,292.000,1012.400,doubtful,,,,"
+      + "\"follows the bad check on line 12, which no correction explains\"",
+  ]
+  expect report_lines(log)
+    .has("10 1 M2 this check misses a marker whose fix was left out: is that marker sound?")
+}

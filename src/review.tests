@@ -913,3 +913,38 @@ test "a real bump that happens to undo a second marker leaves the correction's a
   crew.check(:near)
   expect all_finds(crew)[0].proposal?.bump?.has_second_marker == false
 }
+
+// The post is disturbed, and is checked at any time among the sound markers. The real bumps are all
+// large turns, so that none of them can hide that.
+type Errand = find | check(Target) | turn | knock
+
+type Errands = List<Errand> where it.size <= 40
+
+test "a disturbed marker whose fix was left out has no say in any bump" (
+  errands: Errands,
+  millimetres: LeanMillimetres,
+  bearing: u16,
+) {
+  metres = 0.05 + F64(millimetres) / 2000.0
+  var crew = Crew.free(), disturbed = List<Int>()
+  for marker in [Marker.wall, :rock, :station] { crew.fix(marker) }
+  crew.lean(:post, metres, F64(bearing))
+  edit fix = crew.rows[crew.rows.size - 1]
+  fix = fix.replace("check", "fix")
+  for errand in errands {
+    match errand {
+      :find => crew.find()
+      :check(:post) => {
+        crew.lean(:post, metres, F64(bearing))
+        disturbed.push(crew.rows.size)
+      }
+      :check(marker) => crew.check(marker)
+      :turn | :knock => {
+        crew.bump(turn: if errand == :turn { 2.0 } else { 15.0 })
+        crew.check(:wall)
+      }
+    }
+  }
+
+  expect_no_say(crew, disturbed)
+}

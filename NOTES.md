@@ -47,6 +47,8 @@ Nothing at an unsettled station is a good check, and a fix that's left out is no
 - A `free` row's label can't be blank. It may repeat, or be a marker's id, with no effect.
 - Fixes are on one spot if no two of their markers are 1 mm apart from above, to the nearest
   millimetre. A marker may be fixed more than once, and each fix then counts.
+- A suspect marker goes by its id, spaces aside. A check on it that fits an earlier position still
+  undoes a bump. It can't confirm a turn of over 10 degrees, since it misses the position so far.
 - An unsettled station's story gives the largest miss of a kept fix, and in height also how far apart
   the highest and the lowest are. If they disagree both sideways and in height, it says both.
 - Whether a find is far from its station's markers goes by its proposed position, if it has one.

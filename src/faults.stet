@@ -54,6 +54,7 @@ pub fn off_marker(check: Check) -> Str? {
   match check.footing.finding {
     :stray => "misses, yet a later check fits again: was the pole on the marker, and is that sound?"
     :unexplained => "misses by too much for a bump: is the marker misnamed, or a setup row missing?"
+    :suspect => "misses a marker whose fix was left out: is that marker sound?"
     :steady | :inconclusive | :bumped => none
   }
 }

@@ -25,9 +25,10 @@ pub type Finding =
   | bumped        // It's the first to show a new position.
   | stray         // It misses, but a later check fits the earlier position again.
   | unexplained   // It misses by more than a bump would.
+  | suspect       // It misses a marker whose fix was left out.
 
 // Whether the pole may have stood somewhere else than on the marker that the log names.
-pub fn Finding.is_off_marker(self) -> Bool { self is :stray | :unexplained }
+pub fn Finding.is_off_marker(self) -> Bool { self is :stray | :unexplained | :suspect }
 
 // The tripod's position before and after a bump. With no second marker, a sideways slide looks just
 // like a turn, and is taken for one. `reach` is how many metres away the farthest marker that
@@ -71,9 +72,14 @@ pub spec fn Footing.is_true_of(
   match @finding {
     :steady => fits and identical(@bump, earlier) and @suspected is none
     :inconclusive => fits and identical(@bump, earlier)
-    :stray | :unexplained => not fits and identical(@bump, earlier)
+    :stray | :unexplained | :suspect => not fits and identical(@bump, earlier)
     :bumped => not fits and @bump is not none
   }
+}
+
+// A check that misses a suspect marker is put down to that marker, and so never shows a bump.
+pub spec fn Footing.blames_marker_if(self, is_suspect: Bool) -> Bool {
+  (@finding == :suspect) == (is_suspect and @finding is not :steady | :inconclusive)
 }
 
 // Whether this check may have been taken after the bump.
@@ -118,9 +124,13 @@ pub fn follow(setup: Setup, tolerance: Tolerance) -> List<Footing> {
 
   claim doubt_reaches_back(result, sights_of(setup), tolerance)
 
+  claim every at, footing in result {
+    footing.blames_marker_if(setup.suspects(setup.stretches[at].sighting))
+  }
+
   sights = sights_of(setup)
   prove if every_check_fits(setup, tolerance) { all_fit(setup.logged_pose(), sights, tolerance) }
-  track(setup.logged_pose(), sights, tolerance)
+  track(setup.logged_pose(), sights, suspects_in(setup), tolerance)
 }
 
 pub proof fn heights_are_ignored(a: Setup, b: Setup, tolerance: Tolerance) {
@@ -128,6 +138,7 @@ pub proof fn heights_are_ignored(a: Setup, b: Setup, tolerance: Tolerance) {
   claim identical(follow(a, tolerance), follow(b, tolerance))
 
   prove identical(sights_of(a), sights_of(b))
+  prove identical(suspects_in(a), suspects_in(b))
   prove identical(a.logged_pose(), b.logged_pose())
 }
 
@@ -138,7 +149,13 @@ pub fn sights_of(setup: Setup) -> List<Sight> {
   setup.stretches.map(stretch => Sight.of(stretch.sighting))
 }
 
-fn track(logged: Pose, sights: [Sight], tolerance: Tolerance) -> List<Footing> {
+// Whether each of the setup's sightings is of a suspect marker.
+fn suspects_in(setup: Setup) -> List<Bool> {
+  setup.stretches.map(stretch => setup.suspects(stretch.sighting))
+}
+
+fn track(logged: Pose, sights: [Sight], suspects: [Bool], tolerance: Tolerance) -> List<Footing> {
+  require suspects.size == sights.size
   claim result.size == sights.size
   claim if all_fit(logged, sights, tolerance) {
     every footing in result { footing.is_undisturbed() }
@@ -149,15 +166,18 @@ fn track(logged: Pose, sights: [Sight], tolerance: Tolerance) -> List<Footing> {
   }
 
   claim doubt_reaches_back(result, sights, tolerance)
+  claim every at, footing in result { footing.blames_marker_if(suspects[at]) }
 
   var footings = List<Footing>(), latest: Bump? = none
-  for at, role in trail.roles(logged, sights, tolerance) {
+  for at, role in trail.roles(logged, sights, suspects, tolerance) {
     invariant footings.size == at and identical(latest, footings.last()?.bump)
     invariant doubt_reaches_back(footings, sights, tolerance)
 
     if miss(latest?.to else logged, sights[at]) <= tolerance {
       finding: Finding = if role is :standing { :steady } else { :inconclusive }
       footings.push(Footing { finding, bump: latest })
+    } else if suspects[at] {
+      footings.push(Footing { finding: :suspect, bump: latest })
     } else if role is :first(bump) {
       doubt_earlier_checks(edit footings, sights, bump, tolerance)
       footings.push(Footing { finding: :bumped, bump })

@@ -255,3 +255,58 @@ test "a bump after the tripod was carried off undoes none of the checks before i
   crew.check(:wall)
   expect not findings(crew).contains("stray")
 }
+
+// A free station whose fix of the post was left out. Its three kept fixes are steady.
+fn with_post_left_out() -> Crew {
+  var crew = Crew.free()
+  crew.fix(:post, slip: 0.1)
+  for marker in [Marker.wall, :rock, :station] { crew.fix(marker) }
+  crew
+}
+
+fn later_findings(crew: Crew) -> Text { findings(crew).trim_prefix("steady steady steady ") }
+
+test "a check on a suspect marker never shows a bump, or confirms a large one" {
+  (turn, expected) = each((0.3, "suspect bumped steady"), (15.0, "suspect unexplained suspect"))
+  var crew = with_post_left_out()
+  crew.bump(turn)
+  for marker in [Marker.post, :wall, :post] { crew.check(marker) }
+  expect later_findings(crew) == expected
+}
+
+test "a check on a suspect marker counts as a second marker only if it fits already" {
+  (east, finding, helps) = each((0.0, "steady", true), (0.04, "suspect", false))
+  var crew = with_post_left_out()
+  crew.bump(turn: 0.3, east: east)
+  crew.check(:wall)
+  crew.check(:post)
+  expect later_findings(crew) == "bumped {finding}"
+  expect last_bump(crew).2 == helps
+
+  // It's judged by the position that the sound markers give in the end.
+  crew.check(:rock)
+  expect later_findings(crew) == "bumped steady steady"
+}
+
+test "a check on a suspect marker that fits the earlier position undoes a bump" {
+  var crew = with_post_left_out()
+  crew.check(:wall, slip: 0.05)
+  crew.check(:post)
+  expect later_findings(crew) == "stray steady"
+}
+
+test "a marker stays suspect after it fits, whatever spaces are around its id" {
+  var crew = with_post_left_out()
+  crew.check(:post)
+  crew.check(:post, slip: 0.05)
+  crew.rows[crew.rows.size - 1] = crew.rows[crew.rows.size - 1].replace("post", " post ")
+  expect later_findings(crew) == "steady suspect"
+}
+
+test "a marker isn't suspect if it has a kept fix too, nor in a later setup" {
+  var crew = with_post_left_out()
+  if each(false, true) { crew.fix(:post) } else { crew.set_up() }
+  crew.check(:post, slip: 0.05)
+  setups = crew.setups()
+  expect follow(setups[setups.size - 1], 10).last()?.finding == :bumped
+}

@@ -6,12 +6,14 @@ import ./geometry { Pose, Spot, best_fit, millimetres }
 import ./movement { Sight, Tolerance, miss }
 import ./survey_log { FreeStation, Sighting }
 
-// `left_out` is an index into the station's fixes, and `kept` are the others. `elevation` is the
-// instrument's own. `span` is that of the kept fixes' markers.
+// `left_out` is an index into the station's fixes, and `kept` are the others. `suspect` is the id
+// of its marker, unless that has a kept fix too. `elevation` is the instrument's own. `span` is
+// that of the kept fixes' markers.
 pub data Resection {
   station: FreeStation,
   left_out: Int?,
   kept: List<Sighting>,
+  suspect: Text?,
   pose: Pose,
   elevation: F64,
   span: Int,
@@ -39,6 +41,14 @@ pub fn solve(station: FreeStation, tolerance: Tolerance) -> Resection {
     identical(result.kept, station.fixes)
   }
 
+  // A marker is suspect just if its fix was left out, and it has no kept fix.
+  claim every id: Text {
+    (result.suspect == id)
+      == (result.left_out is some(at)
+        and station.fixes[at].marker_id() == id
+        and every fix in result.kept { fix.marker_id() != id })
+  }
+
   // The position comes from the kept fixes alone.
   claim identical(result.pose, pose_by(sights_of(result.kept)))
   claim identical(result.elevation, median_elevation(result.kept))
@@ -57,12 +67,18 @@ pub fn solve(station: FreeStation, tolerance: Tolerance) -> Resection {
     station,
     left_out,
     kept,
+    suspect: if left_out is some(at) { suspect_marker(station.fixes[at], kept) } else { none },
     pose: pose_by(sights),
     elevation,
     span: span(sights),
     agrees_sideways: agree(sights, tolerance),
     agrees_in_height: agree_in_height(kept, elevation, tolerance),
   }
+}
+
+fn suspect_marker(left_out: Sighting, kept: [Sighting]) -> Text? {
+  id = left_out.marker_id()
+  if kept.any(fix => fix.marker_id() == id) { none } else { id }
 }
 
 pub fn sights_of(fixes: [Sighting]) -> List<Sight> { fixes.map(fix => Sight.of(fix)) }

@@ -292,7 +292,8 @@ pub fn misses(setup: Setup, sighting: Sighting) -> (Int, Int) {
 
 // Whether this check is the first to show that something went wrong.
 pub fn Check.shows_new_fault(self) -> Bool {
-  @footing.finding is :bumped | :stray | :unexplained
+  @footing.finding == :bumped
+    or @footing.finding.is_off_marker()
     or (@level.fault is some(fault) and fault.is_new)
 }
 

@@ -283,8 +283,8 @@ fn no_backsight(shot: Shot) -> BadLog {
   BadLog { line: shot.line, message: "{shot.id} needs a setup row and then a backsight before it" }
 }
 
-// Whether two setups have the same angles and distances, from and to the same spots. Any of their
-// heights may differ.
+// Whether two setups have the same angles and distances, from the same spots to the same markers.
+// Any of their heights may differ.
 pub spec fn Setup.has_same_plan(self, other: Setup) -> Bool {
   @stand.has_same_plan(other.stand)
     and @stretches.size == other.stretches.size
@@ -294,13 +294,16 @@ pub spec fn Setup.has_same_plan(self, other: Setup) -> Bool {
 pub spec fn Stand.has_same_plan(self, other: Stand) -> Bool {
   match self {
     :known(ours) => other is :known(theirs) and identical(ours.point.spot, theirs.point.spot)
-    :free(ours) => other is :free(theirs) and identical(ours.pose, theirs.pose)
+    :free(ours) => other is :free(theirs)
+      and identical(ours.pose, theirs.pose)
+      and ours.suspect == theirs.suspect
   }
 }
 
 pub spec fn Stretch.has_same_plan(self, other: Stretch) -> Bool {
   identical(@sighting.shot.reading, other.sighting.shot.reading)
     and identical(@sighting.marker.spot, other.sighting.marker.spot)
+    and @sighting.shot.id == other.sighting.shot.id
     and @finds.size == other.finds.size
     and every at, find in @finds { identical(find.reading, other.finds[at].reading) }
 }
@@ -319,6 +322,11 @@ pub proof fn fixes_give_one_plan(a: FreeStation, b: FreeStation, tolerance: Tole
 // Whether the instrument's position is sure enough to judge checks by. Over a marker, it always is.
 pub fn Setup.is_settled(self) -> Bool {
   if @stand is :free(fixed) { fixed.is_settled() } else { true }
+}
+
+// Whether this is a sight of a marker that the station's fixes cast doubt on.
+pub fn Setup.suspects(self, sighting: Sighting) -> Bool {
+  @stand is :free(fixed) and fixed.suspect is some(id) and id == sighting.marker_id()
 }
 
 pub fn Setup.is_far_from_fixes(self, spot: Spot) -> Bool {

@@ -32,6 +32,8 @@ pub data Shot {
 // A measurement of a marker, with the place where that marker really is.
 pub data Sighting { shot: Shot, marker: Point }
 
+pub fn Sighting.marker_id(self) -> Str { @shot.id.trim() }
+
 pub data Station { id: Text, point: Point, instrument_height: F64 }
 
 // A tripod on an unknown point, with the sights of markers that fix its position.

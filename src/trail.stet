@@ -12,7 +12,7 @@ const largest_unconfirmed_turn = 10.0
 const positions_recalled = 10
 
 pub type Role =
-  | standing     // It calls for no new position.
+  | standing     // It calls for no new position, or its marker is too suspect to.
   | first(Bump)  // It's the first to show this bump.
   | undone       // It fits a new position, but a later check fits an earlier one again.
   | unconfirmed  // It fits a new position that no bump would give.
@@ -43,14 +43,15 @@ type Trail {
 // The open episode that a check agrees with, or whose spare it does, and the bump that they give.
 data Agreement { index: Int, is_with_spare: Bool, bump: Bump, is_last_resort: Bool }
 
-pub fn roles(logged: Pose, sights: [Sight], tolerance: Tolerance) -> List<Role> {
+// `suspects` says which sights are of a suspect marker.
+pub fn roles(logged: Pose, sights: [Sight], suspects: [Bool], tolerance: Tolerance) -> List<Role> {
   claim result.size == sights.size
   claim if all_fit(logged, sights, tolerance) {
     every role in result { role is :standing }
   }
 
   var trail = Trail { logged, sights, tolerance, roles: List.filled(sights.size, Role.standing) }
-  for at in 0..sights.size { trail.add(at) }
+  for at in 0..sights.size { trail.add(at, is_suspect: suspects[at]) }
   trail.leave_rival()
   for episode in trail.bumps {
     for at in episode.checks { trail.roles[at] = :standing }
@@ -60,10 +61,11 @@ pub fn roles(logged: Pose, sights: [Sight], tolerance: Tolerance) -> List<Role> 
   take trail.roles
 }
 
-fn Trail.add(edit self, at: Int) {
+fn Trail.add(edit self, at: Int, is_suspect: Bool) {
   sight = @sights[at]
   if @earlier_position(sight) is some(count) { @go_back(count) }
   if @bumps.is_empty() and @rivals.is_empty() and miss(@logged, sight) <= @tolerance { return }
+  if is_suspect and miss(@pose(), sight) > @tolerance { return }
 
   @roles[at] = :undone  // This holds unless its episode is kept, or is left unconfirmed.
   agreement = @best_agreement(sight)

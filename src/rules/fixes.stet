@@ -12,6 +12,7 @@ pub spec fn have_same_plan(ours: [Sighting], theirs: [Sighting]) -> Bool {
   ours.size == theirs.size and every at, fix in ours {
     identical(fix.shot.reading, theirs[at].shot.reading)
       and identical(fix.marker.spot, theirs[at].marker.spot)
+      and fix.shot.id == theirs[at].shot.id
   }
 }
 
@@ -22,7 +23,7 @@ pub proof fn heights_are_ignored(a: FreeStation, b: FreeStation, tolerance: Tole
   spec ours = solve(a, tolerance)
   spec theirs = solve(b, tolerance)
   claim ours.left_out == theirs.left_out and have_same_plan(ours.kept, theirs.kept)
-  claim identical(ours.pose, theirs.pose)
+  claim identical(ours.pose, theirs.pose) and ours.suspect == theirs.suspect
 
   prove identical(sights_of(a.fixes), sights_of(b.fixes))
 }

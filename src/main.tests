@@ -756,7 +756,7 @@ test "a reshot places only the nearest find with its id" {
     "1,9,,sherd,1.500,213.6181,101.9746,10.852,510.379,302.232,1010.198,doubtful,510.394,302.159,1010.198,"
       + "between the check on line 8 and the bad one on line 11; moved for the bump",
     "1,10,,sherd,1.500,209.8655,101.9514,10.848,510.207,302.906,1010.204,doubtful,510.207,302.906,1010.204,"
-      + "placed by its reshot on line 13",
+      + "placed by its reshot on line 13; reshot: no check follows it in its setup",
     "1,13,,sherd,1.500,209.4655,101.9514,10.848,510.187,302.977,1010.204,corrected,510.207,302.906,1010.204,"
       + "no check follows it in its setup; moved for the bump",
   ]
@@ -999,4 +999,22 @@ test "checks on a marker whose fix was left out show no bump" {
   ]
   expect report_lines(log)
     .has("10 1 M2 this check misses a marker whose fix was left out: is that marker sound?")
+}
+
+test "a placed find passes on that its reshot's pole height was never checked" {
+  log = backsight_log("""
+    find,a,1.5,90.3,90,8,,,
+    check,M1,1.5,0.3,90,20,,,
+    check,M2,1.5,90.3,90,15,,,
+    reshot,a,1.8,90.3,90,8,,,
+    check,M1,1.5,0.3,90,20,,,
+    """)
+  reason = "no check was taken while this pole height was in use"
+  note = "placed by its reshot on line 11; reshot: {reason}"
+  expect csv_rows(log) == [
+    "1,8,,a,1.5,90.3,90,8,508.000,299.958,1012.400,doubtful,508.000,300.000,1012.100,{note}",
+    "1,11,,a,1.8,90.3,90,8,508.000,299.958,1012.100,corrected,508.000,300.000,1012.100,"
+      + "{reason}; moved for the bump",
+  ]
+  expect report_lines(log).has("8 1 a {note}")
 }

@@ -177,7 +177,12 @@ fn Diary.placer(self, find: Row) -> Row? {
 
 // A find's note, given the one that it has if every reshot is logged as a find.
 pub fn Diary.note(self, find: Row, plain: Str) -> Text {
-  if @placer(find) is some(placer) { return "placed by its reshot on line {placer.line}" }
+  if @placer(find) is some(placer) {
+    is_unchecked = @checks_after(placer).is_empty()
+    warning = if is_unchecked { "; reshot: no check follows it in its setup" } else { "" }
+    return "placed by its reshot on line {placer.line}{warning}"
+  }
+
   last = @reshots(find).last() else return plain
   "{plain}{if plain.is_empty() { "" } else { "; " }}reshot on line {last.line}"
 }

@@ -2,7 +2,7 @@
 import csv
 import server/scenarios { CommandResult, run_command, start_command }
 import ./diary { Diary, Step }
-import ./field { Crew, Event }
+import ./field { Crew, Event, Marker, Pole }
 
 // The marker is 10 m due north. By the check, the tripod has turned a degree anticlockwise.
 const bumped_log = """
@@ -855,7 +855,7 @@ test "the report shows a placed find's new proposal, and no other position for i
     "13 bead-1 1.5 90.6 90 8 508.000 299.916 1012.400 corrected 508.000 300.000 1012.400 "
       + "no later check",
     "== Doubtful measurements ==",
-    "9 1 bead-1 placed by its reshot on line 13",
+    "9 1 bead-1 placed by its reshot on line 13; reshot: no check follows it in its setup",
     "10 1 bead-2 {why} it lay at 506.000 300.000 1012.400)",
     "11 1 bead-2 {why} it lay at 506.000 299.969 1012.400)",
     "A doubtful find's new position is where it lay if the fault had already happened, "
@@ -1017,4 +1017,45 @@ test "a placed find passes on that its reshot's pole height was never checked" {
       + "{reason}; moved for the bump",
   ]
   expect report_lines(log).has("8 1 a {note}")
+}
+
+const unchecked_reasons: List<Text> = [
+  "no check follows it in its setup",
+  "no check was taken while this pole height was in use",
+  "over twice as far away as the markers that were checked after it",
+  "far from the markers that fixed its station",
+]
+
+// The reshot is corrected. What follows it, its pole and its station give it each kind of warning.
+test "a placed find gives whichever warning its reshot's own note does, in both outputs" {
+  var warnings = Set<Text>()
+  for is_free in [false, true] {
+    for pole in Pole.all {
+      for next in [some(Marker.wall), some(Marker.near), none] {
+        var crew = Crew()
+        if is_free {
+          crew.set_up_free()
+          for marker in [Marker.station, :near] { crew.fix(marker) }
+        }
+
+        crew.find()
+        crew.bump(turn: 0.5)
+        for marker in [Marker.wall, :rock] { crew.check(marker) }
+        crew.undergo(:new_pole(pole))
+        crew.find()
+        crew.undergo(:new_pole(:usual))
+        if next is some(marker) { crew.check(marker) }
+
+        log = crew.log().replace("find,F2", "reshot,F1")
+        [find, reshot] = column(process(log, Options { log: none, csv: true }), "note")
+          else panic("there's a find and its reshot")
+        reasons = unchecked_reasons.filter(reason => reshot.contains(reason))
+        expect find.cut_text("; reshot: ").1 == reasons.first()
+        expect find.starts_with("placed by") and report_lines(log).any(line => line.ends_with(find))
+        warnings.extend(reasons)
+      }
+    }
+  }
+
+  expect warnings == Set.of(unchecked_reasons)
 }

@@ -25,7 +25,7 @@ pub fn write(reviews: [Review]) -> Text {
 
 fn footnote(reviews: [Review]) -> Text {
   has_placed_find = reviews.any(reviewed => {
-    reviewed.finds.any(finds => finds.any(find => find.reshot is some(:placing(_))))
+    reviewed.finds.any(finds => finds.any(find => find.reshot is some(:placing(_, _))))
   })
 
   exception = if has_placed_find { ", unless a reshot placed it" } else { "" }

@@ -826,8 +826,8 @@ test "a reshot from a later setup doesn't displace one from the find's own" {
     reshot,bead-1,1.5,90,90,8.002,,,
     check,M1,1.5,0,90,20,,,
     """)
-  expect csv_rows(log)[0]
-    .ends_with(",doubtful,508.001,300.000,1012.400,placed by its reshot on line 10")
+  note = "placed by its reshot on line 10; reshot: no check follows it in its setup"
+  expect csv_rows(log)[0].ends_with(",doubtful,508.001,300.000,1012.400,{note}")
 }
 
 // The tripod turns twice, and each bead lies between the two bumps.

@@ -66,7 +66,7 @@ fn follow(edit find: Find, setup: Int, repeats: [Repeat]) {
     find.proposal = reshot.proposal
       else Proposal { point: reshot.logged, bump: none, sunk: 0.0, pole_miss: none }
     find.fallback = none
-    find.reshot = Reshot.placing(Frozen.of(reshot.shot))
+    find.reshot = Reshot.placing(Frozen.of(reshot.shot), reshot.caveat)
   } else if repeats.last() is some(last) {
     find.reshot = Reshot.noted(Frozen.of(last.find.shot))
   }

@@ -40,8 +40,8 @@ pub table Caveat   | is_doubt: Bool {
 // The corrected position, and what went into it. `sunk` and `pole_miss` are in metres.
 pub data Proposal { point: Point, bump: Bump?, sunk: F64, pole_miss: F64? }
 
-// The reshot that gave a find its proposal, or else the find's last one.
-pub type Reshot = placing(Frozen<Shot>) | noted(Frozen<Shot>)
+// The reshot that gave a find its proposal, with its own caveat, or else the find's last reshot.
+pub type Reshot = placing(Frozen<Shot>, Caveat?) | noted(Frozen<Shot>)
 
 // If the find may have come before or after a fault, `proposal` takes it to be after. `fallback` is
 // where it lay otherwise, if that also differs from `logged` because of an earlier fault.

@@ -43,7 +43,7 @@ pub fn when(shot: Shot) -> Text {
 pub fn note(find: Find, checks: [Check], at: Int) -> Text {
   var parts = List<Text>()
   if reservation(find, checks, at) is some(words) { parts.push(words) }
-  if find.proposal is some(proposal) and find.reshot is not some(:placing(_)) {
+  if find.proposal is some(proposal) and find.reshot is not some(:placing(_, _)) {
     parts.append(changes(proposal))
   }
 
@@ -53,7 +53,11 @@ pub fn note(find: Find, checks: [Check], at: Int) -> Text {
 
 // What the checks leave open about a find, if anything, or else the reshot that placed it.
 pub fn reservation(find: Find, checks: [Check], at: Int) -> Text? {
-  if find.reshot is some(:placing(shot)) { return "placed by its reshot on {when(shot.value)}" }
+  if find.reshot is some(:placing(shot, reshot_caveat)) {
+    // A reshot that places a find is in no doubt, and only a doubt's words name the checks.
+    warning = reshot_caveat.map(caveat => "; reshot: {explain(caveat, checks, at)}") else ""
+    return "placed by its reshot on {when(shot.value)}{warning}"
+  }
 
   reason = explain(try find.caveat, checks, at)
   fallback = find.fallback else return reason

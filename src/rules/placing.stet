@@ -58,8 +58,9 @@ spec fn is_placed_by(find: Find, reshot: Find) -> Bool {
   find.proposal is some(proposal)
     and identical(proposal.point, reshot.proposal?.point else reshot.logged)
     and find.fallback is none
-    and find.reshot is some(:placing(shot))
+    and find.reshot is some(:placing(shot, caveat))
     and identical(shot.value, reshot.shot)
+    and caveat == reshot.caveat
 }
 
 // Whether `find` is what becomes of `judged`, if it's in this setup and has these reshots.

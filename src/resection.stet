@@ -41,13 +41,7 @@ pub fn solve(station: FreeStation, tolerance: Tolerance) -> Resection {
     identical(result.kept, station.fixes)
   }
 
-  // A marker is suspect just if its fix was left out, and it has no kept fix.
-  claim every id: Text {
-    (result.suspect == id)
-      == (result.left_out is some(at)
-        and station.fixes[at].marker_id() == id
-        and every fix in result.kept { fix.marker_id() != id })
-  }
+  claim result.has_its_suspect()
 
   // The position comes from the kept fixes alone.
   claim identical(result.pose, pose_by(sights_of(result.kept)))

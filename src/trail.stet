@@ -51,7 +51,14 @@ pub fn roles(logged: Pose, sights: [Sight], suspects: [Bool], tolerance: Toleran
   }
 
   var trail = Trail { logged, sights, tolerance, roles: List.filled(sights.size, Role.standing) }
-  for at in 0..sights.size { trail.add(at, is_suspect: suspects[at]) }
+  spec unmoved = trail
+  for at in 0..sights.size {
+    invariant trail.roles.size == sights.size
+    invariant if all_fit(logged, sights, tolerance) { identical(trail, unmoved) }
+
+    trail.add(at, is_suspect: suspects[at])
+  }
+
   trail.leave_rival()
   for episode in trail.bumps {
     for at in episode.checks { trail.roles[at] = :standing }
@@ -62,9 +69,12 @@ pub fn roles(logged: Pose, sights: [Sight], suspects: [Bool], tolerance: Toleran
 }
 
 fn Trail.add(edit self, at: Int, is_suspect: Bool) {
+  claim @roles.size == old @roles.size
+  claim if (old self).is_at_rest(old @sights[at]) { identical(self, old self) }
+
   sight = @sights[at]
   if @earlier_position(sight) is some(count) { @go_back(count) }
-  if @bumps.is_empty() and @rivals.is_empty() and miss(@logged, sight) <= @tolerance { return }
+  if @is_at_rest(sight) { return }
   if is_suspect and miss(@pose(), sight) > @tolerance { return }
 
   @roles[at] = :undone  // This holds unless its episode is kept, or is left unconfirmed.
@@ -85,6 +95,11 @@ fn Trail.add(edit self, at: Int, is_suspect: Bool) {
   // It may be the episode's first marker that was misnamed, and this one that's sound.
   if found.is_last_resort { @rivals.push(Episode.new(@pose(), sight, at)) }
   @keep(episode)
+}
+
+// Whether this check fits the logged position, and no other is in question.
+fn Trail.is_at_rest(self, sight: Sight) -> Bool {
+  @bumps.is_empty() and @rivals.is_empty() and miss(@logged, sight) <= @tolerance
 }
 
 fn Trail.keep(edit self, take episode: Episode) {

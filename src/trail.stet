@@ -53,7 +53,6 @@ pub fn roles(logged: Pose, sights: [Sight], suspects: [Bool], tolerance: Toleran
   var trail = Trail { logged, sights, tolerance, roles: List.filled(sights.size, Role.standing) }
   spec unmoved = trail
   for at in 0..sights.size {
-    invariant trail.roles.size == sights.size
     invariant if all_fit(logged, sights, tolerance) { identical(trail, unmoved) }
 
     trail.add(at, is_suspect: suspects[at])

@@ -70,4 +70,26 @@ test "$(grep -c 'placed by its reshot on line' report)" = 80000
 
 "$PROGRAM" --csv reshots.csv > finds.csv
 test "$(grep -c ',doubtful,4.000,0.000,50.000,placed by its reshot' finds.csv)" = 80000
-grep -q '^1,6,,F1,.* on line 250006$' finds.csv
+grep -q '^1,6,,F1,.* on line 250006; reshot: no check follows it in its setup$' finds.csv
+
+# As long a log with one turn, and then nothing but leaning and misnamed checks between sound ones.
+awk 'BEGIN {
+  print "kind,id,height,horizontal,zenith,distance,east,north,elevation"
+  print "marker,S,,,,,0,0,50"
+  print "marker,M,,,,,0,10,50"
+  print "setup,S,1.5,,,,,,"
+  print "backsight,M,1.5,0,90,10,,,"
+  print "check,M,1.5,1,90,10,,,"
+  for (round = 1; round <= 10000; round++) {
+    for (lean = 1; lean <= 10; lean++) printf "check,M,1.5,1,90,%.2f,,,\n", 10 + 0.03 * lean
+    for (slip = 1; slip <= 12; slip++) printf "check,M,1.5,%d,90,5,,,\n", 20 * slip
+    print "check,M,1.5,1,90,10,,,"
+    print "find,F,1.5,91,90,4,,,"
+    print "check,M,1.5,1,90,10,,,"
+  }
+}' > strays.csv
+
+"$PROGRAM" strays.csv > report
+test "$(grep -c 'The tripod was bumped' report)" = 1
+test "$(grep -c 'this check misses' report)" = 220000
+test "$(grep -c ' corrected  *4.000  *0.000  *50.000$' report)" = 10000

@@ -1,10 +1,10 @@
 # Notes
 
 ## Open questions
-- Should a reshot from a later setup place a find? The ticket on reshots makes no exception for one,
-  but SPEC.md says that corrections never cross into another setup (rule 2), and an unsettled
-  station's find never gets a proposal (rule 11). The ticket names neither rule, so we keep both.
-  Such a reshot is accepted, and the find's note says `reshot on line 14`, but it places nothing.
+- Should a leaning check between the first two markers that show a slide be passed over, as a
+  misnamed one is? The second marker doesn't fit the position that the first gave alone, and three
+  real bumps can give the very same log. So we tell three bumps, unless a later check fits that
+  position again. README.md gives it as a limit.
 
 ## Rules that must always hold
 1. Every measurement belongs to exactly one setup. None is lost or counted twice.
@@ -47,10 +47,11 @@ Nothing at an unsettled station is a good check, and a fix that's left out is no
 - A `free` row's label can't be blank. It may repeat, or be a marker's id, with no effect.
 - Fixes are on one spot if no two of their markers are 1 mm apart from above, to the nearest
   millimetre. A marker may be fixed more than once, and each fix then counts.
-- A suspect marker goes by its id, spaces aside. A check on it that fits an earlier position still
-  undoes a bump. It can't confirm a turn of over 10 degrees, since it misses the position so far.
-- An unsettled station's story gives the largest miss of a kept fix, and in height also how far apart
-  the highest and the lowest are. If they disagree both sideways and in height, it says both.
+- A suspect marker goes by its id, spaces aside. A check on it is judged by the position that the
+  sound markers give in the end. One that fits an earlier position still undoes a bump. It can't
+  confirm a turn of over 10 degrees, since it misses the position so far.
+- An unsettled station's story gives the largest miss of a kept fix, and in height also how far
+  apart the highest and the lowest are. If they disagree both sideways and in height, it says both.
 - Whether a find is far from its station's markers goes by its proposed position, if it has one.
 - A bad row is reported before a wrong unit. So a log in gon that has an angle of over 360, and is
   read in degrees, is refused for that angle, with no mention of `--angles`.
@@ -70,8 +71,6 @@ Nothing at an unsettled station is a good check, and a fix that's left out is no
   past it, and past any check that's itself doubtful, to the last one that doesn't fit the bump.
 - A second marker helps to fit a bump only if it's more than half as far from the first as the
   tripod is. Two bumps that one position fits are taken for one.
-- Up to ten different misses that are too large for a bump may come between a bump's markers, and
-  don't change it.
 - A correction needs no third check to confirm it, and a good find needs no second marker.
 - A find that's over twice as far from the tripod as every marker that fixed a bump is doubtful.
 - A corrected find stays corrected if its later checks are missing or too near. Its note says so.
@@ -89,4 +88,3 @@ Nothing at an unsettled station is a good check, and a fix that's left out is no
 - If a wrong pole comes right with no new height typed, the finds since the last bad check are
   doubtful.
 - The report shows a control character, such as a tab beside a reading, as U+FFFD.
-- The CSV has ids and readings exactly as typed, so a spreadsheet would run an id that starts with =.

@@ -1,4 +1,6 @@
 # Reviews
+Since these reviews, bugs 1, 3 and 4 and items 1 and 2 have been mended. The owner has settled that
+the rest stay, and README.md gives each as a limit.
 
 ## 2027-01-08, of b9b7ca4
 Two bugs were seen, both in reading the log. None was seen in judging finds or placing them.

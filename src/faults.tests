@@ -1,4 +1,4 @@
-import ./field { Crew, Spells }
+import ./field { Crew, Marker, Spells }
 import ./review
 
 // The crew's backsight is on line 8.
@@ -120,4 +120,25 @@ test "each line of a story ends in one full stop or one question mark" (spells: 
     expect last is '.' | '?'
     expect before.is_letter() or before.is_digit()
   }
+}
+
+// These two are limits, which README.md tells the crew about.
+test "a misnamed backsight is told as a large bump" {
+  var crew = Crew()
+  crew.mistake_for_wall(bearing: 90.0)
+  crew.rows[7] = (crew.rows.pop() else panic("the check is last")).replace("check", "backsight")
+  for marker in [Marker.wall, :rock] { crew.check(marker) }
+  expect story(crew) == [
+    "The tripod was bumped between line 8 and line 9.",
+    "  It turned 90.000 degrees clockwise and slid 0 mm.",
+  ]
+}
+
+test "a lean between the first two markers that show a slide is told as two more bumps" {
+  var crew = Crew()
+  crew.bump(east: 0.1)
+  crew.check(:wall)
+  crew.check(:rock, slip: 0.08)
+  crew.check(:rock)
+  expect story(crew).count(line => line.starts_with("The tripod was bumped")) == 3
 }

@@ -1,15 +1,5 @@
 # Notes
 
-## Open questions
-- Should a leaning check between the first two markers that show a slide be passed over, as a
-  misnamed one is? The second marker doesn't fit the position that the first gave alone, and three
-  real bumps can give the very same log. So we tell three bumps, unless a later check fits that
-  position again. README.md gives it as a limit.
-- Should a sound check after one leaning check count as a bump's second marker, even if it fits
-  already? That would change notes in logs that have no fault, so it doesn't. But the position is
-  then fitted less well, and a check at the edge of the tolerance can tip into another bump. That
-  strains rule 14, and 3 of 15,000 random logs with several faults had a bump more for such reasons.
-
 ## Rules that must always hold
 1. Every measurement belongs to exactly one setup. None is lost or counted twice.
 2. A correction never crosses into another setup. So a reshot only places a find of its own setup.

@@ -1,4 +1,4 @@
-import ./field { Crew, Marker, Spells }
+import ./testing/field { Crew, Marker, Spells }
 import ./review
 
 // The crew's backsight is on line 8.

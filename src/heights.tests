@@ -1,4 +1,4 @@
-import ./field { Crew, Spells }
+import ./testing/field { Crew, Spells }
 import ./movement
 
 // Gives each check's fault in millimetres, with "again" for a repeat, and "-" if it has none.

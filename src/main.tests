@@ -1,8 +1,22 @@
 // These tests run the real main on a simulated machine.
 import csv
 import server/scenarios { CommandResult, run_command, start_command }
-import ./diary { Diary, Step }
-import ./field { Crew, Event, Marker, Pole }
+import ./testing/diary { Diary, Step }
+import ./testing/field { Crew, Event, Marker, Pole }
+import ./testing/logs { level_site, mound_site, setup_on_s1, site_log }
+import ./testing/output { column, csv_rows, footnote, last_find, report_lines }
+
+pub type Format = report | csv
+
+// What the command prints for a log, with no machine around it.
+pub fn output_of(
+  log: [u8],
+  format: Format,
+  angles: AngleUnit = :degrees,
+  tolerance: Tolerance = 10,
+) -> Text {
+  process(log, Options { log: none, csv: format == :csv, tolerance, angles })
+}
 
 // The marker is 10 m due north. By the check, the tripod has turned a degree anticlockwise.
 const bumped_log = """
@@ -19,15 +33,6 @@ const bumped_log = """
 
 fn with_tool(scene: fn()) {
   scenarios.run(main, autostart: false, files: [("log.csv", bumped_log)], scene)
-}
-
-fn column(output: Str, name: Str) -> List<Text> {
-  var reader = csv.named_reader(output, ','), cells = List<Text>()
-  while reader.next() {
-    cells.push(reader.get(name) else panic("there's no such column"))
-  }
-
-  cells
 }
 
 const sample_log: [u8] = embed "../examples/mound.csv"
@@ -97,14 +102,6 @@ test "a log that's read in the wrong unit is refused, with the option to use" wi
   })
 }
 
-// The CSV's last row from its coordinates on, or else the line for which the log is refused.
-fn last_find(log: Str, angles: AngleUnit = :degrees, tolerance: Tolerance = 10) -> Text {
-  options = Options { log: none, csv: true, tolerance, angles }
-  output = process(log, options) catch e { return "refused for line {e.line}" }
-  rows = csv.rows(output, ',')
-  rows[rows.size - 1][8..].join(",")
-}
-
 test "a wrong unit is reported at the first check that would be good, at the tolerance in force" {
   (tolerance, line) = each((15, 7), (12, 7), (11, 8), (200, 5))
   log = gon_log.replace("backsight,M1,1.5", "backsight,M1,1.3").replace("M1,1.5", "M1,1.512")
@@ -149,7 +146,7 @@ type Events = List<Event> where it.size <= 12
 test "a crew's log gives coordinates in its own unit alone, whatever else went wrong" (
   events: Events,
   angles: AngleUnit,
-  as_csv: Bool,
+  format: Format,
 ) {
   (unit, full_circle) = each((AngleUnit.degrees, 360.0), (AngleUnit.gon, 400.0))
   var crew = Crew { ..Crew.unpacked(), full_circle, wobble: 0.001 }
@@ -160,14 +157,14 @@ test "a crew's log gives coordinates in its own unit alone, whatever else went w
     crew.check(:rock)
   }
 
-  output = process(crew.log(), Options { log: none, csv: as_csv, angles }) catch _ { "" }
+  output = output_of(crew.log(), format, angles) catch _ { "" }
   expect output.is_empty() == (angles != unit)
 }
 
 test "the questions about a misnamed marker end with the question mark alone" {
   misnamed = "check,M1,1.5,90,90,15,,,\n"
   log = degrees_log.replace("check,", "{misnamed}check,") + misnamed
-  expect process(log, Options { log: none, csv: false }) == """
+  expect output_of(log, :report) == """
     1 setup and 1 find: 0 good, 0 corrected, 0 unchecked, 1 doubtful.
     A good check is within 10 mm of its marker.
 
@@ -222,12 +219,12 @@ test "a reader that goes away ends the tool with 141" with scenarios {
 test "a damaged log is read or refused, with no panic" (
   position: u16,
   new_byte: u8?,
-  as_csv: Bool,
+  format: Format,
 ) {
   var log = copy bumped_log.bytes
   index = Int(position) % log.size
   if new_byte is some(byte) { log[index] = byte } else { log.truncate(index) }
-  _ = process(log, Options { log: none, csv: as_csv }) catch e {
+  _ = output_of(log, format) catch e {
     expect e.line >= 1
     ""
   }
@@ -238,7 +235,7 @@ type Steps = List<Step> where it.size < 360
 
 test "the CSV has each find of a drawn log once, with its own setup and verdict" (steps: Steps) {
   diary = Diary(steps)
-  output = process(diary.lines.join("\n"), Options { log: none, csv: true })
+  output = output_of(diary.lines.join("\n"), :csv)
   expected = diary.rows.filter(row => row.is_find()).map(find => {
     start: List<Text> = ["{find.setup}", "{find.line}", ""]
     start + find.readings + diary.verdict(find)
@@ -254,14 +251,13 @@ test "a drawn log's reshots change only the notes and proposals of their finds" 
     steps.filter(step => keeps_setups or step is not :set_up(_, _) | :free(_, _, _) | :backsight)
   )
   log = diary.lines.join("\n")
-  options = Options { log: none, csv: true }
-  var expected = csv.rows(process(log.replace("reshot,", "find,"), options), ',')
+  var expected = csv.rows(output_of(log.replace("reshot,", "find,"), :csv), ',')
   for at, find in diary.rows.filter(row => row.is_find()) {
     plain = expected[at + 1]
     expected[at + 1] = plain[..12] + diary.verdict(find)[4..] + [diary.note(find, plain[15])]
   }
 
-  expect csv.rows(process(log, options), ',') == expected
+  expect csv.rows(output_of(log, :csv), ',') == expected
 }
 
 // How each heading and each row of a table in the report should start.
@@ -298,7 +294,7 @@ fn outline(diary: Diary) -> List<Text> {
 
 test "the report has each measurement of a drawn log once, and lists the doubtful" (steps: Steps) {
   diary = Diary(steps)
-  output = process(diary.lines.join("\n"), Options { log: none, csv: false })
+  output = output_of(diary.lines.join("\n"), :report)
   printed = output.lines()[1..].filter(line => {
     line.starts_with("==") or line.words().first()?.to_int() is not none
   })
@@ -315,24 +311,6 @@ test "the report has each measurement of a drawn log once, and lists the doubtfu
   })
 
   expect output.lines()[0].ends_with(": {counts.join(", ")}.")
-}
-
-// A log whose first row after these markers is on line 6.
-fn site_log(rows: Str) -> Text {
-  """
-    kind,id,height,horizontal,zenith,distance,east,north,elevation
-    marker,S1,,,,,500,300,1012.4
-    marker,M1,,,,,500,320,1012.4
-    marker,M2,,,,,515,300,1012.4
-    marker,M3,,,,,500,290,1012.4
-    {rows}
-
-    """
-}
-
-fn csv_rows(log: Str, angles: AngleUnit = :degrees) -> List<Text> {
-  output = process(log, Options { log: none, csv: true, angles })
-  output.lines()[1..].map(line => copy line)
 }
 
 test "the report heads a free station with the instrument's own position" with scenarios {
@@ -410,8 +388,7 @@ test "a bump at a free station is corrected as at any other" {
 
 test "a backsight at a free station is refused" {
   log = site_log("""
-    setup,S1,1.5,,,,,,
-    backsight,M1,1.5,0,90,20,,,
+    {setup_on_s1}
     free,P1,,,,,,,
     fix,M1,1.5,0,90,15,,,
     fix,M3,1.5,180,90,15,,,
@@ -488,16 +465,6 @@ test "good fixes in the other unit refuse a log, even if a check lands from the 
   // Nor does that check refuse a log that's read in the other unit.
   expect csv_rows(site_log(unsettled), :gon).is_empty()
 }
-
-// The report's lines from its first table on, with single spaces and without the tables' headers.
-fn report_lines(log: Str) -> List<Text> {
-  output = process(log, Options { log: none, csv: false })
-  output.lines()[5..]
-    .filter(line => not line.is_empty() and not line.starts_with("line"))
-    .map(line => line.words().list().join(" "))
-}
-
-const footnote = "A doubtful find's new position is where it lay if the fault had already happened."
 
 test "a fix that's left out is shown in its place with its misses, and listed as doubtful" {
   log = site_log("""
@@ -621,23 +588,8 @@ test "neither a check nor a fix that's left out brings a find nearer the markers
     == "500.000,306.000,1012.400,unchecked,,,,far from the markers that fixed its station"
 }
 
-// A log whose first row after these markers is on line 7. It has times if that row does.
-fn mound_log(rows: Str) -> Text {
-  (time, blank) = if rows.lines()[0].count(",") == 9 { (",time", ",") } else { ("", "") }
-  """
-    kind,id,height,horizontal,zenith,distance,east,north,elevation{time}
-    marker,S1,,,,,500,300,1012.4{blank}
-    marker,S2,,,,,512.25,291.8,1011.62{blank}
-    marker,M1,,,,,503.15,318.42,1013.105{blank}
-    marker,M2,,,,,517.6,302.35,1011.94{blank}
-    marker,M3,,,,,484,290,1012.9{blank}
-    {rows}
-
-    """
-}
-
 test "a corrected reshot gives a doubtful find its proposal" {
-  log = mound_log("""
+  rows = """
     setup,S1,1.55,,,,,,
     backsight,M1,1.500,321.3331,87.9926,18.699,,,
     find,F1,1.500,354.0712,100.2472,9.932,,,
@@ -646,7 +598,8 @@ test "a corrected reshot gives a doubtful find its proposal" {
     check,M2,1.500,33.5150,91.6471,17.744,,,
     reshot,F1,1.500,353.4846,100.2610,9.919,,,
     check,M1,1.500,320.7727,87.9922,18.696,,,
-    """)
+    """
+  log = site_log(rows, mound_site)
   expect csv_rows(log) == [
     "1,9,,F1,1.500,354.0712,100.2472,9.932,506.596,307.212,1010.683,doubtful,506.596,307.212,1010.683,"
       + "placed by its reshot on line 13",
@@ -658,7 +611,7 @@ test "a corrected reshot gives a doubtful find its proposal" {
 }
 
 test "a good reshot gives its coordinates, and both notes give the reshot's time" {
-  log = mound_log("""
+  rows = """
     setup,S1,1.55,,,,,,,09:00
     backsight,M1,1.500,25.5319,87.9926,18.699,,,,09:05
     find,F1,1.500,66.2076,102.1675,11.803,,,,09:10
@@ -670,7 +623,8 @@ test "a good reshot gives its coordinates, and both notes give the reshot's time
     check,M1,1.800,25.5319,87.0745,18.712,,,,09:40
     find,F3,1.800,49.7717,98.9301,7.421,,,,09:45
     reshot,F3,1.800,49.7717,98.9301,7.421,,,,09:50
-    """)
+    """
+  log = site_log(rows, mound_site, extra_column: "time")
   expect csv_rows(log) == [
     "1,9,09:10,F1,1.500,66.2076,102.1675,11.803,508.887,307.358,1009.962,doubtful,508.888,307.358,1009.962,"
       + "placed by its reshot on line 13 (09:30)",
@@ -686,7 +640,7 @@ test "a good reshot gives its coordinates, and both notes give the reshot's time
 }
 
 test "a find that isn't placed only gains a note, which names its last reshot" {
-  log = mound_log("""
+  rows = """
     setup,S1,1.55,,,,,,
     backsight,M1,1.500,284.0370,87.9926,18.699,,,
     find,F1,1.500,333.4790,112.4209,4.441,,,
@@ -700,7 +654,8 @@ test "a find that isn't placed only gains a note, which names its last reshot" {
     check,M1,1.800,284.0370,87.0745,18.712,,,
     reshot,F3,1.800,324.7947,102.4381,11.858,,,
     reshot,F3,1.800,324.7947,102.4381,11.858,,,
-    """)
+    """
+  log = site_log(rows, mound_site)
   expect csv_rows(log) == [
     "1,9,,F1,1.500,333.4790,112.4209,4.441,503.524,302.105,1010.756,good,,,,reshot on line 16",
     "1,11,,F2,1.500,342.7758,102.8997,8.949,508.113,303.205,1010.452,doubtful,508.113,303.205,1010.152,"
@@ -721,7 +676,7 @@ test "a find that isn't placed only gains a note, which names its last reshot" {
 }
 
 test "the last sound reshot places a find, even if an unchecked one follows" {
-  log = mound_log("""
+  rows = """
     setup,S1,1.55,,,,,,
     backsight,M1,1.500,284.7270,87.9926,18.699,,,
     find,F1,1.500,308.6432,98.8612,11.356,,,
@@ -731,7 +686,8 @@ test "the last sound reshot places a find, even if an unchecked one follows" {
     reshot,F1,1.800,308.6687,97.3501,11.313,,,
     check,M1,1.800,284.7270,87.0745,18.712,,,
     reshot,F1,1.800,308.6220,97.3617,11.311,,,
-    """)
+    """
+  log = site_log(rows, mound_site)
   expect csv_rows(log) == [
     "1,9,,F1,1.500,308.6432,98.8612,11.356,506.213,309.344,1010.701,doubtful,506.217,309.340,1010.703,"
       + "placed by its reshot on line 13",
@@ -743,7 +699,7 @@ test "the last sound reshot places a find, even if an unchecked one follows" {
 }
 
 test "a reshot places only the nearest find with its id" {
-  log = mound_log("""
+  rows = """
     setup,S1,1.55,,,,,,
     backsight,M1,1.500,145.4597,87.9926,18.699,,,
     find,sherd,1.500,213.6181,101.9746,10.852,,,
@@ -751,7 +707,8 @@ test "a reshot places only the nearest find with its id" {
     check,M1,1.500,145.0597,87.9926,18.699,,,
     check,M2,1.500,217.7501,91.6452,17.764,,,
     reshot,sherd,1.500,209.4655,101.9514,10.848,,,
-    """)
+    """
+  log = site_log(rows, mound_site)
   expect csv_rows(log) == [
     "1,9,,sherd,1.500,213.6181,101.9746,10.852,510.379,302.232,1010.198,doubtful,510.394,302.159,1010.198,"
       + "between the check on line 8 and the bad one on line 11; moved for the bump",
@@ -763,7 +720,7 @@ test "a reshot places only the nearest find with its id" {
 }
 
 test "a reshot places a find that had no proposal, at a free station too" {
-  log = mound_log("""
+  rows = """
     free,P1,,,,,,,
     fix,M1,1.500,73.8358,97.2074,20.638,,,
     fix,M2,1.500,159.8239,101.3359,12.392,,,
@@ -774,7 +731,8 @@ test "a reshot places a find that had no proposal, at a free station too" {
     check,M1,1.500,73.8358,97.2074,20.638,,,
     reshot,F2,1.500,71.7737,110.9960,8.683,,,
     check,M1,1.500,73.8358,97.2074,20.638,,,
-    """)
+    """
+  log = site_log(rows, mound_site)
   expect csv_rows(log, :gon) == [
     "1,11,,F1,1.500,103.9347,112.5436,10.620,509.415,307.838,1010.121,doubtful,,,,"
       + "between the check on line 10 and the bad one on line 13",
@@ -785,27 +743,27 @@ test "a reshot places a find that had no proposal, at a free station too" {
 }
 
 test "a reshot that comes before its find is refused" {
-  log = mound_log("""
+  rows = """
     setup,S1,1.55,,,,,,
     backsight,M1,1.500,253.1245,87.9926,18.699,,,
     find,F1,1.500,310.8413,108.8335,6.780,,,
     reshot,F2,1.500,288.4202,109.1103,7.483,,,
     find,F2,1.500,289.9266,110.0625,5.856,,,
     check,M1,1.500,253.1245,87.9926,18.699,,,
-    """)
+    """
+  log = site_log(rows, mound_site)
   expect last_find(log) == "refused for line 10"
 }
 
 test "a reshot from a later setup is noted, but changes nothing else about a doubtful find" {
   opening = each(
-    "setup,S1,1.5,,,,,,\nbacksight,M1,1.5,0,90,20,,,\ncheck,M2,1.5,90,90,15,,,",
+    "{setup_on_s1}\ncheck,M2,1.5,90,90,15,,,",
     "free,unsettled,,,,,,,\nfix,M1,1.5,0,90,20,,,\nfix,M2,1.2,90,90,15,,,",
   )
   (turn, status) = each(("0", "good"), ("0.5", "corrected"))
   log = site_log("{opening}\nfind,bead-1,1.5,90,90,8,,,\ncheck,M1,1.5,0.3,90,20,,,")
   later = """
-    setup,S1,1.5,,,,,,
-    backsight,M1,1.5,0,90,20,,,
+    {setup_on_s1}
     check,M1,1.5,{turn},90,20,,,
     reshot,bead-1,1.5,9{turn},90,8,,,
     check,M1,1.5,{turn},90,20,,,
@@ -817,8 +775,7 @@ test "a reshot from a later setup is noted, but changes nothing else about a dou
 
 test "a reshot from a later setup doesn't displace one from the find's own" {
   log = site_log("""
-    setup,S1,1.5,,,,,,
-    backsight,M1,1.5,0,90,20,,,
+    {setup_on_s1}
     find,bead-1,1.5,90,90,8,,,
     check,M1,1.5,0.3,90,20,,,
     reshot,bead-1,1.5,90.3,90,8.001,,,
@@ -869,16 +826,12 @@ test "a report in which no find is placed is just as if its reshots were finds" 
   expect report_lines(log).last() == footnote
 }
 
-// A log whose first row after this backsight is on line 8.
-fn backsight_log(rows: Str) -> Text {
-  site_log("setup,S1,1.5,,,,,,\nbacksight,M1,1.5,0,90,20,,,\n{rows}")
-}
-
 const fits_again = "this check misses, yet a later check fits again: "
   + "was the pole on the marker, and is that sound?"
 
 test "two checks that miss differently are doubtful, and no bump, if the next one fits" {
-  log = backsight_log("""
+  log = site_log("""
+    {setup_on_s1}
     check,M2,1.5,90,90,15.1,,,
     check,M2,1.5,90,90,15.08,,,
     check,M1,1.5,0,90,20,,,
@@ -891,7 +844,8 @@ test "two checks that miss differently are doubtful, and no bump, if the next on
 }
 
 test "checks that miss after a real bump are no bumps, if a later one fits that position" {
-  log = backsight_log("""
+  log = site_log("""
+    {setup_on_s1}
     check,M1,1.5,0.3,90,20,,,
     check,M2,1.5,90.3,90,15,,,
     check,M2,1.5,90.3,90,15.1,,,
@@ -911,7 +865,8 @@ test "checks that miss after a real bump are no bumps, if a later one fits that 
 }
 
 test "a misnamed check between two markers leaves a slide as one bump" {
-  log = backsight_log("""
+  log = site_log("""
+    {setup_on_s1}
     check,M1,1.5,359.7135,90,20,,,
     check,M1,1.5,180.5729,90,10,,,
     check,M3,1.5,180.5729,90,10,,,
@@ -931,7 +886,8 @@ test "a misnamed check between two markers leaves a slide as one bump" {
 }
 
 test "a misnamed check between two markers doesn't hide a large knock" {
-  log = backsight_log("""
+  log = site_log("""
+    {setup_on_s1}
     check,M1,1.5,15,90,20,,,
     check,M1,1.5,195,90,10,,,
     check,M2,1.5,105,90,15,,,
@@ -942,19 +898,6 @@ test "a misnamed check between two markers doesn't hide a large knock" {
     "1,11,,a,1.5,105,90,8,507.727,297.929,1012.400,corrected,508.000,300.000,1012.400,"
       + "moved for the bump",
   ]
-}
-
-// A log with a column for notes, whose first row after this backsight is on line 6.
-fn noted_log(rows: Str) -> Text {
-  """
-    kind,id,height,horizontal,zenith,distance,east,north,elevation,note
-    marker,S1,,,,,500,300,1012.4,
-    marker,M1,,,,,500,320,1012.4,
-    setup,S1,1.5,,,,,,,
-    backsight,M1,1.5,0,90,20,,,,
-    {rows}
-
-    """
 }
 
 test "a ditto mark with words after it swallows no reshot or free station" with scenarios {
@@ -974,9 +917,11 @@ test "a ditto mark with words after it swallows no reshot or free station" with 
     find,a,1.5,90,90,8,,,,
     """
   (rows, line) = each((reshot, 8), (free, 7))
+  opening = "setup,S1,1.5,,,,,,,\nbacksight,M1,1.5,0,90,20,,,,\n"
+  log = site_log(opening + rows, level_site[..2], extra_column: "note")
   stderr = "tripod: line {line}: a quote runs on into the next row: is it a ditto mark?\n"
   with_tool(() => {
-    expect run_command("--csv", input: noted_log(rows)) == CommandResult { exit_code: 1, stderr }
+    expect run_command("--csv", input: log) == CommandResult { exit_code: 1, stderr }
   })
 }
 
@@ -1002,7 +947,8 @@ test "checks on a marker whose fix was left out show no bump" {
 }
 
 test "a placed find passes on that its reshot's pole height was never checked" {
-  log = backsight_log("""
+  log = site_log("""
+    {setup_on_s1}
     find,a,1.5,90.3,90,8,,,
     check,M1,1.5,0.3,90,20,,,
     check,M2,1.5,90.3,90,15,,,
@@ -1047,8 +993,8 @@ test "a placed find gives whichever warning its reshot's own note does, in both 
         if next is some(marker) { crew.check(marker) }
 
         log = crew.log().replace("find,F2", "reshot,F1")
-        [find, reshot] = column(process(log, Options { log: none, csv: true }), "note")
-          else panic("there's a find and its reshot")
+        [find, reshot] =
+          column(output_of(log, :csv), "note") else panic("there's a find and its reshot")
         reasons = unchecked_reasons.filter(reason => reshot.contains(reason))
         expect find.cut_text("; reshot: ").1 == reasons.first()
         expect find.starts_with("placed by") and report_lines(log).any(line => line.ends_with(find))

@@ -1,4 +1,4 @@
-import ./field { Crew, Marker }
+import ./testing/field { Crew, Marker }
 
 fn findings(crew: Crew) -> Text {
   follow(crew.setups()[0], 10).map(footing => footing.finding.name).join(" ")

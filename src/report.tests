@@ -1,4 +1,4 @@
-import ./field { Crew, Marker }
+import ./testing/field { Crew, Marker }
 import ./review
 
 fn report_on(crew: Crew) -> Text { write(review.review_all(crew.setups(), 10), 10, :degrees) }

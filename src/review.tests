@@ -1,4 +1,4 @@
-import ./field { Crew, Event, Marker, Place, Pole, Spells, Target, View }
+import ./testing/field { Crew, Event, Marker, Place, Pole, Spells, Target, View }
 import ./movement { Finding }
 
 fn all_finds(crew: Crew) -> List<Find> {

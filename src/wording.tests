@@ -1,4 +1,4 @@
-import ./field { Crew }
+import ./testing/field { Crew }
 import ./review
 
 // The crew's backsight is on line 8.

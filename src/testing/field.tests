@@ -1,7 +1,7 @@
 // A crew in the field, for tests. It knows where everything really is, and writes the log that its
 // instrument would. Its arithmetic shares nothing with the program's.
-import ./setups { Setup }
-import ./survey_log
+import ../setups { Setup }
+import ../survey_log
 
 pub data Place { east: F64, north: F64, elevation: F64 }
 

@@ -1,9 +1,9 @@
 import ./testing/field { Crew, Marker, Spells }
-import ./review
+import ./testing/outcomes { reviews_of }
 
 // The crew's backsight is on line 8.
 fn story(crew: Crew, unit: AngleUnit = :degrees) -> List<Text> {
-  checks = review.review_all(crew.setups(), 10)[0].checks
+  checks = reviews_of(crew)[0].checks
   List.filled_by(checks.size, at => describe(checks, at, unit)).flat_map(lines => copy lines)
 }
 

@@ -2,7 +2,7 @@
 import csv
 import server/scenarios { CommandResult, run_command, start_command }
 import ./testing/diary { Diary, Step }
-import ./testing/field { Crew, Event, Marker, Pole }
+import ./testing/field { Crew, Events, Marker, Pole }
 import ./testing/logs { level_site, mound_site, setup_on_s1, site_log }
 import ./testing/output { column, csv_rows, footnote, last_find, report_lines }
 
@@ -139,8 +139,6 @@ test "a reshot with no find is reported before a wrong unit" with scenarios {
       == CommandResult { exit_code: 1, stderr }
   })
 }
-
-type Events = List<Event> where it.size <= 12
 
 // Each of these logs starts with a good backsight.
 test "a crew's log gives coordinates in its own unit alone, whatever else went wrong" (

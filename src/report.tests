@@ -1,7 +1,7 @@
 import ./testing/field { Crew, Marker }
-import ./review
+import ./testing/outcomes { reviews_of }
 
-fn report_on(crew: Crew) -> Text { write(review.review_all(crew.setups(), 10), 10, :degrees) }
+fn report_on(crew: Crew) -> Text { write(reviews_of(crew), 10, :degrees) }
 
 test "a log with no measurements has nothing in doubt" {
   expect report_on(Crew.unpacked()) == """

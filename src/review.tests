@@ -1,29 +1,6 @@
-import ./testing/field { Crew, Event, Marker, Place, Pole, Spells, Target, View }
-import ./movement { Finding }
-
-fn all_finds(crew: Crew) -> List<Find> {
-  review_all(crew.setups(), 10).flat_map(reviewed => reviewed.finds.flat_map(finds => copy finds))
-}
-
-// Whether the proposed position, or else the logged one, is where the find really lay.
-fn Find.is_at(self, place: Place, margin: F64 = 0.001) -> Bool {
-  is_same_place(@proposal?.point else @logged, place, margin)
-}
-
-fn is_same_place(point: Point, place: Place, margin: F64) -> Bool {
-  point.spot.east.is_near(place.east, margin)
-    and point.spot.north.is_near(place.north, margin)
-    and point.elevation.is_near(place.elevation, margin)
-}
-
-// Gives each find's status and caveat, and says if it ends up in the wrong place.
-fn verdicts(crew: Crew) -> List<Text> {
-  finds = all_finds(crew)
-  List.filled_by(finds.size, at => {
-    find = finds[at]
-    caveat = find.caveat.map(found => " {found.name}") else ""
-    "{find.status().name}{caveat}{if find.is_at(crew.finds[at]) { "" } else { " (misplaced)" }}"
-  })
+import ./testing/field { Crew, Event, Events, Marker, Pole, Spells, Target, View, dig, dig_on }
+import ./testing/outcomes {
+  all_checks, all_finds, is_at, is_same_place, lines_where, outcome, reviews_of, verdicts,
 }
 
 test "a bump leaves the finds before it good, around it doubtful and after it corrected" {
@@ -184,23 +161,6 @@ test "a second bump whose doubt reaches back past the first leaves its proposals
   expect verdicts(crew) == ["doubtful before_bad_check"]
 }
 
-// Each round has a find on either side of its event, and then checks two markers with a find
-// between.
-fn dig(events: [Event], wobble: F64) -> Crew { dig_on(Crew { ..Crew(), wobble }, events) }
-
-fn dig_on(take crew: Crew, events: [Event]) -> Crew {
-  for event in events {
-    crew.find()
-    crew.undergo(event)
-    crew.find()
-    crew.check(:wall)
-    crew.find()
-    crew.check(:rock)
-  }
-
-  crew
-}
-
 // Whether a bump moves a marker, as the instrument sees it, to where it was for an earlier crew.
 fn brings_marker_back(before: Crew, after: Crew, earlier: [Crew]) -> Bool {
   Marker.all.any(marker => {
@@ -233,7 +193,7 @@ test "a find that's called good or corrected is where it really lay" (events: Li
   finds = all_finds(crew)
   expect finds.size == crew.finds.size
   for at, find in finds {
-    if find.caveat is none { expect find.is_at(crew.finds[at], margin) }
+    if find.caveat is none { expect is_at(find, crew.finds[at], margin) }
   }
 }
 
@@ -253,7 +213,7 @@ test "a find between two bumps lay at one of the two positions that it's given" 
   finds = all_finds(crew)
   fallback = finds[3].fallback else panic("the first bump applies either way")
   expect is_same_place(fallback, crew.finds[3], 0.001)
-  expect finds[4].is_at(crew.finds[4])
+  expect is_at(finds[4], crew.finds[4])
   expect finds[0].fallback is none
 }
 
@@ -296,7 +256,7 @@ fn expect_true_positions(crew: Crew, margin: F64) {
     if find.caveat is not none { continue }
     assumes_a_turn = find.proposal?.bump is some(bump) and not bump.has_second_marker
     leeway = if assumes_a_turn { 3.0 * crew.slid_by_find[at] } else { 0.0 }
-    expect find.is_at(crew.finds[at], margin + leeway)
+    expect is_at(find, crew.finds[at], margin + leeway)
     expect (find.proposal?.point else find.logged).elevation.is_near(
       crew.finds[at].elevation,
       margin,
@@ -452,17 +412,6 @@ test "a tripod that sinks straight down as the pole is changed is taken for a wr
   crew.set_pole(1.3, 1.3)
   crew.find()
   expect verdicts(crew) == ["unchecked no_later_check (misplaced)"]
-}
-
-// Gives the last find's status, and how many millimetres it's put from where it really lay.
-// README.md quotes the trials that use this.
-fn outcome(crew: Crew) -> (Status, Int) {
-  at = crew.finds.size - 1
-  find = all_finds(crew)[at]
-  real = crew.finds[at]
-  point = find.proposal?.point else find.logged
-  sideways = point.spot.distance_to(Spot { east: real.east, north: real.north })
-  (find.status(), millimetres(sideways.hypot(point.elevation - real.elevation)))
 }
 
 test "checking two markers in a row shows a slide that one marker hides" {
@@ -630,10 +579,9 @@ test "misnamed checks move no find, if the tripod stood still" (
     }
   }
 
-  for at, find in all_finds(crew) { expect find.is_at(crew.finds[at]) }
+  for at, find in all_finds(crew) { expect is_at(find, crew.finds[at]) }
 }
 
-type Events = List<Event> where it.size <= 12
 type ExtraMarkers = List<Marker> where it.size <= 10
 
 test "a free station anywhere puts its good and corrected finds where they really lay" (
@@ -650,7 +598,7 @@ test "a free station anywhere puts its good and corrected finds where they reall
   crew = dig_on(crew, [Event.nothing] + without_returns(crew, events))
   expect all_finds(crew)[..3].all(find => find.status() == :good)
   for at, find in all_finds(crew) {
-    if find.caveat is none { expect find.is_at(crew.finds[at], margin) }
+    if find.caveat is none { expect is_at(find, crew.finds[at], margin) }
   }
 }
 
@@ -755,16 +703,6 @@ test "a wrong pole on most of the fixes goes into the instrument's elevation" {
   expect outcome(crew) == (:doubtful, 0)
 }
 
-fn all_checks(crew: Crew) -> List<Check> {
-  review_all(crew.setups(), 10).flat_map(reviewed => copy reviewed.checks)
-}
-
-fn lines_where(crew: Crew, is_wanted: fn(Finding) -> Bool) -> List<Int> {
-  all_checks(crew)
-    .filter(check => is_wanted(check.footing.finding))
-    .map(check => check.sighting.shot.line)
-}
-
 type FarMarker = Target where it != :near
 type LeanMillimetres = Int where 30 <= it <= 190
 
@@ -823,7 +761,7 @@ test "however the pole leans, sound checks afterwards leave just the real bumps"
   expect lines_where(crew, finding => finding == :bumped) == bumped
   expect lines_where(crew, finding => finding.is_off_marker()) == leaning
   for at, find in all_finds(crew) {
-    expect find.caveat is none and find.is_at(crew.finds[at], margin)
+    expect find.caveat is none and is_at(find, crew.finds[at], margin)
   }
 }
 
@@ -843,7 +781,7 @@ fn bumps_by_line(crew: Crew) -> List<(Int, Bump?)> {
 // be just as if those checks weren't there.
 fn expect_no_say(crew: Crew, lines: [Int]) {
   expect bumps_by_line(crew) == bumps_by_line(crew.without(lines))
-  for reviewed in review_all(crew.setups(), 10) {
+  for reviewed in reviews_of(crew) {
     for at, check in reviewed.checks {
       if not lines.has(check.sighting.shot.line) { continue }
       expect check.footing.finding.is_off_marker()

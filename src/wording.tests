@@ -1,9 +1,9 @@
 import ./testing/field { Crew }
-import ./review
+import ./testing/outcomes { reviews_of }
 
 // The crew's backsight is on line 8.
 fn first_note(crew: Crew) -> Text {
-  reviewed = review.review_all(crew.setups(), 10)[0]
+  reviewed = reviews_of(crew)[0]
   at = reviewed.finds.find_where(finds => not finds.is_empty()) else panic("there's no find")
   note(reviewed.finds[at][0], reviewed.checks, at)
 }

@@ -144,6 +144,8 @@ pub type Event =
   | knock
   | new_setup
 
+pub type Events = List<Event> where it.size <= 12
+
 pub fn Event.is_bump(self) -> Bool { self is :turn(_) | :slide(_) | :knock }
 
 pub fn Crew.undergo(edit self, event: Event) {
@@ -157,6 +159,23 @@ pub fn Crew.undergo(edit self, event: Event) {
     :new_setup => @set_up()
   }
 }
+
+// Works a round for each event. A round has a find on either side of its event, and then checks two
+// markers with a find between.
+pub fn dig_on(take crew: Crew, events: [Event]) -> Crew {
+  for event in events {
+    crew.find()
+    crew.undergo(event)
+    crew.find()
+    crew.check(:wall)
+    crew.find()
+    crew.check(:rock)
+  }
+
+  crew
+}
+
+pub fn dig(events: [Event], wobble: F64) -> Crew { dig_on(Crew { ..Crew(), wobble }, events) }
 
 // What may happen before one check. A blunder is a check that's metres from the marker it names.
 pub data Spell { new_pole: Pole?, sinks: Bool, turns: Bool, has_blunder: Bool, marker: Target }

@@ -1,4 +1,4 @@
-import ./testing/field { Crew, Marker, Spells }
+import ./testing/field { Crew, Marker, Spells, twin_of_wall }
 import ./testing/outcomes { reviews_of }
 
 // The crew's backsight is on line 8.
@@ -34,9 +34,8 @@ test "a bump may slide and sink the tripod too" {
 }
 
 test "a backsight at the wrong distance isn't called a bump" {
-  var crew = Crew()
-  crew.rows[3] = "marker,rock,,,,,1000,2020.05,100.5"
-  crew.rows[7] = crew.rows[7].replace("wall", "rock")
+  var crew = Crew.unpacked(mislisted: [(:wall, Marker.wall.place(north: 0.05))])
+  crew.set_up()
   expect story(crew)[..2] == [
     "The tripod didn't stand as the log says, by the time of line 8.",
     "  It was turned 0.000 degrees clockwise, and 50 mm off its station.",
@@ -124,9 +123,8 @@ test "each line of a story ends in one full stop or one question mark" (spells: 
 
 // These two are limits, which README.md tells the crew about.
 test "a misnamed backsight is told as a large bump" {
-  var crew = Crew()
-  crew.mistake_for_wall(bearing: 90.0)
-  crew.rows[7] = (crew.rows.pop() else panic("the check is last")).replace("check", "backsight")
+  var crew = Crew.unpacked()
+  crew.set_up(sighted: twin_of_wall(bearing: 90.0))
   for marker in [Marker.wall, :rock] { crew.check(marker) }
   expect story(crew) == [
     "The tripod was bumped between line 8 and line 9.",

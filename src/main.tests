@@ -986,11 +986,11 @@ test "a placed find gives whichever warning its reshot's own note does, in both 
         crew.bump(turn: 0.5)
         for marker in [Marker.wall, :rock] { crew.check(marker) }
         crew.undergo(:new_pole(pole))
-        crew.find()
+        crew.reshoot(1)
         crew.undergo(:new_pole(:usual))
         if next is some(marker) { crew.check(marker) }
 
-        log = crew.log().replace("find,F2", "reshot,F1")
+        log = crew.log()
         [find, reshot] =
           column(output_of(log, :csv), "note") else panic("there's a find and its reshot")
         reasons = unchecked_reasons.filter(reason => reshot.contains(reason))

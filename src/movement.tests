@@ -191,8 +191,7 @@ test "a misnamed check that's the right distance from a sound one doesn't take i
   if each(false, true) {
     crew.mistake_for_wall(bearing: 216.87)
   } else {
-    crew.check_peg(-15.0, -5.0)
-    crew.rows[crew.rows.size - 1] = crew.rows[crew.rows.size - 1].replace("peg9", "rock")
+    crew.misname(Marker.station.place(east: -15.0, north: -5.0), logged: :rock)
   }
 
   crew.check(:rock)
@@ -298,8 +297,7 @@ test "a check on a suspect marker that fits the earlier position undoes a bump" 
 test "a marker stays suspect after it fits, whatever spaces are around its id" {
   var crew = with_post_left_out()
   crew.check(:post)
-  crew.check(:post, slip: 0.05)
-  crew.rows[crew.rows.size - 1] = crew.rows[crew.rows.size - 1].replace("post", " post ")
+  crew.measure(:check, " post ", Marker.post.place(east: 0.05))
   expect later_findings(crew) == "steady suspect"
 }
 

@@ -1,4 +1,6 @@
+import ./main { output_of }
 import ./testing/field { Crew, Marker }
+import ./testing/logs { site_log }
 import ./testing/outcomes { reviews_of }
 
 fn report_on(crew: Crew) -> Text { write(reviews_of(crew), 10, :degrees) }
@@ -39,16 +41,15 @@ test "a find between two bumps is listed with the position that the first one gi
 }
 
 test "no control character in the log reaches the terminal" {
-  var crew = Crew()
-  crew.find()
-  crew.bump(turn: 0.3)
-  crew.check(:wall)
-  for edit row in crew.rows {
-    row = row.replace("station", "\u{1b}[2J").replace("F1", "\u{1b}[1A") + ",\u{1b}[0m"
-  }
-
-  crew.rows[0] = crew.rows[0].replace("\u{1b}[0m", "time")
-  expect not report_on(crew).contains("\u{1b}")
+  (station, find, time) = ("\u{1b}[2J", "\u{1b}[1A", "\u{1b}[0m")
+  rows = """
+    marker,{station},,,,,500,300,1012.4,{time}
+    setup,{station},1.5,,,,,,,{time}
+    backsight,M1,1.5,0,90,20,,,,{time}
+    find,{find},1.5,90,90,8,,,,{time}
+    check,M1,1.5,0.3,90,20,,,,{time}
+    """
+  expect not output_of(site_log(rows, extra_column: "time"), :report).contains("\u{1b}")
 }
 
 test "each check is shown with its miss and its verdict" {

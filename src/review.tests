@@ -1,4 +1,6 @@
-import ./testing/field { Crew, Event, Events, Marker, Pole, Spells, Target, View, dig, dig_on }
+import ./testing/field {
+  Crew, Event, Events, Marker, Pole, Spells, Target, View, dig, dig_on, twin_of_wall,
+}
 import ./testing/outcomes {
   all_checks, all_finds, is_at, is_same_place, lines_where, outcome, reviews_of, verdicts,
 }
@@ -220,7 +222,7 @@ test "a find between two bumps lay at one of the two positions that it's given" 
 test "what happens in other setups changes nothing" (earlier: List<Event>, later: List<Event>) {
   alone = dig([:nothing, :knock, :mistyped_pole(:long)], 0.0)
   before = dig(earlier, 0.0)
-  joined = Crew { rows: before.rows + alone.rows[1..] + dig(later, 0.0).rows[1..] }
+  joined = before.followed_by(alone).followed_by(dig(later, 0.0))
   expected = all_finds(alone)
   for at, find in all_finds(joined)[before.finds.size..][..expected.size] {
     expect Find { ..find, shot: expected[at].shot } == expected[at]
@@ -386,8 +388,8 @@ test "real bumps that bring the tripod back are taken for checks that were off t
 
 test "one disturbed marker is taken for a bump, if the next check fits both ways" {
   var crew = Crew()
-  crew.check_peg(20.0, 0.0)
-  crew.rows[crew.rows.size - 2] = "marker,peg8,,,,,1020.04,2000.04,100"
+  crew.list_marker("peg", Marker.station.place(east: 20.04, north: 0.04))
+  crew.measure(:check, "peg", Marker.station.place(east: 20.0))
   crew.find()
   crew.check(:wall)
   expect verdicts(crew) == ["corrected (misplaced)"]
@@ -443,9 +445,7 @@ test "a misnamed backsight goes unseen unless another marker is checked" {
   (checks_another, expected) =
     each((false, (Status.good, 17_029)), (true, (Status.doubtful, 17_029)))
   var crew = Crew()
-  crew.mistake_for_wall(bearing: 90.0)
-  edit row = crew.rows[crew.rows.size - 1]
-  row = row.replace("check", "backsight")
+  crew.measure(:backsight, "wall", twin_of_wall(bearing: 90.0))
   if checks_another { crew.check(:rock) }
   crew.find()
   crew.mistake_for_wall(bearing: 90.0)
@@ -609,13 +609,11 @@ test "a fix that's left out has no effect on any find" (extra: ExtraMarkers, eve
   for marker in markers[..blunder] { crew.fix(marker) }
   crew.set_pole(1.8, 1.3)
   crew.fix(:rock, slip: 0.5)
-  row = crew.rows.size - 1
+  left_out = crew.last_line()
   crew.set_pole(1.5, 1.5)
   for marker in markers[blunder..] { crew.fix(marker) }
   crew = dig_on(crew, events)
-  finds = all_finds(crew)
-  crew.rows[row] = ""
-  expect finds == all_finds(crew)
+  expect all_finds(crew) == all_finds(crew.without([left_out]))
 }
 
 // The pole is really 1.5 m high, whatever's typed.
@@ -676,9 +674,12 @@ test "two fixes can hide a disturbed marker, which a third shows" {
 }
 
 test "two fixes can hide swapped names, and outvote a third but not a fourth" {
-  var crew = Crew.free()
-  crew.rows[1] = "marker,wall,,,,,1000,2000,100.5"
-  crew.rows[2] = "marker,station,,,,,1000,2020,100"
+  // Each keeps its own elevation, or else the heights would give the swap away.
+  var crew = Crew.unpacked(mislisted: [
+    (:wall, Marker.wall.place(north: -20.0)),
+    (:station, Marker.station.place(north: 20.0)),
+  ])
+  crew.set_up_free()
   count = each(2..=4)
   for marker in [Marker.wall, :station, :rock, :post][..count] { crew.fix(marker) }
   crew.find()
@@ -740,7 +741,7 @@ test "however the pole leans, sound checks afterwards leave just the real bumps"
       is_knock = bout.mishap == :knock_on_two_markers
       crew.bump(turn: 2.0, east: if is_knock { 0.04 } else { 0.0 })
       crew.check(:wall)
-      bumped.push(crew.rows.size)
+      bumped.push(crew.last_line())
       if is_knock { crew.check(:rock) }
     }
 
@@ -750,7 +751,7 @@ test "however the pole leans, sound checks afterwards leave just the real bumps"
       }
 
       crew.lean(lean.marker, F64(lean.millimetres) / 1000.0, F64(lean.bearing))
-      leaning.push(crew.rows.size)
+      leaning.push(crew.last_line())
     }
 
     for marker in [Marker.wall, :rock, :post] { crew.check(marker) }
@@ -763,12 +764,6 @@ test "however the pole leans, sound checks afterwards leave just the real bumps"
   for at, find in all_finds(crew) {
     expect find.caveat is none and is_at(find, crew.finds[at], margin)
   }
-}
-
-fn Crew.without(self, lines: [Int]) -> Crew {
-  var crew = copy self
-  for line in lines { crew.rows[line - 1] = "" }
-  crew
 }
 
 fn bumps_by_line(crew: Crew) -> List<(Int, Bump?)> {
@@ -813,8 +808,8 @@ test "misnamed checks anywhere leave the bumps that the log gives without them" 
       :undergo(event) => crew.undergo(event)
       :large_knock => if crew.zero < 100.0 { crew.bump(turn: 15.0, east: 0.05) }
       :misname(slip) => {
-        crew.misname(slip.sighted, slip.logged)
-        misnamed.push(crew.rows.size)
+        crew.misname(slip.sighted.place(), slip.logged)
+        misnamed.push(crew.last_line())
         false_views.push(View { ..crew.view(slip.sighted), marker: slip.logged })
       }
     }
@@ -866,15 +861,13 @@ test "a disturbed marker whose fix was left out has no say in any bump" (
   metres = 0.05 + F64(millimetres) / 2000.0
   var crew = Crew.free(), disturbed = List<Int>()
   for marker in [Marker.wall, :rock, :station] { crew.fix(marker) }
-  crew.lean(:post, metres, F64(bearing))
-  edit fix = crew.rows[crew.rows.size - 1]
-  fix = fix.replace("check", "fix")
+  crew.measure(:fix, "post", Marker.post.towards(F64(bearing), metres))
   for errand in errands {
     match errand {
       :find => crew.find()
       :check(:post) => {
         crew.lean(:post, metres, F64(bearing))
-        disturbed.push(crew.rows.size)
+        disturbed.push(crew.last_line())
       }
       :check(marker) => crew.check(marker)
       :turn | :knock => {

@@ -15,6 +15,24 @@ pub table Marker | east: F64 | north: F64 | elevation: F64 {
 
 pub type Target = Marker where it != :station
 
+// Where a marker really is, or a place this many metres east and north of it.
+pub fn Marker.place(self, east: F64 = 0.0, north: F64 = 0.0) -> Place {
+  Place { east: @east + east, north: @north + north, elevation: @elevation }
+}
+
+// The place that's `metres` from a marker, towards this bearing.
+pub fn Marker.towards(self, bearing: F64, metres: F64) -> Place {
+  angle = bearing.to_radians()
+  @place(metres * angle.sin(), metres * angle.cos())
+}
+
+// Another marker at this bearing from the station, which is just as far and as high as the wall.
+pub fn twin_of_wall(bearing: F64) -> Place {
+  Place { ..Marker.station.towards(bearing, 20.0), elevation: Marker.wall.elevation }
+}
+
+pub type Kind = backsight | fix | check | find | reshot
+
 pub data Crew {
   rows: List<Text>,
   finds: List<Place> = [],
@@ -42,19 +60,29 @@ pub fn Crew.new() -> Crew {
   crew
 }
 
-pub fn Crew.unpacked() -> Crew {
-  header: List<Text> = ["kind,id,height,horizontal,zenith,distance,east,north,elevation"]
-  markers = Marker.all.map(m => "marker,{m.name},,,,,{m.east},{m.north},{m.elevation}")
-  Crew { rows: header + markers }
+// A crew that has only listed its markers. Any that are `mislisted` get those coordinates.
+pub fn Crew.unpacked(mislisted: [(Marker, Place)] = []) -> Crew {
+  var crew = Crew { rows: ["kind,id,height,horizontal,zenith,distance,east,north,elevation"] }
+  wrong_places = Map.of_pairs(mislisted)
+  for marker in Marker.all {
+    crew.list_marker(marker.name, wrong_places.get(marker) else marker.place())
+  }
+
+  crew
 }
 
-// The instrument's real height is always 1.55.
-pub fn Crew.set_up(edit self, typed_height: F64 = 1.55) {
+pub fn Crew.list_marker(edit self, id: Str, place: Place) {
+  @rows.push("marker,{id},,,,,{place.east},{place.north},{place.elevation}")
+}
+
+// The instrument's real height is always 1.55, and the backsight is always logged as the wall.
+pub fn Crew.set_up(edit self, typed_height: F64 = 1.55, sighted: Place = Marker.wall.place()) {
   @instrument = Place { east: 1000.0, north: 2000.0, elevation: 101.55 }
   @zero = 37.0
   @slid = 0.0
   @rows.push("setup,station,{typed_height},,,,,,")
-  @sight("backsight", :wall)
+  @measure(:backsight, "wall", sighted)
+  if sighted == Marker.wall.place() { @last_view = @view(:wall) }
 }
 
 // Stands the tripod on no marker, this far east and north of the station.
@@ -72,7 +100,7 @@ pub fn Crew.free() -> Crew {
   crew
 }
 
-pub fn Crew.fix(edit self, marker: Marker, slip: F64 = 0.0) { @sight("fix", marker, slip) }
+pub fn Crew.fix(edit self, marker: Marker, slip: F64 = 0.0) { @sight(:fix, marker, slip) }
 
 // `turn` is in degrees.
 pub fn Crew.bump(edit self, turn: F64 = 0.0, east: F64 = 0.0, north: F64 = 0.0, up: F64 = 0.0) {
@@ -89,43 +117,41 @@ pub fn Crew.set_pole(edit self, real: F64, typed: F64) {
 }
 
 // `slip` is how far east of the marker the pole stands.
-pub fn Crew.check(edit self, marker: Marker, slip: F64 = 0.0) { @sight("check", marker, slip) }
+pub fn Crew.check(edit self, marker: Marker, slip: F64 = 0.0) { @sight(:check, marker, slip) }
 
 // A check whose prism is `metres` from the marker, towards this bearing.
 pub fn Crew.lean(edit self, marker: Marker, metres: F64, bearing: F64) {
-  angle = bearing.to_radians()
-  east = marker.east + metres * angle.sin()
-  north = marker.north + metres * angle.cos()
-  @measure("check", marker.name, Place { east, north, elevation: marker.elevation })
+  @measure(:check, marker.name, marker.towards(bearing, metres))
 }
 
 // Lists a new marker, this far east and north of the station, and checks it.
 pub fn Crew.check_peg(edit self, east: F64, north: F64) {
   id = "peg{@rows.size}"
-  place = Place { east: 1000.0 + east, north: 2000.0 + north, elevation: 100.0 }
-  @rows.push("marker,{id},,,,,{place.east},{place.north},{place.elevation}")
-  @measure("check", id, place)
+  place = Marker.station.place(east, north)
+  @list_marker(id, place)
+  @measure(:check, id, place)
 }
 
-pub fn Crew.misname(edit self, sighted: Marker, logged: Marker) {
-  place = Place { east: sighted.east, north: sighted.north, elevation: sighted.elevation }
-  @measure("check", logged.name, place)
+pub fn Crew.misname(edit self, sighted: Place, logged: Marker) {
+  @measure(:check, logged.name, sighted)
 }
 
-// Sights another marker that's just as far away as the wall, and logs it as the wall.
-pub fn Crew.mistake_for_wall(edit self, bearing: F64) {
-  angle = bearing.to_radians()
-  east = 1000.0 + 20.0 * angle.sin()
-  @measure("check", "wall", Place { east, north: 2000.0 + 20.0 * angle.cos(), elevation: 100.5 })
-}
+pub fn Crew.mistake_for_wall(edit self, bearing: F64) { @misname(twin_of_wall(bearing), :wall) }
 
 // Each find is in a different place.
 pub fn Crew.find(edit self) {
   n = F64(@finds.size % 20)
   place = Place { east: 992.0 + 0.9 * n, north: 2009.0 - 0.2 * n, elevation: 98.0 - 0.05 * n }
+  @measure_find(:find, @finds.size + 1, place)
+}
+
+// Measures a find again. The first has the number 1.
+pub fn Crew.reshoot(edit self, number: Int) { @measure_find(:reshot, number, @finds[number - 1]) }
+
+fn Crew.measure_find(edit self, kind: Kind, number: Int, place: Place) {
   @finds.push(place)
   @slid_by_find.push(@slid)
-  @measure("find", "F{@finds.size}", place)
+  @measure(kind, "F{number}", place)
 }
 
 pub table Pole | height: F64 {
@@ -209,6 +235,20 @@ pub fn Crew.end_spell(edit self, spell: Spell) {
 
 pub fn Crew.log(self) -> Text { @rows.join("\n") + "\n" }
 
+pub fn Crew.last_line(self) -> Int { @rows.size }
+
+// The same crew, if it had left these lines of its log blank.
+pub fn Crew.without(self, lines: [Int]) -> Crew {
+  var crew = copy self
+  for line in lines { crew.rows[line - 1] = "" }
+  crew
+}
+
+// The same crew, if another had carried on in its log.
+pub fn Crew.followed_by(self, other: Crew) -> Crew {
+  Crew { ..self, rows: @rows + other.rows[1..] }
+}
+
 pub fn Crew.setups(self) -> List<Setup> { setups.split(survey_log.read(@log(), :degrees), 10) }
 
 // How far a spot really is from the instrument, on the level.
@@ -237,13 +277,13 @@ pub fn View.agrees_with(self, other: View) -> Bool {
   seen.is_near(real, 0.021)
 }
 
-fn Crew.sight(edit self, kind: Str, marker: Marker, slip: F64 = 0.0) {
-  place = Place { east: marker.east + slip, north: marker.north, elevation: marker.elevation }
-  @measure(kind, marker.name, place)
+fn Crew.sight(edit self, kind: Kind, marker: Marker, slip: F64) {
+  @measure(kind, marker.name, marker.place(east: slip))
   if slip == 0.0 { @last_view = @view(marker) }
 }
 
-fn Crew.measure(edit self, kind: Str, id: Str, place: Place) {
+// Sights the pole on this place, and logs that under any kind and id.
+pub fn Crew.measure(edit self, kind: Kind, id: Str, place: Place) {
   row = F64(@rows.size)
   east = place.east - @instrument.east + @wobble * (row * 1.7).sin()
   north = place.north - @instrument.north + @wobble * (row * 2.9).sin()
@@ -253,6 +293,6 @@ fn Crew.measure(edit self, kind: Str, id: Str, place: Place) {
   zenith = (up / distance).acos().to_degrees()
   scale = @full_circle / 360.0
   angles = "{(horizontal * scale).to_fixed(4)},{(zenith * scale).to_fixed(4)}"
-  @rows.push("{kind},{id},{@typed_pole.to_fixed(3)},{angles},{distance.to_fixed(4)},,,")
-  @elevation_by_line[@rows.size] = @instrument.elevation
+  @rows.push("{kind.name},{id},{@typed_pole.to_fixed(3)},{angles},{distance.to_fixed(4)},,,")
+  @elevation_by_line[@last_line()] = @instrument.elevation
 }

@@ -1,5 +1,5 @@
 import ./testing/field {
-  Crew, Event, Events, Marker, Pole, Spells, Target, View, dig, dig_on, twin_of_wall,
+  Action, Crew, Event, Events, Marker, Pole, Spells, Target, View, dig, dig_on, twin_of_wall,
 }
 import ./testing/outcomes {
   all_checks, all_finds, is_at, is_same_place, lines_where, outcome, reviews_of, verdicts,
@@ -499,19 +499,9 @@ test "two pole heights that are equally wrong are taken for a sinking, until a t
   expect outcome(crew) == (:doubtful, 0)
 }
 
-type Step = find | check(Marker) | slip(Marker) | undergo(Event)
-
-test "any order of work gets a verdict for every find" (steps: List<Step>) {
+test "any order of work gets a verdict for every find" (actions: List<Action>) {
   var crew = Crew()
-  for step in steps {
-    match step {
-      :find => crew.find()
-      :check(marker) => crew.check(marker)
-      :slip(marker) => crew.check(marker, slip: 0.05)
-      :undergo(event) => crew.undergo(event)
-    }
-  }
-
+  for action in actions { crew.perform(action) }
   expect all_finds(crew).map(find => find.shot.id)
     == List.filled_by(crew.finds.size, at => "F{at + 1}")
 }
@@ -561,22 +551,15 @@ test "a misnamed marker at the right distance isn't taken for a turn" {
   expect verdicts(crew) == ["doubtful after_bad_check"]
 }
 
-// Two markers that are nearer together than this look just like a turn.
-type Bearing = Int where 11 <= it <= 349
+type WorkOrTwin = Action where it.is_sound_work() or it is :mistake_for_wall(_)
 
-type Chore = find | check(Target) | misname
-
-test "misnamed checks move no find, if the tripod stood still" (
-  chores: List<Chore>,
-  bearing: Bearing,
-) {
+test "misnamed checks move no find, if the tripod stood still" (actions: List<WorkOrTwin>) {
+  has_one_twin = each(true, false)
+  first_mistake = actions.first_where(action => not action.is_sound_work())
   var crew = Crew()
-  for chore in chores {
-    match chore {
-      :find => crew.find()
-      :check(marker) => crew.check(marker)
-      :misname => crew.mistake_for_wall(F64(bearing))
-    }
+  for action in actions {
+    repeats_first = has_one_twin and not action.is_sound_work()
+    crew.perform(if repeats_first and first_mistake is some(first) { first } else { action })
   }
 
   for at, find in all_finds(crew) { expect is_at(find, crew.finds[at]) }
@@ -785,33 +768,26 @@ fn expect_no_say(crew: Crew, lines: [Int]) {
   }
 }
 
-data Misnaming { sighted: Target, logged: Target } where sighted != logged
-
-type Task = find | check(Target) | undergo(Event) | large_knock | misname(Misnaming)
+type WorkOrMisnaming = Action
+  where it.is_sound_work() or it is :undergo(_) | :large_knock | :misname(_)
 
 // README.md gives ten misnamed checks in a row as the limit.
-type Tasks = List<Task> where it.size <= 40 and it.count(task => task is :misname(_)) <= 10
+type MisnamedWork = List<WorkOrMisnaming>
+  where it.size <= 40 and it.count(action => action is :misname(_)) <= 10
 
-// The knocks stay short of 110 degrees, where the post would look just like the rock. A misnamed
-// check that happens to be the right distance from another can look just like a tripod that was
-// carried off, so movement.tests has those.
-test "misnamed checks anywhere leave the bumps that the log gives without them" (tasks: Tasks) {
+// A misnamed check that happens to be the right distance from another can look just like a tripod
+// that was carried off, so movement.tests has those.
+test "misnamed checks anywhere leave the bumps that the log gives without them" (
+  actions: MisnamedWork,
+) {
   var crew = Crew { ..Crew(), wobble: each(0.0, 0.001) }, misnamed = List<Int>()
   var views = List<View>(), false_views = List<View>()
-  for task in tasks {
-    match task {
-      :find => crew.find()
-      :check(marker) => {
-        crew.check(marker)
-        views.push(crew.view(marker))
-      }
-      :undergo(event) => crew.undergo(event)
-      :large_knock => if crew.zero < 100.0 { crew.bump(turn: 15.0, east: 0.05) }
-      :misname(slip) => {
-        crew.misname(slip.sighted.place(), slip.logged)
-        misnamed.push(crew.last_line())
-        false_views.push(View { ..crew.view(slip.sighted), marker: slip.logged })
-      }
+  for action in actions {
+    crew.perform(action)
+    if action is :check(marker) { views.push(crew.view(marker)) }
+    if action is :misname(mistake) {
+      misnamed.push(crew.last_line())
+      false_views.push(View { ..crew.view(mistake.sighted), marker: mistake.logged })
     }
   }
 
@@ -847,33 +823,26 @@ test "a real bump that happens to undo a second marker leaves the correction's a
   expect all_finds(crew)[0].proposal?.bump?.has_second_marker == false
 }
 
+type WorkOrTurn = Action where it.is_sound_work() or it is :turn_and_check(_)
+type TurnedWork = List<WorkOrTurn> where it.size <= 40
+
 // The post is disturbed, and is checked at any time among the sound markers. The real bumps are all
 // large turns, so that none of them can hide that.
-type Errand = find | check(Target) | turn | knock
-
-type Errands = List<Errand> where it.size <= 40
-
 test "a disturbed marker whose fix was left out has no say in any bump" (
-  errands: Errands,
+  actions: TurnedWork,
   millimetres: LeanMillimetres,
   bearing: u16,
 ) {
-  metres = 0.05 + F64(millimetres) / 2000.0
+  post = Marker.post.towards(F64(bearing), metres: 0.05 + F64(millimetres) / 2000.0)
   var crew = Crew.free(), disturbed = List<Int>()
   for marker in [Marker.wall, :rock, :station] { crew.fix(marker) }
-  crew.measure(:fix, "post", Marker.post.towards(F64(bearing), metres))
-  for errand in errands {
-    match errand {
-      :find => crew.find()
-      :check(:post) => {
-        crew.lean(:post, metres, F64(bearing))
-        disturbed.push(crew.last_line())
-      }
-      :check(marker) => crew.check(marker)
-      :turn | :knock => {
-        crew.bump(turn: if errand == :turn { 2.0 } else { 15.0 })
-        crew.check(:wall)
-      }
+  crew.measure(:fix, "post", post)
+  for action in actions {
+    if action == :check(:post) {
+      crew.measure(:check, "post", post)
+      disturbed.push(crew.last_line())
+    } else {
+      crew.perform(action)
     }
   }
 

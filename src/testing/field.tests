@@ -203,6 +203,42 @@ pub fn dig_on(take crew: Crew, events: [Event]) -> Crew {
 
 pub fn dig(events: [Event], wobble: F64) -> Crew { dig_on(Crew { ..Crew(), wobble }, events) }
 
+// Two markers that are nearer together than this look just like a turn.
+pub type TwinBearing = Int where 11 <= it <= 349
+
+pub data Misnaming { sighted: Target, logged: Target } where sighted != logged
+
+// One thing that a crew with no routine may do next. A test that's about just some of these draws
+// them by a `where`.
+pub type Action =
+  | find
+  | check(Marker)
+  | slip(Marker)
+  | misname(Misnaming)
+  | mistake_for_wall(TwinBearing)
+  | undergo(Event)
+  | large_knock
+  | turn_and_check(is_large: Bool)
+
+pub fn Action.is_sound_work(self) -> Bool { self is :find | :check(_) and self != :check(:station) }
+
+pub fn Crew.perform(edit self, action: Action) {
+  match action {
+    :find => @find()
+    :check(marker) => @check(marker)
+    :slip(marker) => @check(marker, slip: 0.05)
+    :misname(mistake) => @misname(mistake.sighted.place(), mistake.logged)
+    :mistake_for_wall(bearing) => @mistake_for_wall(F64(bearing))
+    :undergo(event) => @undergo(event)
+    // The knocks stay short of 110 degrees, where the post would look just like the rock.
+    :large_knock => if @zero < 100.0 { @bump(turn: 15.0, east: 0.05) }
+    :turn_and_check(is_large) => {
+      @bump(turn: if is_large { 15.0 } else { 2.0 })
+      @check(:wall)
+    }
+  }
+}
+
 // What may happen before one check. A blunder is a check that's metres from the marker it names.
 pub data Spell { new_pole: Pole?, sinks: Bool, turns: Bool, has_blunder: Bool, marker: Target }
 

@@ -1,11 +1,6 @@
-import ./testing/field { Crew, Marker, Spells, twin_of_wall }
-import ./testing/outcomes { reviews_of }
-
 // The crew's backsight is on line 8.
-fn story(crew: Crew, unit: AngleUnit = :degrees) -> List<Text> {
-  checks = reviews_of(crew)[0].checks
-  List.filled_by(checks.size, at => describe(checks, at, unit)).flat_map(lines => copy lines)
-}
+import ./testing/field { Crew, Marker, Spells }
+import ./testing/outcomes { story }
 
 test "a bump is dated from the last check that could have shown it" {
   var crew = Crew()
@@ -119,24 +114,4 @@ test "each line of a story ends in one full stop or one question mark" (spells: 
     expect last is '.' | '?'
     expect before.is_letter() or before.is_digit()
   }
-}
-
-// These two are limits, which README.md tells the crew about.
-test "a misnamed backsight is told as a large bump" {
-  var crew = Crew.unpacked()
-  crew.set_up(sighted: twin_of_wall(bearing: 90.0))
-  for marker in [Marker.wall, :rock] { crew.check(marker) }
-  expect story(crew) == [
-    "The tripod was bumped between line 8 and line 9.",
-    "  It turned 90.000 degrees clockwise and slid 0 mm.",
-  ]
-}
-
-test "a lean between the first two markers that show a slide is told as two more bumps" {
-  var crew = Crew()
-  crew.bump(east: 0.1)
-  crew.check(:wall)
-  crew.check(:rock, slip: 0.08)
-  crew.check(:rock)
-  expect story(crew).count(line => line.starts_with("The tripod was bumped")) == 3
 }

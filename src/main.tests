@@ -31,7 +31,7 @@ const bumped_log = """
 
   """
 
-fn with_tool(scene: fn()) {
+pub fn with_tool(scene: fn()) {
   scenarios.run(main, autostart: false, files: [("log.csv", bumped_log)], scene)
 }
 

@@ -1,8 +1,9 @@
 import ./testing/field {
-  Action, Crew, Event, Events, Marker, Pole, Spells, Target, View, dig, dig_on, twin_of_wall,
+  Action, Crew, Event, Events, LeanMillimetres, Marker, Pole, Spells, Target, View,
+  brings_marker_back, dig, dig_on, without_returns,
 }
 import ./testing/outcomes {
-  all_checks, all_finds, is_at, is_same_place, lines_where, outcome, reviews_of, verdicts,
+  all_finds, bumps_by_line, expect_no_say, is_at, is_same_place, lines_where, outcome, verdicts,
 }
 
 test "a bump leaves the finds before it good, around it doubtful and after it corrected" {
@@ -161,32 +162,6 @@ test "a second bump whose doubt reaches back past the first leaves its proposals
   crew.check_peg(9.9, 20.0)            // This is too near the wall to fit one position with it.
   crew.check(:post)
   expect verdicts(crew) == ["doubtful before_bad_check"]
-}
-
-// Whether a bump moves a marker, as the instrument sees it, to where it was for an earlier crew.
-fn brings_marker_back(before: Crew, after: Crew, earlier: [Crew]) -> Bool {
-  Marker.all.any(marker => {
-    seen = after.view(marker)
-    not seen.agrees_with(before.view(marker))
-      and earlier.any(crew => seen.agrees_with(crew.view(marker)))
-  })
-}
-
-// Leaves out each bump that brings a marker back, since the checks then say that the tripod never
-// moved.
-fn without_returns(take crew: Crew, events: [Event]) -> List<Event> {
-  var kept = List<Event>(), before_bumps = List<Crew>()
-  for event in events {
-    var changed = copy crew
-    changed.undergo(event)
-    if event.is_bump() and brings_marker_back(crew, changed, before_bumps) { continue }
-    if event.is_bump() { before_bumps.push(crew) }
-    if event == :new_setup { before_bumps.clear() }
-    kept.push(event)
-    crew = changed
-  }
-
-  kept
 }
 
 test "a find that's called good or corrected is where it really lay" (events: List<Event>) {
@@ -369,136 +344,6 @@ test "a later check on a far marker clears a find, unless a bump comes first" {
   expect verdicts(crew) == [expected]
 }
 
-// The next five are limits of the method, which README.md tells the crew about.
-test "two bumps that one position fits are taken for one" {
-  var crew = Crew()
-  crew.bump(turn: 0.4)
-  crew.check(:rock)
-  crew.find()
-  crew.bump(north: -0.05)
-  crew.check(:post)
-  expect verdicts(crew) == ["corrected (misplaced)"]
-}
-
-test "real bumps that bring the tripod back are taken for checks that were off their markers" {
-  crew = dig([:turn(true), :turn(true), :turn(true)] + List.filled(4, Event.turn(false)), 0.0)
-  expect lines_where(crew, finding => finding == :bumped).is_empty()
-  expect all_finds(crew)[..20].all(find => find.status() == :doubtful and find.proposal is none)
-}
-
-test "one disturbed marker is taken for a bump, if the next check fits both ways" {
-  var crew = Crew()
-  crew.list_marker("peg", Marker.station.place(east: 20.04, north: 0.04))
-  crew.measure(:check, "peg", Marker.station.place(east: 20.0))
-  crew.find()
-  crew.check(:wall)
-  expect verdicts(crew) == ["corrected (misplaced)"]
-}
-
-test "a slide and a turn that cancel out on the only marker go unseen" {
-  var crew = Crew()
-  crew.bump(east: 0.04)
-  if each(false, true) { crew.check(:wall) }
-  crew.bump(turn: -0.115)
-  crew.check(:wall)
-  crew.find()
-  crew.check(:wall)
-  expect verdicts(crew) == ["good (misplaced)"]
-}
-
-test "a tripod that sinks straight down as the pole is changed is taken for a wrong pole" {
-  var crew = Crew()
-  crew.bump(up: -0.03)
-  crew.set_pole(2.0, 2.0)
-  crew.check(:wall)
-  crew.set_pole(1.3, 1.3)
-  crew.find()
-  expect verdicts(crew) == ["unchecked no_later_check (misplaced)"]
-}
-
-test "checking two markers in a row shows a slide that one marker hides" {
-  (turn, markers, expected) = each(
-    (0.0, [Marker.wall, :wall], (Status.corrected, 27)),
-    (0.0, [Marker.wall, :rock], (Status.corrected, 0)),
-    (-0.115, [Marker.wall, :wall], (Status.good, 27)),
-    (-0.115, [Marker.wall, :rock], (Status.doubtful, 27)),
-  )
-
-  var crew = Crew()
-  crew.bump(turn, east: 0.04)
-  for marker in markers { crew.check(marker) }
-  crew.find()
-  for marker in markers { crew.check(marker) }
-  expect outcome(crew) == expected
-}
-
-test "a second marker shows that a slight turn was a misnamed marker" {
-  var crew = Crew()
-  crew.mistake_for_wall(bearing: 9.9)
-  crew.find()
-  expect outcome(crew) == (:corrected, 2078)
-  crew.check(:rock)
-  expect outcome(crew) == (:doubtful, 0)
-}
-
-test "a misnamed backsight goes unseen unless another marker is checked" {
-  (checks_another, expected) =
-    each((false, (Status.good, 17_029)), (true, (Status.doubtful, 17_029)))
-  var crew = Crew()
-  crew.measure(:backsight, "wall", twin_of_wall(bearing: 90.0))
-  if checks_another { crew.check(:rock) }
-  crew.find()
-  crew.mistake_for_wall(bearing: 90.0)
-  expect outcome(crew) == expected
-}
-
-test "a pole that's raised only for the last check moves the later finds by that much" {
-  var crew = Crew()
-  crew.set_pole(1.8, 1.5)
-  crew.check(:wall)
-  crew.set_pole(1.5, 1.5)
-  crew.find()
-  expect outcome(crew) == (:corrected, 300)
-  crew.check(:wall)
-  expect outcome(crew) == (:doubtful, 300)
-}
-
-test "a pole that's raised only for a find goes unseen unless its height is typed" {
-  (typed, expected) = each((1.5, (Status.good, 300)), (1.8, (Status.unchecked, 0)))
-  var crew = Crew()
-  crew.set_pole(1.8, typed)
-  crew.find()
-  crew.set_pole(1.5, 1.5)
-  crew.check(:wall)
-  expect outcome(crew) == expected
-}
-
-test "a check with another pole height shows that a wrong pole was a sinking" {
-  var crew = Crew()
-  crew.bump(up: -0.03)
-  crew.set_pole(2.0, 2.0)
-  crew.check(:wall)
-  crew.set_pole(1.3, 1.3)
-  crew.find()
-  expect outcome(crew) == (:unchecked, 30)
-  crew.check(:wall)
-  expect outcome(crew) == (:corrected, 0)
-}
-
-test "two pole heights that are equally wrong are taken for a sinking, until a third is checked" {
-  var crew = Crew()
-  for typed in [1.3, 2.0] {
-    crew.set_pole(typed + 0.05, typed)
-    crew.check(:wall)
-  }
-
-  crew.set_pole(1.5, 1.5)
-  crew.find()
-  expect outcome(crew) == (:corrected, 50)
-  crew.check(:wall)
-  expect outcome(crew) == (:doubtful, 0)
-}
-
 test "any order of work gets a verdict for every find" (actions: List<Action>) {
   var crew = Crew()
   for action in actions { crew.perform(action) }
@@ -644,51 +489,7 @@ test "a mistyped pole on the first fix is the pole's, as on a backsight" {
   expect verdicts(dig_on(crew, [Event.nothing])) == ["good", "good", "good"]
 }
 
-// The next three are limits of a free station, which README.md quotes.
-test "two fixes can hide a disturbed marker, which a third shows" {
-  (has_third, expected) = each((false, Status.good), (true, Status.doubtful))
-  var crew = Crew.free()
-  crew.fix(:wall, slip: 0.1)
-  crew.fix(:station)
-  if has_third { crew.fix(:rock) }
-  crew.find()
-  if has_third { crew.check(:rock) } else { crew.check(:wall, slip: 0.1) }
-  expect outcome(crew) == (expected, 60)
-}
-
-test "two fixes can hide swapped names, and outvote a third but not a fourth" {
-  // Each keeps its own elevation, or else the heights would give the swap away.
-  var crew = Crew.unpacked(mislisted: [
-    (:wall, Marker.wall.place(north: -20.0)),
-    (:station, Marker.station.place(north: 20.0)),
-  ])
-  crew.set_up_free()
-  count = each(2..=4)
-  for marker in [Marker.wall, :station, :rock, :post][..count] { crew.fix(marker) }
-  crew.find()
-  crew.check(:wall)
-  :free(fixed) = crew.setups()[0].stand else panic("the station is free")
-  expect (fixed.left_out == 2) == (count == 3)
-  if count == 4 {
-    expect outcome(crew).0 == :doubtful
-  } else {
-    expect outcome(crew) == (:good, 16_125)
-  }
-}
-
-test "a wrong pole on most of the fixes goes into the instrument's elevation" {
-  var crew = Crew.free()
-  crew.set_pole(1.8, 1.5)
-  for marker in [Marker.wall, :rock, :post] { crew.fix(marker) }
-  crew.set_pole(2.0, 2.0)
-  crew.find()
-  expect outcome(crew) == (:unchecked, 300)
-  crew.check(:wall)
-  expect outcome(crew) == (:doubtful, 0)
-}
-
 type FarMarker = Target where it != :near
-type LeanMillimetres = Int where 30 <= it <= 190
 
 data Lean { marker: FarMarker, millimetres: LeanMillimetres, bearing: u16 }
 
@@ -746,25 +547,6 @@ test "however the pole leans, sound checks afterwards leave just the real bumps"
   expect lines_where(crew, finding => finding.is_off_marker()) == leaning
   for at, find in all_finds(crew) {
     expect find.caveat is none and is_at(find, crew.finds[at], margin)
-  }
-}
-
-fn bumps_by_line(crew: Crew) -> List<(Int, Bump?)> {
-  all_checks(crew)
-    .filter(check => check.footing.finding == :bumped)
-    .map(check => (check.sighting.shot.line, check.footing.bump))
-}
-
-// Expects the checks on these lines to be doubtful, with the finds on both sides, and the bumps to
-// be just as if those checks weren't there.
-fn expect_no_say(crew: Crew, lines: [Int]) {
-  expect bumps_by_line(crew) == bumps_by_line(crew.without(lines))
-  for reviewed in reviews_of(crew) {
-    for at, check in reviewed.checks {
-      if not lines.has(check.sighting.shot.line) { continue }
-      expect check.footing.finding.is_off_marker()
-      expect (reviewed.finds[at - 1] + reviewed.finds[at]).all(find => find.status() == :doubtful)
-    }
   }
 }
 

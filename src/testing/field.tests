@@ -119,6 +119,8 @@ pub fn Crew.set_pole(edit self, real: F64, typed: F64) {
 // `slip` is how far east of the marker the pole stands.
 pub fn Crew.check(edit self, marker: Marker, slip: F64 = 0.0) { @sight(:check, marker, slip) }
 
+pub type LeanMillimetres = Int where 30 <= it <= 190
+
 // A check whose prism is `metres` from the marker, towards this bearing.
 pub fn Crew.lean(edit self, marker: Marker, metres: F64, bearing: F64) {
   @measure(:check, marker.name, marker.towards(bearing, metres))
@@ -202,6 +204,32 @@ pub fn dig_on(take crew: Crew, events: [Event]) -> Crew {
 }
 
 pub fn dig(events: [Event], wobble: F64) -> Crew { dig_on(Crew { ..Crew(), wobble }, events) }
+
+// Whether a bump moves a marker, as the instrument sees it, to where it was for an earlier crew.
+pub fn brings_marker_back(before: Crew, after: Crew, earlier: [Crew]) -> Bool {
+  Marker.all.any(marker => {
+    seen = after.view(marker)
+    not seen.agrees_with(before.view(marker))
+      and earlier.any(crew => seen.agrees_with(crew.view(marker)))
+  })
+}
+
+// Leaves out each bump that brings a marker back, since the checks then say that the tripod never
+// moved.
+pub fn without_returns(take crew: Crew, events: [Event]) -> List<Event> {
+  var kept = List<Event>(), before_bumps = List<Crew>()
+  for event in events {
+    var changed = copy crew
+    changed.undergo(event)
+    if event.is_bump() and brings_marker_back(crew, changed, before_bumps) { continue }
+    if event.is_bump() { before_bumps.push(crew) }
+    if event == :new_setup { before_bumps.clear() }
+    kept.push(event)
+    crew = changed
+  }
+
+  kept
+}
 
 // Two markers that are nearer together than this look just like a turn.
 pub type TwinBearing = Int where 11 <= it <= 349

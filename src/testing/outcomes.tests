@@ -1,7 +1,9 @@
 // What the program makes of a crew's log, and how that compares with what really happened.
+import ../faults
 import ../geometry { Point, Spot, millimetres }
-import ../movement { Finding }
+import ../movement { Bump, Finding }
 import ../review { Check, Find, Review, Status }
+import ../survey_log { AngleUnit }
 import ./field { Crew, Place }
 
 pub fn reviews_of(crew: Crew) -> List<Review> { review.review_all(crew.setups(), 10) }
@@ -49,4 +51,29 @@ pub fn outcome(crew: Crew) -> (Status, Int) {
   point = find.proposal?.point else find.logged
   sideways = point.spot.distance_to(Spot { east: real.east, north: real.north })
   (find.status(), millimetres(sideways.hypot(point.elevation - real.elevation)))
+}
+
+// What the report tells of the first setup.
+pub fn story(crew: Crew, unit: AngleUnit = :degrees) -> List<Text> {
+  checks = reviews_of(crew)[0].checks
+  List.filled_by(checks.size, at => faults.describe(checks, at, unit)).flat_map(lines => copy lines)
+}
+
+pub fn bumps_by_line(crew: Crew) -> List<(Int, Bump?)> {
+  all_checks(crew)
+    .filter(check => check.footing.finding == :bumped)
+    .map(check => (check.sighting.shot.line, check.footing.bump))
+}
+
+// Expects the checks on these lines to be doubtful, with the finds on both sides, and the bumps to
+// be just as if those checks weren't there.
+pub fn expect_no_say(crew: Crew, lines: [Int]) {
+  expect bumps_by_line(crew) == bumps_by_line(crew.without(lines))
+  for reviewed in reviews_of(crew) {
+    for at, check in reviewed.checks {
+      if not lines.has(check.sighting.shot.line) { continue }
+      expect check.footing.finding.is_off_marker()
+      expect (reviewed.finds[at - 1] + reviewed.finds[at]).all(find => find.status() == :doubtful)
+    }
+  }
 }

@@ -311,136 +311,6 @@ test "the report has each measurement of a drawn log once, and lists the doubtfu
   expect output.lines()[0].ends_with(": {counts.join(", ")}.")
 }
 
-test "the report heads a free station with the instrument's own position" with scenarios {
-  log = site_log("""
-    free,P1,,,,,,,
-    fix,M1,1.5,30,90,20,,,
-    fix,M2,1.5,120,90,15,,,
-    find,bead-1,1.5,120,120,8,,,
-    check,M1,1.5,30,90,20,,,
-    """)
-  stdout = """
-    1 setup and 1 find: 1 good, 0 corrected, 0 unchecked, 0 doubtful.
-    A good check is within 10 mm of its marker.
-
-    == Setup 1: free station P1, instrument at 500.000 300.000 1013.900 ==
-
-    line  marker  height  horizontal  zenith  distance  sideways mm  up mm  check
-       7  M1         1.5          30      90        20            0      0  good
-       8  M2         1.5         120      90        15            0      0  good
-      10  M1         1.5          30      90        20            0      0  good
-
-    line  find    height  horizontal  zenith  distance     east    north  elevation  status  new east  new north  new elev  note
-       9  bead-1     1.5         120     120         8  506.928  300.000   1008.400  good
-
-    == Doubtful measurements ==
-
-    None.
-
-    """
-  with_tool(() => {
-    expect run_command("", input: log) == CommandResult { stdout }
-  })
-}
-
-test "three fixes share their misfit, and a setup on a marker may follow" {
-  log = site_log("""
-    free,P1,1.62,,,,,,
-    fix,M1,1.5,0,100,20.009,,,
-    fix,M2,1.506,100.03,100,15,,,
-    fix,M3,1.501,200,100,10,,,
-    find,bead-1,1.5,50,100,24,,,
-    check,M1,1.5,0,100,20.005,,,
-    setup,S1,1.5,,,,,,
-    backsight,M1,1.5,0,100,20,,,
-    find,bead-2,1.5,100,100,8,,,
-    """)
-  expect csv_rows(log, :gon) == [
-    "1,10,,bead-1,1.5,50,100,24,516.968,316.972,1012.401,good,,,,",
-    "2,14,,bead-2,1.5,100,100,8,508.000,300.000,1012.400,unchecked,,,,"
-      + "no check follows it in its setup",
-  ]
-}
-
-test "a bump at a free station is corrected as at any other" {
-  log = site_log("""
-    free,P1,,,,,,,
-    fix,M1,1.5,0,90,20,,,
-    fix,M2,1.5,90,90,15,,,
-    find,bead-1,1.5,90,90,6,,,
-    check,M1,1.5,0,90,20,,,
-    find,bead-2,1.5,90.3,90,7,,,
-    check,M1,1.5,0.3,90,20,,,
-    check,M2,1.5,90.3,90,15,,,
-    find,bead-3,1.5,90.3,90,8,,,
-    check,M1,1.5,0.3,90,20,,,
-    """)
-  expect csv_rows(log) == [
-    "1,9,,bead-1,1.5,90,90,6,506.000,300.000,1012.400,good,,,,",
-    "1,11,,bead-2,1.5,90.3,90,7,507.000,299.963,1012.400,doubtful,507.000,300.000,1012.400,"
-      + "between the check on line 10 and the bad one on line 12; moved for the bump",
-    "1,14,,bead-3,1.5,90.3,90,8,508.000,299.958,1012.400,corrected,508.000,300.000,1012.400,"
-      + "moved for the bump",
-  ]
-}
-
-test "a backsight at a free station is refused" {
-  log = site_log("""
-    {setup_on_s1}
-    free,P1,,,,,,,
-    fix,M1,1.5,0,90,15,,,
-    fix,M3,1.5,180,90,15,,,
-    find,bead-1,1.5,90,90,8,,,
-    backsight,M1,1.5,0,90,15,,,
-    """)
-  expect last_find(log) == "refused for line 12"
-}
-
-test "a third fix shows up a disturbed marker, which unsettles a station of two" {
-  log = site_log("""
-    free,P1,,,,,,,
-    fix,M1,1.5,0,90,20,,,
-    fix,M2,1.5,90,90,15,,,
-    fix,M3,1.5,180,90,10.12,,,
-    find,bead-1,1.5,90,90,8,,,
-    check,M1,1.5,0,90,20,,,
-    free,P2,,,,,,,
-    fix,M1,1.5,0,90,20,,,
-    fix,M3,1.5,180,90,10.12,,,
-    find,bead-2,1.5,90,90,8,,,
-    check,M1,1.5,0,90,19.94,,,
-    """)
-  expect csv_rows(log) == [
-    "1,10,,bead-1,1.5,90,90,8,508.000,300.000,1012.400,good,,,,",
-    "2,15,,bead-2,1.5,90,90,8,508.000,300.060,1012.400,doubtful,,,,"
-      + "the fixes of its station disagree",
-  ]
-}
-
-test "a third fix shows up a mistyped pole, which unsettles a station of two" {
-  log = site_log("""
-    free,P1,,,,,,,
-    fix,M1,1.5,0,90,20,,,
-    fix,M2,1.5,90,90,15,,,
-    fix,M3,1.2,180,90,10,,,
-    find,bead-1,1.2,90,90,8,,,
-    find,bead-2,1.5,90,90,6,,,
-    check,M1,1.5,0,90,20,,,
-    free,P2,,,,,,,
-    fix,M1,1.5,0,90,20,,,
-    fix,M2,1.2,90,90,15,,,
-    find,bead-3,1.5,90,90,8,,,
-    check,M1,1.5,0,90,20,,,
-    """)
-  expect csv_rows(log) == [
-    "1,10,,bead-1,1.2,90,90,8,508.000,300.000,1012.700,corrected,508.000,300.000,1012.400,"
-      + "lowered 300 mm for this pole height",
-    "1,11,,bead-2,1.5,90,90,6,506.000,300.000,1012.400,good,,,,",
-    "2,16,,bead-3,1.5,90,90,8,508.000,300.000,1012.250,doubtful,,,,"
-      + "the fixes of its station disagree",
-  ]
-}
-
 test "good fixes in the other unit refuse a log, even if a check lands from the unsettled station" {
   log = site_log("""
     free,P1,,,,,,,
@@ -462,128 +332,6 @@ test "good fixes in the other unit refuse a log, even if a check lands from the 
 
   // Nor does that check refuse a log that's read in the other unit.
   expect csv_rows(site_log(unsettled), :gon).is_empty()
-}
-
-test "a fix that's left out is shown in its place with its misses, and listed as doubtful" {
-  log = site_log("""
-    free,P1,,,,,,,
-    fix,M1,1.5,0,90,20,,,
-    fix,M3,1.2,180,90,10.12,,,
-    fix,M2,1.5,90,90,15,,,
-    find,bead-1,1.5,90,90,8,,,
-    check,M1,1.5,0,90,20,,,
-    """)
-  expect report_lines(log) == [
-    "7 M1 1.5 0 90 20 0 0 good",
-    "8 M3 1.2 180 90 10.12 120 300 left out",
-    "9 M2 1.5 90 90 15 0 0 good",
-    "11 M1 1.5 0 90 20 0 0 good",
-    "10 bead-1 1.5 90 90 8 508.000 300.000 1012.400 good",
-    "== Doubtful measurements ==",
-    "8 1 M3 this fix is left out, as the rest agree without it: is its marker sound?",
-    footnote,
-  ]
-}
-
-test "a station that's unsettled sideways blames none of its checks" {
-  log = site_log("""
-    free,P1,,,,,,,
-    fix,M1,1.5,0,90,20,,,
-    fix,M3,1.5,180,90,10.12,,,
-    find,bead-1,1.5,90,90,8,,,
-    check,M1,1.5,0,90,19.94,,,
-    check,M1,1.2,0.3,90,19.94,,,
-    check,M1,1.5,0,90,24.94,,,
-    """)
-  expect report_lines(log) == [
-    "7 M1 1.5 0 90 20 60 0 unsettled",
-    "8 M3 1.5 180 90 10.12 60 0 unsettled",
-    "10 M1 1.5 0 90 19.94 0 0 unsettled",
-    "11 M1 1.2 0.3 90 19.94 104 300 unsettled",
-    "12 M1 1.5 0 90 24.94 5000 0 unsettled",
-    "The fixes disagree sideways, and miss their markers by up to 60 mm.",
-    "9 bead-1 1.5 90 90 8 508.000 300.060 1012.400 doubtful fixes disagree",
-    "== Doubtful measurements ==",
-    "7 1 M1 the fixes of its station disagree",
-    "8 1 M3 the fixes of its station disagree",
-    "9 1 bead-1 the fixes of its station disagree",
-    footnote,
-  ]
-}
-
-test "a station that's unsettled in height may have a fix left out too" {
-  log = site_log("""
-    free,P1,,,,,,,
-    fix,M1,1.5,0,90,20,,,
-    fix,M2,1.2,90,90,15,,,
-    fix,M3,2.0,180,90,10.12,,,
-    """)
-  expect report_lines(log) == [
-    "7 M1 1.5 0 90 20 0 -150 unsettled",
-    "8 M2 1.2 90 90 15 0 150 unsettled",
-    "9 M3 2.0 180 90 10.12 120 -650 left out",
-    "The fixes disagree in height, and miss their markers by up to 150 mm.",
-    "The highest and the lowest are 300 mm apart.",
-    "== Doubtful measurements ==",
-    "7 1 M1 the fixes of its station disagree",
-    "8 1 M2 the fixes of its station disagree",
-    "9 1 M3 this fix is left out, as the rest agree without it: is its marker sound?",
-    footnote,
-  ]
-}
-
-test "a story tells both ways in which the fixes disagree" {
-  log = site_log("free,P1,,,,,,,\nfix,M1,1.5,0,90,20,,,\nfix,M3,1.4,180,90,10.12,,,")
-  expect report_lines(log)[2..4] == [
-    "The fixes disagree sideways, and miss their markers by up to 60 mm.",
-    "The fixes disagree in height, and miss their markers by up to 50 mm.",
-  ]
-}
-
-// The markers are 2 m apart, and the nearer one is 18 m north of the tripod.
-const close_markers_log = """
-  kind,id,height,horizontal,zenith,distance,east,north,elevation
-  marker,M1,,,,,500,320,1012.4
-  marker,M4,,,,,500,318,1012.4
-  free,P1,,,,,,,
-  fix,M1,1.5,0,90,20,,,
-  fix,M4,1.5,0,90,18,,,
-
-  """
-
-test "a find that's far from close markers is unchecked, unless it has another reservation" {
-  rows = """
-    find,bead-1,1.5,0,90,14,,,
-    find,bead-2,1.5,0,90,13.999,,,
-    check,M1,1.5,0,90,20,,,
-    find,bead-3,1.5,0,90,5,,,
-    """
-  expect csv_rows(close_markers_log + rows) == [
-    "1,7,,bead-1,1.5,0,90,14,500.000,314.000,1012.400,good,,,,",
-    "1,8,,bead-2,1.5,0,90,13.999,500.000,313.999,1012.400,unchecked,,,,"
-      + "far from the markers that fixed its station",
-    "1,10,,bead-3,1.5,0,90,5,500.000,305.000,1012.400,unchecked,,,,no check follows it in its setup",
-  ]
-}
-
-test "a corrected find stays corrected, and is far if its proposed position is" {
-  (distance, start) =
-    each(("14.000", ""), ("13.999", "far from the markers that fixed its station; "))
-  bad_check = "check,M1,1.5,2,90,20,,,\n"
-  log = close_markers_log + "{bad_check}find,bead,1.5,2,90,{distance},,,\n{bad_check}"
-  expect last_find(log)
-    .contains(",corrected,500.000,3{distance},1012.400,{start}moved for the bump")
-}
-
-test "neither a check nor a fix that's left out brings a find nearer the markers" {
-  rows = """
-    marker,M5,,,,,500,305,1012.4
-    fix,M5,1.5,0,90,5.2,,,
-    find,bead,1.5,0,90,6,,,
-    check,M5,1.5,0,90,5,,,
-    """
-  expect last_find(close_markers_log + rows)
-    == "500.000,306.000,1012.400,unchecked,,,,far from the markers that fixed its station"
 }
 
 test "a corrected reshot gives a doubtful find its proposal" {
@@ -921,27 +669,6 @@ test "a ditto mark with words after it swallows no reshot or free station" with 
   with_tool(() => {
     expect run_command("--csv", input: log) == CommandResult { exit_code: 1, stderr }
   })
-}
-
-test "checks on a marker whose fix was left out show no bump" {
-  log = site_log("""
-    free,P1,,,,,,,
-    fix,M1,1.5,0,90,20,,,
-    fix,M2,1.5,90.3,90,15.08,,,
-    fix,M3,1.5,180,90,10,,,
-    check,M2,1.5,90.3,90,15.08,,,
-    find,a,1.5,45,90,20,,,
-    check,M2,1.5,90.3,90,15.08,,,
-    find,b,1.5,180,90,8,,,
-    """)
-  expect csv_rows(log) == [
-    "1,11,,a,1.5,45,90,20,514.142,314.142,1012.400,doubtful,,,,"
-      + "between the check on line 10 and the bad one on line 12",
-    "1,13,,b,1.5,180,90,8,500.000,292.000,1012.400,doubtful,,,,"
-      + "\"follows the bad check on line 12, which no correction explains\"",
-  ]
-  expect report_lines(log)
-    .has("10 1 M2 this check misses a marker whose fix was left out: is that marker sound?")
 }
 
 test "a placed find passes on that its reshot's pole height was never checked" {

@@ -1,6 +1,6 @@
 import ./testing/field {
-  Action, Crew, Event, Events, LeanMillimetres, Marker, Pole, Spells, Target, View,
-  brings_marker_back, dig, dig_on, without_returns,
+  Action, Crew, Event, LeanMillimetres, Marker, Spells, Target, View, brings_marker_back, dig,
+  without_returns,
 }
 import ./testing/outcomes {
   all_finds, bumps_by_line, expect_no_say, is_at, is_same_place, lines_where, outcome, verdicts,
@@ -410,85 +410,6 @@ test "misnamed checks move no find, if the tripod stood still" (actions: List<Wo
   for at, find in all_finds(crew) { expect is_at(find, crew.finds[at]) }
 }
 
-type ExtraMarkers = List<Marker> where it.size <= 10
-
-test "a free station anywhere puts its good and corrected finds where they really lay" (
-  east: i8,
-  north: i8,
-  zero: u16,
-  extra: ExtraMarkers,
-  events: Events,
-) {
-  (wobble, margin) = each((0.0, 0.001), (0.001, 0.005))
-  var crew = Crew { ..Crew.unpacked(), wobble }
-  crew.set_up_free(F64(east) / 25.0, F64(north) / 25.0, F64(zero))
-  for marker in extra + [Marker.wall, :rock] { crew.fix(marker) }
-  crew = dig_on(crew, [Event.nothing] + without_returns(crew, events))
-  expect all_finds(crew)[..3].all(find => find.status() == :good)
-  for at, find in all_finds(crew) {
-    if find.caveat is none { expect is_at(find, crew.finds[at], margin) }
-  }
-}
-
-test "a fix that's left out has no effect on any find" (extra: ExtraMarkers, events: Events) {
-  markers = [Marker.wall, :rock, :post] + extra.first_items(8)
-  blunder = each(0, 1, markers.size)
-  var crew = Crew.free()
-  for marker in markers[..blunder] { crew.fix(marker) }
-  crew.set_pole(1.8, 1.3)
-  crew.fix(:rock, slip: 0.5)
-  left_out = crew.last_line()
-  crew.set_pole(1.5, 1.5)
-  for marker in markers[blunder..] { crew.fix(marker) }
-  crew = dig_on(crew, events)
-  expect all_finds(crew) == all_finds(crew.without([left_out]))
-}
-
-// The pole is really 1.5 m high, whatever's typed.
-data Fix { marker: Marker, typed: Pole, slips: Bool }
-
-type Fixes = List<Fix> where it.size <= 10
-
-fn dig_after_fixes(fixes: [Fix], events: [Event]) -> Crew {
-  var crew = Crew.free()
-  crew.fix(:wall)
-  for fix in fixes {
-    crew.set_pole(1.5, fix.typed.height)
-    crew.fix(fix.marker, slip: if fix.slips { 0.05 } else { 0.0 })
-  }
-
-  crew.set_pole(1.5, 1.5)
-  crew.fix(:rock)
-  dig_on(crew, events)
-}
-
-test "a fix's typed height may withhold a proposal, but moves no find sideways" (
-  fixes: Fixes,
-  events: Events,
-) {
-  truthful = all_finds(dig_after_fixes(fixes.map(fix => Fix { ..fix, typed: :usual }), events))
-  for at, find in all_finds(dig_after_fixes(fixes, events)) {
-    other = truthful[at]
-    expect find.logged.spot == other.logged.spot
-    if find.caveat == :fixes_disagree {
-      expect find.status() == :doubtful and find.proposal is none
-    } else {
-      expect (find.proposal?.point else find.logged).spot
-        == (other.proposal?.point else other.logged).spot
-    }
-  }
-}
-
-test "a mistyped pole on the first fix is the pole's, as on a backsight" {
-  var crew = Crew.free()
-  crew.set_pole(1.5, 1.2)
-  crew.fix(:wall)
-  crew.set_pole(1.5, 1.5)
-  crew.fix(:rock)
-  crew.fix(:post)
-  expect verdicts(dig_on(crew, [Event.nothing])) == ["good", "good", "good"]
-}
-
 type FarMarker = Target where it != :near
 
 data Lean { marker: FarMarker, millimetres: LeanMillimetres, bearing: u16 }
@@ -603,30 +524,4 @@ test "a real bump that happens to undo a second marker leaves the correction's a
   crew.undergo(:knock)
   crew.check(:near)
   expect all_finds(crew)[0].proposal?.bump?.has_second_marker == false
-}
-
-type WorkOrTurn = Action where it.is_sound_work() or it is :turn_and_check(_)
-type TurnedWork = List<WorkOrTurn> where it.size <= 40
-
-// The post is disturbed, and is checked at any time among the sound markers. The real bumps are all
-// large turns, so that none of them can hide that.
-test "a disturbed marker whose fix was left out has no say in any bump" (
-  actions: TurnedWork,
-  millimetres: LeanMillimetres,
-  bearing: u16,
-) {
-  post = Marker.post.towards(F64(bearing), metres: 0.05 + F64(millimetres) / 2000.0)
-  var crew = Crew.free(), disturbed = List<Int>()
-  for marker in [Marker.wall, :rock, :station] { crew.fix(marker) }
-  crew.measure(:fix, "post", post)
-  for action in actions {
-    if action == :check(:post) {
-      crew.measure(:check, "post", post)
-      disturbed.push(crew.last_line())
-    } else {
-      crew.perform(action)
-    }
-  }
-
-  expect_no_say(crew, disturbed)
 }

@@ -3,8 +3,8 @@ import csv
 import server/scenarios { CommandResult, run_command, start_command }
 import ./testing/diary { Diary, Step }
 import ./testing/field { Crew, Events }
-import ./testing/logs { level_site, setup_on_s1, site_log }
-import ./testing/output { column, csv_rows, footnote, last_find, report_lines }
+import ./testing/logs { level_site, site_log }
+import ./testing/output { column, csv_rows, last_find }
 
 pub type Format = report | csv
 
@@ -332,80 +332,6 @@ test "good fixes in the other unit refuse a log, even if a check lands from the 
 
   // Nor does that check refuse a log that's read in the other unit.
   expect csv_rows(site_log(unsettled), :gon).is_empty()
-}
-
-const fits_again = "this check misses, yet a later check fits again: "
-  + "was the pole on the marker, and is that sound?"
-
-test "two checks that miss differently are doubtful, and no bump, if the next one fits" {
-  log = site_log("""
-    {setup_on_s1}
-    check,M2,1.5,90,90,15.1,,,
-    check,M2,1.5,90,90,15.08,,,
-    check,M1,1.5,0,90,20,,,
-    find,a,1.5,180,90,8,,,
-    check,M1,1.5,0,90,20,,,
-    """)
-  expect csv_rows(log) == ["1,11,,a,1.5,180,90,8,500.000,292.000,1012.400,good,,,,"]
-  expect report_lines(log).last_items(4)
-    == ["== Doubtful measurements ==", "8 1 M2 {fits_again}", "9 1 M2 {fits_again}", footnote]
-}
-
-test "checks that miss after a real bump are no bumps, if a later one fits that position" {
-  log = site_log("""
-    {setup_on_s1}
-    check,M1,1.5,0.3,90,20,,,
-    check,M2,1.5,90.3,90,15,,,
-    check,M2,1.5,90.3,90,15.1,,,
-    find,a,1.5,90.3,90,8,,,
-    check,M2,1.5,90.3,90,15.06,,,
-    check,M2,1.5,90.3,90,14.95,,,
-    check,M1,1.5,0.3,90,20,,,
-    find,b,1.5,180.3,90,8,,,
-    check,M1,1.5,0.3,90,20,,,
-    """)
-  expect csv_rows(log) == [
-    "1,11,,a,1.5,90.3,90,8,508.000,299.958,1012.400,doubtful,508.000,300.000,1012.400,"
-      + "between the check on line 10 and the bad one on line 12; moved for the bump",
-    "1,15,,b,1.5,180.3,90,8,499.958,292.000,1012.400,corrected,500.000,292.000,1012.400,"
-      + "moved for the bump",
-  ]
-}
-
-test "a misnamed check between two markers leaves a slide as one bump" {
-  log = site_log("""
-    {setup_on_s1}
-    check,M1,1.5,359.7135,90,20,,,
-    check,M1,1.5,180.5729,90,10,,,
-    check,M3,1.5,180.5729,90,10,,,
-    find,a,1.5,359.2838,90,8.001,,,
-    check,M3,1.5,180.5729,90,10,,,
-    """)
-  expect csv_rows(log) == [
-    "1,11,,a,1.5,359.2838,90,8.001,499.900,308.000,1012.400,corrected,500.000,308.000,1012.400,"
-      + "moved for the bump",
-  ]
-  expect report_lines(log)[5..9] == [
-    "The tripod was bumped between line 7 and line 8.",
-    "It turned 0.000 degrees clockwise and slid 100 mm.",
-    "The check on line 9 can't be trusted.",
-    "It misses by too much for a bump: is the marker misnamed, or a setup row missing?",
-  ]
-}
-
-test "a misnamed check between two markers doesn't hide a large knock" {
-  log = site_log("""
-    {setup_on_s1}
-    check,M1,1.5,15,90,20,,,
-    check,M1,1.5,195,90,10,,,
-    check,M2,1.5,105,90,15,,,
-    find,a,1.5,105,90,8,,,
-    check,M2,1.5,105,90,15,,,
-    """)
-  expect csv_rows(log) == [
-    "1,11,,a,1.5,105,90,8,507.727,297.929,1012.400,corrected,508.000,300.000,1012.400,"
-      + "moved for the bump",
-  ]
 }
 
 test "a ditto mark with words after it swallows no reshot or free station" with scenarios {

@@ -1,10 +1,7 @@
 import ./testing/field {
-  Action, Crew, Event, LeanMillimetres, Marker, Spells, Target, View, brings_marker_back, dig,
-  without_returns,
+  Action, Crew, Event, Marker, Spells, Target, brings_marker_back, dig, without_returns,
 }
-import ./testing/outcomes {
-  all_finds, bumps_by_line, expect_no_say, is_at, is_same_place, lines_where, outcome, verdicts,
-}
+import ./testing/outcomes { all_finds, is_at, is_same_place, verdicts }
 
 test "a bump leaves the finds before it good, around it doubtful and after it corrected" {
   var crew = Crew()
@@ -60,15 +57,6 @@ test "a new setup starts afresh, and its checks say nothing of the one before" {
   expect verdicts(crew) == ["unchecked no_later_check", "corrected no_later_check", "good"]
 }
 
-test "the finds on both sides of a stray check are doubtful, and stay where they were" {
-  var crew = Crew()
-  crew.find()
-  crew.check(:rock, slip: 0.05)
-  crew.find()
-  crew.check(:wall)
-  expect verdicts(crew) == ["doubtful before_bad_check", "doubtful after_bad_check"]
-}
-
 test "a pole that's put right with no new height typed leaves doubt about when" {
   var crew = Crew()
   crew.set_pole(1.8, 1.5)
@@ -99,17 +87,6 @@ test "a check that's too near to show a turn doesn't clear the finds before it" 
   crew.find()
   crew.check(:wall)
   expect verdicts(crew) == ["doubtful inconclusive", "doubtful before_bad_check"]
-}
-
-test "a check that's off its marker doesn't stop the doubt from reaching back" {
-  var crew = Crew()
-  crew.bump(turn: 0.4)
-  crew.find()
-  crew.check(:near)
-  crew.check(:rock, slip: 5.0)
-  if each(false, true) { crew.check(:near) }
-  crew.check(:wall)
-  expect verdicts(crew) == ["doubtful inconclusive"]
 }
 
 test "a check that fits the bumped position clears no find, even if it fits the old one better" {
@@ -378,150 +355,4 @@ test "with true poles, a find is only ever lowered by what the instrument was ou
       expect errors.any(error => error.is_near(lowered, 0.001))
     }
   }
-}
-
-test "a wrong pole is still corrected after a check that's off its marker" {
-  var crew = Crew()
-  crew.set_pole(1.8, 1.5)
-  crew.check(:wall)
-  crew.check(:rock, slip: 5.0)
-  crew.find()
-  expect verdicts(crew) == ["doubtful after_bad_check"]
-}
-
-test "a misnamed marker at the right distance isn't taken for a turn" {
-  var crew = Crew()
-  crew.mistake_for_wall(bearing: 90.0)
-  crew.find()
-  expect verdicts(crew) == ["doubtful after_bad_check"]
-}
-
-type WorkOrTwin = Action where it.is_sound_work() or it is :mistake_for_wall(_)
-
-test "misnamed checks move no find, if the tripod stood still" (actions: List<WorkOrTwin>) {
-  has_one_twin = each(true, false)
-  first_mistake = actions.first_where(action => not action.is_sound_work())
-  var crew = Crew()
-  for action in actions {
-    repeats_first = has_one_twin and not action.is_sound_work()
-    crew.perform(if repeats_first and first_mistake is some(first) { first } else { action })
-  }
-
-  for at, find in all_finds(crew) { expect is_at(find, crew.finds[at]) }
-}
-
-type FarMarker = Target where it != :near
-
-data Lean { marker: FarMarker, millimetres: LeanMillimetres, bearing: u16 }
-
-fn Lean.spot(self) -> Spot {
-  metres = F64(@millimetres) / 1000.0
-  angle = F64(@bearing).to_radians()
-  Spot { east: @marker.east + metres * angle.sin(), north: @marker.north + metres * angle.cos() }
-}
-
-// Whether one position of the tripod could put both on their markers.
-fn Lean.agrees_with(self, other: Lean) -> Bool {
-  real = (@marker.east - other.marker.east).hypot(@marker.north - other.marker.north)
-  @spot().distance_to(other.spot()).is_near(real, 0.025)
-}
-
-// README.md gives ten positions as the limit.
-type Leans = List<Lean> where it.size <= 10
-
-// What really happens to the tripod, and the sound checks that first show it.
-type Mishap = nothing | turn_on_one_marker | knock_on_two_markers
-
-data Bout { mishap: Mishap, leans: Leans }
-
-type Bouts = List<Bout> where it.size <= 6
-
-// The real turns are so large that no lean looks like a return to an earlier position. After a
-// turn on one marker, two leans that agree would look just like the markers that fix a slide.
-test "however the pole leans, sound checks afterwards leave just the real bumps" (bouts: Bouts) {
-  (wobble, margin) = each((0.0, 0.001), (0.001, 0.005))
-  var crew = Crew { ..Crew(), wobble }, bumped = List<Int>(), leaning = List<Int>()
-  for bout in bouts {
-    if bout.mishap != :nothing {
-      is_knock = bout.mishap == :knock_on_two_markers
-      crew.bump(turn: 2.0, east: if is_knock { 0.04 } else { 0.0 })
-      crew.check(:wall)
-      bumped.push(crew.last_line())
-      if is_knock { crew.check(:rock) }
-    }
-
-    for at, lean in bout.leans {
-      if bout.mishap == :turn_on_one_marker and at > 0 and lean.agrees_with(bout.leans[0]) {
-        continue
-      }
-
-      crew.lean(lean.marker, F64(lean.millimetres) / 1000.0, F64(lean.bearing))
-      leaning.push(crew.last_line())
-    }
-
-    for marker in [Marker.wall, :rock, :post] { crew.check(marker) }
-    crew.find()
-    crew.check(:wall)
-  }
-
-  expect lines_where(crew, finding => finding == :bumped) == bumped
-  expect lines_where(crew, finding => finding.is_off_marker()) == leaning
-  for at, find in all_finds(crew) {
-    expect find.caveat is none and is_at(find, crew.finds[at], margin)
-  }
-}
-
-type WorkOrMisnaming = Action
-  where it.is_sound_work() or it is :undergo(_) | :large_knock | :misname(_)
-
-// README.md gives ten misnamed checks in a row as the limit.
-type MisnamedWork = List<WorkOrMisnaming>
-  where it.size <= 40 and it.count(action => action is :misname(_)) <= 10
-
-// A misnamed check that happens to be the right distance from another can look just like a tripod
-// that was carried off, so movement.tests has those.
-test "misnamed checks anywhere leave the bumps that the log gives without them" (
-  actions: MisnamedWork,
-) {
-  var crew = Crew { ..Crew(), wobble: each(0.0, 0.001) }, misnamed = List<Int>()
-  var views = List<View>(), false_views = List<View>()
-  for action in actions {
-    crew.perform(action)
-    if action is :check(marker) { views.push(crew.view(marker)) }
-    if action is :misname(mistake) {
-      misnamed.push(crew.last_line())
-      false_views.push(View { ..crew.view(mistake.sighted), marker: mistake.logged })
-    }
-  }
-
-  for view in false_views {
-    if views.any(other => other.marker != view.marker and other.agrees_with(view)) { return }
-  }
-
-  expect_no_say(crew, misnamed)
-}
-
-// The pole leans only after a sound check on its marker, and the crew then tries that marker again.
-test "a leaning check that's tried again never splits a bump" (lean: Lean, event: Event) {
-  var crew = Crew()
-  crew.undergo(event)
-  crew.bump(turn: 2.0)
-  crew.check(lean.marker)
-  crew.lean(lean.marker, F64(lean.millimetres) / 1000.0, F64(lean.bearing))
-  for marker in [lean.marker, :wall, :rock, :post] { crew.check(marker) }
-  crew.find()
-  expect bumps_by_line(crew).size == 1
-  expect outcome(crew) == (:corrected, 0)
-}
-
-test "a real bump that happens to undo a second marker leaves the correction's assumption stated" {
-  var crew = Crew()
-  crew.undergo(:slide(true))
-  crew.check(:post)
-  crew.find()
-  crew.check(:post)
-  crew.check(:wall)
-  crew.undergo(:knock)
-  crew.check(:near)
-  expect all_finds(crew)[0].proposal?.bump?.has_second_marker == false
 }

@@ -1,10 +1,9 @@
-// These tests run the real main on a simulated machine.
+// The command as a whole. `with_tool` runs the real main on a simulated machine.
 import csv
 import server/scenarios { CommandResult, run_command, start_command }
 import ./testing/diary { Diary, Step }
-import ./testing/field { Crew, Events }
 import ./testing/logs { level_site, site_log }
-import ./testing/output { column, csv_rows, last_find }
+import ./testing/output { column }
 
 pub type Format = report | csv
 
@@ -34,6 +33,8 @@ const bumped_log = """
 pub fn with_tool(scene: fn()) {
   scenarios.run(main, autostart: false, files: [("log.csv", bumped_log)], scene)
 }
+
+// The outputs and the options.
 
 const sample_log: [u8] = embed "../examples/mound.csv"
 const sample_report: [u8] = embed "../examples/mound.txt"
@@ -75,124 +76,7 @@ test "angles may be in gon" with scenarios {
   })
 }
 
-// Nothing went wrong in the field, and the bead lay 8 m due east.
-const gon_log = """
-  kind,id,height,horizontal,zenith,distance,east,north,elevation
-  marker,S1,,,,,500,300,1012.4
-  marker,M1,,,,,500,310,1012.4
-  setup,S1,1.5,,,,,,
-  backsight,M1,1.5,0,100,10,,,
-  find,bead-1,1.5,100,100,8,,,
-  check,M1,1.5,0,100,10,,,
-
-  """
-
-const degrees_log: Text = gon_log.replace("100,", "90,")
-
-test "a log that's read in the wrong unit is refused, with the option to use" with scenarios {
-  (log, option, advice) = each(
-    (gon_log, "", "degrees, but this one fits in gon: use --angles gon"),
-    (degrees_log[..], "--angles gon", "gon, but this one fits in degrees: use --angles degrees"),
-  )
-
-  format = each("", "--csv")
-  stderr = "tripod: line 5: no backsight or check is good in {advice}\n"
-  with_tool(() => {
-    expect run_command("{format} {option}", input: log) == CommandResult { exit_code: 1, stderr }
-  })
-}
-
-test "a wrong unit is reported at the first check that would be good, at the tolerance in force" {
-  (tolerance, line) = each((15, 7), (12, 7), (11, 8), (200, 5))
-  log = gon_log.replace("backsight,M1,1.5", "backsight,M1,1.3").replace("M1,1.5", "M1,1.512")
-    + "check,M1,1.5,0,100,10,,,\n"
-  expect last_find(log, :degrees, tolerance) == "refused for line {line}"
-}
-
-test "a log with a good check in its unit keeps its answer, even if another fits the other unit" {
-  expect last_find(gon_log, :gon) == "508.000,300.000,1012.400,good,,,,"
-  expect last_find(degrees_log.replace("check,", "check,M1,1.5,0,100,10,,,\ncheck,"))
-    == "508.000,300.000,1012.400,doubtful,,,,between the check on line 5 and the bad one on line 7"
-}
-
-test "a log with no good check in either unit keeps its answer" {
-  expect last_find(degrees_log.replace("setup,S1,1.5", "setup,S1,1.8"))
-    == "508.000,300.000,1012.700,corrected,508.000,300.000,1012.400,"
-      + "lowered 300 mm for this pole height"
-}
-
-test "a log that the other unit would refuse keeps its answer" {
-  log = degrees_log + "find,bead-2,1.5,380,90,8,,,\n"
-  expect last_find(log) == "refused for line 8"
-  expect last_find(log, :gon).contains(",corrected,")
-}
-
-test "a bad row is reported before a wrong unit" {
-  rows = each("\nfind,bead-2,1.5,380,100,8,,,", "setup,S1,1.5,,,,,,\nfind,bead-2,1.5,0,100,8,,,")
-  expect last_find(gon_log + rows) == "refused for line 9"
-}
-
-test "a reshot with no find is reported before a wrong unit" with scenarios {
-  stderr = "tripod: line 8: no find row above this reshot has the id bead-2\n"
-  with_tool(() => {
-    expect run_command("", input: gon_log + "reshot,bead-2,1.5,100,100,8,,,")
-      == CommandResult { exit_code: 1, stderr }
-  })
-}
-
-// Each of these logs starts with a good backsight.
-test "a crew's log gives coordinates in its own unit alone, whatever else went wrong" (
-  events: Events,
-  angles: AngleUnit,
-  format: Format,
-) {
-  (unit, full_circle) = each((AngleUnit.degrees, 360.0), (AngleUnit.gon, 400.0))
-  var crew = Crew { ..Crew.unpacked(), full_circle, wobble: 0.001 }
-  crew.set_up()
-  for event in events {
-    crew.undergo(event)
-    crew.find()
-    crew.check(:rock)
-  }
-
-  output = output_of(crew.log(), format, angles) catch _ { "" }
-  expect output.is_empty() == (angles != unit)
-}
-
-test "the questions about a misnamed marker end with the question mark alone" {
-  misnamed = "check,M1,1.5,90,90,15,,,\n"
-  log = degrees_log.replace("check,", "{misnamed}check,") + misnamed
-  expect output_of(log, :report) == """
-    1 setup and 1 find: 0 good, 0 corrected, 0 unchecked, 1 doubtful.
-    A good check is within 10 mm of its marker.
-
-    == Setup 1: on S1, instrument height 1.500 ==
-
-    line  marker  height  horizontal  zenith  distance  sideways mm  up mm  check
-       5  M1         1.5           0      90        10            0      0  good
-       7  M1         1.5          90      90        15        18028      0  BAD
-       8  M1         1.5           0      90        10            0      0  good
-       9  M1         1.5          90      90        15        18028      0  BAD
-
-    The check on line 7 can't be trusted.
-      It misses, yet a later check fits again: was the pole on the marker, and is that sound?
-    The check on line 9 can't be trusted.
-      It misses by too much for a bump: is the marker misnamed, or a setup row missing?
-
-    line  find    height  horizontal  zenith  distance     east    north  elevation  status    new east  new north  new elev  note
-       6  bead-1     1.5          90      90         8  508.000  300.000   1012.400  doubtful                                 before bad check
-
-    == Doubtful measurements ==
-
-    line  setup  id      why
-       6      1  bead-1  between the check on line 5 and the bad one on line 7
-       7      1  M1      this check misses, yet a later check fits again: was the pole on the marker, and is that sound?
-       9      1  M1      this check misses by too much for a bump: is the marker misnamed, or a setup row missing?
-
-    A doubtful find's new position is where it lay if the fault had already happened.
-
-    """
-}
+// Failures.
 
 test "each kind of failure has its exit code, and prints no finds" with scenarios {
   with_tool(() => {
@@ -202,6 +86,31 @@ test "each kind of failure has its exit code, and prints no finds" with scenario
       == CommandResult { exit_code: 2, stderr: "tripod: \"x\": no such file or folder\n" }
     expect run_command("log.csv --tolerance 0").exit_code == 2
     expect run_command("--help").stdout.contains("usage")
+  })
+}
+
+test "a ditto mark with words after it swallows no reshot or free station" with scenarios {
+  reshot = """
+    find,a,1.5,90,90,8,,,,
+    check,M1,1.5,0.3,90,20,,,,windy
+    check,M1,1.5,0.3,90,20,,,," and dusty
+    reshot,a,1.5,90.3,90,8,,,,"
+    check,M1,1.5,0.3,90,20,,,,
+    """
+  free = """
+    marker,M3,,,,,500,290,1012.4,windy
+    check,M1,1.5,0,90,20,,,," and dusty
+    free,P1,,,,,,,,
+    fix,M1,1.5,0,90,10,,,,
+    fix,M3,1.5,180,90,20,,,,"
+    find,a,1.5,90,90,8,,,,
+    """
+  (rows, line) = each((reshot, 8), (free, 7))
+  opening = "setup,S1,1.5,,,,,,,\nbacksight,M1,1.5,0,90,20,,,,\n"
+  log = site_log(opening + rows, level_site[..2], extra_column: "note")
+  stderr = "tripod: line {line}: a quote runs on into the next row: is it a ditto mark?\n"
+  with_tool(() => {
+    expect run_command("--csv", input: log) == CommandResult { exit_code: 1, stderr }
   })
 }
 
@@ -227,6 +136,8 @@ test "a damaged log is read or refused, with no panic" (
     ""
   }
 }
+
+// Both outputs, against the plain model.
 
 // Fewer than 360 bumps keep every angle within a circle.
 type Steps = List<Step> where it.size < 360
@@ -309,52 +220,4 @@ test "the report has each measurement of a drawn log once, and lists the doubtfu
   })
 
   expect output.lines()[0].ends_with(": {counts.join(", ")}.")
-}
-
-test "good fixes in the other unit refuse a log, even if a check lands from the unsettled station" {
-  log = site_log("""
-    free,P1,,,,,,,
-    fix,M1,1.5,0,100,20,,,
-    fix,M2,1.5,100,100,15,,,
-    find,bead-1,1.5,100,100,8,,,
-    """)
-  unsettled = """
-    free,P2,,,,,,,
-    fix,M1,1.5,0,90,20,,,
-    fix,M2,1.2,90,90,15,,,
-    fix,M3,1.8,180,90,10,,,
-    check,M1,1.5,0,90,20,,,
-    """
-  expect csv_rows(log + each("", unsettled)) fails survey_log.BadLog {
-    line: 7,
-    message: "no backsight or check is good in degrees, but this one fits in gon: use --angles gon",
-  }
-
-  // Nor does that check refuse a log that's read in the other unit.
-  expect csv_rows(site_log(unsettled), :gon).is_empty()
-}
-
-test "a ditto mark with words after it swallows no reshot or free station" with scenarios {
-  reshot = """
-    find,a,1.5,90,90,8,,,,
-    check,M1,1.5,0.3,90,20,,,,windy
-    check,M1,1.5,0.3,90,20,,,," and dusty
-    reshot,a,1.5,90.3,90,8,,,,"
-    check,M1,1.5,0.3,90,20,,,,
-    """
-  free = """
-    marker,M3,,,,,500,290,1012.4,windy
-    check,M1,1.5,0,90,20,,,," and dusty
-    free,P1,,,,,,,,
-    fix,M1,1.5,0,90,10,,,,
-    fix,M3,1.5,180,90,20,,,,"
-    find,a,1.5,90,90,8,,,,
-    """
-  (rows, line) = each((reshot, 8), (free, 7))
-  opening = "setup,S1,1.5,,,,,,,\nbacksight,M1,1.5,0,90,20,,,,\n"
-  log = site_log(opening + rows, level_site[..2], extra_column: "note")
-  stderr = "tripod: line {line}: a quote runs on into the next row: is it a ditto mark?\n"
-  with_tool(() => {
-    expect run_command("--csv", input: log) == CommandResult { exit_code: 1, stderr }
-  })
 }

@@ -1,6 +1,7 @@
 // Checks that were off their markers, from the log to the verdicts. movement.tests has the finding
 // that each one gets, and free_stations.tests has suspect markers.
 import ./geometry { Spot }
+import ./main { output_of }
 import ./testing/field { Action, Crew, Event, LeanMillimetres, Marker, Target, View }
 import ./testing/logs { setup_on_s1, site_log }
 import ./testing/outcomes {
@@ -208,6 +209,48 @@ test "a misnamed marker at the right distance isn't taken for a turn" {
   crew.mistake_for_wall(bearing: 90.0)
   crew.find()
   expect verdicts(crew) == ["doubtful after_bad_check"]
+}
+
+test "the questions about a misnamed marker end with the question mark alone" {
+  rows = """
+    setup,S1,1.5,,,,,,
+    backsight,M1,1.5,0,90,10,,,
+    find,bead-1,1.5,90,90,8,,,
+    check,M1,1.5,90,90,15,,,
+    check,M1,1.5,0,90,10,,,
+    check,M1,1.5,90,90,15,,,
+    """
+  log = site_log(rows, markers: ["S1,,,,,500,300,1012.4", "M1,,,,,500,310,1012.4"])
+  expect output_of(log, :report) == """
+    1 setup and 1 find: 0 good, 0 corrected, 0 unchecked, 1 doubtful.
+    A good check is within 10 mm of its marker.
+
+    == Setup 1: on S1, instrument height 1.500 ==
+
+    line  marker  height  horizontal  zenith  distance  sideways mm  up mm  check
+       5  M1         1.5           0      90        10            0      0  good
+       7  M1         1.5          90      90        15        18028      0  BAD
+       8  M1         1.5           0      90        10            0      0  good
+       9  M1         1.5          90      90        15        18028      0  BAD
+
+    The check on line 7 can't be trusted.
+      It misses, yet a later check fits again: was the pole on the marker, and is that sound?
+    The check on line 9 can't be trusted.
+      It misses by too much for a bump: is the marker misnamed, or a setup row missing?
+
+    line  find    height  horizontal  zenith  distance     east    north  elevation  status    new east  new north  new elev  note
+       6  bead-1     1.5          90      90         8  508.000  300.000   1012.400  doubtful                                 before bad check
+
+    == Doubtful measurements ==
+
+    line  setup  id      why
+       6      1  bead-1  between the check on line 5 and the bad one on line 7
+       7      1  M1      this check misses, yet a later check fits again: was the pole on the marker, and is that sound?
+       9      1  M1      this check misses by too much for a bump: is the marker misnamed, or a setup row missing?
+
+    A doubtful find's new position is where it lay if the fault had already happened.
+
+    """
 }
 
 type WorkOrTwin = Action where it.is_sound_work() or it is :mistake_for_wall(_)

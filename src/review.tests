@@ -3,6 +3,8 @@ import ./testing/field {
 }
 import ./testing/outcomes { all_finds, is_at, is_same_place, verdicts }
 
+// Bumps.
+
 test "a bump leaves the finds before it good, around it doubtful and after it corrected" {
   var crew = Crew()
   crew.find()
@@ -23,58 +25,66 @@ test "a bump leaves the finds before it good, around it doubtful and after it co
   ]
 }
 
-test "a mistyped pole height is corrected only until the next one is typed" {
-  var crew = Crew()
-  crew.find()
-  crew.set_pole(1.8, 1.3)
-  crew.find()
-  crew.check(:wall)
-  crew.find()
-  crew.set_pole(2.0, 2.0)
-  crew.find()
-  crew.set_pole(1.3, 1.3)
-  crew.find()
-  crew.check(:wall)
-  expect verdicts(crew) == [
-    "doubtful before_bad_check",
-    "doubtful before_bad_check",
-    "corrected",
-    "unchecked pole_not_checked",
-    "good",
-  ]
+test "a find between two bumps lay at one of the two positions that it's given" {
+  var crew = dig([each(Event.turn(true), :slide(true), :knock), :slide(false)], 0.0)
+  finds = all_finds(crew)
+  fallback = finds[3].fallback else panic("the first bump applies either way")
+  expect is_same_place(fallback, crew.finds[3], 0.001)
+  expect is_at(finds[4], crew.finds[4])
+  expect finds[0].fallback is none
 }
 
-test "a new setup starts afresh, and its checks say nothing of the one before" {
+test "a find that two bumps may have come before is proposed for the first" {
   var crew = Crew()
+  crew.bump(turn: 0.15)
   crew.find()
-  crew.set_up()
+  crew.check(:near)
+  crew.check(:wall)
+  crew.bump(turn: 0.15)
+  crew.check(:wall)
+  expect verdicts(crew) == ["doubtful inconclusive"]
+}
+
+test "a second bump whose doubt reaches back past the first leaves its proposals alone" {
+  var crew = Crew()
   crew.bump(turn: 0.3)
-  crew.check(:wall)
   crew.find()
-  crew.set_up()
-  crew.find()
+  crew.check(:rock, slip: 5.0)
   crew.check(:wall)
-  expect verdicts(crew) == ["unchecked no_later_check", "corrected no_later_check", "good"]
+  crew.check(:rock, slip: 5.0)
+  crew.bump(turn: -0.115, east: 0.04)  // On the wall, this turn and slide cancel out.
+  crew.check_peg(9.9, 20.0)            // This is too near the wall to fit one position with it.
+  crew.check(:post)
+  expect verdicts(crew) == ["doubtful before_bad_check"]
 }
 
-test "a pole that's put right with no new height typed leaves doubt about when" {
+// Markers that are too near to show a turn.
+
+test "a find isn't good if only a marker that's too near to show a turn follows it" {
   var crew = Crew()
-  crew.set_pole(1.8, 1.5)
-  crew.check(:wall)
+  crew.bump(turn: 0.4)
   crew.find()
-  crew.set_pole(1.5, 1.5)
-  crew.check(:wall)
-  expect verdicts(crew) == ["doubtful pole_changed"]
+  crew.check(:near)
+  expect verdicts(crew) == ["unchecked checks_too_near (misplaced)"]
 }
 
-test "an unclear height is corrected for its own pole height, and in doubt for another" {
+test "a check clears a find at twice its marker's distance, and no further" {
+  (north, expected) = each((6.05, "good"), (6.0, "unchecked checks_too_near"))
   var crew = Crew()
-  crew.bump(up: -0.04)
+  crew.find()  // It's 12.04 m away.
+  crew.check_peg(0.0, north)
+  expect verdicts(crew) == [expected]
+}
+
+test "a later check on a far marker clears a find, unless a bump comes first" {
+  (east, expected) = each((0.0, "good"), (0.04, "unchecked checks_too_near"))
+  var crew = Crew()
+  crew.find()
+  crew.check(:near)
+  crew.bump(east: east)
   crew.check(:wall)
-  crew.find()
-  crew.set_pole(2.0, 2.0)
-  crew.find()
-  expect verdicts(crew) == ["corrected no_later_check", "doubtful height_unclear (misplaced)"]
+  crew.check(:rock)
+  expect verdicts(crew) == [expected]
 }
 
 test "a check that's too near to show a turn doesn't clear the finds before it" {
@@ -117,38 +127,131 @@ test "a fit is trusted to twice its marker's distance, and no further" {
   expect verdicts(crew) == [expected]
 }
 
-test "a find that two bumps may have come before is proposed for the first" {
-  var crew = Crew()
-  crew.bump(turn: 0.15)
-  crew.find()
-  crew.check(:near)
-  crew.check(:wall)
-  crew.bump(turn: 0.15)
-  crew.check(:wall)
-  expect verdicts(crew) == ["doubtful inconclusive"]
+// Any event may be a turn that the near marker doesn't show. A find is distant if it's over twice
+// as far from the tripod as that marker, as all are until the tripod has slid some metres.
+test "checks on a near marker vouch for no distant find, even after a bump" (events: List<Event>) {
+  var crew = dig([each(Event.nothing, :knock)], 0.0), distant = List<Int>()
+  for event in events {
+    crew.undergo(event)
+    at = crew.finds.size
+    crew.find()
+    crew.check(:near)
+    to_find = crew.range(crew.finds[at].east, crew.finds[at].north)
+    to_marker = crew.range(Marker.near.east, Marker.near.north)
+
+    // The program rounds both to the millimetre.
+    if to_find > 2.0 * to_marker + 0.002 { distant.push(at) }
+  }
+
+  finds = all_finds(crew)
+  expect distant.size >= min(events.size, 50)
+  expect distant.all(at => finds[at].caveat is not none)
 }
 
-test "a second bump whose doubt reaches back past the first leaves its proposals alone" {
+// Heights.
+
+test "a mistyped pole height is corrected only until the next one is typed" {
   var crew = Crew()
-  crew.bump(turn: 0.3)
   crew.find()
-  crew.check(:rock, slip: 5.0)
+  crew.set_pole(1.8, 1.3)
+  crew.find()
   crew.check(:wall)
-  crew.check(:rock, slip: 5.0)
-  crew.bump(turn: -0.115, east: 0.04)  // On the wall, this turn and slide cancel out.
-  crew.check_peg(9.9, 20.0)            // This is too near the wall to fit one position with it.
-  crew.check(:post)
+  crew.find()
+  crew.set_pole(2.0, 2.0)
+  crew.find()
+  crew.set_pole(1.3, 1.3)
+  crew.find()
+  crew.check(:wall)
+  expect verdicts(crew) == [
+    "doubtful before_bad_check",
+    "doubtful before_bad_check",
+    "corrected",
+    "unchecked pole_not_checked",
+    "good",
+  ]
+}
+
+test "a pole that's put right with no new height typed leaves doubt about when" {
+  var crew = Crew()
+  crew.set_pole(1.8, 1.5)
+  crew.check(:wall)
+  crew.find()
+  crew.set_pole(1.5, 1.5)
+  crew.check(:wall)
+  expect verdicts(crew) == ["doubtful pole_changed"]
+}
+
+test "an unclear height is corrected for its own pole height, and in doubt for another" {
+  var crew = Crew()
+  crew.bump(up: -0.04)
+  crew.check(:wall)
+  crew.find()
+  crew.set_pole(2.0, 2.0)
+  crew.find()
+  expect verdicts(crew) == ["corrected no_later_check", "doubtful height_unclear (misplaced)"]
+}
+
+test "a miss that was unclear, and then proves the instrument's, is corrected only once" {
+  var crew = Crew()
+  crew.bump(up: -0.03)
+  crew.check(:wall)
+  crew.bump(up: -0.03)
+  crew.find()
+  for pole in [2.0, 1.3] {
+    crew.set_pole(pole, pole)
+    crew.check(:wall)
+  }
+
   expect verdicts(crew) == ["doubtful before_bad_check"]
 }
 
-test "a find that's called good or corrected is where it really lay" (events: List<Event>) {
-  (wobble, margin) = each((0.0, 0.001), (0.001, 0.005))
-  crew = dig(without_returns(Crew(), events), wobble)
-  finds = all_finds(crew)
-  expect finds.size == crew.finds.size
-  for at, find in finds {
-    if find.caveat is none { expect is_at(find, crew.finds[at], margin) }
+test "with true poles, a find is only ever lowered by what the instrument was out" (
+  spells: Spells,
+) {
+  typed_height = each(1.55, 1.6, 1.15)
+  crew = Crew.on_soft_ground(spells, typed_height)
+  errors = crew.elevation_by_line.map((_, real) => Marker.station.elevation + typed_height - real)
+  for find in all_finds(crew) {
+    positions: List<Point?> = [find.proposal?.point, find.fallback]
+    for point in positions.filter_map(given => given) {
+      lowered = find.logged.elevation - point.elevation
+      expect errors.any(error => error.is_near(lowered, 0.001))
+    }
   }
+}
+
+// Each setup by itself.
+
+test "a new setup starts afresh, and its checks say nothing of the one before" {
+  var crew = Crew()
+  crew.find()
+  crew.set_up()
+  crew.bump(turn: 0.3)
+  crew.check(:wall)
+  crew.find()
+  crew.set_up()
+  crew.find()
+  crew.check(:wall)
+  expect verdicts(crew) == ["unchecked no_later_check", "corrected no_later_check", "good"]
+}
+
+test "what happens in other setups changes nothing" (earlier: List<Event>, later: List<Event>) {
+  alone = dig([:nothing, :knock, :mistyped_pole(:long)], 0.0)
+  before = dig(earlier, 0.0)
+  joined = before.followed_by(alone).followed_by(dig(later, 0.0))
+  expected = all_finds(alone)
+  for at, find in all_finds(joined)[before.finds.size..][..expected.size] {
+    expect Find { ..find, shot: expected[at].shot } == expected[at]
+  }
+}
+
+// Whole days of work, against the truth.
+
+test "any order of work gets a verdict for every find" (actions: List<Action>) {
+  var crew = Crew()
+  for action in actions { crew.perform(action) }
+  expect all_finds(crew).map(find => find.shot.id)
+    == List.filled_by(crew.finds.size, at => "F{at + 1}")
 }
 
 test "one fault puts only its own round in doubt" (event: Event) {
@@ -162,22 +265,13 @@ test "one fault puts only its own round in doubt" (event: Event) {
   expect statuses == List.filled(3, Status.good) + expected
 }
 
-test "a find between two bumps lay at one of the two positions that it's given" {
-  var crew = dig([each(Event.turn(true), :slide(true), :knock), :slide(false)], 0.0)
+test "a find that's called good or corrected is where it really lay" (events: List<Event>) {
+  (wobble, margin) = each((0.0, 0.001), (0.001, 0.005))
+  crew = dig(without_returns(Crew(), events), wobble)
   finds = all_finds(crew)
-  fallback = finds[3].fallback else panic("the first bump applies either way")
-  expect is_same_place(fallback, crew.finds[3], 0.001)
-  expect is_at(finds[4], crew.finds[4])
-  expect finds[0].fallback is none
-}
-
-test "what happens in other setups changes nothing" (earlier: List<Event>, later: List<Event>) {
-  alone = dig([:nothing, :knock, :mistyped_pole(:long)], 0.0)
-  before = dig(earlier, 0.0)
-  joined = before.followed_by(alone).followed_by(dig(later, 0.0))
-  expected = all_finds(alone)
-  for at, find in all_finds(joined)[before.finds.size..][..expected.size] {
-    expect Find { ..find, shot: expected[at].shot } == expected[at]
+  expect finds.size == crew.finds.size
+  for at, find in finds {
+    if find.caveat is none { expect is_at(find, crew.finds[at], margin) }
   }
 }
 
@@ -218,6 +312,19 @@ fn expect_true_positions(crew: Crew, margin: F64) {
   }
 }
 
+test "a crew that sights one marker at a time has only the fault's own round in doubt" {
+  event = each(Event.turn(true), :slide(true), :slide(false), :knock, :mistyped_pole(:long))
+  var crew = Crew()
+  for happening in [Event.nothing, event, :nothing, :nothing] {
+    crew.undergo(happening)
+    crew.find()
+    crew.check(each(Marker.wall, :rock, :post))
+  }
+
+  expect all_finds(crew).map(find => find.status()) == [:good, :doubtful, :corrected, :corrected]
+  expect_true_positions(crew, 0.001)
+}
+
 test "one bump misplaces no trusted find, whichever markers are sighted" (rounds: Rounds) {
   (wobble, margin) = each((0.0, 0.001), (0.001, 0.005))
   var crew = Crew { ..Crew(), wobble }, was_bumped = false
@@ -232,27 +339,6 @@ test "one bump misplaces no trusted find, whichever markers are sighted" (rounds
   }
 
   expect_true_positions(crew, margin)
-}
-
-// Any event may be a turn that the near marker doesn't show. A find is distant if it's over twice
-// as far from the tripod as that marker, as all are until the tripod has slid some metres.
-test "checks on a near marker vouch for no distant find, even after a bump" (events: List<Event>) {
-  var crew = dig([each(Event.nothing, :knock)], 0.0), distant = List<Int>()
-  for event in events {
-    crew.undergo(event)
-    at = crew.finds.size
-    crew.find()
-    crew.check(:near)
-    to_find = crew.range(crew.finds[at].east, crew.finds[at].north)
-    to_marker = crew.range(Marker.near.east, Marker.near.north)
-
-    // The program rounds both to the millimetre.
-    if to_find > 2.0 * to_marker + 0.002 { distant.push(at) }
-  }
-
-  finds = all_finds(crew)
-  expect distant.size >= min(events.size, 50)
-  expect distant.all(at => finds[at].caveat is not none)
 }
 
 // This leaves out two kinds of bump, which give a log that something simpler explains as well. One
@@ -279,80 +365,4 @@ test "many bumps misplace no trusted find, whichever markers are sighted" (round
   }
 
   expect_true_positions(crew, margin)
-}
-
-test "a crew that sights one marker at a time has only the fault's own round in doubt" {
-  event = each(Event.turn(true), :slide(true), :slide(false), :knock, :mistyped_pole(:long))
-  var crew = Crew()
-  for happening in [Event.nothing, event, :nothing, :nothing] {
-    crew.undergo(happening)
-    crew.find()
-    crew.check(each(Marker.wall, :rock, :post))
-  }
-
-  expect all_finds(crew).map(find => find.status()) == [:good, :doubtful, :corrected, :corrected]
-  expect_true_positions(crew, 0.001)
-}
-
-test "a find isn't good if only a marker that's too near to show a turn follows it" {
-  var crew = Crew()
-  crew.bump(turn: 0.4)
-  crew.find()
-  crew.check(:near)
-  expect verdicts(crew) == ["unchecked checks_too_near (misplaced)"]
-}
-
-test "a check clears a find at twice its marker's distance, and no further" {
-  (north, expected) = each((6.05, "good"), (6.0, "unchecked checks_too_near"))
-  var crew = Crew()
-  crew.find()  // It's 12.04 m away.
-  crew.check_peg(0.0, north)
-  expect verdicts(crew) == [expected]
-}
-
-test "a later check on a far marker clears a find, unless a bump comes first" {
-  (east, expected) = each((0.0, "good"), (0.04, "unchecked checks_too_near"))
-  var crew = Crew()
-  crew.find()
-  crew.check(:near)
-  crew.bump(east: east)
-  crew.check(:wall)
-  crew.check(:rock)
-  expect verdicts(crew) == [expected]
-}
-
-test "any order of work gets a verdict for every find" (actions: List<Action>) {
-  var crew = Crew()
-  for action in actions { crew.perform(action) }
-  expect all_finds(crew).map(find => find.shot.id)
-    == List.filled_by(crew.finds.size, at => "F{at + 1}")
-}
-
-test "a miss that was unclear, and then proves the instrument's, is corrected only once" {
-  var crew = Crew()
-  crew.bump(up: -0.03)
-  crew.check(:wall)
-  crew.bump(up: -0.03)
-  crew.find()
-  for pole in [2.0, 1.3] {
-    crew.set_pole(pole, pole)
-    crew.check(:wall)
-  }
-
-  expect verdicts(crew) == ["doubtful before_bad_check"]
-}
-
-test "with true poles, a find is only ever lowered by what the instrument was out" (
-  spells: Spells,
-) {
-  typed_height = each(1.55, 1.6, 1.15)
-  crew = Crew.on_soft_ground(spells, typed_height)
-  errors = crew.elevation_by_line.map((_, real) => Marker.station.elevation + typed_height - real)
-  for find in all_finds(crew) {
-    positions: List<Point?> = [find.proposal?.point, find.fallback]
-    for point in positions.filter_map(given => given) {
-      lowered = find.logged.elevation - point.elevation
-      expect errors.any(error => error.is_near(lowered, 0.001))
-    }
-  }
 }

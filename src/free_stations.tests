@@ -1,11 +1,11 @@
 // Free stations, from the log to the verdicts. resection.tests has the fit itself, and setups.tests
 // the rows that are refused.
 import server/scenarios { CommandResult, run_command }
-import ./main { with_tool }
+import ./main { output_of, with_tool }
 import ./testing/field {
   Action, Crew, Event, Events, LeanMillimetres, Marker, Pole, dig_on, without_returns,
 }
-import ./testing/logs { setup_on_s1, site_log }
+import ./testing/logs { near_site, setup_on_s1, site_log }
 import ./testing/outcomes { all_finds, expect_no_say, is_at, verdicts }
 import ./testing/output { csv_rows, footnote, last_find, report_lines }
 
@@ -168,6 +168,51 @@ test "checks on a marker whose fix was left out show no bump" {
   ]
   expect report_lines(log)
     .has("10 1 M2 this check misses a marker whose fix was left out: is that marker sound?")
+}
+
+test "the report doubts a check that misses a suspect marker, and trusts one that fits it" {
+  rows = """
+    free,P1,,,,,,,
+    fix,M1,1.5,0,90,20,,,
+    fix,M2,1.5,90,90,15.1,,,
+    fix,M3,1.5,180,90,1,,,
+    find,a,1.5,90,90,8,,,
+    check,M2,1.5,90,90,15.1,,,
+    check,M2,1.5,90,90,15,,,
+    find,b,1.5,90,90,6,,,
+    check,M1,1.5,0,90,20,,,
+    """
+  expect output_of(site_log(rows, near_site), :report) == """
+    1 setup and 2 finds: 1 good, 0 corrected, 0 unchecked, 1 doubtful.
+    A good check is within 10 mm of its marker.
+
+    == Setup 1: free station P1, instrument at 500.000 300.000 1013.900 ==
+
+    line  marker  height  horizontal  zenith  distance  sideways mm  up mm  check
+       7  M1         1.5           0      90        20            0      0  good
+       8  M2         1.5          90      90      15.1          100      0  left out
+       9  M3         1.5         180      90         1            0      0  good
+      11  M2         1.5          90      90      15.1          100      0  BAD
+      12  M2         1.5          90      90        15            0      0  good
+      14  M1         1.5           0      90        20            0      0  good
+
+    The check on line 11 can't be trusted.
+      It misses a marker whose fix was left out: is that marker sound?
+
+    line  find  height  horizontal  zenith  distance     east    north  elevation  status    new east  new north  new elev  note
+      10  a        1.5          90      90         8  508.000  300.000   1012.400  doubtful                                 before bad check
+      13  b        1.5          90      90         6  506.000  300.000   1012.400  good
+
+    == Doubtful measurements ==
+
+    line  setup  id  why
+       8      1  M2  this fix is left out, as the rest agree without it: is its marker sound?
+      10      1  a   between the check on line 9 and the bad one on line 11
+      11      1  M2  this check misses a marker whose fix was left out: is that marker sound?
+
+    A doubtful find's new position is where it lay if the fault had already happened.
+
+    """
 }
 
 test "a fix that's left out has no effect on any find" (extra: ExtraMarkers, events: Events) {

@@ -2,7 +2,9 @@
 // advice to the crew. It quotes their figures, so a change to one belongs there too.
 import ./review { Status }
 import ./testing/field { Crew, Event, Marker, dig, twin_of_wall }
+import ./testing/logs { near_site, setup_on_s1, site_log }
 import ./testing/outcomes { all_finds, lines_where, outcome, story, verdicts }
+import ./testing/output { csv_rows }
 
 // Sight two markers in a row, at the backsight and at every check.
 
@@ -81,6 +83,21 @@ test "a lean between the first two markers that show a slide is told as two more
   crew.check(:rock, slip: 0.08)
   crew.check(:rock)
   expect story(crew).count(line => line.starts_with("The tripod was bumped")) == 3
+}
+
+test "a second marker that follows a leaning check leaves the correction's assumption" {
+  rows = """
+    {setup_on_s1}
+    check,M1,1.5,0.3,90,20,,,
+    check,M1,1.5,0.3,90,20.08,,,
+    check,M2,1.5,90.3,90,15,,,
+    find,a,1.5,90.3,90,8,,,
+    check,M1,1.5,0.3,90,20,,,
+    """
+  expect csv_rows(site_log(rows, near_site)) == [
+    "1,11,,a,1.5,90.3,90,8,508.000,299.958,1012.400,corrected,508.000,300.000,1012.400,"
+      + "moved for the bump (assuming no sideways slide)",
+  ]
 }
 
 test "real bumps that bring the tripod back are taken for checks that were off their markers" {

@@ -1,7 +1,9 @@
 import ./testing/field {
   Action, Crew, Event, Marker, Spells, Target, brings_marker_back, dig, without_returns,
 }
+import ./testing/logs { near_site, setup_on_s1, site_log }
 import ./testing/outcomes { all_finds, is_at, is_same_place, verdicts }
+import ./testing/output { csv_rows }
 
 // Bumps.
 
@@ -32,6 +34,23 @@ test "a find between two bumps lay at one of the two positions that it's given" 
   expect is_same_place(fallback, crew.finds[3], 0.001)
   expect is_at(finds[4], crew.finds[4])
   expect finds[0].fallback is none
+}
+
+test "a find between two bumps is proposed for the second, and its note has the first" {
+  rows = """
+    {setup_on_s1}
+    check,M1,1.5,0.3,90,20,,,
+    check,M2,1.5,90.3,90,15,,,
+    find,a,1.5,90.3,90,8,,,
+    check,M1,1.5,0.8,90,20,,,
+    check,M2,1.5,90.8,90,15,,,
+    """
+  expect csv_rows(site_log(rows, near_site)) == [
+    "1,10,,a,1.5,90.3,90,8,508.000,299.958,1012.400,doubtful,508.000,300.070,1012.400,"
+      + "\"between the check on line 9 and the bad one on line 11 "
+      + "(if it came before this fault, it lay at 508.000 300.000 1012.400); "
+      + "moved for the bump\"",
+  ]
 }
 
 test "a find that two bumps may have come before is proposed for the first" {
@@ -76,6 +95,20 @@ test "a check clears a find at twice its marker's distance, and no further" {
   expect verdicts(crew) == [expected]
 }
 
+test "a find at exactly twice a marker's distance is good, and a millimetre more is not" {
+  rows = """
+    {setup_on_s1}
+    find,a,1.5,90,90,2,,,
+    find,b,1.5,90,90,2.001,,,
+    check,M3,1.5,180,90,1,,,
+    """
+  expect csv_rows(site_log(rows, near_site)) == [
+    "1,8,,a,1.5,90,90,2,502.000,300.000,1012.400,good,,,,",
+    "1,9,,b,1.5,90,90,2.001,502.001,300.000,1012.400,unchecked,,,,"
+      + "over twice as far away as the markers that were checked after it",
+  ]
+}
+
 test "a later check on a far marker clears a find, unless a bump comes first" {
   (east, expected) = each((0.0, "good"), (0.04, "unchecked checks_too_near"))
   var crew = Crew()
@@ -97,6 +130,20 @@ test "a check that's too near to show a turn doesn't clear the finds before it" 
   crew.find()
   crew.check(:wall)
   expect verdicts(crew) == ["doubtful inconclusive", "doubtful before_bad_check"]
+}
+
+test "a find beside a check that couldn't have shown the turn is doubtful, and says so" {
+  rows = """
+    {setup_on_s1}
+    find,a,1.5,90.3,90,8,,,
+    check,M3,1.5,180.3,90,1,,,
+    check,M1,1.5,0.3,90,20,,,
+    """
+  expect csv_rows(site_log(rows, near_site)) == [
+    "1,8,,a,1.5,90.3,90,8,508.000,299.958,1012.400,doubtful,508.000,300.000,1012.400,"
+      + "\"beside a check that passed, but couldn't have shown the fault; "
+      + "moved for the bump (assuming no sideways slide)\"",
+  ]
 }
 
 test "a check that fits the bumped position clears no find, even if it fits the old one better" {
@@ -168,6 +215,20 @@ test "a mistyped pole height is corrected only until the next one is typed" {
     "corrected",
     "unchecked pole_not_checked",
     "good",
+  ]
+}
+
+test "a mistyped instrument height is corrected once two pole heights show it" {
+  rows = """
+    setup,S1,1.55,,,,,,
+    backsight,M1,1.5,0,90,20,,,
+    check,M2,1.8,90,88.8542,15.003,,,
+    find,a,1.8,90,90,8,,,
+    check,M2,1.8,90,88.8542,15.003,,,
+    """
+  expect csv_rows(site_log(rows, near_site)) == [
+    "1,9,,a,1.8,90,90,8,508.000,300.000,1012.150,corrected,508.000,300.000,1012.100,"
+      + "lowered 50 mm for the instrument's height",
   ]
 }
 

@@ -3,7 +3,7 @@
 import ./geometry { Spot }
 import ./main { output_of }
 import ./testing/field { Action, Crew, Event, LeanMillimetres, Marker, Target, View }
-import ./testing/logs { setup_on_s1, site_log }
+import ./testing/logs { near_site, setup_on_s1, site_log }
 import ./testing/outcomes {
   all_finds, bumps_by_line, expect_no_say, is_at, lines_where, outcome, verdicts,
 }
@@ -57,6 +57,27 @@ test "two checks that miss differently are doubtful, and no bump, if the next on
   expect csv_rows(log) == ["1,11,,a,1.5,180,90,8,500.000,292.000,1012.400,good,,,,"]
   expect report_lines(log).last_items(4)
     == ["== Doubtful measurements ==", "8 1 M2 {fits_again}", "9 1 M2 {fits_again}", footnote]
+}
+
+test "ten different leaning checks in a row are no bump, if the next one fits" {
+  rows = """
+    {setup_on_s1}
+    check,M1,1.5,0,90,20.03,,,
+    check,M1,1.5,0,90,20.06,,,
+    check,M1,1.5,0,90,20.09,,,
+    check,M1,1.5,0,90,20.12,,,
+    check,M1,1.5,0,90,20.15,,,
+    check,M1,1.5,0,90,20.18,,,
+    check,M1,1.5,0,90,20.21,,,
+    check,M1,1.5,0,90,20.24,,,
+    check,M1,1.5,0,90,20.27,,,
+    check,M1,1.5,0,90,20.30,,,
+    check,M1,1.5,0,90,20,,,
+    find,a,1.5,90,90,8,,,
+    check,M2,1.5,90,90,15,,,
+    """
+  expect csv_rows(site_log(rows, near_site))
+    == ["1,19,,a,1.5,90,90,8,508.000,300.000,1012.400,good,,,,"]
 }
 
 test "checks that miss after a real bump are no bumps, if a later one fits that position" {

@@ -8,6 +8,9 @@ pub const level_site: List<Text> = [
   "M3,,,,,500,290,1012.4",
 ]
 
+// The same, but M3 is only 1 m south of S1.
+pub const near_site: List<Text> = level_site[..3] + ["M3,,,,,500,299,1012.4"]
+
 pub const mound_site: List<Text> = [
   "S1,,,,,500,300,1012.4",
   "S2,,,,,512.25,291.8,1011.62",

@@ -88,9 +88,107 @@ test "the header needs every column" {
   expect refusal("kind,id,height\n") == "1: the header has no column named horizontal"
 }
 
-test "two ditto marks don't swallow the row between them" {
-  text = start + "find,F1,1.5,0,90,5,,,\"\nfind,F2,1.5,0,90,5,,,\"\n"
-  expect refusal(text) == "3: a quote runs on into the next row: is it a ditto mark?"
+// Quotes. There's one rule: no row is lost between two of them, whatever its kind.
+
+const runs_on = "a quote runs on into the next row: is it a ditto mark?"
+
+// What a crew may type in a cell, with a quote that opens or closes by mistake.
+table Opening | text: Str {
+  ditto       | `"`
+  with_space  | `" `
+  with_words  | `" and dusty`
+  unclosed    | `"loose`
+  with_tab    | "\"\t"
+}
+
+table Closing | text: Str {
+  ditto       | `"`
+  with_space  | ` "`
+  after_word  | `peg"`
+  inches      | `2"`
+}
+
+// A log's cells. The header is row 0.
+data Grid { rows: List<List<Text>> }
+
+// A sound log of a marker, a find and a row of each of these kinds. Its nine columns may have a
+// time before them and a note after them.
+fn Grid.new(kinds: [Kind], has_extras: Bool = true) -> Grid {
+  header: List<Text> = ["kind,id,height,horizontal,zenith,distance,east,north,elevation"]
+  rows = header + ([Kind.marker, :find] + kinds).map(kind => "{kind.name},M,{cells_for(kind)}")
+  Grid {
+    rows: rows.map(row => {
+      line = if has_extras { "time,{row},note" } else { copy row }
+      line.split(',').map(text => copy text)
+    }),
+  }
+}
+
+table cells_for(kind: Kind) -> Str {
+  :marker => ",,,,1,2,3"
+  :setup  => "1.5,,,,,,"
+  :free   => ",,,,,,"
+  else    => "1.5,0,90,5,,,"
+}
+
+fn Grid.fill_blanks(edit self) {
+  for edit cells in @rows {
+    for edit text in cells {
+      if text.is_empty() { text = "1" }
+    }
+  }
+}
+
+fn Grid.text(self, line_end: Str) -> Text { @rows.map(cells => cells.join(",")).join(line_end) }
+
+test "a stray quote at the end of a row doesn't swallow the next, whatever their kinds" {
+  above = each(Kind.find, :free, :reshot)
+  var grid = Grid([above, each(Kind.all), each(Kind.all)], has_extras: false)
+  grid.rows[4][8] = each(Opening.all).text
+  grid.rows[5][8] = each(Closing.all).text
+  expect refusal(grid.text("\n") + "\n") == "5: {runs_on}"
+}
+
+test "ditto marks in any cells of two rows are refused, around a reshot just as around a find" {
+  kinds = each([Kind.free, :fix, :fix], [Kind.reshot, :reshot, :reshot])
+  first = each(2..5)
+  second = each(first + 1..6)
+  (first_column, second_column) = (each(0..11), each(0..11))
+  line_end = each("\n", "\r\n")
+  var grid = Grid(kinds)
+  grid.rows[first][first_column] = Opening.ditto.text
+  grid.rows[second][second_column] = Closing.ditto.text
+  text = grid.text(line_end) + line_end
+  message = refusal(text)
+  expect message.starts_with("{first + 1}: ")
+  expect message == refusal(text.replace("reshot", "find"))
+  if first_column == second_column {
+    // Two marks in place of neighbouring kinds leave no kind to be seen between them.
+    reason = if first_column == 1 and second == first + 1 { "kind should be" } else { runs_on }
+    expect message.starts_with("{first + 1}: {reason}")
+  }
+}
+
+// The first quote may be in the header.
+test "no row of any kind is lost between two quotes" (
+  kinds: List<Kind>,
+  first: u8,
+  gap: u8,
+  opening: Opening,
+  closing: Closing,
+  fills_unused_cells: Bool,
+) {
+  line_end = each("\n", "\r\n")
+  column = each(0, 2, 10)
+  var grid = Grid(kinds)
+  if fills_unused_cells { grid.fill_blanks() }
+  expect refusal(grid.text(line_end)) == "accepted"
+
+  from = Int(first) % (grid.rows.size - 1)
+  to = from + 1 + Int(gap) % (grid.rows.size - 1 - from)
+  grid.rows[from][column] = opening.text
+  grid.rows[to][column] = closing.text
+  expect refusal(grid.text(line_end)).starts_with("{from + 1}: ")
 }
 
 // Each row may have a ditto mark in one of its twelve cells.
@@ -122,111 +220,5 @@ test "a long note that looks like a row is refused, whichever kind it names" {
   word = kind.name
   note =
     each("a,b,c,d,e,f,g,h,i\n{word}", "\n{word},b,c,d,e,f,g,h,i", "was\n{word},M1,1.5,0,90,5,,,")
-  expect refusal(start + "find,F1,1.5,0,90,5,,,\"{note}\"\n")
-    == "3: a quote runs on into the next row: is it a ditto mark?"
-}
-
-test "a note whose quote is left open doesn't swallow a fix" {
-  (rows, line) = each(("free,P,,,,,,,", 3), ("free,P,,,,,,,\nfix,M1,1.5,0,90,5,,,", 4))
-  expect refusal("{start}{rows}\"loose\nfix,M1,1.5,0,90,5,,,peg\"\n")
-    == "{line}: a quote runs on into the next row: is it a ditto mark?"
-}
-
-test "ditto marks swallow no part of a free station, nor the whole of one" {
-  rows: List<Str> = [
-    "find,F1,1.5,0,90,5,,,",
-    "free,P,,,,,,,",
-    "fix,M1,1.5,0,90,5,,,",
-    "fix,M1,1.5,0,90,5,,,",
-  ]
-
-  first = each(0..3)
-  second = each(first + 1..4)
-  column = each(0..11)
-  line_end = each("\n", "\r\n")
-  var text = "time,kind,id,height,horizontal,zenith,distance,east,north,elevation,note\n"
-  text.add(",marker,M1,,,,,100,200,50,\n")
-  for at, row in rows {
-    line = ",{row},"
-    var cells = line.split(',').list()
-    if at == first or at == second { cells[column] = "\"" }
-    text.add(cells.join(",") + line_end)
-  }
-
-  // Two marks in place of neighbouring kinds leave no kind to be seen between them.
-  reason = if column == 1 and second == first + 1 { "kind should be" } else { "a quote runs on" }
-  expect refusal(text).starts_with("{first + 3}: {reason}")
-}
-
-test "ditto marks around a reshot are refused just as they are around a find" {
-  first = each(0..2)
-  second = each(first + 1..3)
-  ditto_columns = (each(0..11), each(0..11))
-  line_end = each("\n", "\r\n")
-  var text = "time,kind,id,height,horizontal,zenith,distance,east,north,elevation,note\n"
-  for at, kind in ["find", "reshot", "reshot"] {
-    line = ",{kind},F1,1.5,0,90,5,,,,"
-    var cells = line.split(',').list()
-    if at == first { cells[ditto_columns.0] = "\"" }
-    if at == second { cells[ditto_columns.1] = "\"" }
-    text.add(cells.join(",") + line_end)
-  }
-
-  expect refusal(text).starts_with("{first + 2}: ")
-  expect refusal(text) == refusal(text.replace("reshot", "find"))
-}
-
-test "a stray space beside a ditto mark doesn't let it swallow a row" {
-  kind = each(Kind.all)
-  (first, second) = each(("\" ", "\""), ("\"", " \""))
-  expect refusal("{start}find,F1,1.5,0,90,5,,,{first}\n{kind.name},F1,1.5,0,90,5,,,{second}\n")
-    == "3: a quote runs on into the next row: is it a ditto mark?"
-}
-
-test "a note whose quote is left open doesn't swallow a second reshot" {
-  (rows, line) = each(("", 4), ("\nfind,F2,1.5,0,90,5,,,", 5))
-  reshot = "reshot,F1,1.5,0,90,5,,,"
-  expect refusal(sights(["find,F1"]) + "{reshot}{rows}\"loose\n{reshot}soil\"\n")
-    == "{line}: a quote runs on into the next row: is it a ditto mark?"
-}
-
-// What a crew may type in a cell, with a quote that opens or closes by mistake.
-table Opening | text: Str {
-  ditto       | `"`
-  with_words  | `" and dusty`
-  unclosed    | `"loose`
-  with_tab    | "\"\t"
-}
-
-table Closing | text: Str {
-  ditto       | `"`
-  inches      | `2"`
-}
-
-// A sound log, with a row of each kind that's drawn. Its notes come first and last.
-fn log_of(kinds: [Kind]) -> List<List<Text>> {
-  rows = [
-    "kind,id,height,horizontal,zenith,distance,east,north,elevation", "marker,M,,,,,1,2,3",
-  ].map(row => "{row}") + ([Kind.find] + kinds).map(kind => "{kind.name},M,1.5,0,90,5,1,2,3")
-  rows.map(row => "layer,{row},note".split(',').map(text => copy text))
-}
-
-// The first quote may be in the header.
-test "no row of any kind is lost between two quotes" (
-  kinds: List<Kind>,
-  first: u8,
-  gap: u8,
-  opening: Opening,
-  closing: Closing,
-) {
-  line_end = each("\n", "\r\n")
-  column = each(0, 2, 10)
-  var rows = log_of(kinds)
-  expect refusal(rows.map(cells => cells.join(",")).join(line_end)) == "accepted"
-
-  from = Int(first) % (rows.size - 1)
-  to = from + 1 + Int(gap) % (rows.size - 1 - from)
-  rows[from][column] = opening.text
-  rows[to][column] = closing.text
-  expect refusal(rows.map(cells => cells.join(",")).join(line_end)).starts_with("{from + 1}: ")
+  expect refusal(start + "find,F1,1.5,0,90,5,,,\"{note}\"\n") == "3: {runs_on}"
 }

@@ -1,7 +1,7 @@
 // Tells the crew what went wrong at each check, and when.
+import ./bumps { Bump }
 import ./geometry { millimetres }
 import ./heights { Fault }
-import ./movement { Bump }
 import ./resection { Resection }
 import ./review { Check }
 import ./survey_log { AngleUnit }

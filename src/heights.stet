@@ -1,8 +1,10 @@
 // Explains the checks that land too high or too low. The instrument's height is in every
 // measurement, but a pole height is only in those that were taken before the next one was typed.
+import ./bumps { largest_bump }
 import ./geometry { millimetres }
-import ./movement { Footing, Tolerance, largest_bump }
+import ./movement { Footing }
 import ./setups { Setup }
+import ./sights { Tolerance }
 
 pub type Cause =
   | tripod   // The instrument isn't at the height that the log gives.

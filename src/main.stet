@@ -1,11 +1,11 @@
 import cli
 import io
 import system
-import ./movement { Tolerance }
 import ./report
 import ./reshots
 import ./review
 import ./sheet
+import ./sights { Tolerance }
 import ./survey_log { AngleUnit }
 import ./units
 

@@ -1,23 +1,10 @@
 // Follows the tripod through one setup, as seen from above. No pole height has any effect here, so
 // a check that misses sideways is never blamed on the pole.
-import ./geometry { Pose, Reading, Spot, millimetres }
+import ./bumps { Bump }
+import ./geometry { Pose, millimetres }
 import ./setups { Setup }
-import ./survey_log { Sighting }
+import ./sights { Sight, Tolerance, all_fit, miss }
 import ./trail
-
-// How many millimetres a good check may miss its marker by.
-pub type Tolerance = Int where it >= 1, "should be at least 1 mm"
-
-// A bump shifts a standing tripod by no more than this many millimetres. Beyond that, it was
-// carried, or the log names the wrong marker, and a correction would only hide the mistake.
-pub const largest_bump = 200
-
-// A sighting with no heights in it.
-pub data Sight { reading: Reading, marker: Spot }
-
-pub fn Sight.of(sighting: Sighting) -> Sight {
-  Sight { reading: sighting.shot.reading, marker: sighting.marker.spot }
-}
 
 pub type Finding =
   | steady        // The check fits the tripod's position so far.
@@ -29,11 +16,6 @@ pub type Finding =
 
 // Whether the pole may have stood somewhere else than on the marker that the log names.
 pub fn Finding.is_off_marker(self) -> Bool { self is :stray | :unexplained | :suspect }
-
-// The tripod's position before and after a bump. With no second marker, a sideways slide looks just
-// like a turn, and is taken for one. `reach` is how many metres away the farthest marker that
-// confirms the new position is.
-pub data Bump { from: Pose, to: Pose, has_second_marker: Bool, reach: F64 }
 
 // `bump` is the latest one that's known to have happened by this check. `suspected` is the next
 // one, if this check couldn't have shown it.
@@ -51,10 +33,6 @@ pub spec fn every_check_fits(setup: Setup, tolerance: Tolerance) -> Bool {
 
 pub spec fn Footing.is_undisturbed(self) -> Bool {
   @finding == :steady and @latest_possible_bump() is none
-}
-
-pub spec fn all_fit(pose: Pose, sights: [Sight], tolerance: Tolerance) -> Bool {
-  every sight in sights { miss(pose, sight) <= tolerance }
 }
 
 pub spec fn pose_after(bump: Bump?, logged: Pose) -> Pose { bump?.to else logged }
@@ -83,13 +61,13 @@ pub spec fn Footing.blames_marker_if(self, is_suspect: Bool) -> Bool {
 }
 
 // Whether this check may have been taken after the bump.
-pub spec fn Bump.may_precede(self, footing: Footing, sight: Sight, tolerance: Tolerance) -> Bool {
-  footing.finding.is_off_marker() or miss(@to, sight) <= tolerance
+pub spec fn Footing.may_follow(self, bump: Bump, sight: Sight, tolerance: Tolerance) -> Bool {
+  @finding.is_off_marker() or miss(bump.to, sight) <= tolerance
 }
 
 // No check is left steady if the bump that shows at `bad` may have come before it.
-pub spec fn Bump.casts_doubt(
-  self,
+pub spec fn casts_doubt(
+  bump: Bump,
   bad: Int,
   footings: [Footing],
   sights: [Sight],
@@ -97,7 +75,9 @@ pub spec fn Bump.casts_doubt(
 ) -> Bool {
   bad <= footings.size <= sights.size and every at in 1..bad {
     if footings[at].finding == :steady {
-      any later in at..bad { not @may_precede(footings[later], sights[later], tolerance) }
+      any later in at..bad {
+        not footings[later].may_follow(bump, sights[later], tolerance)
+      }
     }
   }
 }
@@ -105,7 +85,7 @@ pub spec fn Bump.casts_doubt(
 pub spec fn doubt_reaches_back(footings: [Footing], sights: [Sight], tolerance: Tolerance) -> Bool {
   every bad, footing in footings {
     if footing.finding == :bumped and footing.bump is some(bump) {
-      bump.casts_doubt(bad, footings, sights, tolerance)
+      casts_doubt(bump, bad, footings, sights, tolerance)
     }
   }
 }
@@ -226,17 +206,6 @@ pub fn farthest_steady_checks(footings: [Footing], sights: [Sight]) -> List<Int?
   checks
 }
 
-// How far a sight lands from its marker, in millimetres.
-pub fn miss(pose: Pose, sight: Sight) -> Int {
-  millimetres(pose.locate(sight.reading).distance_to(sight.marker))
-}
-
-pub fn Bump.slide(self) -> Int { millimetres(@from.spot.distance_to(@to.spot)) }
-
-// An error in the fitted direction grows with distance, so a fit isn't trusted far past its
-// markers.
-pub fn Bump.covers(self, spot: Spot) -> Bool { @to.spot.distance_to(spot) <= 2.0 * @reach }
-
 // The bump may have come before any of the checks since the last one that doesn't fit it. A check
 // that's off its marker says nothing either way. The bump can't have come before the backsight.
 fn doubt_earlier_checks(
@@ -252,7 +221,7 @@ fn doubt_earlier_checks(
       or identical(footing, (old footings)[at].suspecting(bump))
   }
 
-  claim bump.casts_doubt(footings.size, footings, sights, tolerance)
+  claim casts_doubt(bump, footings.size, footings, sights, tolerance)
 
   for at in reverse 1..footings.size {
     if not footings[at].finding.is_off_marker() and miss(bump.to, sights[at]) > tolerance { return }

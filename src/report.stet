@@ -3,9 +3,9 @@ import unicode { Align }
 import ./doubts
 import ./faults
 import ./geometry { Point }
-import ./movement { Tolerance }
 import ./review { Check, Find, Review, Status }
 import ./setups { Setup }
+import ./sights { Tolerance }
 import ./survey_log { AngleUnit, Shot, Sighting }
 import ./wording
 

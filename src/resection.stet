@@ -3,7 +3,7 @@
 part rules/fixes
 
 import ./geometry { Pose, Spot, best_fit, millimetres }
-import ./movement { Sight, Tolerance, miss }
+import ./sights { Sight, Tolerance, miss }
 import ./survey_log { FreeStation, Sighting }
 
 // `left_out` is an index into the station's fixes, and `kept` are the others. `suspect` is the id

@@ -1,10 +1,12 @@
 // Judges each find by the checks on either side of it, and proposes corrections.
 part rules/doubt, rules/sideways
 
+import ./bumps { Bump }
 import ./geometry { Point, Pose, Spot, millimetres }
 import ./heights { Level }
-import ./movement { Bump, Footing, Sight, Tolerance }
+import ./movement { Footing }
 import ./setups { Setup, Stretch }
+import ./sights { Sight, Tolerance, miss }
 import ./survey_log { Shot, Sighting }
 
 // `sideways` and `up` are the millimetres by which the check misses, with no correction.
@@ -79,7 +81,7 @@ spec fn is_good_check(setup: Setup, at: Int, tolerance: Tolerance) -> Bool {
 // Whether a check lands on its marker sideways, at half this shot's distance or more.
 spec fn shows_direction(setup: Setup, at: Int, shot: Shot, tolerance: Tolerance) -> Bool {
   sight = Sight.of(setup.stretches[at].sighting)
-  movement.miss(setup.logged_pose(), sight) <= tolerance
+  miss(setup.logged_pose(), sight) <= tolerance
     and shot.reading.range() <= 2 * sight.reading.range()
 }
 
@@ -245,7 +247,7 @@ fn review(setup: Setup, tolerance: Tolerance) -> Review {
     if check.footing.bump is none and check.steady_range is some(range) {
       any later in at..checks.size {
         sight = Sight.of(setup.stretches[later].sighting)
-        movement.miss(setup.logged_pose(), sight) <= tolerance and sight.reading.range() == range
+        miss(setup.logged_pose(), sight) <= tolerance and sight.reading.range() == range
       }
     }
   }
@@ -285,7 +287,7 @@ pub fn land(setup: Setup, sighting: Sighting, tolerance: Tolerance) -> Landing {
 
 // How many millimetres a sighting lands beside its marker, and above it.
 pub fn misses(setup: Setup, sighting: Sighting) -> (Int, Int) {
-  sideways = movement.miss(setup.logged_pose(), Sight.of(sighting))
+  sideways = miss(setup.logged_pose(), Sight.of(sighting))
   up = millimetres(setup.logged_point(sighting.shot).elevation - sighting.marker.elevation)
   (sideways, up)
 }

@@ -1,8 +1,8 @@
 // Splits a log into setups. Each backsight starts one, on the station that was last named, and so
 // does each free station.
 import ./geometry { Point, Pose, Spot, aim, millimetres }
-import ./movement { Sight, Tolerance }
 import ./resection { Resection }
+import ./sights { Sight, Tolerance }
 import ./survey_log { BadLog, Entry, FreeStation, Shot, Sighting, Station }
 
 const fewest_fixes = 2

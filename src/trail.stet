@@ -1,7 +1,8 @@
 // Decides which of a setup's misses are bumps. A miss may be taken for one, and then be undone by a
 // later check, so nothing is final until the setup's last check has been seen.
+import ./bumps { Bump, largest_bump }
 import ./geometry { Pose, aim_and_slide, resect }
-import ./movement { Bump, Sight, Tolerance, all_fit, largest_bump, miss }
+import ./sights { Sight, Tolerance, all_fit, miss }
 
 // One marker alone shows a turn of no more than this many degrees. Beyond that, the log may just as
 // well name the wrong one of two markers that are equally far away.

@@ -1,8 +1,8 @@
 // Reads a log's setups in the unit of angle that the user gave, and refuses a log whose checks show
 // that it was written in the other.
-import ./movement { Tolerance }
 import ./review
 import ./setups { Setup }
+import ./sights { Tolerance }
 import ./survey_log { AngleUnit, BadLog }
 
 spec fn has_good_check(logged: [Setup], tolerance: Tolerance) -> Bool {

@@ -9,7 +9,7 @@ spec fn Find.is_doubted_by(self, before: Footing, after: Footing?) -> Bool {
 }
 
 spec fn Check.may_follow(self, bump: Bump, tolerance: Tolerance) -> Bool {
-  bump.may_precede(@footing, Sight.of(@sighting), tolerance)
+  @footing.may_follow(bump, Sight.of(@sighting), tolerance)
 }
 
 // A find before a bump is doubtful if each check between them fits the bumped position too, or is
@@ -37,9 +37,9 @@ pub proof fn doubt_reaches_back(setup: Setup, tolerance: Tolerance, at: Int, bad
       and identical(footing.bump, some(bump))
       and every between in at + 1..bad { reviewed.checks[between].may_follow(bump, tolerance) } {
     prove identical(footing, footings[bad])
-    prove bump.casts_doubt(bad, footings, sights, tolerance)
+    prove movement.casts_doubt(bump, bad, footings, sights, tolerance)
     prove every between in at + 1..bad {
-      bump.may_precede(footings[between], sights[between], tolerance)
+      footings[between].may_follow(bump, sights[between], tolerance)
     }
 
     prove every find in reviewed.finds[at] { find.is_doubted_by(footings[at], footings[at + 1]) }
@@ -48,7 +48,7 @@ pub proof fn doubt_reaches_back(setup: Setup, tolerance: Tolerance, at: Int, bad
 
 spec fn Find.is_borne_out_by(self, sight: Sight, logged: Pose, tolerance: Tolerance) -> Bool {
   pose = movement.pose_after(@proposal?.bump, logged)
-  identical(@best_spot(), pose.locate(@shot.reading)) and movement.miss(pose, sight) <= tolerance
+  identical(@best_spot(), pose.locate(@shot.reading)) and miss(pose, sight) <= tolerance
 }
 
 // Nobody is told to trust a find's east and north, unless its correction, or the lack of one, puts

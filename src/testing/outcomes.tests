@@ -1,7 +1,8 @@
 // What the program makes of a crew's log, and how that compares with what really happened.
+import ../bumps { Bump }
 import ../faults
 import ../geometry { Point, Spot, millimetres }
-import ../movement { Bump, Finding }
+import ../movement { Finding }
 import ../review { Check, Find, Review, Status }
 import ../survey_log { AngleUnit }
 import ./field { Crew, Place }

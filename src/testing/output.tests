@@ -1,7 +1,7 @@
 // Picks out parts of what the command prints for a log.
 import csv
 import ../main { output_of }
-import ../movement { Tolerance }
+import ../sights { Tolerance }
 import ../survey_log { AngleUnit }
 
 // The CSV's rows, without its header.

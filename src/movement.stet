@@ -110,7 +110,7 @@ pub fn follow(setup: Setup, tolerance: Tolerance) -> List<Footing> {
 
   sights = sights_of(setup)
   prove if every_check_fits(setup, tolerance) { all_fit(setup.logged_pose(), sights, tolerance) }
-  track(setup.logged_pose(), sights, suspects_in(setup), tolerance)
+  track(setup.logged_pose(), sights, tolerance)
 }
 
 pub proof fn heights_are_ignored(a: Setup, b: Setup, tolerance: Tolerance) {
@@ -118,24 +118,20 @@ pub proof fn heights_are_ignored(a: Setup, b: Setup, tolerance: Tolerance) {
   claim identical(follow(a, tolerance), follow(b, tolerance))
 
   prove identical(sights_of(a), sights_of(b))
-  prove identical(suspects_in(a), suspects_in(b))
   prove identical(a.logged_pose(), b.logged_pose())
 }
 
 pub fn sights_of(setup: Setup) -> List<Sight> {
   claim result.size == setup.stretches.size
-  claim every at, sight in result { identical(sight, Sight.of(setup.stretches[at].sighting)) }
+  claim every at, sight in result {
+    sighting = setup.stretches[at].sighting
+    identical(sight, Sight.of(sighting, setup.suspects(sighting)))
+  }
 
-  setup.stretches.map(stretch => Sight.of(stretch.sighting))
+  setup.stretches.map(stretch => Sight.of(stretch.sighting, setup.suspects(stretch.sighting)))
 }
 
-// Whether each of the setup's sightings is of a suspect marker.
-fn suspects_in(setup: Setup) -> List<Bool> {
-  setup.stretches.map(stretch => setup.suspects(stretch.sighting))
-}
-
-fn track(logged: Pose, sights: [Sight], suspects: [Bool], tolerance: Tolerance) -> List<Footing> {
-  require suspects.size == sights.size
+fn track(logged: Pose, sights: [Sight], tolerance: Tolerance) -> List<Footing> {
   claim result.size == sights.size
   claim if all_fit(logged, sights, tolerance) {
     every footing in result { footing.is_undisturbed() }
@@ -146,17 +142,17 @@ fn track(logged: Pose, sights: [Sight], suspects: [Bool], tolerance: Tolerance) 
   }
 
   claim doubt_reaches_back(result, sights, tolerance)
-  claim every at, footing in result { footing.blames_marker_if(suspects[at]) }
+  claim every at, footing in result { footing.blames_marker_if(sights[at].is_suspect) }
 
   var footings = List<Footing>(), latest: Bump? = none
-  for at, role in trail.roles(logged, sights, suspects, tolerance) {
+  for at, role in trail.roles(logged, sights, tolerance) {
     invariant footings.size == at and identical(latest, footings.last()?.bump)
     invariant doubt_reaches_back(footings, sights, tolerance)
 
     if miss(latest?.to else logged, sights[at]) <= tolerance {
       finding: Finding = if role is :standing { :steady } else { :inconclusive }
       footings.push(Footing { finding, bump: latest })
-    } else if suspects[at] {
+    } else if sights[at].is_suspect {
       footings.push(Footing { finding: :suspect, bump: latest })
     } else if role is :first(bump) {
       doubt_earlier_checks(edit footings, sights, bump, tolerance)

@@ -5,11 +5,12 @@ import ./survey_log { Sighting }
 // How many millimetres a good check may miss its marker by.
 pub type Tolerance = Int where it >= 1, "should be at least 1 mm"
 
-// A sighting with no heights in it.
-pub data Sight { reading: Reading, marker: Spot }
+// A sighting with no heights in it. `is_suspect` says that its marker's fix was left out, which is
+// only known once the fixes have been fitted.
+pub data Sight { reading: Reading, marker: Spot, is_suspect: Bool }
 
-pub fn Sight.of(sighting: Sighting) -> Sight {
-  Sight { reading: sighting.shot.reading, marker: sighting.marker.spot }
+pub fn Sight.of(sighting: Sighting, is_suspect: Bool = false) -> Sight {
+  Sight { reading: sighting.shot.reading, marker: sighting.marker.spot, is_suspect }
 }
 
 // How far a sight lands from its marker, in millimetres.

@@ -44,8 +44,7 @@ type Trail {
 // The open episode that a check agrees with, or whose spare it does, and the bump that they give.
 data Agreement { index: Int, is_with_spare: Bool, bump: Bump, is_last_resort: Bool }
 
-// `suspects` says which sights are of a suspect marker.
-pub fn roles(logged: Pose, sights: [Sight], suspects: [Bool], tolerance: Tolerance) -> List<Role> {
+pub fn roles(logged: Pose, sights: [Sight], tolerance: Tolerance) -> List<Role> {
   claim result.size == sights.size
   claim if all_fit(logged, sights, tolerance) {
     every role in result { role is :standing }
@@ -56,7 +55,7 @@ pub fn roles(logged: Pose, sights: [Sight], suspects: [Bool], tolerance: Toleran
   for at in 0..sights.size {
     invariant if all_fit(logged, sights, tolerance) { identical(trail, unmoved) }
 
-    trail.add(at, is_suspect: suspects[at])
+    trail.add(at)
   }
 
   trail.leave_rival()
@@ -68,14 +67,14 @@ pub fn roles(logged: Pose, sights: [Sight], suspects: [Bool], tolerance: Toleran
   take trail.roles
 }
 
-fn Trail.add(edit self, at: Int, is_suspect: Bool) {
+fn Trail.add(edit self, at: Int) {
   claim @roles.size == old @roles.size
   claim if (old self).is_at_rest(old @sights[at]) { identical(self, old self) }
 
   sight = @sights[at]
   if @earlier_position(sight) is some(count) { @go_back(count) }
   if @is_at_rest(sight) { return }
-  if is_suspect and miss(@pose(), sight) > @tolerance { return }
+  if sight.is_suspect and miss(@pose(), sight) > @tolerance { return }
 
   @roles[at] = :undone  // This holds unless its episode is kept, or is left unconfirmed.
   agreement = @best_agreement(sight)

@@ -29,7 +29,8 @@ pub proof fn doubt_reaches_back(setup: Setup, tolerance: Tolerance, at: Int, bad
   footings = movement.follow(setup, tolerance)
   sights = movement.sights_of(setup)
   prove every index, check in reviewed.checks {
-    identical(check.footing, footings[index]) and identical(Sight.of(check.sighting), sights[index])
+    identical(check.footing, footings[index])
+      and identical(Sight.of(check.sighting, setup.suspects(check.sighting)), sights[index])
   }
 
   if setup.is_settled()

@@ -1,5 +1,11 @@
 // Decides which of a setup's misses are bumps. A miss may be taken for one, and then be undone by a
 // later check, so nothing is final until the setup's last check has been seen.
+//
+// Three mistakes in the field can look like a bump:
+// - A leaning pole gives a credible position, so it's one of `bumps` until `go_back` undoes it.
+// - A misnamed marker gives a position that no bump would, and so does a carried tripod. That waits
+//   among `rivals`, since a large knock looks the same until a second marker confirms it.
+// - A disturbed marker is known only if its fix was left out. Its misses are then passed over.
 import ./bumps { Bump }
 import ./episodes { Agreement, Episode }
 import ./geometry { Pose }
@@ -15,9 +21,9 @@ pub type Role =
   | undone       // It fits a new position, but a later check fits an earlier one again.
   | unconfirmed  // It fits a new position that no bump would give.
 
-// Each of `bumps` starts from the one before it. `rivals` start from the last of those, and are the
-// positions that later checks have suggested, but that aren't credible. They close no episode,
-// since a misnamed check gives one too.
+// Each of `bumps` starts from the one before it. `rivals` all start from the last of those, and
+// aren't credible. The last bump stays open beside them, so that a misnamed check can't come
+// between it and its second marker.
 type Trail {
   logged: Pose,
   sights: [Sight],
@@ -26,6 +32,9 @@ type Trail {
   bumps: List<Episode> = [],
   rivals: List<Episode> = [],
 }
+
+// Where an episode is among the trail's `bumps` or `rivals`.
+type Slot = bump(Int) | rival(Int)
 
 pub fn roles(logged: Pose, sights: [Sight], tolerance: Tolerance) -> List<Role> {
   claim result.size == sights.size
@@ -60,16 +69,21 @@ fn Trail.add(edit self, at: Int) {
   if sight.is_suspect and miss(@pose(), sight) > @tolerance { return }
 
   @roles[at] = :undone  // This holds unless its episode is kept, or is left unconfirmed.
-  best = @best_agreement(sight)
-  stays = best is some((last, how)) and last == @rivals.size - 1 and not how.is_with_alternative
-  if not stays { @leave_rival() }
-  (index, agreement) = best else return @keep(Episode.new(@pose(), sight, at))
+  if @best_agreement(sight) is some((slot, agreement)) {
+    @join(at, slot, agreement)
+  } else {
+    @leave_rival()
+    @keep(Episode(@pose(), sight, at))
+  }
+}
 
-  var episode = @take_open(index)
-  episode.add(at, sight, agreement, @tolerance)
+fn Trail.join(edit self, at: Int, slot: Slot, agreement: Agreement) {
+  if slot != @latest_slot() or agreement.is_with_alternative { @leave_rival() }
+  var episode = @take_episode(slot)
+  episode.add(at, @sights[at], agreement, @tolerance)
 
   // It may be the episode's first marker that was misnamed, and this one that's sound.
-  if agreement.implies_carrying { @rivals.push(Episode.new(@pose(), sight, at)) }
+  if agreement.implies_carrying { @rivals.push(Episode(@pose(), @sights[at], at)) }
   @keep(episode)
 }
 
@@ -88,18 +102,37 @@ fn Trail.keep(edit self, take episode: Episode) {
   }
 }
 
-// The episodes that a check may join are the rivals, and at -1 the last bump.
-fn Trail.open_episode(self, index: Int) -> read Episode? { @rivals.get(index) else @bumps.last() }
+// The episode that the checks last pointed to, unless that's the logged position.
+fn Trail.latest_slot(self) -> Slot? { @open_slot_before(:rival(@rivals.size)) }
 
-fn Trail.take_open(edit self, index: Int) -> Episode {
-  if index >= 0 { return @rivals.remove(index) }
+// The episodes that a check may still join are the last bump, and then the rivals.
+fn Trail.open_slot_before(self, slot: Slot) -> Slot? {
+  :rival(index) = slot else return none
+  if index > 0 { return :rival(index - 1) }
+  if @bumps.is_empty() { none } else { :bump(@bumps.size - 1) }
+}
 
-  @rivals.clear()
-  @bumps.pop() else panic("the episode at -1 is the last bump")
+fn Trail.episode(self, slot: Slot) -> read Episode {
+  match slot {
+    :bump(index) => @bumps[index]
+    :rival(index) => @rivals[index]
+  }
+}
+
+fn Trail.take_episode(edit self, slot: Slot) -> Episode {
+  match slot {
+    :bump(index) => {
+      @rivals.clear()  // They start from this bump's position, which may now change.
+      @bumps.remove(index)
+    }
+    :rival(index) => @rivals.remove(index)
+  }
 }
 
 // Where the tripod stood after this many of `bumps`.
-fn Trail.pose_after(self, count: Int) -> Pose { @bumps.get(count - 1)?.bump.to else @logged }
+fn Trail.pose_after(self, count: Int) -> Pose {
+  if count == 0 { @logged } else { @bumps[count - 1].bump.to }
+}
 
 fn Trail.pose(self) -> Pose { @pose_after(@bumps.size) }
 
@@ -107,7 +140,7 @@ fn Trail.pose(self) -> Pose { @pose_after(@bumps.size) }
 // that's about as near to both positions shows nothing, as when a slight turn is checked on a
 // marker close by.
 fn Trail.earlier_position(self, sight: Sight) -> Int? {
-  latest = @open_episode(@rivals.size - 1)?.bump.to else @logged
+  latest = if @latest_slot() is some(slot) { @episode(slot).bump.to } else { @logged }
   var after = miss(latest, sight), found: Int? = none
   for count in reverse max(@bumps.size - positions_recalled, 0)..=@bumps.size {
     if after <= @tolerance / 2 { break }
@@ -140,13 +173,15 @@ fn Trail.leave_rival(edit self) {
 }
 
 // The latest open episode that agrees with this check. A carried tripod is the last resort.
-fn Trail.best_agreement(self, sight: Sight) -> (Int, Agreement)? {
-  var carried: (Int, Agreement)? = none
-  for index in reverse -1..@rivals.size {
-    open = @open_episode(index) else continue
-    agreement = open.agreement(sight, @sights, @tolerance) else continue
-    if not agreement.implies_carrying { return (index, agreement) }
-    if carried is none { carried = (index, agreement) }
+fn Trail.best_agreement(self, sight: Sight) -> (Slot, Agreement)? {
+  var carried: (Slot, Agreement)? = none, next = @latest_slot()
+  while next is some(slot) {
+    if @episode(slot).agreement(sight, @sights, @tolerance) is some(agreement) {
+      if not agreement.implies_carrying { return (slot, agreement) }
+      if carried is none { carried = (slot, agreement) }
+    }
+
+    next = @open_slot_before(slot)
   }
 
   carried

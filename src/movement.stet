@@ -4,18 +4,7 @@ import ./bumps { Bump }
 import ./geometry { Pose, millimetres }
 import ./setups { Setup }
 import ./sights { Sight, Tolerance, all_fit, miss }
-import ./trail
-
-pub type Finding =
-  | steady        // The check fits the tripod's position so far.
-  | inconclusive  // It fits that, but it also fits the position that a bad check suggests.
-  | bumped        // It's the first to show a new position.
-  | stray         // It misses, but a later check fits the earlier position again.
-  | unexplained   // It misses by more than a bump would.
-  | suspect       // It misses a marker whose fix was left out.
-
-// Whether the pole may have stood somewhere else than on the marker that the log names.
-pub fn Finding.is_off_marker(self) -> Bool { self is :stray | :unexplained | :suspect }
+import ./trail { Finding }
 
 // `bump` is the latest one that's known to have happened by this check. `suspected` is the next
 // one, if this check couldn't have shown it.
@@ -131,6 +120,9 @@ pub fn sights_of(setup: Setup) -> List<Sight> {
   setup.stretches.map(stretch => Sight.of(stretch.sighting, setup.suspects(stretch.sighting)))
 }
 
+// The trail chooses the bumps, and this then measures every check again. A second marker can move a
+// bump's position after the trail has seen a check, and only the final position counts. It also
+// means that what's proved of each footing holds whichever bumps the trail chose.
 fn track(logged: Pose, sights: [Sight], tolerance: Tolerance) -> List<Footing> {
   claim result.size == sights.size
   claim if all_fit(logged, sights, tolerance) {
@@ -145,21 +137,21 @@ fn track(logged: Pose, sights: [Sight], tolerance: Tolerance) -> List<Footing> {
   claim every at, footing in result { footing.blames_marker_if(sights[at].is_suspect) }
 
   var footings = List<Footing>(), latest: Bump? = none
-  for at, role in trail.roles(logged, sights, tolerance) {
+  for at, draft in trail.drafts(logged, sights, tolerance) {
     invariant footings.size == at and identical(latest, footings.last()?.bump)
     invariant doubt_reaches_back(footings, sights, tolerance)
 
     if miss(latest?.to else logged, sights[at]) <= tolerance {
-      finding: Finding = if role is :standing { :steady } else { :inconclusive }
+      finding: Finding = if draft.finding == :steady { :steady } else { :inconclusive }
       footings.push(Footing { finding, bump: latest })
     } else if sights[at].is_suspect {
       footings.push(Footing { finding: :suspect, bump: latest })
-    } else if role is :first(bump) {
+    } else if draft.bump is some(bump) {
       doubt_earlier_checks(edit footings, sights, bump, tolerance)
       footings.push(Footing { finding: :bumped, bump })
       latest = bump
     } else {
-      finding: Finding = if role is :undone { :stray } else { :unexplained }
+      finding: Finding = if draft.finding == :stray { :stray } else { :unexplained }
       footings.push(Footing { finding, bump: latest })
     }
   }

@@ -15,11 +15,29 @@ import ./sights { Sight, Tolerance, all_fit, miss }
 // with the square of a setup's size.
 const positions_recalled = 10
 
-pub type Role =
-  | standing     // It calls for no new position, or its marker is too suspect to.
-  | first(Bump)  // It's the first to show this bump.
-  | undone       // It fits a new position, but a later check fits an earlier one again.
-  | unconfirmed  // It fits a new position that no bump would give.
+pub type Finding =
+  | steady        // The check fits the tripod's position so far.
+  | inconclusive  // It fits that, but it also fits the position that a bad check suggests.
+  | bumped        // It's the first to show a new position.
+  | stray         // It misses, but a later check fits the earlier position again.
+  | unexplained   // It misses by more than a bump would.
+  | suspect       // It misses a marker whose fix was left out.
+
+// Whether the pole may have stood somewhere else than on the marker that the log names.
+pub fn Finding.is_off_marker(self) -> Bool { self is :stray | :unexplained | :suspect }
+
+// What the trail makes of a check, with the bump that it's the first to show, if any. It's
+// `movement.track` that has the last word, and that finds a check inconclusive or suspect.
+pub data Draft { finding: Finding, bump: Bump? = none }
+
+// What has happened to one check. Nothing here is ever taken back.
+data History {
+  has_joined_episode: Bool = false,
+  // It was in the latest rival when the next check went elsewhere, or when the setup ended.
+  was_left_in_rival: Bool = false,
+  // Which of the bumps it's in, once the setup has ended.
+  final_bump: Int? = none,
+}
 
 // Each of `bumps` starts from the one before it. `rivals` all start from the last of those, and
 // aren't credible. The last bump stays open beside them, so that a misnamed check can't come
@@ -28,7 +46,7 @@ type Trail {
   logged: Pose,
   sights: [Sight],
   tolerance: Tolerance,
-  roles: List<Role>,
+  histories: List<History>,
   bumps: List<Episode> = [],
   rivals: List<Episode> = [],
 }
@@ -36,13 +54,13 @@ type Trail {
 // Where an episode is among the trail's `bumps` or `rivals`.
 type Slot = bump(Int) | rival(Int)
 
-pub fn roles(logged: Pose, sights: [Sight], tolerance: Tolerance) -> List<Role> {
+pub fn drafts(logged: Pose, sights: [Sight], tolerance: Tolerance) -> List<Draft> {
   claim result.size == sights.size
   claim if all_fit(logged, sights, tolerance) {
-    every role in result { role is :standing }
+    every draft in result { draft.finding == :steady }
   }
 
-  var trail = Trail { logged, sights, tolerance, roles: List.filled(sights.size, Role.standing) }
+  var trail = Trail { logged, sights, tolerance, histories: List.filled(sights.size, History {}) }
   spec unmoved = trail
   for at in 0..sights.size {
     invariant if all_fit(logged, sights, tolerance) { identical(trail, unmoved) }
@@ -51,16 +69,28 @@ pub fn roles(logged: Pose, sights: [Sight], tolerance: Tolerance) -> List<Role> 
   }
 
   trail.leave_rival()
-  for episode in trail.bumps {
-    for at in episode.checks { trail.roles[at] = :standing }
-    trail.roles[episode.checks[0]] = :first(episode.bump)
+  for index, episode in trail.bumps {
+    for at in episode.checks { trail.histories[at].final_bump = index }
   }
 
-  take trail.roles
+  List.filled_by(sights.size, at => trail.draft(at))
+}
+
+fn Trail.draft(self, at: Int) -> Draft {
+  history = @histories[at]
+  if history.final_bump is some(index) {
+    episode = @bumps[index]
+    if episode.checks[0] == at { return Draft { finding: :bumped, bump: episode.bump } }
+    return Draft { finding: :steady }
+  }
+
+  // This stands even if its rival was joined again, and then undone.
+  if history.was_left_in_rival { return Draft { finding: :unexplained } }
+  Draft { finding: if history.has_joined_episode { :stray } else { :steady } }
 }
 
 fn Trail.add(edit self, at: Int) {
-  claim @roles.size == old @roles.size
+  claim @histories.size == old @histories.size
   claim if (old self).is_at_rest(old @sights[at]) { identical(self, old self) }
 
   sight = @sights[at]
@@ -68,13 +98,18 @@ fn Trail.add(edit self, at: Int) {
   if @is_at_rest(sight) { return }
   if sight.is_suspect and miss(@pose(), sight) > @tolerance { return }
 
-  @roles[at] = :undone  // This holds unless its episode is kept, or is left unconfirmed.
+  @histories[at].has_joined_episode = true
   if @best_agreement(sight) is some((slot, agreement)) {
     @join(at, slot, agreement)
   } else {
     @leave_rival()
     @keep(Episode(@pose(), sight, at))
   }
+}
+
+// Whether this check fits the logged position, and no other is in question.
+fn Trail.is_at_rest(self, sight: Sight) -> Bool {
+  @bumps.is_empty() and @rivals.is_empty() and miss(@logged, sight) <= @tolerance
 }
 
 fn Trail.join(edit self, at: Int, slot: Slot, agreement: Agreement) {
@@ -87,11 +122,6 @@ fn Trail.join(edit self, at: Int, slot: Slot, agreement: Agreement) {
   @keep(episode)
 }
 
-// Whether this check fits the logged position, and no other is in question.
-fn Trail.is_at_rest(self, sight: Sight) -> Bool {
-  @bumps.is_empty() and @rivals.is_empty() and miss(@logged, sight) <= @tolerance
-}
-
 fn Trail.keep(edit self, take episode: Episode) {
   if episode.is_credible() {
     @rivals.clear()
@@ -100,6 +130,30 @@ fn Trail.keep(edit self, take episode: Episode) {
     @rivals.remove_range(0, max(@rivals.size - positions_recalled, 0))
     @rivals.push(episode)
   }
+}
+
+fn Trail.leave_rival(edit self) {
+  rival = @rivals.last() else return
+  for at in reverse rival.checks {
+    // The rest were marked when it was last left, and going over them each time would be slow.
+    if @histories[at].was_left_in_rival { return }
+    @histories[at].was_left_in_rival = true
+  }
+}
+
+// The latest open episode that agrees with this check. A carried tripod is the last resort.
+fn Trail.best_agreement(self, sight: Sight) -> (Slot, Agreement)? {
+  var carried: (Slot, Agreement)? = none, next = @latest_slot()
+  while next is some(slot) {
+    if @episode(slot).agreement(sight, @sights, @tolerance) is some(agreement) {
+      if not agreement.implies_carrying { return (slot, agreement) }
+      if carried is none { carried = (slot, agreement) }
+    }
+
+    next = @open_slot_before(slot)
+  }
+
+  carried
 }
 
 // The episode that the checks last pointed to, unless that's the logged position.
@@ -161,28 +215,4 @@ fn Trail.go_back(edit self, count: Int) {
 
   @bumps.truncate(count)
   if edit @bumps.last() is some(episode) { episode.reinstate() }
-}
-
-// The last rival's checks are unconfirmed, even if it's joined again and then undone.
-fn Trail.leave_rival(edit self) {
-  rival = @rivals.last() else return
-  for at in reverse rival.checks {
-    if @roles[at] is :unconfirmed { return }
-    @roles[at] = :unconfirmed
-  }
-}
-
-// The latest open episode that agrees with this check. A carried tripod is the last resort.
-fn Trail.best_agreement(self, sight: Sight) -> (Slot, Agreement)? {
-  var carried: (Slot, Agreement)? = none, next = @latest_slot()
-  while next is some(slot) {
-    if @episode(slot).agreement(sight, @sights, @tolerance) is some(agreement) {
-      if not agreement.implies_carrying { return (slot, agreement) }
-      if carried is none { carried = (slot, agreement) }
-    }
-
-    next = @open_slot_before(slot)
-  }
-
-  carried
 }

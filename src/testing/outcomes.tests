@@ -2,9 +2,9 @@
 import ../bumps { Bump }
 import ../faults
 import ../geometry { Point, Spot, millimetres }
-import ../movement { Finding }
 import ../review { Check, Find, Review, Status }
 import ../survey_log { AngleUnit }
+import ../trail { Finding }
 import ./field { Crew, Place }
 
 pub fn reviews_of(crew: Crew) -> List<Review> { review.review_all(crew.setups(), 10) }

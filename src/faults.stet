@@ -32,12 +32,12 @@ pub fn describe_unsettled(fixed: Resection, checks: [Check]) -> List<Text> {
   fixes = checks[..fixed.kept.size]
   var lines = List<Text>()
   if not fixed.agrees_sideways {
-    worst = largest(fixes.map(fix => fix.sideways))
+    worst = largest(fixes.map(fix => fix.landing.sideways))
     lines.push("The fixes disagree sideways, and miss their markers by up to {worst} mm.")
   }
 
   if not fixed.agrees_in_height {
-    worst = largest(fixes.map(fix => fix.up.abs()))
+    worst = largest(fixes.map(fix => fix.landing.up.abs()))
     elevations = fixed.kept.map(fix => resection.elevation_by(fix)).sorted()
     spread = millimetres(elevations[elevations.size - 1] - elevations[0])
     lines.push("The fixes disagree in height, and miss their markers by up to {worst} mm.")

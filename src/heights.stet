@@ -112,8 +112,7 @@ type Checks { setup: read Setup, footings: [Footing], tolerance: Tolerance }
 
 // How many metres above its marker a check lands, with no correction.
 fn Checks.miss(self, at: Int) -> F64 {
-  sighting = @setup.stretches[at].sighting
-  @setup.logged_point(sighting.shot).elevation - sighting.marker.elevation
+  @setup.stretches[at].sighting.height_miss(@setup.instrument_elevation())
 }
 
 fn Checks.is_on_marker(self, at: Int) -> Bool { not @footings[at].finding.is_off_marker() }

@@ -4,7 +4,7 @@ import ./doubts
 import ./faults
 import ./geometry { Point }
 import ./review { Check, Find, Review, Status }
-import ./setups { Setup }
+import ./setups { Landing, Setup }
 import ./sights { Tolerance }
 import ./survey_log { AngleUnit, Shot, Sighting }
 import ./wording
@@ -105,16 +105,18 @@ fn check_row(check: Check, setup: Setup) -> List<Text> {
   claim result.size == check_header.size and shows_shot(result[..6], check.sighting.shot)
 
   label = if setup.is_settled() { verdict(check) } else { "unsettled" }
-  misses: List<Text> = ["{check.sideways}", "{check.up}", label]
-  shot_cells(check.sighting.shot) + misses
+  sighting_row(check.sighting, check.landing, label)
 }
 
 fn left_out_row(fix: Sighting, setup: Setup) -> List<Text> {
   claim result.size == check_header.size and shows_shot(result[..6], fix.shot)
 
-  (sideways, up) = review.misses(setup, fix)
-  misses: List<Text> = ["{sideways}", "{up}", "left out"]
-  shot_cells(fix.shot) + misses
+  sighting_row(fix, setup.landing(fix), "left out")
+}
+
+fn sighting_row(sighting: Sighting, landing: Landing, label: Str) -> List<Text> {
+  misses: List<Text> = ["{landing.sideways}", "{landing.up}", label]
+  shot_cells(sighting.shot) + misses
 }
 
 fn verdict(check: Check) -> Str {

@@ -115,7 +115,7 @@ fn agree(sights: [Sight], tolerance: Tolerance) -> Bool {
 }
 
 fn agree_in_height(fixes: [Sighting], elevation: F64, tolerance: Tolerance) -> Bool {
-  2 * fixes.count(fix => height_miss(elevation, fix).abs() <= tolerance) > fixes.size
+  2 * fixes.count(fix => millimetres(fix.height_miss(elevation)).abs() <= tolerance) > fixes.size
 }
 
 pub fn are_on_one_spot(sights: [Sight]) -> Bool { span(sights) == 0 }
@@ -146,11 +146,6 @@ fn pose_by(sights: [Sight]) -> Pose { best_fit(sights.map(sight => (sight.readin
 // The instrument's elevation, going by this fix alone.
 pub fn elevation_by(fix: Sighting) -> F64 {
   fix.marker.elevation - fix.shot.reading.rise(fix.shot.pole)
-}
-
-// How many millimetres above its marker a fix lands, from an instrument at this elevation.
-fn height_miss(elevation: F64, fix: Sighting) -> Int {
-  millimetres(elevation + fix.shot.reading.rise(fix.shot.pole) - fix.marker.elevation)
 }
 
 fn median_elevation(fixes: [Sighting]) -> F64 {

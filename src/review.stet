@@ -5,17 +5,15 @@ import ./bumps { Bump }
 import ./geometry { Point, Pose, Spot, millimetres }
 import ./heights { Level }
 import ./movement { Footing }
-import ./setups { Setup, Stretch }
+import ./setups { Landing, Setup, Stretch }
 import ./sights { Sight, Tolerance, miss }
 import ./survey_log { Shot, Sighting }
 
-// `sideways` and `up` are the millimetres by which the check misses, with no correction.
 // `steady_range` is how many millimetres away this check and the later ones bear out the direction.
 // At an unsettled station, no check is good, and its footing and level are evidence of nothing.
 pub data Check {
   sighting: Sighting,
-  sideways: Int,
-  up: Int,
+  landing: Landing,
   is_good: Bool,
   footing: Footing,
   level: Level,
@@ -272,24 +270,9 @@ fn measure(
 ) -> Check {
   claim result.is_good == lands_on_marker(setup, sighting, tolerance)
 
-  Landing { sideways, up, is_good } = land(setup, sighting, tolerance)
-  Check { sighting, sideways, up, is_good, footing, level, steady_range }
-}
-
-// What one check shows by itself, with no correction.
-pub data Landing { sideways: Int, up: Int, is_good: Bool }
-
-pub fn land(setup: Setup, sighting: Sighting, tolerance: Tolerance) -> Landing {
-  (sideways, up) = misses(setup, sighting)
-  is_good = setup.is_settled() and sideways <= tolerance and up.abs() <= tolerance
-  Landing { sideways, up, is_good }
-}
-
-// How many millimetres a sighting lands beside its marker, and above it.
-pub fn misses(setup: Setup, sighting: Sighting) -> (Int, Int) {
-  sideways = miss(setup.logged_pose(), Sight.of(sighting))
-  up = millimetres(setup.logged_point(sighting.shot).elevation - sighting.marker.elevation)
-  (sideways, up)
+  landing = setup.landing(sighting)
+  is_good = setup.is_good(landing, tolerance)
+  Check { sighting, landing, is_good, footing, level, steady_range }
 }
 
 // Whether this check is the first to show that something went wrong.

@@ -2,7 +2,7 @@
 // does each free station.
 import ./geometry { Point, Pose, Spot, aim, millimetres }
 import ./resection { Resection }
-import ./sights { Sight, Tolerance }
+import ./sights { Sight, Tolerance, miss }
 import ./survey_log { BadLog, Entry, FreeStation, Shot, Sighting, Station }
 
 const fewest_fixes = 2
@@ -342,7 +342,7 @@ pub fn Setup.logged_pose(self) -> Pose {
   }
 }
 
-fn Setup.instrument_elevation(self) -> F64 {
+pub fn Setup.instrument_elevation(self) -> F64 {
   match @stand {
     :known(station) => station.point.elevation + station.instrument_height
     :free(fixed) => fixed.elevation
@@ -355,4 +355,19 @@ pub fn Setup.logged_point(self, shot: Shot) -> Point {
     spot: @logged_pose().locate(shot.reading),
     elevation: @instrument_elevation() + shot.reading.rise(shot.pole),
   }
+}
+
+// How many millimetres a sighting lands beside its marker, and above it, with no correction.
+pub data Landing { sideways: Int, up: Int }
+
+pub fn Setup.landing(self, sighting: Sighting) -> Landing {
+  Landing {
+    sideways: miss(@logged_pose(), Sight.of(sighting)),
+    up: millimetres(sighting.height_miss(@instrument_elevation())),
+  }
+}
+
+// Whether a check that lands so is a good one.
+pub fn Setup.is_good(self, landing: Landing, tolerance: Tolerance) -> Bool {
+  @is_settled() and landing.sideways <= tolerance and landing.up.abs() <= tolerance
 }

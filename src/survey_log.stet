@@ -34,6 +34,11 @@ pub data Sighting { shot: Shot, marker: Point }
 
 pub fn Sighting.marker_id(self) -> Str { @shot.id.trim() }
 
+// How many metres above its marker it lands, from an instrument at this elevation.
+pub fn Sighting.height_miss(self, instrument_elevation: F64) -> F64 {
+  instrument_elevation + @shot.reading.rise(@shot.pole) - @marker.elevation
+}
+
 pub data Station { id: Text, point: Point, instrument_height: F64 }
 
 // A tripod on an unknown point, with the sights of markers that fix its position.

@@ -60,9 +60,10 @@ fn first_good_line(logged: [Setup], tolerance: Tolerance) -> Int? {
 
   for setup in logged {
     for stretch in setup.stretches {
-      if review.land(setup, stretch.sighting, tolerance).is_good {
-        return stretch.sighting.shot.line
-      }
+      sighting = stretch.sighting
+      is_good = setup.is_good(setup.landing(sighting), tolerance)
+      prove is_good == review.lands_on_marker(setup, sighting, tolerance)
+      if is_good { return sighting.shot.line }
     }
   }
 

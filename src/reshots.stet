@@ -37,7 +37,7 @@ fn apply_to_stretch(edit finds: List<Find>, setup: Int, by_line: RepeatsByLine) 
   claim stretch_results_from(finds, old finds, setup, by_line)
 
   for edit find in finds {
-    if by_line.get(find.shot.line) is some(repeats) { follow(edit find, setup, repeats) }
+    if by_line.get(find.shot.line) is some(repeats) { apply_to_find(edit find, setup, repeats) }
   }
 }
 
@@ -57,7 +57,7 @@ fn repeats_by_line(reviews: [Review]) -> RepeatsByLine {
 }
 
 // `repeats` are all of this find's reshots, in order.
-fn follow(edit find: Find, setup: Int, repeats: [Repeat]) {
+fn apply_to_find(edit find: Find, setup: Int, repeats: [Repeat]) {
   claim results_from(find, old find, setup, repeats)
 
   if find.status() == :doubtful

@@ -202,7 +202,7 @@ fn review(setup: Setup, tolerance: Tolerance) -> Review {
   claim if setup.is_settled() {
     every at, finds in result.finds {
       every find in finds {
-        find.is_placed_by(result.checks[at].footing, result.checks.get(at + 1)?.footing)
+        find.is_located_by(result.checks[at].footing, result.checks.get(at + 1)?.footing)
       }
     }
   }
@@ -236,7 +236,7 @@ fn review(setup: Setup, tolerance: Tolerance) -> Review {
   // This lets the claims above use those of `judge_stretch` without a long search.
   prove every at, judged in finds {
     every find in judged {
-      find.is_placed_by(checks[at].footing, checks.get(at + 1)?.footing)
+      find.is_located_by(checks[at].footing, checks.get(at + 1)?.footing)
     }
   }
 
@@ -296,7 +296,7 @@ fn judge_stretch(setup: Setup, stretch: Stretch, before: Check, after: Check?) -
   claim every find in result { find.is_covered_by(after) }
   claim every find in result { find.is_flagged_if_far(setup) }
   claim every find in result { find.is_doubted_by(before.footing, after?.footing) }
-  claim every find in result { find.is_placed_by(before.footing, after?.footing) }
+  claim every find in result { find.is_located_by(before.footing, after?.footing) }
 
   finds = stretch.finds[..]
   pole_before = before.sighting.shot.pole
@@ -315,7 +315,7 @@ fn judge(setup: Setup, shot: Shot, neighbors: Neighbors) -> Find {
   claim result.is_covered_by(neighbors.after)
   claim result.is_flagged_if_far(setup)
   claim result.is_doubted_by(neighbors.before.footing, neighbors.after?.footing)
-  claim result.is_placed_by(neighbors.before.footing, neighbors.after?.footing)
+  claim result.is_located_by(neighbors.before.footing, neighbors.after?.footing)
 
   logged = setup.logged_point(shot)
   proposal = neighbors.propose(shot, logged)

@@ -72,7 +72,7 @@ pub proof fn next_check_bears_it_out(setup: Setup, tolerance: Tolerance, at: Int
   prove every find in reviewed.finds[at] {
     find.status() == :doubtful or find.is_borne_out_by(next, setup.logged_pose(), tolerance)
   } by {
-    prove find.is_doubted_by(before, after) and find.is_placed_by(before, after)
+    prove find.is_doubted_by(before, after) and find.is_located_by(before, after)
     prove identical(find.logged.spot, setup.logged_pose().locate(find.shot.reading))
   }
 }

@@ -8,7 +8,7 @@ spec fn Find.spot_after(self, bump: Bump?) -> Spot {
 
 spec fn Find.best_spot(self) -> Spot { (@proposal?.point else @logged).spot }
 
-spec fn Find.is_placed_by(self, before: Footing, after: Footing?) -> Bool {
+spec fn Find.is_located_by(self, before: Footing, after: Footing?) -> Bool {
   opaque
   identical(@best_spot(), @spot_after((after else before).latest_possible_bump()))
     and if @fallback is some(point) { identical(point.spot, @spot_after(before.bump)) }
@@ -43,16 +43,16 @@ pub proof fn heights_move_no_find_sideways(
 
   prove a.stretches[at].has_same_plan(b.stretches[at])
   prove identical(a.logged_pose(), b.logged_pose())
-  placed_by_footings(a, tolerance, at, index)
-  placed_by_footings(b, tolerance, at, index)
+  located_by_footings(a, tolerance, at, index)
+  located_by_footings(b, tolerance, at, index)
   movement.heights_are_ignored(a, b, tolerance)
   footings = movement.follow(a, tolerance)
   if a.is_settled() and b.is_settled() {
-    placed_alike(ours, theirs, footings[at], footings.get(at + 1))
+    located_alike(ours, theirs, footings[at], footings.get(at + 1))
   }
 }
 
-proof fn placed_by_footings(setup: Setup, tolerance: Tolerance, at: Int, index: Int) {
+proof fn located_by_footings(setup: Setup, tolerance: Tolerance, at: Int, index: Int) {
   require 0 <= at < setup.stretches.size, 0 <= index < setup.stretches[at].finds.size
   require review(setup, tolerance) returns _
 
@@ -60,11 +60,11 @@ proof fn placed_by_footings(setup: Setup, tolerance: Tolerance, at: Int, index: 
   spec footings = movement.follow(setup, tolerance)
   claim identical(find.shot.reading, setup.stretches[at].finds[index].reading)
   claim identical(find.logged.spot, setup.logged_pose().locate(find.shot.reading))
-  claim if setup.is_settled() { find.is_placed_by(footings[at], footings.get(at + 1)) }
+  claim if setup.is_settled() { find.is_located_by(footings[at], footings.get(at + 1)) }
 }
 
-proof fn placed_alike(a: Find, b: Find, before: Footing, after: Footing?) {
+proof fn located_alike(a: Find, b: Find, before: Footing, after: Footing?) {
   require identical(a.shot.reading, b.shot.reading), identical(a.logged.spot, b.logged.spot)
-  require a.is_placed_by(before, after), b.is_placed_by(before, after)
+  require a.is_located_by(before, after), b.is_located_by(before, after)
   claim a.has_same_spots(b)
 }

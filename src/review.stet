@@ -1,5 +1,8 @@
 // Judges each find by the checks on either side of it, and proposes corrections.
-part rules/doubt, rules/sideways
+//
+// This file has the code and its claims, and rules/judging has every spec function that those use.
+// Each other part proves further rules from those claims, and has the spec functions just for them.
+part rules/judging, rules/doubt, rules/sideways
 
 import ./bumps { Bump }
 import ./geometry { Point, Pose, Spot, millimetres }
@@ -63,60 +66,6 @@ pub fn Find.status(self) -> Status {
 // `finds[i]` are the finds that were measured after `checks[i]`, and before the next check.
 pub data Review { setup: Setup, checks: List<Check>, finds: List<List<Find>> }
   where finds.size == checks.size
-
-// A good check lands on its marker with no correction, from a settled station.
-pub spec fn lands_on_marker(setup: Setup, sighting: Sighting, tolerance: Tolerance) -> Bool {
-  landed = setup.logged_point(sighting.shot)
-  setup.is_settled()
-    and millimetres(landed.spot.distance_to(sighting.marker.spot)) <= tolerance
-    and -tolerance <= millimetres(landed.elevation - sighting.marker.elevation) <= tolerance
-}
-
-spec fn is_good_check(setup: Setup, at: Int, tolerance: Tolerance) -> Bool {
-  0 <= at < setup.stretches.size and lands_on_marker(setup, setup.stretches[at].sighting, tolerance)
-}
-
-// Whether a check lands on its marker sideways, at half this shot's distance or more.
-spec fn shows_direction(setup: Setup, at: Int, shot: Shot, tolerance: Tolerance) -> Bool {
-  sight = Sight.of(setup.stretches[at].sighting)
-  miss(setup.logged_pose(), sight) <= tolerance
-    and shot.reading.range() <= 2 * sight.reading.range()
-}
-
-spec fn Find.is_left_alone(self) -> Bool { @proposal is none and @status() != :doubtful }
-
-spec fn Find.is_unsettled(self) -> Bool {
-  @status() == :doubtful and @caveat == :fixes_disagree and @proposal is none and @fallback is none
-}
-
-spec fn Find.keeps_its_spot(self) -> Bool {
-  if @proposal is some(proposal) { identical(proposal.point.spot, @logged.spot) }
-}
-
-spec fn Check.is_undisturbed(self) -> Bool {
-  @is_good and @footing.is_undisturbed() and @level.is_undisturbed()
-}
-
-// What a pair of checks says about each find between them.
-spec fn Find.follows_from(self, before: Check, after: Check?) -> Bool {
-  (if before.is_good and after is some(next) and not next.is_good { @status() == :doubtful })
-    and (if @status() == :good { after is some(next) and next.is_good })
-    and (if before.is_undisturbed() and (after else before).is_undisturbed() { @is_left_alone() })
-    and (if (after else before).footing.latest_possible_bump() is none { @keeps_its_spot() })
-}
-
-spec fn Find.is_covered_by(self, after: Check?) -> Bool {
-  if @status() == :good {
-    after is some(next)
-      and next.footing.bump is none
-      and next.steady_range is some(range)
-      and @shot.reading.range() <= 2 * range
-  }
-}
-
-spec fn Find.is_flagged_if_far(self, setup: Setup) -> Bool {
-  if setup.is_far_from_fixes(@best_spot()) { @caveat is not none and @status() != :good }
-}
 
 pub fn review_all(setups: [Setup], tolerance: Tolerance) -> List<Review> {
   // Each setup is reviewed just as if it were the only one.

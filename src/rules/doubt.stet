@@ -1,12 +1,5 @@
-// Proves how far the doubt about a bump reaches.
+// Proves how far the doubt about a bump reaches, and that the next check bears out the rest.
 part of review
-
-spec fn Find.is_doubted_by(self, before: Footing, after: Footing?) -> Bool {
-  opaque
-  is_clear = before.finding is :steady | :bumped and (after?.finding else :steady) == :steady
-  (is_clear or @status() == :doubtful)
-    and identical(@proposal?.bump, (after else before).latest_possible_bump())
-}
 
 spec fn Check.may_follow(self, bump: Bump, tolerance: Tolerance) -> Bool {
   @footing.may_follow(bump, Sight.of(@sighting), tolerance)

@@ -1,19 +1,6 @@
 // Proves that a mistyped pole height never moves a find sideways.
 part of review
 
-// Where the find lay, seen from above, if the tripod stood as this bump left it.
-spec fn Find.spot_after(self, bump: Bump?) -> Spot {
-  if bump is some(moved) { moved.to.locate(@shot.reading) } else { @logged.spot }
-}
-
-spec fn Find.best_spot(self) -> Spot { (@proposal?.point else @logged).spot }
-
-spec fn Find.is_located_by(self, before: Footing, after: Footing?) -> Bool {
-  opaque
-  identical(@best_spot(), @spot_after((after else before).latest_possible_bump()))
-    and if @fallback is some(point) { identical(point.spot, @spot_after(before.bump)) }
-}
-
 spec fn Find.has_same_spots(self, other: Find) -> Bool {
   opaque
   identical(@logged.spot, other.logged.spot)

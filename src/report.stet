@@ -160,9 +160,7 @@ fn find_row(find: Find) -> List<Text> {
   claim result.size >= 13 and shows_shot(result[..6], find.shot)
   claim wording.shows_verdict(result[6..13], find)
 
-  var cells = shot_cells(find.shot) + wording.coordinates(find.logged)
-  cells.push(find.status().name)
-  cells.append(wording.coordinates(find.proposal?.point))
+  var cells = shot_cells(find.shot) + wording.verdict_cells(find)
   if find.caveat is some(caveat) { cells.push(caveat.name.replace("_", " ")) }
   cells
 }

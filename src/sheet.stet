@@ -86,9 +86,7 @@ fn row(setup_number: Int, find: Find, checks: [Check], at: Int) -> List<Text> {
   shot = find.shot
   var cells: List<Text> = ["{setup_number}", "{shot.line}", shot.time, shot.id]
   cells.append(shot.typed.cells())
-  cells.append(wording.coordinates(find.logged))
-  cells.push(find.status().name)
-  cells.append(wording.coordinates(find.proposal?.point))
+  cells.append(wording.verdict_cells(find))
   cells.push(wording.note(find, checks, at))
   cells
 }

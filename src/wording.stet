@@ -34,6 +34,16 @@ pub fn coordinates(found: Point?) -> List<Text> {
   [metres(point.spot.east), metres(point.spot.north), metres(point.elevation)]
 }
 
+// The cells that a find has in both outputs, after its readings.
+pub fn verdict_cells(find: Find) -> List<Text> {
+  claim shows_verdict(result, find)
+
+  var cells = coordinates(find.logged)
+  cells.push(find.status().name)
+  cells.append(coordinates(find.proposal?.point))
+  cells
+}
+
 // Such as "line 12 (09:40)".
 pub fn when(shot: Shot) -> Text {
   if shot.time.is_blank() { "line {shot.line}" } else { "line {shot.line} ({shot.time.trim()})" }

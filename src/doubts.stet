@@ -10,7 +10,7 @@ const title = "== Doubtful measurements ==\n\n"
 const header: List<Text> = ["line", "setup", "id", "why"]
 const alignments: List<Align> = [:right, :right]
 
-data Doubt { shot: Shot, why: Text }
+data DoubtfulShot { shot: Shot, why: Text }
 
 pub fn write(reviews: [Review]) -> Text {
   claim if table_rows(reviews).size > 1 {
@@ -83,11 +83,11 @@ fn setup_rows(number: Int, reviewed: Review) -> List<List<Text>> {
   doubts.map(doubt => doubt.row(number))
 }
 
-fn fix_doubts(setup: Setup) -> List<Doubt> {
+fn fix_doubts(setup: Setup) -> List<DoubtfulShot> {
   claim identical(result.map(doubt => doubt.shot), doubtful_fixes(setup))
 
   :free(fixed) = setup.stand else return []
-  var doubts = List<Doubt>()
+  var doubts = List<DoubtfulShot>()
   for at, fix in fixed.station.fixes {
     invariant identical(
       doubts.map(doubt => doubt.shot),
@@ -102,34 +102,34 @@ fn fix_doubts(setup: Setup) -> List<Doubt> {
 
     if fixed.left_out == at {
       why = "this fix is left out, as the rest agree without it: is its marker sound?"
-      doubts.push(Doubt { shot: fix.shot, why })
+      doubts.push(DoubtfulShot { shot: fix.shot, why })
     } else if not fixed.is_settled() {
-      doubts.push(Doubt { shot: fix.shot, why: wording.fixes_disagree })
+      doubts.push(DoubtfulShot { shot: fix.shot, why: wording.fixes_disagree })
     }
   }
 
   doubts
 }
 
-fn stretch_doubts(reviewed: Review, at: Int) -> List<Doubt> {
+fn stretch_doubts(reviewed: Review, at: Int) -> List<DoubtfulShot> {
   claim identical(result.map(doubt => doubt.shot), doubtful_shots(reviewed, at))
 
   check = reviewed.checks[at]
-  var doubts = List<Doubt>()
+  var doubts = List<DoubtfulShot>()
   if reviewed.setup.is_settled() and faults.off_marker(check) is some(reason) {
-    doubts.push(Doubt { shot: check.sighting.shot, why: "this check {reason}" })
+    doubts.push(DoubtfulShot { shot: check.sighting.shot, why: "this check {reason}" })
   }
 
   for find in reviewed.finds[at] {
     if find.status() == :doubtful {
       why = wording.reservation(find, reviewed.checks, at) else panic("a doubt is a caveat")
-      doubts.push(Doubt { shot: find.shot, why })
+      doubts.push(DoubtfulShot { shot: find.shot, why })
     }
   }
 
   doubts
 }
 
-fn Doubt.row(self, setup_number: Int) -> List<Text> {
+fn DoubtfulShot.row(self, setup_number: Int) -> List<Text> {
   ["{@shot.line}", "{setup_number}", @shot.id, @why]
 }

@@ -383,7 +383,7 @@ test "a fix's typed height may withhold a proposal, but moves no find sideways" 
   for at, find in all_finds(dig_after_fixes(fixes, events)) {
     other = truthful[at]
     expect find.logged.spot == other.logged.spot
-    if find.caveat == :fixes_disagree {
+    if find.caveat == :doubt(:fixes_disagree) {
       expect find.status() == :doubtful and find.proposal is none
     } else {
       expect (find.proposal?.point else find.logged).spot

@@ -161,7 +161,7 @@ fn find_row(find: Find) -> List<Text> {
   claim wording.shows_verdict(result[6..13], find)
 
   var cells = shot_cells(find.shot) + wording.verdict_cells(find)
-  if find.caveat is some(caveat) { cells.push(caveat.name.replace("_", " ")) }
+  if find.caveat is some(caveat) { cells.push(wording.short_note(caveat)) }
   cells
 }
 

@@ -1,7 +1,7 @@
 // Once every find is judged, lets a good or corrected reshot place a doubtful one.
 part rules/placing
 
-import ./review { Find, Proposal, Reshot, Review }
+import ./review { Caveat, Find, Proposal, Reshot, Review }
 
 // A reshot with its verdict, and the index of the setup that measured it.
 data Repeat { setup: Int, find: Find }
@@ -66,7 +66,7 @@ fn apply_to_find(edit find: Find, setup: Int, repeats: [Repeat]) {
     find.proposal = reshot.proposal
       else Proposal { point: reshot.logged, bump: none, sunk: 0.0, pole_miss: none }
     find.fallback = none
-    find.reshot = Reshot.placing(Frozen.of(reshot.shot), reshot.caveat)
+    find.reshot = Reshot.placing(Frozen.of(reshot.shot), reshot.warning())
   } else if repeats.last() is some(last) {
     find.reshot = Reshot.noted(Frozen.of(last.find.shot))
   }

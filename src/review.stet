@@ -26,25 +26,26 @@ pub data Check {
 pub type Status = good | corrected | unchecked | doubtful
 
 // Why the checks don't vouch for a find.
-pub table Caveat   | is_doubt: Bool {
-  fixes_disagree   | true
-  before_bad_check | true
-  after_bad_check  | true
-  inconclusive     | true
-  pole_changed     | true
-  height_unclear   | true
-  marker_too_near  | true
-  no_later_check   | false
-  pole_not_checked | false
-  checks_too_near  | false
-  far_from_markers | false
-}
+pub type Caveat = doubt(Doubt) | warning(Warning)
+
+// A reason that makes a find doubtful.
+pub type Doubt =
+  | fixes_disagree
+  | before_bad_check
+  | after_bad_check
+  | inconclusive
+  | pole_changed
+  | height_unclear
+  | marker_too_near
+
+// A reason that leaves a find unchecked, unless it's corrected.
+pub type Warning = no_later_check | pole_not_checked | checks_too_near | far_from_markers
 
 // The corrected position, and what went into it. `sunk` and `pole_miss` are in metres.
 pub data Proposal { point: Point, bump: Bump?, sunk: F64, pole_miss: F64? }
 
-// The reshot that gave a find its proposal, with its own caveat, or else the find's last reshot.
-pub type Reshot = placing(Frozen<Shot>, Caveat?) | noted(Frozen<Shot>)
+// The reshot that gave a find its proposal, with its own warning, or else the find's last reshot.
+pub type Reshot = placing(Frozen<Shot>, Warning?) | noted(Frozen<Shot>)
 
 // If the find may have come before or after a fault, `proposal` takes it to be after. `fallback` is
 // where it lay otherwise, if that also differs from `logged` because of an earlier fault.
@@ -59,8 +60,12 @@ pub data Find {
 }
 
 pub fn Find.status(self) -> Status {
-  if @caveat is some(caveat) and caveat.is_doubt { return :doubtful }
+  if @caveat is some(:doubt(_)) { return :doubtful }
   if @proposal is not none { :corrected } else if @caveat is not none { :unchecked } else { :good }
+}
+
+pub fn Find.warning(self) -> Warning? {
+  if @caveat is some(:warning(warning)) { warning } else { none }
 }
 
 // `finds[i]` are the finds that were measured after `checks[i]`, and before the next check.
@@ -205,7 +210,7 @@ fn review(setup: Setup, tolerance: Tolerance) -> Review {
 fn doubt_every_find(setup: Setup) -> List<List<Find>> {
   setup.stretches.map(stretch => stretch.finds.map(shot => {
     logged = setup.logged_point(shot)
-    Find { shot, logged, proposal: none, fallback: none, caveat: :fixes_disagree }
+    Find { shot, logged, proposal: none, fallback: none, caveat: :doubt(:fixes_disagree) }
   }))
 }
 
@@ -270,10 +275,10 @@ fn judge(setup: Setup, shot: Shot, neighbors: Neighbors) -> Find {
   proposal = neighbors.propose(shot, logged)
   var caveat = neighbors.caveat(shot, proposal)
   if caveat is none and setup.is_far_from_fixes((proposal?.point else logged).spot) {
-    caveat = :far_from_markers
+    caveat = :warning(:far_from_markers)
   }
 
-  earlier = if caveat is some(:before_bad_check | :inconclusive) {
+  earlier = if caveat is some(:doubt(:before_bad_check | :inconclusive)) {
     neighbors.propose_by_earlier_check(shot, logged)?.point
   } else {
     none
@@ -319,6 +324,11 @@ fn Neighbors.earlier_pole_miss(self) -> F64? {
 }
 
 fn Neighbors.caveat(self, shot: Shot, proposal: Proposal?) -> Caveat? {
+  if @doubt(proposal) is some(doubt) { return :doubt(doubt) }
+  :warning(try @warning(shot))
+}
+
+fn Neighbors.doubt(self, proposal: Proposal?) -> Doubt? {
   if @after is some(next) {
     // A bad check only vouches for a find if it repeats a fault that the find is corrected for.
     if not next.is_good and (@before.is_good or proposal is none) { return :before_bad_check }
@@ -335,12 +345,16 @@ fn Neighbors.caveat(self, shot: Shot, proposal: Proposal?) -> Caveat? {
     return :marker_too_near
   }
 
+  none
+}
+
+fn Neighbors.warning(self, shot: Shot) -> Warning? {
   next = @after else return :no_later_check
   if not @shares_before and not @shares_after { return :pole_not_checked }
   if next.covers(shot) { none } else { :checks_too_near }
 }
 
-fn Neighbors.height_doubt(self) -> Caveat? {
+fn Neighbors.height_doubt(self) -> Doubt? {
   fault = try @before.level.fault
   if fault.cause == :tripod { return none }
   if @shares_before and @shares_after and @after?.level.fault is none { return :pole_changed }

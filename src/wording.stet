@@ -1,6 +1,6 @@
 // Puts positions and verdicts into words, for every kind of output.
 import ./geometry { Point, millimetres }
-import ./review { Caveat, Check, Find, Proposal }
+import ./review { Caveat, Check, Doubt, Find, Proposal, Warning }
 import ./survey_log { Shot }
 
 pub const fixes_disagree = "the fixes of its station disagree"
@@ -63,20 +63,23 @@ pub fn note(find: Find, checks: [Check], at: Int) -> Text {
 
 // What the checks leave open about a find, if anything, or else the reshot that placed it.
 pub fn reservation(find: Find, checks: [Check], at: Int) -> Text? {
-  if find.reshot is some(:placing(shot, reshot_caveat)) {
-    // A reshot that places a find is in no doubt, and only a doubt's words name the checks.
-    warning = reshot_caveat.map(caveat => "; reshot: {explain(caveat, checks, at)}") else ""
-    return "placed by its reshot on {when(shot.value)}{warning}"
+  if find.reshot is some(:placing(shot, warning)) {
+    passed_on = warning.map(given => "; reshot: {explain_warning(given)}") else ""
+    return "placed by its reshot on {when(shot.value)}{passed_on}"
   }
 
-  reason = explain(try find.caveat, checks, at)
+  reason: Text = match try find.caveat {
+    :doubt(doubt) => explain_doubt(doubt, checks, at)
+    :warning(warning) => explain_warning(warning)
+  }
+
   fallback = find.fallback else return reason
   "{reason} (if it came before this fault, it lay at {coordinates(fallback).join(" ")})"
 }
 
-fn explain(caveat: Caveat, checks: [Check], at: Int) -> Text {
+fn explain_doubt(doubt: Doubt, checks: [Check], at: Int) -> Text {
   before = when(checks[at].sighting.shot)
-  match caveat {
+  match doubt {
     :fixes_disagree => fixes_disagree
     :before_bad_check => "between the check on {before} and the bad one on {after(checks, at)}"
     :after_bad_check => "follows the bad check on {before}, which no correction explains"
@@ -84,14 +87,32 @@ fn explain(caveat: Caveat, checks: [Check], at: Int) -> Text {
     :pole_changed => "the pole was put right at some time between {before} and {after(checks, at)}"
     :height_unclear => "the height fault on {before} may or may not reach this pole height"
     :marker_too_near => "over twice as far away as any marker that fixed the tripod's new position"
-    :no_later_check => "no check follows it in its setup"
-    :pole_not_checked => "no check was taken while this pole height was in use"
-    :checks_too_near => "over twice as far away as the markers that were checked after it"
-    :far_from_markers => "far from the markers that fixed its station"
   }
 }
 
 fn after(checks: [Check], at: Int) -> Text { when(checks[at + 1].sighting.shot) }
+
+table explain_warning(warning: Warning) -> Str {
+  :no_later_check   => "no check follows it in its setup"
+  :pole_not_checked => "no check was taken while this pole height was in use"
+  :checks_too_near  => "over twice as far away as the markers that were checked after it"
+  :far_from_markers => "far from the markers that fixed its station"
+}
+
+// A caveat in the few words that fit in the report's table of finds.
+pub table short_note(caveat: Caveat) -> Str {
+  :doubt(:fixes_disagree)     => "fixes disagree"
+  :doubt(:before_bad_check)   => "before bad check"
+  :doubt(:after_bad_check)    => "after bad check"
+  :doubt(:inconclusive)       => "inconclusive"
+  :doubt(:pole_changed)       => "pole changed"
+  :doubt(:height_unclear)     => "height unclear"
+  :doubt(:marker_too_near)    => "marker too near"
+  :warning(:no_later_check)   => "no later check"
+  :warning(:pole_not_checked) => "pole not checked"
+  :warning(:checks_too_near)  => "checks too near"
+  :warning(:far_from_markers) => "far from markers"
+}
 
 fn changes(proposal: Proposal) -> List<Text> {
   var parts = List<Text>()

@@ -23,7 +23,10 @@ spec fn shows_direction(setup: Setup, at: Int, shot: Shot, tolerance: Tolerance)
 spec fn Find.is_left_alone(self) -> Bool { @proposal is none and @status() != :doubtful }
 
 spec fn Find.is_unsettled(self) -> Bool {
-  @status() == :doubtful and @caveat == :fixes_disagree and @proposal is none and @fallback is none
+  @status() == :doubtful
+    and @caveat == :doubt(:fixes_disagree)
+    and @proposal is none
+    and @fallback is none
 }
 
 spec fn Find.keeps_its_spot(self) -> Bool {

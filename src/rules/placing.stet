@@ -58,9 +58,9 @@ spec fn is_placed_by(find: Find, reshot: Find) -> Bool {
   find.proposal is some(proposal)
     and identical(proposal.point, reshot.proposal?.point else reshot.logged)
     and find.fallback is none
-    and find.reshot is some(:placing(shot, caveat))
+    and find.reshot is some(:placing(shot, warning))
     and identical(shot.value, reshot.shot)
-    and caveat == reshot.caveat
+    and reshot.caveat == warning.map(given => Caveat.warning(given))
 }
 
 // Whether `find` is what becomes of `judged`, if it's in this setup and has these reshots.

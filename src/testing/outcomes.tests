@@ -39,7 +39,12 @@ pub fn verdicts(crew: Crew) -> List<Text> {
   finds = all_finds(crew)
   List.filled_by(finds.size, at => {
     find = finds[at]
-    caveat = find.caveat.map(found => " {found.name}") else ""
+    caveat = match find.caveat {
+      some(:doubt(doubt)) => " {doubt.name}"
+      some(:warning(warning)) => " {warning.name}"
+      none => ""
+    }
+
     "{find.status().name}{caveat}{if is_at(find, crew.finds[at]) { "" } else { " (misplaced)" }}"
   })
 }

@@ -122,7 +122,8 @@ fn stretch_doubts(reviewed: Review, at: Int) -> List<DoubtfulShot> {
 
   for find in reviewed.finds[at] {
     if find.status() == :doubtful {
-      why = wording.reservation(find, reviewed.checks, at) else panic("a doubt is a caveat")
+      why = wording.reservation(find, reviewed.setup.stretches, at)
+        else panic("a doubt is a caveat")
       doubts.push(DoubtfulShot { shot: find.shot, why })
     }
   }

@@ -23,6 +23,7 @@ pub data Check {
   steady_range: Int?,
 }
 
+// Both outputs print these names, and the report counts them in this order.
 pub type Status = good | corrected | unchecked | doubtful
 
 // Why the checks don't vouch for a find.

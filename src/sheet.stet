@@ -1,6 +1,7 @@
 // Writes the finds as CSV, for a spreadsheet or a GIS.
 import csv
-import ./review { Check, Find, Review }
+import ./review { Find, Review }
+import ./setups { Stretch }
 import ./wording
 
 const header: List<Text> = [
@@ -11,15 +12,15 @@ const header: List<Text> = [
 
 spec fn csv_line(cells: [Text]) -> [u8] { csv.format_row(cells, cells.size, ',') + "\n" }
 
-spec fn find_lines(setup_number: Int, finds: [Find], checks: [Check], at: Int) -> [u8] {
-  finds.flat_map(find => csv_line(row(setup_number, find, checks, at)))
+spec fn find_lines(setup_number: Int, finds: [Find], stretches: [Stretch], at: Int) -> [u8] {
+  finds.flat_map(find => csv_line(row(setup_number, find, stretches, at)))
 }
 
 spec fn setup_lines(setup_number: Int, reviewed: Review, stretch_count: Int) -> [u8] {
   require 0 <= stretch_count <= reviewed.finds.size
 
   range_list(0, stretch_count)
-    .flat_map(at => find_lines(setup_number, reviewed.finds[at], reviewed.checks, at))
+    .flat_map(at => find_lines(setup_number, reviewed.finds[at], reviewed.setup.stretches, at))
 }
 
 spec fn all_lines(reviews: [Review], setup_count: Int) -> [u8] {
@@ -55,24 +56,26 @@ fn write_setup(edit out: csv.Writer, number: Int, reviewed: Review) {
   claim out.pending_text()
     == (old out).pending_text() + setup_lines(number, reviewed, reviewed.finds.size)
 
-  for at, finds in reviewed.finds { write_finds(edit out, number, finds, reviewed.checks, at) }
-}
-
-fn write_finds(edit out: csv.Writer, number: Int, finds: [Find], checks: [Check], at: Int) {
-  proved require is_exact(out)
-  claim is_exact(out)
-  claim out.pending_text() == (old out).pending_text() + find_lines(number, finds, checks, at)
-
-  for index, find in finds {
-    invariant out.pending_text()
-      == (old out).pending_text() + find_lines(number, finds[..index], checks, at)
-
-    out.write_row(row(number, find, checks, at))
+  for at, finds in reviewed.finds {
+    write_finds(edit out, number, finds, reviewed.setup.stretches, at)
   }
 }
 
-// The cells of a find that came after `checks[at]`.
-fn row(setup_number: Int, find: Find, checks: [Check], at: Int) -> List<Text> {
+fn write_finds(edit out: csv.Writer, number: Int, finds: [Find], stretches: [Stretch], at: Int) {
+  proved require is_exact(out)
+  claim is_exact(out)
+  claim out.pending_text() == (old out).pending_text() + find_lines(number, finds, stretches, at)
+
+  for index, find in finds {
+    invariant out.pending_text()
+      == (old out).pending_text() + find_lines(number, finds[..index], stretches, at)
+
+    out.write_row(row(number, find, stretches, at))
+  }
+}
+
+// The cells of a find of `stretches[at]`.
+fn row(setup_number: Int, find: Find, stretches: [Stretch], at: Int) -> List<Text> {
   // Whatever is proposed, the row has the readings as they were typed.
   claim result.size == header.size
   claim result[4] == find.shot.typed.height and result[5] == find.shot.typed.horizontal
@@ -87,6 +90,6 @@ fn row(setup_number: Int, find: Find, checks: [Check], at: Int) -> List<Text> {
   var cells: List<Text> = ["{setup_number}", "{shot.line}", shot.time, shot.id]
   cells.append(shot.typed.cells())
   cells.append(wording.verdict_cells(find))
-  cells.push(wording.note(find, checks, at))
+  cells.push(wording.note(find, stretches, at))
   cells
 }

@@ -1,6 +1,7 @@
 // Puts positions and verdicts into words, for every kind of output.
 import ./geometry { Point, millimetres }
-import ./review { Caveat, Check, Doubt, Find, Proposal, Warning }
+import ./review { Caveat, Doubt, Find, Proposal, Warning }
+import ./setups { Stretch }
 import ./survey_log { Shot }
 
 pub const fixes_disagree = "the fixes of its station disagree"
@@ -49,10 +50,10 @@ pub fn when(shot: Shot) -> Text {
   if shot.time.is_blank() { "line {shot.line}" } else { "line {shot.line} ({shot.time.trim()})" }
 }
 
-// Why a find that came after `checks[at]` has its status, and whether it was reshot.
-pub fn note(find: Find, checks: [Check], at: Int) -> Text {
+// Why a find of `stretches[at]` has its status, and whether it was reshot.
+pub fn note(find: Find, stretches: [Stretch], at: Int) -> Text {
   var parts = List<Text>()
-  if reservation(find, checks, at) is some(words) { parts.push(words) }
+  if reservation(find, stretches, at) is some(words) { parts.push(words) }
   if find.proposal is some(proposal) and find.reshot is not some(:placing(_, _)) {
     parts.append(changes(proposal))
   }
@@ -62,14 +63,14 @@ pub fn note(find: Find, checks: [Check], at: Int) -> Text {
 }
 
 // What the checks leave open about a find, if anything, or else the reshot that placed it.
-pub fn reservation(find: Find, checks: [Check], at: Int) -> Text? {
+pub fn reservation(find: Find, stretches: [Stretch], at: Int) -> Text? {
   if find.reshot is some(:placing(shot, warning)) {
     passed_on = warning.map(given => "; reshot: {explain_warning(given)}") else ""
     return "placed by its reshot on {when(shot.value)}{passed_on}"
   }
 
   reason: Text = match try find.caveat {
-    :doubt(doubt) => explain_doubt(doubt, checks, at)
+    :doubt(doubt) => explain_doubt(doubt, stretches, at)
     :warning(warning) => explain_warning(warning)
   }
 
@@ -77,20 +78,21 @@ pub fn reservation(find: Find, checks: [Check], at: Int) -> Text? {
   "{reason} (if it came before this fault, it lay at {coordinates(fallback).join(" ")})"
 }
 
-fn explain_doubt(doubt: Doubt, checks: [Check], at: Int) -> Text {
-  before = when(checks[at].sighting.shot)
+fn explain_doubt(doubt: Doubt, stretches: [Stretch], at: Int) -> Text {
+  before = when(stretches[at].sighting.shot)
   match doubt {
     :fixes_disagree => fixes_disagree
-    :before_bad_check => "between the check on {before} and the bad one on {after(checks, at)}"
+    :before_bad_check => "between the check on {before} and the bad one on {after(stretches, at)}"
     :after_bad_check => "follows the bad check on {before}, which no correction explains"
     :inconclusive => "beside a check that passed, but couldn't have shown the fault"
-    :pole_changed => "the pole was put right at some time between {before} and {after(checks, at)}"
+    :pole_changed =>
+      "the pole was put right at some time between {before} and {after(stretches, at)}"
     :height_unclear => "the height fault on {before} may or may not reach this pole height"
     :marker_too_near => "over twice as far away as any marker that fixed the tripod's new position"
   }
 }
 
-fn after(checks: [Check], at: Int) -> Text { when(checks[at + 1].sighting.shot) }
+fn after(stretches: [Stretch], at: Int) -> Text { when(stretches[at + 1].sighting.shot) }
 
 table explain_warning(warning: Warning) -> Str {
   :no_later_check   => "no check follows it in its setup"

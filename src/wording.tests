@@ -5,7 +5,7 @@ import ./testing/outcomes { reviews_of }
 fn first_note(crew: Crew) -> Text {
   reviewed = reviews_of(crew)[0]
   at = reviewed.finds.find_where(finds => not finds.is_empty()) else panic("there's no find")
-  note(reviewed.finds[at][0], reviewed.checks, at)
+  note(reviewed.finds[at][0], reviewed.setup.stretches, at)
 }
 
 test "a note gives each part of a correction, and which way it goes" {

@@ -52,10 +52,13 @@ spec fn doubtful_fixes(setup: Setup) -> [Shot] {
 }
 
 spec fn doubtful_shots(reviewed: Review, at: Int) -> [Shot] {
-  check = reviewed.checks[at]
   finds = reviewed.finds[at].filter(find => find.status() == :doubtful).map(find => find.shot)
-  is_off_marker = reviewed.setup.is_settled() and check.footing.finding.is_off_marker()
-  if is_off_marker { [check.sighting.shot] + finds } else { finds }
+  checks = reviewed.checks else return finds
+  if checks[at].footing.finding.is_off_marker() {
+    [checks[at].sighting.shot] + finds
+  } else {
+    finds
+  }
 }
 
 spec fn is_row_for(row: [Text], shot: Shot, setup_number: Int) -> Bool {
@@ -70,7 +73,7 @@ fn setup_rows(number: Int, reviewed: Review) -> List<List<Text>> {
   claim result.size == shots.size and every at, row in result { is_row_for(row, shots[at], number) }
 
   var doubts = fix_doubts(reviewed.setup)
-  for at in 0..reviewed.checks.size {
+  for at in 0..reviewed.finds.size {
     invariant identical(
       doubts.map(doubt => doubt.shot),
       doubtful_fixes(reviewed.setup)
@@ -114,10 +117,9 @@ fn fix_doubts(setup: Setup) -> List<DoubtfulShot> {
 fn stretch_doubts(reviewed: Review, at: Int) -> List<DoubtfulShot> {
   claim identical(result.map(doubt => doubt.shot), doubtful_shots(reviewed, at))
 
-  check = reviewed.checks[at]
   var doubts = List<DoubtfulShot>()
-  if reviewed.setup.is_settled() and faults.off_marker(check) is some(reason) {
-    doubts.push(DoubtfulShot { shot: check.sighting.shot, why: "this check {reason}" })
+  if reviewed.checks is some(checks) and faults.off_marker(checks[at]) is some(reason) {
+    doubts.push(DoubtfulShot { shot: checks[at].sighting.shot, why: "this check {reason}" })
   }
 
   for find in reviewed.finds[at] {

@@ -2,13 +2,22 @@
 import ./bumps { Bump }
 import ./geometry { millimetres }
 import ./heights { Fault }
-import ./resection { Resection }
-import ./review { Check }
+import ./resection
+import ./review { Check, Review }
+import ./setups { Setup }
 import ./survey_log { AngleUnit }
 import ./wording { metres, when }
 
+// The lines that tell what went wrong in a setup, if anything did.
+pub fn describe_setup(reviewed: Review, unit: AngleUnit) -> List<Text> {
+  checks = reviewed.checks else return describe_unsettled(reviewed.setup)
+  var lines = List<Text>()
+  for at in 0..checks.size { lines.append(describe_check(checks, at, unit)) }
+  lines
+}
+
 // A headline for each fault that `checks[at]` is the first to show, with details indented below.
-pub fn describe(checks: [Check], at: Int, unit: AngleUnit) -> List<Text> {
+fn describe_check(checks: [Check], at: Int, unit: AngleUnit) -> List<Text> {
   check = checks[at]
   var lines = List<Text>()
   if off_marker(check) is some(reason) {
@@ -27,17 +36,18 @@ pub fn describe(checks: [Check], at: Int, unit: AngleUnit) -> List<Text> {
   lines
 }
 
-// The whole story of an unsettled station, whose `checks` begin with its kept fixes.
-pub fn describe_unsettled(fixed: Resection, checks: [Check]) -> List<Text> {
-  fixes = checks[..fixed.kept.size]
+// How an unsettled station's fixes disagree.
+fn describe_unsettled(setup: Setup) -> List<Text> {
+  :free(fixed) = setup.stand else panic("only a free station can be unsettled")
+  landings = fixed.kept.map(fix => setup.landing(fix))
   var lines = List<Text>()
   if not fixed.agrees_sideways {
-    worst = largest(fixes.map(fix => fix.landing.sideways))
+    worst = largest(landings.map(landing => landing.sideways))
     lines.push("The fixes disagree sideways, and miss their markers by up to {worst} mm.")
   }
 
   if not fixed.agrees_in_height {
-    worst = largest(fixes.map(fix => fix.landing.up.abs()))
+    worst = largest(landings.map(landing => landing.up.abs()))
     elevations = fixed.kept.map(fix => resection.elevation_by(fix)).sorted()
     spread = millimetres(elevations[elevations.size - 1] - elevations[0])
     lines.push("The fixes disagree in height, and miss their markers by up to {worst} mm.")

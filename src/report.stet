@@ -80,7 +80,7 @@ const check_alignments: List<Align> = shot_alignments + [:right, :right]
 
 fn check_rows(reviewed: Review) -> List<List<Text>> {
   // Each check has one row, and a fix that's left out has one in its place among them.
-  spec listed = reviewed.checks.map(check => check_row(check, reviewed.setup))
+  spec listed = range_list(0, reviewed.setup.stretches.size).map(at => check_row(reviewed, at))
   claim if reviewed.setup.stand is :free(fixed) and fixed.left_out is some(at) {
     result
       == [check_header]
@@ -93,7 +93,7 @@ fn check_rows(reviewed: Review) -> List<List<Text>> {
 
   setup = reviewed.setup
   var rows: List<List<Text>> = [check_header]
-  rows.append(reviewed.checks.map(check => check_row(check, setup)))
+  rows.append(List.filled_by(setup.stretches.size, at => check_row(reviewed, at)))
   if setup.stand is :free(fixed) and fixed.left_out is some(at) {
     rows.insert(1 + at, left_out_row(fixed.station.fixes[at], setup))
   }
@@ -101,11 +101,15 @@ fn check_rows(reviewed: Review) -> List<List<Text>> {
   rows
 }
 
-fn check_row(check: Check, setup: Setup) -> List<Text> {
-  claim result.size == check_header.size and shows_shot(result[..6], check.sighting.shot)
+fn check_row(reviewed: Review, at: Int) -> List<Text> {
+  claim result.size == check_header.size
+    and shows_shot(result[..6], reviewed.setup.stretches[at].sighting.shot)
 
-  label = if setup.is_settled() { verdict(check) } else { "unsettled" }
-  sighting_row(check.sighting, check.landing, label)
+  sighting = reviewed.setup.stretches[at].sighting
+  match reviewed.checks {
+    some(checks) => sighting_row(sighting, checks[at].landing, verdict(checks[at]))
+    none => sighting_row(sighting, reviewed.setup.landing(sighting), "unsettled")
+  }
 }
 
 fn left_out_row(fix: Sighting, setup: Setup) -> List<Text> {
@@ -126,16 +130,8 @@ fn verdict(check: Check) -> Str {
 }
 
 fn story(reviewed: Review, unit: AngleUnit) -> Text? {
-  checks = reviewed.checks
-  if reviewed.setup.stand is :free(fixed) and not fixed.is_settled() {
-    return faults.describe_unsettled(fixed, checks).map(line => printable_line(line)).join("")
-  }
-
   var text = ""
-  for at in 0..checks.size {
-    for line in faults.describe(checks, at, unit) { text.add(printable_line(line)) }
-  }
-
+  for line in faults.describe_setup(reviewed, unit) { text.add(printable_line(line)) }
   if text.is_empty() { none } else { text }
 }
 

@@ -13,7 +13,6 @@ import ./sights { Sight, Tolerance, miss }
 import ./survey_log { Shot, Sighting }
 
 // `steady_range` is how many millimetres away this check and the later ones bear out the direction.
-// At an unsettled station, no check is good, and its footing and level are evidence of nothing.
 pub data Check {
   sighting: Sighting,
   landing: Landing,
@@ -69,9 +68,15 @@ pub fn Find.warning(self) -> Warning? {
   if @caveat is some(:warning(warning)) { warning } else { none }
 }
 
-// `finds[i]` are the finds that were measured after `checks[i]`, and before the next check.
-pub data Review { setup: Setup, checks: List<Check>, finds: List<List<Find>> }
-  where finds.size == checks.size
+// `checks[i]` and `finds[i]` are those of the setup's stretch `i`. An unsettled station has no
+// `checks`, since a miss from there is evidence of nothing.
+pub data Review { setup: Setup, checks: List<Check>?, finds: List<List<Find>> }
+  where finds.size == setup.stretches.size,
+    if checks is some(judged) {
+      setup.is_settled() and judged.size == finds.size
+    } else {
+      not setup.is_settled()
+    }
 
 pub fn review_all(setups: [Setup], tolerance: Tolerance) -> List<Review> {
   // Each setup is reviewed just as if it were the only one.
@@ -146,29 +151,35 @@ fn review(setup: Setup, tolerance: Tolerance) -> Review {
     }
   }
 
-  // Every check is reported once, with what it showed about the tripod.
-  claim result.checks.size == setup.stretches.size
-  claim every at, check in result.checks {
-    identical(check.sighting, setup.stretches[at].sighting)
-      and identical(check.footing, movement.follow(setup, tolerance)[at])
+  // Every check of a settled station is reported once, with what it showed about the tripod.
+  claim (result.checks is not none) == setup.is_settled()
+  claim if result.checks is some(checks) {
+    checks.size == setup.stretches.size and every at, check in checks {
+      identical(check.sighting, setup.stretches[at].sighting)
+        and identical(check.footing, movement.follow(setup, tolerance)[at])
+    }
   }
 
   // A find's east and north come from its readings and the tripod's position alone.
-  claim if setup.is_settled() {
+  claim if result.checks is some(checks) {
     every at, finds in result.finds {
       every find in finds {
-        find.is_located_by(result.checks[at].footing, result.checks.get(at + 1)?.footing)
+        find.is_located_by(checks[at].footing, checks.get(at + 1)?.footing)
       }
     }
   }
 
   // The finds before a bump, and on both sides of a check that shows nothing, are doubtful.
-  claim if setup.is_settled() {
+  claim if result.checks is some(checks) {
     every at, finds in result.finds {
       every find in finds {
-        find.is_doubted_by(result.checks[at].footing, result.checks.get(at + 1)?.footing)
+        find.is_doubted_by(checks[at].footing, checks.get(at + 1)?.footing)
       }
     }
+  }
+
+  if not setup.is_settled() {
+    return Review { setup, checks: none, finds: doubt_every_find(setup) }
   }
 
   footings = movement.follow(setup, tolerance)
@@ -180,10 +191,6 @@ fn review(setup: Setup, tolerance: Tolerance) -> Review {
     measure(setup, setup.stretches[at].sighting, footings[at], levels[at], range, tolerance)
   })
 
-  if not setup.is_settled() {
-    return Review { setup, checks, finds: doubt_every_find(setup) }
-  }
-
   finds = List.filled_by(checks.size, at => {
     judge_stretch(setup, setup.stretches[at], checks[at], checks.get(at + 1))
   })
@@ -192,6 +199,14 @@ fn review(setup: Setup, tolerance: Tolerance) -> Review {
   prove every at, judged in finds {
     every find in judged {
       find.is_located_by(checks[at].footing, checks.get(at + 1)?.footing)
+    }
+  }
+
+  // So does this, for the claim that every find is reported once.
+  prove every at, judged in finds {
+    judged.size == setup.stretches[at].finds.size and every index, find in judged {
+      identical(find.shot, setup.stretches[at].finds[index])
+        and identical(find.logged, setup.logged_point(find.shot))
     }
   }
 

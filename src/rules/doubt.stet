@@ -12,24 +12,25 @@ pub proof fn doubt_reaches_back(setup: Setup, tolerance: Tolerance, at: Int, bad
   require 0 <= at < bad < setup.stretches.size
 
   spec reviewed = review(setup, tolerance)
-  spec footing = reviewed.checks[bad].footing
-  claim if footing.finding == :bumped
-      and identical(footing.bump, some(bump))
-      and every between in at + 1..bad { reviewed.checks[between].may_follow(bump, tolerance) } {
+  claim if reviewed.checks is some(checks)
+      and checks[bad].footing.finding == :bumped
+      and identical(checks[bad].footing.bump, some(bump))
+      and every between in at + 1..bad { checks[between].may_follow(bump, tolerance) } {
     every find in reviewed.finds[at] { find.status() == :doubtful }
   }
 
+  checks = reviewed.checks else return
+  footing = checks[bad].footing
   footings = movement.follow(setup, tolerance)
   sights = movement.sights_of(setup)
-  prove every index, check in reviewed.checks {
+  prove every index, check in checks {
     identical(check.footing, footings[index])
       and identical(Sight.of(check.sighting, setup.suspects(check.sighting)), sights[index])
   }
 
-  if setup.is_settled()
-      and footing.finding == :bumped
+  if footing.finding == :bumped
       and identical(footing.bump, some(bump))
-      and every between in at + 1..bad { reviewed.checks[between].may_follow(bump, tolerance) } {
+      and every between in at + 1..bad { checks[between].may_follow(bump, tolerance) } {
     prove identical(footing, footings[bad])
     prove movement.casts_doubt(bump, bad, footings, sights, tolerance)
     prove every between in at + 1..bad {
@@ -56,16 +57,16 @@ pub proof fn next_check_bears_it_out(setup: Setup, tolerance: Tolerance, at: Int
     find.status() == :doubtful or find.is_borne_out_by(next, setup.logged_pose(), tolerance)
   }
 
-  if not setup.is_settled() { return }
-
   reviewed = review(setup, tolerance)
-  before = reviewed.checks[at].footing
-  after = reviewed.checks[at + 1].footing
+  checks = reviewed.checks else return
+  before = checks[at].footing
+  after = checks[at + 1].footing
   prove after.is_true_of(next, before.bump, setup.logged_pose(), tolerance)
   prove every find in reviewed.finds[at] {
     find.status() == :doubtful or find.is_borne_out_by(next, setup.logged_pose(), tolerance)
   } by {
     prove find.is_doubted_by(before, after) and find.is_located_by(before, after)
+    prove identical(find.logged, setup.logged_point(find.shot))
     prove identical(find.logged.spot, setup.logged_pose().locate(find.shot.reading))
   }
 }

@@ -32,9 +32,9 @@ pub proof fn heights_move_no_find_sideways(
   prove identical(a.logged_pose(), b.logged_pose())
   located_by_footings(a, tolerance, at, index)
   located_by_footings(b, tolerance, at, index)
-  movement.heights_are_ignored(a, b, tolerance)
-  footings = movement.follow(a, tolerance)
   if a.is_settled() and b.is_settled() {
+    movement.heights_are_ignored(a, b, tolerance)
+    footings = movement.follow(a, tolerance)
     located_alike(ours, theirs, footings[at], footings.get(at + 1))
   }
 }

@@ -14,8 +14,10 @@ pub fn all_finds(crew: Crew) -> List<Find> {
 }
 
 pub fn all_checks(crew: Crew) -> List<Check> {
-  reviews_of(crew).flat_map(reviewed => copy reviewed.checks)
+  reviews_of(crew).flat_map(reviewed => copy checks_of(reviewed))
 }
+
+fn checks_of(reviewed: Review) -> [Check] { reviewed.checks else panic("the station is unsettled") }
 
 pub fn lines_where(crew: Crew, is_wanted: fn(Finding) -> Bool) -> List<Int> {
   all_checks(crew)
@@ -61,8 +63,7 @@ pub fn outcome(crew: Crew) -> (Status, Int) {
 
 // What the report tells of the first setup.
 pub fn story(crew: Crew, unit: AngleUnit = :degrees) -> List<Text> {
-  checks = reviews_of(crew)[0].checks
-  List.filled_by(checks.size, at => faults.describe(checks, at, unit)).flat_map(lines => copy lines)
+  faults.describe_setup(reviews_of(crew)[0], unit)
 }
 
 pub fn bumps_by_line(crew: Crew) -> List<(Int, Bump?)> {
@@ -76,7 +77,7 @@ pub fn bumps_by_line(crew: Crew) -> List<(Int, Bump?)> {
 pub fn expect_no_say(crew: Crew, lines: [Int]) {
   expect bumps_by_line(crew) == bumps_by_line(crew.without(lines))
   for reviewed in reviews_of(crew) {
-    for at, check in reviewed.checks {
+    for at, check in checks_of(reviewed) {
       if not lines.has(check.sighting.shot.line) { continue }
       expect check.footing.finding.is_off_marker()
       expect (reviewed.finds[at - 1] + reviewed.finds[at]).all(find => find.status() == :doubtful)

@@ -46,6 +46,21 @@ test "the sample log gives the sample report" with scenarios {
   })
 }
 
+const readme: [u8] = embed "../README.md"
+const readme_log: [u8] = embed "../examples/bump.csv"
+
+// The text as a whole block of code in Markdown.
+fn indented(text: Str) -> Text {
+  lines = text.lines().map(line => "{if line.is_empty() { "" } else { "    " }}{line}\n")
+  "\n\n{lines.join("")}\n"
+}
+
+test "README.md shows its example's log and report just as they are" {
+  shown = readme.utf8_lossy()
+  expect shown.contains(indented(readme_log.utf8_lossy()))
+  expect shown.contains(indented(output_of(readme_log, :report)))
+}
+
 test "each find has its readings, its logged position and its proposed one" with scenarios {
   expected = "setup,line,time,id,height,horizontal,zenith,distance,east,north,elevation,status,"
     + "proposed_east,proposed_north,proposed_elevation,note\n"
